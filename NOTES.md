@@ -1,0 +1,14 @@
+# Notes
+## Open questions about the spec
+- **What if a supplied combination moves a pinned vertex by more than the tolerance?** The vertex can't both stay still and land near its original position, so packing is refused, and the failure names the vertex. A caller who wants the pin to win calls `clear_pinned_movements` first.
+- **Is an expression negligible just because no combination uses it?** We say no, since it would silently do nothing once an animator did use it. It's stored precisely enough to be played alone at weight 1.
+
+## Rules that must always hold
+1. In every combination that I supplied, each vertex lands within my tolerance of where the original movements put it.
+2. With every weight at zero, I get my neutral face back, bit for bit.
+3. A pinned vertex never moves, whatever the weights are.
+4. A sound face is always packed, unless its pins or the rounding of 32-bit floats put the tolerance out of reach.
+5. A damaged block is refused when it's opened, and a block that opens never crashes my game.
+6. Blending allocates no memory.
+
+## Other rules
