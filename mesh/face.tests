@@ -1,0 +1,31 @@
+const up: Vector = [0.0, 1.0, 0.0]
+const sound = Face { neutral: [vector.zero, up], expressions: [[up, up]] }
+
+test "a sound face is accepted, and so is an empty one" {
+  validate(Face { ..sound, pinned: [1, 0, 1] }, [[-2.0], [0.0]], 0.0)
+  validate(Face { neutral: [], expressions: [] }, [], 0.1)
+}
+
+test "a tolerance has to be a distance" {
+  expect validate(sound, [], each(-0.1, F64.infinity(), F64.nan())) fails :bad_tolerance
+}
+
+test "a number that isn't finite is refused wherever it is" {
+  bad = each(F32.nan(), F32.infinity(), -F32.infinity())
+  var point = up
+  point[each(0..3)] = bad
+  expect validate(Face { ..sound, neutral: [up, point] }, [], 0.1) fails :bad_position(1)
+  expect validate(Face { ..sound, expressions: [[up, point]] }, [], 0.1) fails :bad_expression(0)
+  expect validate(sound, [[1.0], [bad]], 0.1) fails :bad_combination(1)
+}
+
+test "a list of the wrong size is refused" {
+  movements = List.filled(each(1, 3), up)
+  expect validate(Face { ..sound, expressions: [movements] }, [], 0.1) fails :bad_expression(0)
+  expect validate(sound, [List.filled(each(0, 2), F32(1))], 0.1) fails :bad_combination(0)
+}
+
+test "a pin has to name a vertex" {
+  expect validate(Face { ..sound, pinned: [0, 2] }, [], 0.1) fails :bad_pin(2)
+  expect validate(Face { ..sound, pinned: [-1] }, [], 0.1) fails :bad_pin(-1)
+}
