@@ -1,0 +1,154 @@
+// A patch holds the movements that one expression gives to one tile of 32 vertices.
+//
+// In a quantized patch, a movement along an axis is (base + code) * step. Its bytes are:
+//
+//   u16      the step, as the top half of an F32. It's never 0
+//   u16      the width in bits of the codes of x, y and z, from 0 to 16, in 5 bits each
+//   3 x i16  the bases of x, y and z
+//   codes    32 for x, then y, then z, lowest bit first
+//
+// Where 16 bits aren't precise enough, the patch is exact: a u16 of 0, and then x, y and z as F32s
+// for each vertex. All numbers are little-endian.
+
+import ../mesh/vector { Vector }
+
+pub const tile_size = 32
+pub const max_width = 16
+pub const header_size = 10
+pub const exact_size = 2 + 12 * tile_size
+
+pub type Movements = [Vector; tile_size]
+
+// How many steps each vertex moves along one axis.
+pub type Levels = [i16; tile_size]
+
+pub type StepCode = u16 where it != 0
+pub data Quantized { step_code: StepCode, levels: [Levels; 3] }
+pub type Patch = exact(Movements) | quantized(Quantized)
+
+pub fn step_of(code: u16) -> F32 { F32.from_bits(u32(code) << 16) }
+
+// Returns one axis's field of a header's widths, which is above max_width only in a damaged patch.
+pub fn width_of(widths: u16, axis: Int) -> Int {
+  require 0 <= axis < 3
+
+  Int((widths >> (5 * axis)) & 31)
+}
+
+// Rounds the movements to the nearest multiples of a step, which is itself first rounded to one
+// that can be stored. Returns none if the step is too fine for movements of this size.
+pub fn quantize(movements: Movements, wanted_step: F64) -> Patch? {
+  require wanted_step >= 0.0
+
+  step_code = try StepCode.of(u16(F32(wanted_step).bits() >> 16))
+  step = step_of(step_code)
+  var levels = [[i16(0); tile_size]; 3]
+  for slot, movement in movements {
+    for axis in 0..3 {
+      level = try (movement[axis] / step).round_half_even().to_int()
+      levels[axis][slot] = try i16.of(level)
+    }
+  }
+
+  :quantized(Quantized { step_code, levels })
+}
+
+pub fn Patch.movements(self) -> Movements {
+  match self {
+    :exact(movements) => movements
+    :quantized(Quantized { step_code, levels }) => {
+      var movements = [vector.zero; tile_size]
+      for slot in 0..tile_size {
+        for axis in 0..3 {
+          movements[slot][axis] = F32(levels[axis][slot]) * step_of(step_code)
+        }
+      }
+
+      movements
+    }
+  }
+}
+
+// The number of bytes that `write` adds.
+pub fn Patch.size(self) -> Int {
+  match self {
+    :exact(_) => exact_size
+    :quantized(patch) =>
+      header_size + patch.levels.sum(levels => codes_size(range_of(levels).width))
+  }
+}
+
+pub fn Patch.write(self, edit bytes: List<u8>) {
+  match self {
+    :exact(movements) => {
+      bytes.put_le16(0)
+      for movement in movements { put_vector(movement, edit bytes) }
+    }
+    :quantized(Quantized { step_code, levels }) => {
+      ranges = levels.map(range_of)
+      bytes.put_le16(step_code)
+      bytes.put_le16(u16(ranges[0].width | (ranges[1].width << 5) | (ranges[2].width << 10)))
+      for range in ranges { bytes.put_le16(u16.wrap(range.base)) }
+      for axis, range in ranges { put_codes(levels[axis], range, edit bytes) }
+    }
+  }
+}
+
+// Returns the size of the patch at an offset, or none if no whole and possible patch is there.
+pub fn size_at(bytes: [u8], at: Size) -> Size? {
+  var size = exact_size
+  if (try bytes.le16(at)) != 0 {
+    widths = try bytes.le16(at + 2)
+    size = header_size
+    for axis in 0..3 {
+      if width_of(widths, axis) > max_width { return none }
+      size += codes_size(width_of(widths, axis))
+    }
+  }
+
+  if size <= bytes.size - at { size } else { none }
+}
+
+pub fn codes_size(width: Int) -> Int { width * (tile_size / 8) }
+
+pub fn put_vector(parts: Vector, edit bytes: List<u8>) {
+  for part in parts { bytes.put_le32(part.bits()) }
+}
+
+pub inline fn load_vector(bytes: [u8], at: Int) -> Vector {
+  require 0 <= at <= bytes.size - 12
+
+  [
+    F32.from_bits(bytes.load_le32(at)),
+    F32.from_bits(bytes.load_le32(at + 4)),
+    F32.from_bits(bytes.load_le32(at + 8)),
+  ]
+}
+
+// Neighboring vertices move alike, so their distances above the lowest level need few bits.
+type Range { base: i16, width: Int }
+
+fn range_of(levels: Levels) -> Range {
+  var low = levels[0], high = levels[0]
+  for level in levels {
+    low = min(low, level)
+    high = max(high, level)
+  }
+
+  Range { base: low, width: u64(Int(high) - low).bit_width() }
+}
+
+fn put_codes(levels: Levels, range: Range, edit bytes: List<u8>) {
+  var pending = u64(0), pending_bits = 0
+
+  // 32 codes of any width fill a whole number of words, so nothing is left pending.
+  for level in levels {
+    pending |= u64(Int(level) - range.base) << pending_bits
+    pending_bits += range.width
+    if pending_bits >= 32 {
+      bytes.put_le32(u32.wrap(pending))
+      pending >>= 32
+      pending_bits -= 32
+    }
+  }
+}
