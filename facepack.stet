@@ -2,6 +2,7 @@
 
 pub module
 
+import ./format/block
 import ./mesh/face as input
 import ./mesh/vector
 
@@ -9,3 +10,5 @@ pub type Vector = vector.Vector
 pub type Face = input.Face
 pub type Combination = input.Combination
 pub type PackError = input.PackError
+pub type Block = block.Block
+pub type OpenError = block.OpenError

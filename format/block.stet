@@ -1,0 +1,129 @@
+// A block is a whole packed face. The vertices that can move are grouped into tiles, and a tile has
+// a reference to a patch for each expression that moves it. Its bytes are:
+//
+//   header      "FPK1", and then as u32s the mirror's axis, and the numbers of vertices,
+//               expressions, tiles and references
+//   neutral     x, y and z as F32s, for each vertex
+//   slots       32 u32s for each tile, which are its vertices. A spare slot has every bit set
+//   masks       for each tile, a bit for each expression that moves it, in whole u64s
+//   references  a u32 for each set bit of the masks, in order. It's the offset of a patch in the
+//               block, which is even, plus 1 if the patch is to be negated along the mirror's axis
+//   patches     as patch.stet describes
+//   padding     36 zeros, so that blending can load whole vectors from the last patch
+//   checksum    the CRC-32 of all the above
+//
+// All numbers are little-endian.
+
+import crc
+import ../mesh/vector { Axis, Vector }
+import ./patch { tile_size }
+
+pub const magic = "FPK1"
+pub const header_size = 24
+pub const padding_size = 36
+pub const checksum_size = 4
+pub const spare_slot: u32 = 0xffff_ffff
+
+// Blending keeps a bit for each expression on the stack.
+pub const max_expressions = 65_536
+
+// A reference has 32 bits.
+pub const max_size = 0xffff_ffff
+
+pub type Count = Int where 0 <= it <= max_size
+pub type ExpressionCount = Int where 0 <= it <= max_expressions
+
+// A header's counts, from which the place of everything but the patches follows.
+pub data Layout {
+  vertex_count: Count,
+  expression_count: ExpressionCount,
+  tile_count: Count,
+  reference_count: Count,
+}
+
+pub fn Layout.mask_words(self) -> Size { (@expression_count + 63) / 64 }
+pub fn Layout.slots_at(self) -> Size { header_size + 12 * @vertex_count }
+pub fn Layout.masks_at(self) -> Size { @slots_at() + 4 * tile_size * @tile_count }
+pub fn Layout.references_at(self) -> Size { @masks_at() + 8 * @mask_words() * @tile_count }
+pub fn Layout.patches_at(self) -> Size { @references_at() + 4 * @reference_count }
+
+// A packed face that's ready to blend. It borrows its bytes, and nothing is unpacked.
+pub type Block { bytes: [u8], layout: Layout, mirror_axis: Axis }
+
+pub type OpenError = not_a_block | bad_checksum | malformed
+
+pub OpenError is Shown {
+  fn text(self) -> Text {
+    match self {
+      :not_a_block => "this isn't a packed face, or it's in another version of the format"
+      :bad_checksum => "the packed face has been damaged or cut short"
+      :malformed => "the packed face has a correct checksum, but impossible contents"
+    }
+  }
+}
+
+pub fn Block.open(bytes: [u8]) -> Block fails OpenError {
+  if not bytes.starts_with(magic) { fail :not_a_block }
+  if bytes.size < header_size + padding_size + checksum_size { fail :bad_checksum }
+  checksum_at = bytes.size - checksum_size
+  if crc.crc32(0, bytes[..checksum_at]) != bytes.load_le32(checksum_at) { fail :bad_checksum }
+
+  mirror_axis = Axis.all.get(bytes.load_le32(4)) else fail :malformed
+  layout = Layout {
+    vertex_count: bytes.load_le32(8),
+    expression_count: ExpressionCount.of(bytes.load_le32(12)) else fail :malformed,
+    tile_count: bytes.load_le32(16),
+    reference_count: bytes.load_le32(20),
+  }
+
+  contents = bytes[..checksum_at - padding_size]
+  is_sound = layout.patches_at() <= contents.size
+    and slots_are_sound(contents, layout)
+    and masks_are_sound(contents, layout)
+    and references_are_sound(contents, layout)
+  if not is_sound { fail :malformed }
+  Block { bytes, layout, mirror_axis }
+}
+
+pub fn Block.vertex_count(self) -> Int { @layout.vertex_count }
+pub fn Block.expression_count(self) -> Int { @layout.expression_count }
+
+// Returns a vertex's position in the neutral face.
+pub fn Block.neutral(self, vertex: Int) -> Vector {
+  require 0 <= vertex < @vertex_count()
+
+  patch.load_vector(@bytes, header_size + 12 * vertex)
+}
+
+fn slots_are_sound(contents: [u8], layout: Layout) -> Bool {
+  for slot in 0..tile_size * layout.tile_count {
+    vertex = contents.load_le32(layout.slots_at() + 4 * slot)
+    if vertex >= layout.vertex_count and vertex != spare_slot { return false }
+  }
+
+  true
+}
+
+// Every set bit needs an expression and a reference.
+fn masks_are_sound(contents: [u8], layout: Layout) -> Bool {
+  var set_bits = 0
+  for index in 0..layout.mask_words() * layout.tile_count {
+    mask = contents.load_le64(layout.masks_at() + 8 * index)
+    first_expression = 64 * (index % layout.mask_words())
+    if first_expression + mask.bit_width() > layout.expression_count { return false }
+    set_bits += mask.count_ones()
+  }
+
+  set_bits == layout.reference_count
+}
+
+fn references_are_sound(contents: [u8], layout: Layout) -> Bool {
+  for index in 0..layout.reference_count {
+    at = patch_offset(contents.load_le32(layout.references_at() + 4 * index))
+    if at < layout.patches_at() or patch.size_at(contents, at) is none { return false }
+  }
+
+  true
+}
+
+fn patch_offset(reference: u32) -> Size { Int(reference & ~u32(1)) }

@@ -1,0 +1,31 @@
+// Blocks for the tests of this folder.
+
+import crc
+import ./patch { tile_size }
+import ./writer { Contents, Reference, Tile }
+
+// Expression 0 moves vertex 0 by (1, 2, 3), and expression 2 moves vertex 2 by its mirror image.
+// Vertex 1 is in no tile.
+pub fn small_contents() -> Contents {
+  moved = patch.quantize([[1.0, 2.0, 3.0]; tile_size], 1.0) else panic("whole numbers fit")
+  Contents {
+    neutral: [[1.0, 0.0, 0.0], [-0.0, 5.0, 0.0], [-1.0, 0.0, 0.0]],
+    expression_count: 3,
+    tiles: [
+      Tile { vertices: [0], references: [Reference { expression: 0, patch: 0 }] },
+      Tile {
+        vertices: [2],
+        references: [Reference { expression: 2, patch: 0, is_mirrored: true }],
+      },
+    ],
+    patches: [moved],
+  }
+}
+
+pub fn small_block() -> List<u8> { writer.write(small_contents()) else panic("it's small") }
+
+// Corrects the checksum after an edit, as someone who forged a block would.
+pub fn reseal(edit bytes: [u8]) {
+  end = bytes.size - 4
+  bytes.store_le32(end, crc.crc32(0, bytes[..end]))
+}
