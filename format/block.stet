@@ -14,9 +14,12 @@
 //
 // All numbers are little-endian.
 
+part blend
+
 import crc
 import ../mesh/vector { Axis, Vector }
 import ./patch { tile_size }
+import ./sums
 
 pub const magic = "FPK1"
 pub const header_size = 24

@@ -1,0 +1,137 @@
+import random
+import ./patch { Patch, Quantized }
+import ./samples { reseal, small_block }
+import ./writer { Contents, Reference, Tile }
+
+// Blends from what the writer was given, one number at a time.
+fn plain_blend(contents: Contents, weights: [F32]) -> List<Vector> {
+  var positions = contents.neutral
+  for tile in contents.tiles {
+    for slot, vertex in tile.vertices {
+      for axis in 0..3 {
+        var sum = F32(0)
+        for reference in tile.references {
+          is_negated = reference.is_mirrored and axis == Int(contents.mirror_axis)
+          weight = if is_negated {
+            -weights[reference.expression]
+          } else {
+            weights[reference.expression]
+          }
+
+          sum += match contents.patches[reference.patch] {
+            :exact(movements) => movements[slot][axis] * weight
+            :quantized(stored) =>
+              F32(stored.levels[axis][slot]) * (patch.step_of(stored.step_code) * weight)
+          }
+        }
+
+        positions[vertex][axis] += sum
+      }
+    }
+  }
+
+  positions
+}
+
+// Returns a patch whose codes need just these widths.
+fn patch_of_widths(widths: [Int; 3], edit rng: random.Rng) -> Patch {
+  var levels = [[i16(0); tile_size]; 3]
+  for axis, width in widths {
+    base = -32_768 + rng.below(65_537 - (1 << width))
+    var codes = List.filled_by(tile_size - 2, _ => rng.below(1 << width)) + [0, (1 << width) - 1]
+    rng.shuffle(edit codes)
+    for slot, code in codes { levels[axis][slot] = i16(base + code) }
+  }
+
+  :quantized(Quantized { step_code: u16(0x3c00 + rng.below(0x400)), levels })
+}
+
+fn random_vector(edit rng: random.Rng) -> Vector {
+  [F32(rng.normal()), F32(rng.normal()), F32(rng.normal())]
+}
+
+fn random_contents(expression_count: ExpressionCount, edit rng: random.Rng) -> Contents {
+  var patches =
+    List.filled_by(5, _ => patch_of_widths([rng.below(17), rng.below(17), rng.below(17)], edit rng))
+  var exact = [vector.zero; tile_size]
+  for edit movement in exact { movement = random_vector(edit rng) }
+  patches.insert(rng.below(6), :exact(exact))
+
+  var vertices = List.filled_by(80, vertex => vertex), tiles = List<Tile>()
+  rng.shuffle(edit vertices)
+  for members in vertices[..75].chunks(tile_size) {
+    var references = List<Reference>()
+    for expression in 0..expression_count {
+      if rng.chance(0.3) {
+        references.push(Reference { expression, patch: rng.below(6), is_mirrored: rng.chance(0.5) })
+      }
+    }
+
+    tiles.push(Tile { vertices: members, references })
+  }
+
+  neutral = List.filled_by(80, _ => random_vector(edit rng))
+  Contents { neutral, expression_count, mirror_axis: Axis.all[rng.below(3)], tiles, patches }
+}
+
+test "a blend, worked by hand" {
+  bytes = small_block()
+  positions = Block.open(bytes).blended([0.5, 9.0, 2.0])
+  expect positions == [[1.5, 1.0, 1.5], [0.0, 5.0, 0.0], [-3.0, 4.0, 6.0]]
+}
+
+test "a blend overwrites whatever was in its buffer" {
+  bytes = small_block()
+  var positions = List.filled(3, [F32.nan(); 3])
+  Block.open(bytes).blend([0.0, each(0.0, 1.0), -0.0], edit positions)
+  expect positions == samples.small_contents().neutral
+  expect positions[1][0].bits() == F32(-0.0).bits()
+}
+
+test "codes of every width are unpacked" {
+  var rng = random.new(1)
+  for width in 0..=16 {
+    contents = Contents {
+      neutral: List.filled(tile_size, vector.zero),
+      expression_count: 1,
+      tiles: [
+        Tile {
+          vertices: List.filled_by(tile_size, vertex => vertex),
+          references: [Reference { expression: 0, patch: 0 }],
+        },
+      ],
+      patches: [patch_of_widths([width, 16 - width, width], edit rng)],
+    }
+
+    bytes = try writer.write(contents)
+    expect Block.open(bytes).blended([1.0]) == plain_blend(contents, [1.0])
+  }
+}
+
+test "blending matches a plain version" (seed: Int) {
+  var rng = random.new(seed)
+  expression_count = try rng.choice([0, 1, 63, 64, 65, 130])
+  contents = random_contents(expression_count, edit rng)
+  weights =
+    List.filled_by(expression_count, _ => F32(if rng.chance(0.5) { rng.normal() } else { 0.0 }))
+  bytes = try writer.write(contents)
+  expect Block.open(bytes).blended(weights) == plain_blend(contents, weights)
+}
+
+test "a forged block that opens can be blended" {
+  original = small_block()
+  var opened_count = 0
+  for at in 4..original.size - 4 {
+    for change in [1, 2, 16, 128, 255] {
+      var bytes = copy original
+      bytes[at] ^= u8(change)
+      reseal(edit bytes)
+      opened = Block.open(bytes) catch :malformed { continue }
+      positions = opened.blended(List.filled(opened.expression_count(), F32(1)))
+      expect positions.size == opened.vertex_count()
+      opened_count += 1
+    }
+  }
+
+  expect opened_count > 100
+}
