@@ -1,7 +1,7 @@
 # Notes
 ## Open questions about the spec
 - **What if a supplied combination moves a pinned vertex by more than the tolerance?** The vertex can't both stay still and land near its original position, so packing is refused, and the failure names the vertex. A caller who wants the pin to win calls `clear_pinned_movements` first.
-- **Is an expression negligible just because no combination uses it?** We say no, since it would silently do nothing once an animator did use it. It's stored precisely enough to be played alone at weight 1.
+- **Is an expression negligible just because no combination uses it?** We say no, since it would silently do nothing once an animator did use it. Every expression is stored precisely enough to be played alone at weight 1.
 
 ## Rules that must always hold
 1. In every combination that I supplied, each vertex lands within my tolerance of where the original movements put it.
