@@ -1,0 +1,18 @@
+import random
+
+test "each vertex is in exactly one tile" (count: u8, seed: Int) {
+  var rng = random.new(seed)
+  positions: List<Vector> = List.filled_by(count, _ => [F32(rng.below(4)), F32(rng.below(4)), 0.0])
+  vertices = List.filled_by(count, vertex => vertex)
+  tiles = into_tiles(vertices, positions)
+  expect tiles.flat_map(tile => tile).sorted() == vertices
+  expect tiles.size == Int(count).ceil_div(32) and tiles.all(tile => tile.size <= 32)
+}
+
+test "neighbors share a tile, even if the mesh lists them far apart" {
+  corners: [Vector; 4] = [[0.0, 0.0, 0.0], [0.0, 9.0, 0.0], [0.0, 0.0, 5.0], [0.0, 9.0, 5.0]]
+  positions = List.filled_by(128, vertex => corners[vertex % 4])
+  for tile in into_tiles(List.filled_by(128, vertex => vertex), positions) {
+    expect tile.all(vertex => positions[vertex] == positions[tile[0]])
+  }
+}
