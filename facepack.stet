@@ -3,12 +3,32 @@
 pub module
 
 import ./format/block
+import ./format/writer
 import ./mesh/face as input
 import ./mesh/vector
+import ./packer/audit
+import ./packer/plan
 
 pub type Vector = vector.Vector
 pub type Face = input.Face
 pub type Combination = input.Combination
+pub type Miss = input.Miss
 pub type PackError = input.PackError
 pub type Block = block.Block
 pub type OpenError = block.OpenError
+
+// Packs a face for `Block.open`. In each of the combinations, `Block.blend` will put every vertex
+// within `tolerance` of its original blended position, as a straight-line distance.
+pub fn pack(face: Face, combinations: [Combination], tolerance: F64) -> List<u8> fails PackError {
+  input.validate(face, combinations, tolerance)
+  if face.expressions.size > block.max_expressions { fail :too_many_expressions }
+  bytes = writer.write(plan.contents_of(face, combinations, tolerance)) else fail :too_large
+
+  packed = Block.open(bytes) catch _ { panic("a block that was just written has to open") }
+  if audit.first_miss(packed, face, combinations, tolerance) is some(miss) {
+    if face.pinned.has(miss.vertex) { fail :pinned_vertex_moves(miss) }
+    fail :tolerance_missed(miss)
+  }
+
+  bytes
+}

@@ -11,8 +11,19 @@ pub data Face {
   pinned: List<Int> = [],
 }
 
+// Takes the pinned vertices out of every expression, for a face whose pins should overrule them.
+pub fn Face.clear_pinned_movements(edit self) fails PackError {
+  validate_face(self)
+  for edit movements in @expressions {
+    for vertex in @pinned { movements[vertex] = vector.zero }
+  }
+}
+
 // One weight for each expression.
 pub type Combination = List<F32>
+
+// A vertex that a combination would put too far from its original blended position.
+pub data Miss { combination: Int, vertex: Int, distance: F64 }
 
 pub type PackError =
   | bad_tolerance
@@ -20,6 +31,10 @@ pub type PackError =
   | bad_expression(Int)
   | bad_combination(Int)
   | bad_pin(Int)
+  | too_many_expressions
+  | too_large
+  | pinned_vertex_moves(Miss)
+  | tolerance_missed(Miss)
 
 pub PackError is Shown {
   fn text(self) -> Text {
@@ -29,12 +44,26 @@ pub PackError is Shown {
       :bad_expression(index) => "expression {index} needs one finite movement for each vertex"
       :bad_combination(index) => "combination {index} needs one finite weight for each expression"
       :bad_pin(vertex) => "vertex {vertex} is pinned, but the face has no such vertex"
+      :too_many_expressions => "a block can hold at most 65,536 expressions"
+      :too_large => "a block has to be smaller than 4 GiB"
+      :pinned_vertex_moves(Miss { combination, vertex, distance }) =>
+        "vertex {vertex} is pinned, but combination {combination} moves it by {distance}"
+      :tolerance_missed(Miss { combination, vertex, distance }) => "combination {combination}, blended in 32-bit floats, puts vertex {vertex} off by {distance}"
     }
   }
 }
 
 pub fn validate(face: Face, combinations: [Combination], tolerance: F64) fails PackError {
   if not tolerance.is_finite() or tolerance < 0.0 { fail :bad_tolerance }
+  validate_face(face)
+  for index, weights in combinations {
+    if weights.size != face.expressions.size or not weights.all(weight => weight.is_finite()) {
+      fail :bad_combination(index)
+    }
+  }
+}
+
+fn validate_face(face: Face) fails PackError {
   for vertex, position in face.neutral {
     if not vector.is_finite(position) { fail :bad_position(vertex) }
   }
@@ -42,12 +71,6 @@ pub fn validate(face: Face, combinations: [Combination], tolerance: F64) fails P
   for index, movements in face.expressions {
     if movements.size != face.neutral.size or not movements.all(vector.is_finite) {
       fail :bad_expression(index)
-    }
-  }
-
-  for index, weights in combinations {
-    if weights.size != face.expressions.size or not weights.all(weight => weight.is_finite()) {
-      fail :bad_combination(index)
     }
   }
 

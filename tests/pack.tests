@@ -1,0 +1,83 @@
+import facepack { Block, Face, Miss, Vector, pack }
+import ./model { gives_neutral_back, keeps_pins_still, worst_error }
+
+// A row of vertices, and an expression for each height that lifts them all by that much.
+fn lifted_row(vertex_count: Size, heights: [F32]) -> Face {
+  Face {
+    neutral: List.filled_by(vertex_count, vertex => [-0.0, 0.0, F32(vertex)]),
+    expressions: heights.map(height => List.filled(vertex_count, [0.0, height, 0.0])),
+  }
+}
+
+test "a face may have no vertices, no expressions or no combinations" {
+  face = lifted_row(each(0, 1, 32, 33), List.filled(each(0, 1), F32(1)))
+  combinations = List.filled(each(0, 1), List.filled(face.expressions.size, F32(1)))
+  expect gives_neutral_back(pack(face, combinations, 0.01), face)
+}
+
+test "a negligible expression takes no room" {
+  expect pack(lifted_row(64, [0.009]), [[1.0]], 0.01).size
+    == pack(lifted_row(64, []), [], 0.01).size
+}
+
+test "movements that are negligible alone are kept if they add up" {
+  face = lifted_row(5, List.filled(100, F32(0.009)))
+  weights = List.filled(100, F32(1))
+  expect worst_error(pack(face, [weights], 0.01), face, weights) <= 0.01
+}
+
+test "a tiny movement is kept if a large weight magnifies it" {
+  face = lifted_row(5, [0.001])
+  expect worst_error(pack(face, [[-500.0]], 0.01), face, [-500.0]) <= 0.01
+}
+
+test "an expression that no combination uses can be played alone" {
+  face = lifted_row(5, [1.0, 0.7])
+  expect worst_error(pack(face, [[1.0, 0.0]], 0.01), face, [0.0, 1.0]) <= 0.01
+}
+
+test "a pin may absorb a movement up to the tolerance, but no more" {
+  face = Face { ..lifted_row(5, [0.25]), pinned: [3] }
+  expect keeps_pins_still(pack(face, [[1.0]], 0.25), face, [1.0])
+  expect pack(face, [[1.0], [2.0]], 0.25) fails :pinned_vertex_moves(Miss {
+    combination: 1,
+    vertex: 3,
+    ..,
+  })
+}
+
+test "the pins overrule the expressions if the caller says so" {
+  var face = Face { ..lifted_row(2, [4.0]), pinned: [1] }
+  face.clear_pinned_movements()
+  expect face.expressions == [[[0.0, 4.0, 0.0], [0.0, 0.0, 0.0]]]
+  bytes = pack(face, [[1.0]], 0.01)
+  expect keeps_pins_still(bytes, face, [each(F32(1), F32.max_value(), F32.infinity(), F32.nan())])
+}
+
+test "a tolerance of zero is met where the floats are exact, and refused where they aren't" {
+  face = lifted_row(3, [0.1, 1000.0])
+  expect worst_error(pack(face, [[0.5, 0.0]], 0.0), face, [0.5, 0.0]) == 0.0
+  expect pack(face, [[0.5, 0.0], [1.0, 1.0]], 0.0) fails :tolerance_missed(Miss {
+    combination: 1,
+    ..,
+  })
+}
+
+test "a blend that overflows is refused" {
+  face = lifted_row(1, [3e38, -3e38])
+  expect pack(face, [[2.0, each(0.0, 2.0)]], 1.0) fails :tolerance_missed(_)
+}
+
+test "input that makes no sense is refused" {
+  var face = Face { ..lifted_row(1, [1.0]), pinned: [1] }
+  expect pack(face, [], 0.1) fails :bad_pin(1)
+  expect face.clear_pinned_movements() fails :bad_pin(1)
+}
+
+test "a block holds 65,536 expressions, and no more" {
+  set_time_limit(120s)
+  last_only = List.filled(65_535, F32(0)) + [1.0]
+  face = lifted_row(1, last_only)
+  expect worst_error(pack(face, [last_only], 0.01), face, last_only) <= 0.01
+  expect pack(lifted_row(1, last_only + [0.0]), [], 0.01) fails :too_many_expressions
+}
