@@ -5,11 +5,13 @@ pub module
 import ./format/block
 import ./format/writer
 import ./mesh/face as input
+import ./mesh/symmetry
 import ./mesh/vector
 import ./packer/audit
 import ./packer/plan
 
 pub type Vector = vector.Vector
+pub type Axis = vector.Axis
 pub type Face = input.Face
 pub type Combination = input.Combination
 pub type Miss = input.Miss
@@ -31,4 +33,10 @@ pub fn pack(face: Face, combinations: [Combination], tolerance: F64) -> List<u8>
   }
 
   bytes
+}
+
+// Returns each vertex's counterpart on the other side of a symmetric mesh, for `Face.twins`.
+pub fn find_twins(positions: [Vector], mirror_axis: Axis = :x) -> List<Int> fails PackError {
+  input.validate_positions(positions)
+  symmetry.find_twins(positions, mirror_axis)
 }

@@ -1,6 +1,6 @@
 // What the packer is given, and the reasons for which it may refuse.
 
-import ./vector { Vector }
+import ./vector { Axis, Vector }
 
 pub data Face {
   // Each vertex's position at rest.
@@ -9,6 +9,12 @@ pub data Face {
   expressions: List<List<Vector>>,
   // The vertices that must never move, in any order.
   pinned: List<Int> = [],
+  // The axis that runs from ear to ear.
+  mirror_axis: Axis = :x,
+  // Each vertex's counterpart on the other side, or itself if it has none. By default they're found
+  // from `neutral`. For a lopsided face, call `find_twins` on the symmetric mesh that it was
+  // sculpted from.
+  twins: List<Int>? = none,
 }
 
 // Takes the pinned vertices out of every expression, for a face whose pins should overrule them.
@@ -31,6 +37,7 @@ pub type PackError =
   | bad_expression(Int)
   | bad_combination(Int)
   | bad_pin(Int)
+  | bad_twins
   | too_many_expressions
   | too_large
   | pinned_vertex_moves(Miss)
@@ -44,6 +51,7 @@ pub PackError is Shown {
       :bad_expression(index) => "expression {index} needs one finite movement for each vertex"
       :bad_combination(index) => "combination {index} needs one finite weight for each expression"
       :bad_pin(vertex) => "vertex {vertex} is pinned, but the face has no such vertex"
+      :bad_twins => "each vertex needs one twin, and has to be that twin's twin"
       :too_many_expressions => "a block can hold at most 65,536 expressions"
       :too_large => "a block has to be smaller than 4 GiB"
       :pinned_vertex_moves(Miss { combination, vertex, distance }) =>
@@ -63,11 +71,14 @@ pub fn validate(face: Face, combinations: [Combination], tolerance: F64) fails P
   }
 }
 
-fn validate_face(face: Face) fails PackError {
-  for vertex, position in face.neutral {
+pub fn validate_positions(positions: [Vector]) fails PackError {
+  for vertex, position in positions {
     if not vector.is_finite(position) { fail :bad_position(vertex) }
   }
+}
 
+fn validate_face(face: Face) fails PackError {
+  validate_positions(face.neutral)
   for index, movements in face.expressions {
     if movements.size != face.neutral.size or not movements.all(vector.is_finite) {
       fail :bad_expression(index)
@@ -76,5 +87,12 @@ fn validate_face(face: Face) fails PackError {
 
   for vertex in face.pinned {
     if not (0 <= vertex < face.neutral.size) { fail :bad_pin(vertex) }
+  }
+
+  if face.twins is some(twins) {
+    if twins.size != face.neutral.size { fail :bad_twins }
+    for vertex, twin in twins {
+      if twins.get(twin) != vertex { fail :bad_twins }
+    }
   }
 }

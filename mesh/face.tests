@@ -29,3 +29,9 @@ test "a pin has to name a vertex" {
   expect validate(Face { ..sound, pinned: [0, 2] }, [], 0.1) fails :bad_pin(2)
   expect validate(Face { ..sound, pinned: [-1] }, [], 0.1) fails :bad_pin(-1)
 }
+
+test "twins have to pair the vertices up" {
+  validate(Face { ..sound, twins: each([0, 1], [1, 0]) }, [], 0.1)
+  wrong: List<List<Int>> = [[0], [0, 1, 2], [1, 1], [0, 2], [-1, 1]]
+  expect validate(Face { ..sound, twins: each(wrong) }, [], 0.1) fails :bad_twins
+}

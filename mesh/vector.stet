@@ -7,6 +7,12 @@ pub const zero: Vector = [0.0, 0.0, 0.0]
 
 pub fn is_finite(vector: Vector) -> Bool { vector.all(part => part.is_finite()) }
 
+pub fn mirrored(vector: Vector, axis: Axis) -> Vector {
+  var image = vector
+  image[Int(axis)] = -vector[Int(axis)]
+  image
+}
+
 // Lengths are F64s, in which the square of an F32 can neither overflow nor vanish.
 pub fn squared_distance(a: Vector, b: Vector) -> F64 {
   x = F64(a[0]) - F64(b[0])

@@ -4,7 +4,8 @@ import ../format/patch { Movements, Patch }
 import ../mesh/vector
 
 // The search for a step starts at twice the allowance, since rounding along just one axis may then
-// use it all, and each try is a little finer. A step of 1.15 times the allowance always fits.
+// use it all, and each try is a little finer. A step of 1.15 times the allowance fits one
+// target, and the finer tries are for a patch that has to serve two.
 const step_ratio = 0.93
 const max_tries = 32
 
@@ -23,6 +24,30 @@ fn Target.accepts(self, movements: Movements) -> Bool {
 pub fn fit(target: Target) -> Patch {
   coarsest(target.movements, target.allowance, movements => target.accepts(movements))
     else :exact(target.movements)
+}
+
+// Returns one patch that serves both targets, if it can find one.
+pub fn fit_both(a: Target, b: Target) -> Patch? {
+  if a.movements == b.movements {
+    return fit(if a.allowance < b.allowance { a } else { b })
+  }
+
+  total = a.allowance + b.allowance
+  if total == 0.0 { return none }
+
+  // The compromise uses up the same fraction of each allowance.
+  var between = a.movements
+  for slot, movement in b.movements {
+    for axis in 0..3 {
+      between[slot][axis] += (movement[axis] - a.movements[slot][axis]) * F32(a.allowance / total)
+    }
+  }
+
+  coarsest(
+    between,
+    min(a.allowance, b.allowance),
+    movements => a.accepts(movements) and b.accepts(movements),
+  )
 }
 
 fn coarsest(movements: Movements, allowance: F64, accepts: fn(Movements) -> Bool) -> Patch? {

@@ -23,3 +23,16 @@ test "a patch is within its allowance" (reach: i16, thousandths: u16) {
     expect vector.squared_distance(movement, target.movements[slot]).sqrt() <= target.allowance
   }
 }
+
+test "one patch serves two targets only if their allowances cover the gap" {
+  strict = ramp(1.0, 0.01)
+  loose = ramp(1.02, 0.04)
+  shared_movements = (try fit_both(strict, loose)).movements()
+  expect strict.accepts(shared_movements) and loose.accepts(shared_movements)
+  expect fit_both(strict, ramp(1.02, 0.02)) is none
+}
+
+test "equal targets are served at the stricter allowance" {
+  expect fit_both(ramp(1.0, 0.3), ramp(1.0, 0.0)) == :exact(ramp(1.0, 0.0).movements)
+  expect fit_both(ramp(1.0, 0.01), ramp(1.0, 0.3)) == fit(ramp(1.0, 0.01))
+}

@@ -7,6 +7,7 @@ import ../mesh/face as input { Combination, Face }
 import ../mesh/vector { Vector }
 import ./budget as budgets { Budget, Demand }
 import ./fitting { Target }
+import ./mirroring
 import ./tiling
 
 // The input has to have passed `validate`.
@@ -14,23 +15,69 @@ pub fn contents_of(face: Face, combinations: [Combination], tolerance: F64) -> C
   require face.expressions.size <= block.max_expressions
 
   budget = Budget(face.expressions.size, combinations, tolerance)
-  var contents = Contents { neutral: face.neutral, expression_count: face.expressions.size }
-
-  // A pinned vertex is in no tile, so no patch can reach it.
-  pinned = Set.of(face.pinned)
-  free =
-    List.filled_by(face.neutral.size, vertex => vertex).filter(vertex => not pinned.has(vertex))
-  for vertices in tiling.into_tiles(free, face.neutral) {
-    var references = List<Reference>()
-    for target in targets_of(vertices, face, budget) {
-      references.push(Reference { expression: target.expression, patch: contents.patches.size })
-      contents.patches.push(fitting.fit(target))
-    }
-
-    if not references.is_empty() { contents.tiles.push(Tile { vertices, references }) }
+  var contents = Contents {
+    neutral: face.neutral,
+    expression_count: face.expressions.size,
+    mirror_axis: face.mirror_axis,
   }
 
+  for group in tiling.groups_of(face) {
+    match group {
+      :pair(left, right) => add_pair(edit contents, left, right, face, budget)
+      :single(vertices) => add_single(edit contents, vertices, face, budget)
+    }
+  }
+
+  contents.tiles.retain(tile => not tile.references.is_empty())
   contents
+}
+
+fn add_pair(edit contents: Contents, left: [Int], right: [Int], face: Face, budget: Budget) {
+  var left_references = List<Reference>(), right_references = List<Reference>()
+  var waiting = targets_of(right, face, budget)
+  for target in targets_of(left, face, budget) {
+    (own, mirrored) = add_patch(edit contents, target, edit waiting)
+    left_references.push(own)
+    if mirrored is some(reference) { right_references.push(reference) }
+  }
+
+  for target in waiting {
+    right_references.push(Reference { expression: target.expression, patch: contents.patches.size })
+    contents.patches.push(fitting.fit(target))
+  }
+
+  contents.tiles.push(Tile { vertices: left, references: left_references })
+  contents.tiles.push(Tile { vertices: right, references: right_references })
+}
+
+fn add_single(edit contents: Contents, vertices: [Int], face: Face, budget: Budget) {
+  var references = List<Reference>(), waiting = targets_of(vertices, face, budget)
+  while waiting.pop() is some(target) {
+    (own, mirrored) = add_patch(edit contents, target, edit waiting)
+    references.push(own)
+    if mirrored is some(reference) { references.push(reference) }
+  }
+
+  contents.tiles.push(Tile { vertices, references })
+}
+
+// Stores a patch for a target, and returns the reference to it. If its mirror image can serve one
+// of the targets that are waiting in the twin tile, that one is removed and gets a reference too.
+fn add_patch(
+  edit contents: Contents,
+  target: Target,
+  edit waiting: List<Target>,
+) -> (Reference, Reference?) {
+  index = contents.patches.size
+  own = Reference { expression: target.expression, patch: index }
+  if mirroring.find_partner(target, waiting, contents.mirror_axis) is some(partner) {
+    contents.patches.push(partner.patch)
+    expression = waiting.swap_remove(partner.index).expression
+    return (own, Reference { expression, patch: index, is_mirrored: true })
+  }
+
+  contents.patches.push(fitting.fit(target))
+  (own, none)
 }
 
 // Returns a target for each expression whose effect on a tile is too large to drop.

@@ -16,3 +16,9 @@ test "neighbors share a tile, even if the mesh lists them far apart" {
     expect tile.all(vertex => positions[vertex] == positions[tile[0]])
   }
 }
+
+test "a pair has one side in each tile, and a pinned vertex leaves its twin single" {
+  across: [F32; 7] = [-1.0, 1.0, 2.0, -2.0, 0.0, 3.0, -3.0]
+  face = Face { neutral: across.map(x => [x, 0.0, 0.0]), expressions: [], pinned: [5] }
+  expect groups_of(face) == [:pair([0, 3], [1, 2]), :single([4, 6])]
+}

@@ -1,0 +1,77 @@
+import facepack { Axis, Face, Vector, pack }
+import random
+import ./model { worst_error }
+
+const side = 64
+const tolerance = 0.01
+
+// Returns random vectors for one side of a face, and their mirror images for the other.
+fn two_sides(axis: Axis, seed: Int) -> (List<Vector>, List<Vector>) {
+  var rng = random.new(seed)
+  left: List<Vector> =
+    List.filled_by(side, _ => [F32(rng.float()), F32(rng.float()), F32(rng.float())])
+  var right = copy left
+  for edit image in right { image[Int(axis)] *= -1.0 }
+  (left, right)
+}
+
+// A symmetric face with a left wink and a right wink.
+fn winking(axis: Axis) -> Face {
+  (left, right) = two_sides(axis, 1)
+  (left_wink, right_wink) = two_sides(axis, 2)
+  still: List<Vector> = List.filled(side, [0.0; 3])
+  Face {
+    neutral: left + right,
+    expressions: [left_wink + still, still + right_wink],
+    mirror_axis: axis,
+  }
+}
+
+fn checked_size(face: Face) -> Int {
+  bytes = pack(face, [[1.0, 1.0]], tolerance)
+  for weights in [[F32(1), 0.0], [0.0, 1.0], [1.0, 1.0]] {
+    expect worst_error(bytes, face, weights) <= tolerance
+  }
+
+  bytes.size
+}
+
+// Returns how many patches mirroring saved. Each is about 90 bytes.
+fn patches_saved(face: Face) -> Int {
+  unpaired = Face { ..face, twins: List.filled_by(2 * side, vertex => vertex) }
+  (checked_size(unpaired) - checked_size(face) + 45) / 90
+}
+
+test "a left and a right expression share their patches" {
+  expect patches_saved(winking(each(Axis.all))) == 2
+}
+
+test "the two halves of a symmetric expression share their patches" {
+  (left, right) = two_sides(:x, 3)
+  var face = winking(:x)
+  face.expressions = [left + right, List.filled(2 * side, [0.0; 3])]
+  expect patches_saved(face) == 2
+}
+
+test "a pair that differs by less than the tolerance is still shared" {
+  var face = winking(:x)
+  for edit movement in face.expressions[1][side..] { movement[1] += 0.003 }
+  expect patches_saved(face) == 2
+}
+
+test "a dimple on one side is kept, and the rest of the pair is shared" {
+  var face = winking(:x)
+  face.expressions[1][side + 5][2] += 0.05
+  expect patches_saved(face) == 1
+}
+
+test "a lopsided face can use its template's twins" {
+  var face = winking(:x)
+  face.twins = facepack.find_twins(face.neutral)
+  for edit position in face.neutral[side..] { position[1] += 3.0 }
+  expect patches_saved(face) == 2
+}
+
+test "a template has to be finite" {
+  expect facepack.find_twins([[0.0, F32.nan(), 0.0]]) fails :bad_position(0)
+}
