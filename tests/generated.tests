@@ -1,0 +1,127 @@
+// The three promises, on random faces of every scale.
+
+import facepack { Axis, Combination, Face, Vector, pack }
+import random { Rng }
+import ./model { gives_neutral_back, keeps_pins_still, worst_error }
+
+fn any_vector(scale: F64, edit rng: Rng) -> Vector {
+  [F32(scale * rng.normal()), F32(scale * rng.normal()), F32(scale * rng.normal())]
+}
+
+// Any size between two powers of ten, with each power as likely as the next.
+fn any_scale(low: F64, high: F64, edit rng: Rng) -> F64 {
+  F64(10).pow(low + (high - low) * rng.float())
+}
+
+// Reflects what's at each vertex's twin, and adds some noise.
+fn rough_mirror(
+  vectors: [Vector],
+  twins: [Int],
+  axis: Axis,
+  noise: F64,
+  edit rng: Rng,
+) -> List<Vector> {
+  twins.map(twin => {
+    var image = vectors[twin]
+    image[Int(axis)] *= -1.0
+    for edit part in image { part += F32(noise * rng.normal()) }
+    image
+  })
+}
+
+// Movements range from negligible to thousands of tolerances, and mirror pairs from exact to loose.
+fn any_face(tolerance: F64, edit rng: Rng) -> Face {
+  mirror_axis = Axis.all[rng.below(3)]
+  var neutral = List<Vector>(), twins = List<Int>()
+  for pair in 0..rng.below(40) {
+    var position = any_vector(1000.0 * tolerance, edit rng)
+    neutral.push(position)
+    position[Int(mirror_axis)] *= -1.0
+    neutral.push(position)
+    twins.extend([2 * pair + 1, 2 * pair])
+  }
+
+  for _ in 0..rng.below(6) {
+    var position = any_vector(1000.0 * tolerance, edit rng)
+    position[Int(mirror_axis)] = -0.0
+    twins.push(neutral.size)
+    neutral.push(position)
+  }
+
+  var expressions = List<List<Vector>>()
+  for _ in 0..rng.below(5) {
+    scale = tolerance * any_scale(-2.0, 3.0, edit rng)
+    density = rng.float()
+    movements =
+      neutral.map(_ => any_vector(if rng.chance(density) { scale } else { 0.0 }, edit rng))
+    noise = if rng.chance(0.3) { 0.0 } else { tolerance * any_scale(-3.0, 0.0, edit rng) }
+    expressions.push(rough_mirror(movements, twins, mirror_axis, noise, edit rng))
+    expressions.push(movements)
+  }
+
+  rng.shuffle(edit expressions)
+  pinned = twins.filter_map(vertex => if rng.chance(0.1) { vertex } else { none })
+  var face = Face { neutral, expressions, pinned, mirror_axis }
+  face.clear_pinned_movements()
+  face
+}
+
+fn any_combination(face: Face, edit rng: Rng) -> Combination {
+  face.expressions.map(_ => F32([0.0, 1.0, rng.float(), 2.0 * rng.normal()][rng.below(4)]))
+}
+
+test "a sound face is packed, and keeps all three promises" (seed: Int) {
+  var rng = random.new(seed)
+  tolerance = any_scale(-20.0, 20.0, edit rng)
+  face = any_face(tolerance, edit rng)
+  combinations = List.filled_by(rng.below(5), _ => any_combination(face, edit rng))
+  bytes = pack(face, combinations, tolerance)
+
+  expect gives_neutral_back(bytes, face)
+  for weights in combinations { expect worst_error(bytes, face, weights) <= tolerance }
+  wild = face.expressions.map(_ => [F32(-7), 1e30, F32.infinity(), F32.nan()][rng.below(4)])
+  expect keeps_pins_still(bytes, face, wild)
+}
+
+test "the tolerance holds while weights fade, and between two combinations" (seed: Int) {
+  var rng = random.new(seed)
+  face = any_face(0.1, edit rng)
+  start = any_combination(face, edit rng)
+  end = any_combination(face, edit rng)
+  bytes = pack(face, [start, end], 0.1)
+
+  expect worst_error(bytes, face, start.map(weight => weight * F32(rng.float()))) <= 0.1
+  progress = F32(rng.float())
+  between =
+    List.filled_by(start.size, index => start[index] * (1.0 - progress) + end[index] * progress)
+  expect worst_error(bytes, face, between) <= 0.1
+}
+
+// How far off a blend of the unpacked movements is, if it's done in F32s.
+fn error_without_packing(face: Face, weights: [F32]) -> F64 {
+  var worst = 0.0
+  for vertex, rest in face.neutral {
+    var squared = 0.0
+    for axis in 0..3 {
+      var rounded = F32(0), exact = 0.0
+      for expression, weight in weights {
+        rounded += weight * face.expressions[expression][vertex][axis]
+        exact += F64(weight) * F64(face.expressions[expression][vertex][axis])
+      }
+
+      squared += (F64(rest[axis] + rounded) - F64(rest[axis]) - exact).powi(2)
+    }
+
+    worst = max(worst, squared.sqrt())
+  }
+
+  worst
+}
+
+test "a tolerance close to the rounding of floats is still met" (seed: Int) {
+  var rng = random.new(seed)
+  face = any_face(0.1, edit rng)
+  weights = any_combination(face, edit rng)
+  tolerance = error_without_packing(face, weights) * any_scale(0.001, 3.0, edit rng)
+  expect worst_error(pack(face, [weights], tolerance), face, weights) <= tolerance
+}
