@@ -18,6 +18,7 @@ pub type Miss = input.Miss
 pub type PackError = input.PackError
 pub type Block = block.Block
 pub type OpenError = block.OpenError
+pub type Storage = block.Storage
 
 // Packs a face for `Block.open`. In each of the combinations, `Block.blend` will put every vertex
 // within `tolerance` of its original blended position, as a straight-line distance.

@@ -14,7 +14,7 @@
 //
 // All numbers are little-endian.
 
-part blend
+part blend, storage
 
 import crc
 import ../mesh/vector { Axis, Vector }

@@ -1,4 +1,4 @@
-import facepack { Axis, Face, Vector, pack }
+import facepack { Axis, Block, Face, Storage, Vector, pack }
 import random
 import ./model { worst_error }
 
@@ -74,4 +74,26 @@ test "a lopsided face can use its template's twins" {
 
 test "a template has to be finite" {
   expect facepack.find_twins([[0.0, F32.nan(), 0.0]]) fails :bad_position(0)
+}
+
+test "the report tells apart a pair, and symmetric, one-sided and negligible expressions" {
+  (left, right) = two_sides(:x, 3)
+  var face = winking(:x)
+  face.expressions.push(left + right)
+  face.expressions.push(two_sides(:x, 4).0 + face.expressions[0][side..])
+  face.expressions.push(List.filled(2 * side, [0.0001; 3]))
+  bytes = pack(face, [List.filled(5, F32(1))], tolerance)
+  expect Block.open(bytes).storage() == [
+    Storage { patch_count: 2, shared_count: 2, mirror: 1 },
+    Storage { patch_count: 2, shared_count: 2, mirror: 0 },
+    Storage { patch_count: 4, shared_count: 4, mirror: 2 },
+    Storage { patch_count: 2, shared_count: 0, mirror: none },
+    Storage { patch_count: 0, shared_count: 0, mirror: none },
+  ]
+}
+
+test "a pair is recognized on the center line too" {
+  face = Face { neutral: [[0.0, 1.0, 2.0]], expressions: [[[3.0, 1.0, 0.0]], [[-3.0, 1.0, 0.0]]] }
+  bytes = pack(face, [[1.0, 0.0], [0.0, 1.0]], tolerance)
+  expect Block.open(bytes).storage().map(storage => storage.mirror) == [1, 0]
 }
