@@ -1,0 +1,48 @@
+// Invents faces for the demo and the benchmark, where a game would load them from its art. Lengths
+// are in millimeters. x runs from ear to ear, y is up, and z is forward.
+
+import facepack { Face, Vector }
+
+// Pulls the skin around a point, less and less out to its radius, and wrinkles it.
+pub data Muscle { x: F32, y: F32, radius: F32, pull: Vector }
+
+pub fn Muscle.opposite(self) -> Muscle {
+  Muscle { ..self, x: -@x, pull: [-@pull[0], @pull[1], @pull[2]] }
+}
+
+// Returns a mask of `side` by `side` vertices, which has no expressions yet. Its bottom row is
+// pinned, since that's where it joins the neck.
+pub fn blank_face(side: Size) -> Face {
+  require side >= 2
+
+  var neutral = List<Vector>()
+  for row in 0..side {
+    for column in 0..side {
+      around = 1.4 * F32(2 * column - (side - 1)) / F32(side - 1)
+      up = 1.1 * F32(2 * row - (side - 1)) / F32(side - 1)
+      neutral.push([
+        75.0 * around.sin() * up.cos(),
+        115.0 * up.sin(),
+        90.0 * around.cos() * up.cos(),
+      ])
+    }
+  }
+
+  Face { neutral, expressions: [], pinned: List.filled_by(side, column => column) }
+}
+
+pub fn expression(neutral: [Vector], muscles: [Muscle]) -> List<Vector> {
+  neutral.map(position => {
+    var movement: Vector = [0.0; 3]
+    for muscle in muscles {
+      across = (position[0] - muscle.x) / muscle.radius
+      up = (position[1] - muscle.y) / muscle.radius
+      closeness = 1.0 - across * across - up * up
+      if closeness <= 0.0 { continue }
+      for axis in 0..3 { movement[axis] += closeness * closeness * muscle.pull[axis] }
+      movement[2] += 0.08 * closeness * muscle.pull[1] * position[1].sin()
+    }
+
+    movement
+  })
+}
