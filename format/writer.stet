@@ -28,10 +28,11 @@ pub fn write(contents: Contents) -> List<u8>? {
     reference_count: try Count.of(contents.tiles.sum(tile => tile.references.size)),
   }
 
-  var offsets = List<Int>(), size: Int = layout.patches_at()
-  for stored in contents.patches {
-    offsets.push(size)
-    size += stored.size()
+  order = patch_order(contents)
+  var offsets = List.filled(order.size, 0), size: Int = layout.patches_at()
+  for index in order {
+    offsets[index] = size
+    size += contents.patches[index].size()
   }
 
   if size + block.padding_size + block.checksum_size > block.max_size { return none }
@@ -46,10 +47,23 @@ pub fn write(contents: Contents) -> List<u8>? {
   for tile in contents.tiles { put_slots(tile, edit bytes) }
   for tile in contents.tiles { put_mask(tile, layout.mask_words(), edit bytes) }
   for tile in contents.tiles { put_references(tile, offsets, edit bytes) }
-  for stored in contents.patches { stored.write(edit bytes) }
+  for index in order { contents.patches[index].write(edit bytes) }
   bytes.grow_by(block.padding_size, 0)
   bytes.put_le32(crc.crc32(0, bytes))
   bytes
+}
+
+// Keeps each expression's patches together, so that a blend reads a few runs of memory and not a
+// scattering of it.
+fn patch_order(contents: Contents) -> List<Int> {
+  var owners = List.filled(contents.patches.size, 0)
+  for tile in contents.tiles {
+    for reference in tile.references {
+      if not reference.is_mirrored { owners[reference.patch] = reference.expression }
+    }
+  }
+
+  List.filled_by(owners.size, index => index).sorted_by(index => owners[index])
 }
 
 fn put_slots(tile: Tile, edit bytes: List<u8>) {
