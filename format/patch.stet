@@ -5,7 +5,8 @@
 //   u16      the step, as the top half of an F32. It's never 0
 //   u16      the width in bits of the codes of x, y and z, from 0 to 16, in 5 bits each
 //   3 x i16  the bases of x, y and z
-//   codes    32 for x, then y, then z, lowest bit first
+//   codes    32 for x, then y, then z, lowest bit first. Codes wider than 8 bits are in two
+//            layers: the low 8 bits of all 32, and then the rest of each
 //
 // Where 16 bits aren't precise enough, the patch is exact: a u16 of 0, and then x, y and z as F32s
 // for each vertex. All numbers are little-endian.
@@ -14,6 +15,7 @@ import ../mesh/vector { Vector }
 
 pub const tile_size = 32
 pub const max_width = 16
+pub const layer_width = 8
 pub const header_size = 10
 pub const exact_size = 2 + 12 * tile_size
 
@@ -139,12 +141,20 @@ fn range_of(levels: Levels) -> Range {
 }
 
 fn put_codes(levels: Levels, range: Range, edit bytes: List<u8>) {
+  codes = levels.map(level => u16(Int(level) - range.base))
+  put_layer(codes.map(code => u8.wrap(code)), min(range.width, layer_width), edit bytes)
+  if range.width > layer_width {
+    put_layer(codes.map(code => u8(code >> layer_width)), range.width - layer_width, edit bytes)
+  }
+}
+
+fn put_layer(codes: [u8], width: Int, edit bytes: List<u8>) {
   var pending = u64(0), pending_bits = 0
 
   // 32 codes of any width fill a whole number of words, so nothing is left pending.
-  for level in levels {
-    pending |= u64(Int(level) - range.base) << pending_bits
-    pending_bits += range.width
+  for code in codes {
+    pending |= u64(code) << pending_bits
+    pending_bits += width
     if pending_bits >= 32 {
       bytes.put_le32(u32.wrap(pending))
       pending >>= 32

@@ -1,31 +1,33 @@
 // The inner loop of blending, which adds weighted patches to one tile's movements. Each loop over 8
 // lanes becomes vector instructions, and none of them branches on a patch's widths.
 
+import hint
 import ../mesh/vector { Vector }
-import ./patch { max_width, tile_size }
+import ./patch { layer_width, tile_size }
 
 const lanes = 8
 
 type Row = [F32; lanes]
 type Words = [u32; lanes]
+type Levels = [[i32; lanes]; 4]
 
-// Each axis has four rows: the even slots of the first 16, the odd ones, and the same for the rest.
+// Each axis has four rows, and each lane has four slots, one in each row.
 pub type Sums = [[Row; 4]; 3]
 
 pub const zero: Sums = [[[0.0; lanes]; 4]; 3]
 
-// Two neighboring codes fit in 32 bits, so a lane unpacks a pair. At a given width, these say which
-// word each lane's pair starts in, and at which bit.
-type PairStarts { words: Words, bits: Words }
+// Four neighboring codes of a layer fit in 32 bits, so a lane unpacks four. At a given width, these
+// say which word each lane's codes start in, and at which bit.
+type LaneStarts { words: Words, bits: Words }
 
-const pair_starts = all_pair_starts()
+const lane_starts = all_lane_starts()
 
-fn all_pair_starts() -> [PairStarts; max_width + 1] {
-  var starts = [PairStarts { words: [0; lanes], bits: [0; lanes] }; max_width + 1]
-  for width in 0..=max_width {
+fn all_lane_starts() -> [LaneStarts; layer_width + 1] {
+  var starts = [LaneStarts { words: [0; lanes], bits: [0; lanes] }; layer_width + 1]
+  for width in 0..=layer_width {
     for lane in 0..lanes {
-      starts[width].words[lane] = u32(2 * width * lane / 32)
-      starts[width].bits[lane] = u32(2 * width * lane % 32)
+      starts[width].words[lane] = u32(4 * width * lane / 32)
+      starts[width].bits[lane] = u32(4 * width * lane % 32)
     }
   }
 
@@ -35,8 +37,8 @@ fn all_pair_starts() -> [PairStarts; max_width + 1] {
 pub inline fn movement(sums: Sums, slot: Int) -> Vector {
   require 0 <= slot < tile_size
 
-  row = slot / 16 * 2 + slot % 2
-  lane = slot % 16 / 2
+  row = slot % 4
+  lane = slot / 4
   [sums[0][row][lane], sums[1][row][lane], sums[2][row][lane]]
 }
 
@@ -49,45 +51,52 @@ pub inline fn add_patch(edit sums: Sums, bytes: [u8], at: Size, weights: Vector)
     return
   }
 
-  header = bytes[at..at + patch.header_size]
+  widths_and_bases = bytes.load_le64(at + 2)
   var codes_at = at + patch.header_size
   for axis in 0..3 {
-    width = patch.width_of(header.load_le16(2), axis)
-    base = i32(i16.wrap(header.load_le16(4 + 2 * axis)))
-    scale = patch.step_of(step_code) * weights[axis]
-    mask = (u32(1) << width) - 1
-    for half in 0..2 {
-      pairs = load_pairs(bytes[codes_at..codes_at + 36], width)
-      for lane in 0..lanes {
-        sums[axis][2 * half][lane] += F32(i32.wrap(pairs[lane] & mask) +% base) * scale
-      }
-
-      for lane in 0..lanes {
-        sums[axis][2 * half + 1][lane] += F32(i32.wrap((pairs[lane] >> width) & mask) +% base)
-          * scale
-      }
-
-      codes_at += 2 * width
+    width = patch.width_of(u16.wrap(widths_and_bases), axis)
+    base = i32.wrap(widths_and_bases >> (16 * axis)) >> 16
+    var levels: Levels = [[base; lanes]; 4]
+    add_layer(edit levels, bytes, codes_at, min(width, layer_width), 0)
+    if width > layer_width {
+      hint.cold_path()
+      high_at = codes_at + patch.codes_size(layer_width)
+      add_layer(edit levels, bytes, high_at, width - layer_width, layer_width)
     }
+
+    scale = patch.step_of(step_code) * weights[axis]
+    for row in 0..4 {
+      for lane in 0..lanes { sums[axis][row][lane] += F32(levels[row][lane]) * scale }
+    }
+
+    codes_at += patch.codes_size(width)
   }
 }
 
-// Returns 16 codes, two in the low bits of each lane. The bits above them are junk.
-inline fn load_pairs(codes: [u8], width: Int) -> Words {
-  require codes.size == 36, 0 <= width <= max_width
+// Adds the 32 codes at an offset, each shifted left by `place`.
+inline fn add_layer(edit levels: Levels, bytes: [u8], at: Int, width: Int, place: Int) {
+  require 0 <= width <= layer_width, 0 <= place <= layer_width
 
-  var words = [u32(0); lanes], next_words = [u32(0); lanes], pairs = [u32(0); lanes]
-  for lane in 0..lanes { words[lane] = codes.load_le32(4 * lane) }
-  for lane in 0..lanes { next_words[lane] = codes.load_le32(4 * lane + 4) }
+  window = bytes[at..at + 36]
+  var words = [u32(0); lanes], next_words = [u32(0); lanes], codes = [u32(0); lanes]
+  for lane in 0..lanes { words[lane] = window.load_le32(4 * lane) }
+  for lane in 0..lanes { next_words[lane] = window.load_le32(4 * lane + 4) }
   for lane in 0..lanes {
-    word = Int(pair_starts[width].words[lane] & 7)
-    bit = Int(pair_starts[width].bits[lane] & 31)
+    word = Int(lane_starts[width].words[lane] & 7)
+    bit = Int(lane_starts[width].bits[lane] & 31)
 
     // The left shift is in two parts, since it may be by all 32 bits.
-    pairs[lane] = (words[word] >> bit) | ((next_words[word] <<% 1) <<% (31 - bit))
+    codes[lane] = (words[word] >> bit) | ((next_words[word] <<% 1) <<% (31 - bit))
   }
 
-  pairs
+  // A base and a code have 16 bits each, so the sum never wraps. Saying `+%` spares it a guard.
+  mask = (u32(1) << width) - 1
+  for row in 0..4 {
+    for lane in 0..lanes {
+      levels[row][lane] = levels[row][lane] +% i32.wrap((codes[lane] & mask) <<% place)
+      codes[lane] >>= width
+    }
+  }
 }
 
 inline fn add_exact(edit sums: Sums, exact: [u8], weights: Vector) {
@@ -97,7 +106,7 @@ inline fn add_exact(edit sums: Sums, exact: [u8], weights: Vector) {
     for row in 0..4 {
       var parts = [F32(0); lanes]
       for lane in 0..lanes {
-        slot = row / 2 * 16 + 2 * lane + row % 2
+        slot = 4 * lane + row
         parts[lane] = F32.from_bits(exact.load_le32(2 + 12 * slot + 4 * axis))
       }
 
