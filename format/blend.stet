@@ -8,6 +8,15 @@ part of block
 pub fn Block.blend(self, weights: [F32], edit positions: [Vector]) {
   require weights.size == @expression_count(), positions.size == @vertex_count()
 
+  // Zero weights give the neutral face, and no weights can move a vertex that's in no tile.
+  claim if weights.all(weight => weight == 0.0) {
+    every vertex in 0..positions.size { identical(positions[vertex], @neutral(vertex)) }
+  }
+
+  claim every vertex in 0..positions.size {
+    if @is_in_no_tile(vertex) { identical(positions[vertex], @neutral(vertex)) }
+  }
+
   claim never allocates
 
   copy_neutral(@bytes[header_size..@layout.slots_at()], edit positions)
@@ -19,6 +28,15 @@ pub fn Block.blend(self, weights: [F32], edit positions: [Vector]) {
 pub fn Block.blended(self, weights: [F32]) -> List<Vector> {
   require weights.size == @expression_count()
 
+  claim result.size == @vertex_count()
+  claim if weights.all(weight => weight == 0.0) {
+    every vertex in 0..result.size { identical(result[vertex], @neutral(vertex)) }
+  }
+
+  claim every vertex in 0..result.size {
+    if @is_in_no_tile(vertex) { identical(result[vertex], @neutral(vertex)) }
+  }
+
   var positions = List.filled(@layout.vertex_count, vector.zero)
   @blend(weights, edit positions)
   positions
@@ -27,10 +45,18 @@ pub fn Block.blended(self, weights: [F32]) -> List<Vector> {
 simd fn copy_neutral(neutral: [u8], edit positions: [Vector]) {
   require neutral.size == 12 * positions.size
 
+  claim every vertex in 0..positions.size {
+    identical(positions[vertex], patch.load_vector(neutral, 12 * vertex))
+  }
+
   for vertex in 0..positions.size { positions[vertex] = patch.load_vector(neutral, 12 * vertex) }
 }
 
 simd fn Block.add_movements(self, weights: [F32], edit positions: [Vector]) {
+  claim every vertex in 0..positions.size {
+    if @is_in_no_tile(vertex) { identical(positions[vertex], (old positions)[vertex]) }
+  }
+
   var playing = [u64(0); max_expressions / 64]
   for expression, weight in weights {
     if weight != 0.0 { playing[expression / 64] |= u64(1) << (expression % 64) }
@@ -68,6 +94,12 @@ simd fn Block.add_movements(self, weights: [F32], edit positions: [Vector]) {
 }
 
 inline fn Block.move_tile(self, tile: Count, tile_sums: sums.Sums, edit positions: [Vector]) {
+  require tile < @layout.tile_count
+
+  claim every vertex in 0..positions.size {
+    if @is_in_no_tile(vertex) { identical(positions[vertex], (old positions)[vertex]) }
+  }
+
   slots = @bytes[@layout.slots_at() + 4 * tile_size * tile..][..4 * tile_size]
   for slot in 0..tile_size {
     vertex = slots.load_le32(4 * slot)

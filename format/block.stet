@@ -52,6 +52,7 @@ pub fn Layout.patches_at(self) -> Size { @references_at() + 4 * @reference_count
 
 // A packed face that's ready to blend. It borrows its bytes, and nothing is unpacked.
 pub type Block { bytes: [u8], layout: Layout, mirror_axis: Axis }
+  claim @layout.patches_at() <= @bytes.size
 
 pub type OpenError = not_a_block | bad_checksum | malformed
 
@@ -96,6 +97,19 @@ pub fn Block.neutral(self, vertex: Int) -> Vector {
   require 0 <= vertex < @vertex_count()
 
   patch.load_vector(@bytes, header_size + 12 * vertex)
+}
+
+pub fn Block.slot_count(self) -> Int { tile_size * @layout.tile_count }
+
+// Slots are numbered through all the tiles.
+pub fn Block.vertex_in(self, slot: Int) -> u32 {
+  require 0 <= slot < @slot_count()
+
+  @bytes.load_le32(@layout.slots_at() + 4 * slot)
+}
+
+pub spec fn Block.is_in_no_tile(self, vertex: Int) -> Bool {
+  every slot in 0..@slot_count() { @vertex_in(slot) != vertex }
 }
 
 fn slots_are_sound(contents: [u8], layout: Layout) -> Bool {
