@@ -67,6 +67,8 @@ pub OpenError is Shown {
 }
 
 pub fn Block.open(bytes: [u8]) -> Block fails OpenError {
+  claim never panics
+
   if not bytes.starts_with(magic) { fail :not_a_block }
   if bytes.size < header_size + padding_size + checksum_size { fail :bad_checksum }
   checksum_at = bytes.size - checksum_size

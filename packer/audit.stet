@@ -1,10 +1,46 @@
-// Plays every combination through the routine that the game will use, and compares the result with
-// the original movements. So the tolerance doesn't depend on the packer's reasoning being right.
+// Compares a finished block with the original face, so that the package's promises don't depend on
+// the packer's reasoning being right.
 
 import parallel
 import ../format/block { Block }
 import ../mesh/face { Combination, Face, Miss }
+import ../mesh/vector { Vector }
 
+// Whether a block has a face's own neutral positions, and none of its pinned vertices in a tile.
+pub spec fn is_faithful(packed: Block, original: Face) -> Bool {
+  packed.vertex_count() == original.neutral.size
+    and packed.expression_count() == original.expressions.size
+    and (every vertex in 0..original.neutral.size {
+      is_same(packed.neutral(vertex), original.neutral[vertex])
+    })
+    and (every vertex in original.pinned {
+      0 <= vertex < original.neutral.size and packed.is_in_no_tile(vertex)
+    })
+}
+
+pub fn check_faithful(packed: Block, original: Face) -> Bool {
+  claim if result { is_faithful(packed, original) }
+
+  if packed.vertex_count() != original.neutral.size { return false }
+  if packed.expression_count() != original.expressions.size { return false }
+  for vertex in 0..original.neutral.size {
+    if not is_same(packed.neutral(vertex), original.neutral[vertex]) { return false }
+  }
+
+  pinned = Set.of(original.pinned)
+  for slot in 0..packed.slot_count() {
+    if pinned.has(packed.vertex_in(slot)) { return false }
+  }
+
+  original.pinned.all(vertex => 0 <= vertex < original.neutral.size)
+}
+
+// Unlike ==, this tells 0 from -0.
+fn is_same(a: Vector, b: Vector) -> Bool {
+  a[0].bits() == b[0].bits() and a[1].bits() == b[1].bits() and a[2].bits() == b[2].bits()
+}
+
+// Plays every combination through the routine that the game will use.
 pub fn first_miss(
   packed: Block,
   original: Face,
@@ -46,7 +82,7 @@ fn errors(packed: Block, original: Face, weights: [F32]) -> List<F64> {
   })
 }
 
-simd fn add_weighted(edit travels: [[F64; 3]], movements: [[F32; 3]], weight: F64) {
+simd fn add_weighted(edit travels: [[F64; 3]], movements: [Vector], weight: F64) {
   require travels.size == movements.size
 
   for vertex in 0..travels.size {

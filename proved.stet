@@ -1,0 +1,32 @@
+// Two of the spec's promises, from the face that's packed to the positions that the game gets.
+// This file is only here for its proofs.
+
+import ./facepack { Block, Combination, Face, Vector, pack }
+
+spec fn has_same_bits(a: Vector, b: Vector) -> Bool {
+  every axis in 0..3 { a[axis].bits() == b[axis].bits() }
+}
+
+pub fn pack_and_blend(
+  face: Face,
+  combinations: [Combination],
+  tolerance: F64,
+  weights: [F32],
+) -> List<Vector> {
+  require weights.size == face.expressions.size
+
+  claim if succeeds { result.size == face.neutral.size }
+
+  // With all weights at zero, the neutral face comes back exactly.
+  claim if succeeds and weights.all(weight => weight == 0.0) {
+    every vertex in 0..result.size { has_same_bits(result[vertex], face.neutral[vertex]) }
+  }
+
+  // Pinned vertices never move under any blend.
+  claim if succeeds {
+    every vertex in face.pinned { has_same_bits(result[vertex], face.neutral[vertex]) }
+  }
+
+  bytes = pack(face, combinations, tolerance)
+  Block.open(bytes).blended(weights)
+}
