@@ -135,3 +135,13 @@ test "a forged block that opens can be blended" {
 
   expect opened_count > 100
 }
+
+test "a forged block with wide and exact patches can be blended, if it opens" (seed: Int) {
+  var rng = random.new(seed)
+  var bytes = try writer.write(random_contents(70, edit rng))
+  for _ in 0..=rng.below(3) { bytes[rng.below(bytes.size)] ^= u8(1) << rng.below(8) }
+  reseal(edit bytes)
+  opened = Block.open(bytes) catch _ { return }
+  positions = opened.blended(List.filled(opened.expression_count(), F32(1)))
+  expect positions.size == opened.vertex_count()
+}
