@@ -1,9 +1,13 @@
 import random
+import ../mesh/vector { Vector }
 
-// Returns the allowances, in hundredths, of expressions with these reaches at a tolerance of 1.
+fn demand_of(expression: Int, movement: Vector) -> Demand {
+  Demand { expression, movements: [movement; tile_size], reach: vector.longest([movement]) }
+}
+
+// Returns the allowances, in hundredths, of expressions that move this far, at a tolerance of 1.
 fn shares(reaches: [F64], combinations: [Combination], extent: F64 = 0.0) -> List<F64> {
-  demands =
-    List.filled_by(reaches.size, index => Demand { expression: index, reach: reaches[index] })
+  demands = List.filled_by(reaches.size, index => demand_of(index, [F32(reaches[index]), 0.0, 0.0]))
   Budget(reaches.size, combinations, 1.0).allowances(demands, extent).map(x => (100.0 * x).round())
 }
 
@@ -30,20 +34,48 @@ test "nothing is allowed where rounding could use up the tolerance" {
   expect shares([1e8], [[1.0]]) == [0.0]
 }
 
-test "no combination is overspent" (seed: Int) {
+test "faint movements are dropped together if they pull different ways" {
+  all_on = [List.filled(4, F32(1))]
+  expect shares([0.4, 0.4, -0.4, -0.4], all_on) == [40.0, 40.0, 40.0, 40.0]
+
+  // These nearly cancel too, but wouldn't if the last one faded.
+  expect shares([0.4, 0.4, 0.4, -0.4], all_on) == [25.0, 25.0, 25.0, 25.0]
+  expect shares([0.4, 0.4, -0.4, -0.4], [[1.0, 1.0, -1.0, 1.0]]) == [25.0, 25.0, 25.0, 25.0]
+}
+
+test "no combination is overspent, whichever of its weights have faded" (seed: Int) {
   var rng = random.new(seed)
   count = 1 + rng.below(12)
   combinations = List.filled_by(rng.below(10), _ => {
     List.filled_by(count, _ => F32(if rng.chance(0.5) { 2.0 * rng.normal() } else { 0.0 }))
   })
 
-  demands =
-    List.filled_by(count, expression => Demand { expression, reach: (3.0 * rng.normal()).exp() })
+  demands = List.filled_by(count, expression => {
+    scale = if rng.chance(0.7) { 0.05 } else { (3.0 * rng.normal()).exp() }
+    demand_of(expression, [
+      F32(scale * rng.normal()),
+      F32(scale * rng.normal()),
+      F32(scale * rng.normal()),
+    ])
+  })
+
   allowances = Budget(count, combinations, 0.5).allowances(demands, 100.0)
   for index, allowance in allowances { expect 0.0 <= allowance <= demands[index].reach }
   for weights in combinations {
-    var spent = 0.0
-    for index, weight in weights { spent += F64(weight).abs() * allowances[index] }
-    expect spent <= 0.5
+    for still_playing in 0..1 << count {
+      var lost = [0.0; 3], spent = 0.0
+      for index, weight in weights {
+        if (still_playing >> index) & 1 == 0 { continue }
+        if allowances[index] < demands[index].reach {
+          spent += F64(weight).abs() * allowances[index]
+        } else {
+          for axis in 0..3 {
+            lost[axis] += F64(weight) * F64(demands[index].movements[0][axis])
+          }
+        }
+      }
+
+      expect spent + lost[0].hypot(lost[1]).hypot(lost[2]) <= 0.5
+    }
   }
 }

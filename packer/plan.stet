@@ -83,17 +83,17 @@ fn add_patch(
 // Returns a target for each expression whose effect on a tile is too large to drop.
 fn targets_of(vertices: [Int], face: Face, budget: Budget) -> List<Target> {
   var demands = List<Demand>()
-  for expression, movements in face.expressions {
-    reach = vector.longest(gather(movements, vertices))
-    if reach > 0.0 { demands.push(Demand { expression, reach }) }
+  for expression, all_movements in face.expressions {
+    movements = gather(all_movements, vertices)
+    reach = vector.longest(movements)
+    if reach > 0.0 { demands.push(Demand { expression, movements, reach }) }
   }
 
   allowances = budget.allowances(demands, vector.longest(gather(face.neutral, vertices)))
   var targets = List<Target>()
   for index, allowance in allowances {
-    Demand { expression, reach } = demands[index]
+    Demand { expression, movements, reach } = demands[index]
     if reach <= allowance { continue }
-    movements = gather(face.expressions[expression], vertices)
     targets.push(Target { expression, movements, allowance })
   }
 

@@ -1,4 +1,5 @@
 import facepack { Block, Face, Miss, Vector, pack }
+import random
 import ./model { gives_neutral_back, keeps_pins_still, worst_error }
 
 // A row of vertices, and an expression for each height that lifts them all by that much.
@@ -24,6 +25,20 @@ test "movements that are negligible alone are kept if they add up" {
   face = lifted_row(5, List.filled(100, F32(0.009)))
   weights = List.filled(100, F32(1))
   expect worst_error(pack(face, [weights], 0.01), face, weights) <= 0.01
+}
+
+test "a scan's noise takes no room, though its lengths add up to more than the tolerance" {
+  var rng = random.new(1), face = lifted_row(64, List.filled(30, F32(0)))
+  for edit movements in face.expressions {
+    for edit movement in movements {
+      for edit part in movement { part = F32(0.002 * rng.normal()) }
+    }
+  }
+
+  weights = List.filled(30, F32(1))
+  bytes = pack(face, [weights], 0.1)
+  expect Block.open(bytes).storage().all(storage => storage.patch_count == 0)
+  expect worst_error(bytes, face, weights) <= 0.1
 }
 
 test "a tiny movement is kept if a large weight magnifies it" {
