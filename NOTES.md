@@ -12,3 +12,7 @@
 6. Blending allocates no memory.
 
 ## Other rules
+- Weights may be negative or above 1, in a supplied combination and in a blend.
+- A face may have no vertices, no expressions or no combinations, and may list a pin twice.
+- A tolerance of zero is accepted. It's met only where blending in 32-bit floats is exact.
+- An expression that's dropped keeps its number, and its weight then has no effect.
