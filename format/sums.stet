@@ -1,7 +1,6 @@
 // The inner loop of blending, which adds weighted patches to one tile's movements. Each loop over 8
 // lanes becomes vector instructions, and none of them branches on a patch's widths.
 
-import hint
 import ../mesh/vector { Vector }
 import ./patch { layer_width, tile_size }
 
@@ -59,7 +58,6 @@ pub inline fn add_patch(edit sums: Sums, bytes: [u8], at: Size, weights: Vector)
     var levels: Levels = [[base; lanes]; 4]
     add_layer(edit levels, bytes, codes_at, min(width, layer_width), 0)
     if width > layer_width {
-      hint.cold_path()
       high_at = codes_at + patch.codes_size(layer_width)
       add_layer(edit levels, bytes, high_at, width - layer_width, layer_width)
     }

@@ -60,7 +60,7 @@ pub fn Budget.allowances(self, demands: [Demand], extent: F64) -> List<F64> {
     faint = demands.filter(demand => demand.reach <= noise_limit)
     if faint.size == faint_count { continue }
     faint_count = faint.size
-    left = @left_after_dropping(available, faint) else break
+    left = @left_after_dropping(copy available, faint) else break
     allowances = @share_out(left, demands, noise_limit)
     if likely_size(demands, allowances) < likely_size(demands, best) { best = allowances }
   }
