@@ -1,7 +1,8 @@
-// Invents faces for the demo and the benchmark, where a game would load them from its art. Lengths
+// Invents faces for the demo and the benchmarks, where a game would load them from its art. Lengths
 // are in millimeters. x runs from ear to ear, y is up, and z is forward.
 
-import facepack { Face, Vector }
+import facepack { Combination, Face, Vector }
+import random { Rng }
 
 // Pulls the skin around a point, less and less out to its radius, and wrinkles it.
 pub data Muscle { x: F32, y: F32, radius: F32, pull: Vector }
@@ -45,4 +46,43 @@ pub fn expression(neutral: [Vector], muscles: [Muscle]) -> List<Vector> {
 
     movement
   })
+}
+
+// The expressions come in pairs, of which a quarter are too lopsided to be mirrored.
+pub fn any_face(side: Size, expression_count: Size, edit rng: Rng) -> Face {
+  var face = blank_face(side)
+  for _ in 0..expression_count / 2 {
+    left = any_muscle(edit rng)
+    var right = left.opposite()
+    if rng.chance(0.25) { right.radius *= 1.1 }
+    for muscle in [left, right] { face.expressions.push(expression(face.neutral, [muscle])) }
+  }
+
+  face.clear_pinned_movements()
+  face
+}
+
+fn any_muscle(edit rng: Rng) -> Muscle {
+  Muscle {
+    x: F32(50.0 * rng.float()),
+    y: F32(160.0 * rng.float() - 85.0),
+    radius: F32(12.0 + 35.0 * rng.float()),
+    pull: [F32(3.0 * rng.normal()), F32(3.0 * rng.normal()), F32(2.0 * rng.normal())],
+  }
+}
+
+// Adds up to `size` either way to every part of every movement, as a scanner would.
+pub fn add_noise(edit face: Face, size: F64, edit rng: Rng) {
+  for edit movements in face.expressions {
+    for edit movement in movements {
+      for edit part in movement { part += F32(size * (2.0 * rng.float() - 1.0)) }
+    }
+  }
+}
+
+pub fn any_combination(expression_count: Size, playing_count: Size, edit rng: Rng) -> Combination {
+  var weights = List.filled(expression_count, F32(0))
+  for edit weight in weights[..playing_count] { weight = F32(rng.float()) }
+  rng.shuffle(edit weights)
+  weights
 }

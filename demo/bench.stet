@@ -1,9 +1,9 @@
 // Times packing and blending at a game's size. The argument is how many athletes to pack.
 
 import facepack { Block, Combination, Face, Vector }
-import random { Rng }
+import random
 import extra/timing
-import ./athlete { Muscle }
+import ./athlete
 
 const side = 155
 const expression_count = 500
@@ -20,8 +20,11 @@ fn main() -> u8 {
   var packing_time = 0s, total_size = 0
   for seed in 0..athlete_count {
     var rng = random.new(seed)
-    face = any_face(edit rng)
-    combinations = List.filled_by(combination_count, _ => any_combination(edit rng))
+    face = athlete.any_face(side, expression_count, edit rng)
+    combinations = List.filled_by(combination_count, _ => {
+      athlete.any_combination(expression_count, playing_at_once, edit rng)
+    })
+
     start = Clock.monotonic()
     bytes = facepack.pack(face, combinations, tolerance)
     packing_time += Clock.monotonic() - start
@@ -33,38 +36,6 @@ fn main() -> u8 {
     "athletes: {athlete_count}, packed into {total_size.with_commas()} bytes in {packing_time}"
   )
   0
-}
-
-fn any_muscle(edit rng: Rng) -> Muscle {
-  Muscle {
-    x: F32(50.0 * rng.float()),
-    y: F32(160.0 * rng.float() - 85.0),
-    radius: F32(12.0 + 35.0 * rng.float()),
-    pull: [F32(3.0 * rng.normal()), F32(3.0 * rng.normal()), F32(2.0 * rng.normal())],
-  }
-}
-
-// The expressions come in pairs, of which a quarter are too lopsided to be mirrored.
-fn any_face(edit rng: Rng) -> Face {
-  var face = athlete.blank_face(side)
-  for _ in 0..expression_count / 2 {
-    left = any_muscle(edit rng)
-    var right = left.opposite()
-    if rng.chance(0.25) { right.radius *= 1.1 }
-    for muscle in [left, right] {
-      face.expressions.push(athlete.expression(face.neutral, [muscle]))
-    }
-  }
-
-  face.clear_pinned_movements()
-  face
-}
-
-fn any_combination(edit rng: Rng) -> Combination {
-  var weights = List.filled(expression_count, F32(0))
-  for edit weight in weights[..playing_at_once] { weight = F32(rng.float()) }
-  rng.shuffle(edit weights)
-  weights
 }
 
 // The usual way to store an expression is as a list of the vertices that it moves.
