@@ -1,5 +1,5 @@
-// Blends expressions straight from a block's bytes. It goes a tile at a time, so that a tile's sums
-// stay in registers, and it never looks at a patch whose weight is zero.
+// Blends expressions straight from a block's bytes. It goes a band of tiles at a time, and it never
+// looks at a patch whose weight is zero.
 
 part of block
 
@@ -9,18 +9,16 @@ pub fn Block.blend(self, weights: [F32], edit positions: [Vector]) {
   require weights.size == @expression_count(), positions.size == @vertex_count()
 
   // Zero weights give the neutral face, and no weights can move a vertex that's in no tile.
-  claim if weights.all(weight => weight == 0.0) {
+  tested claim if weights.all(weight => weight == 0.0) {
     every vertex in 0..positions.size { identical(positions[vertex], @neutral(vertex)) }
   }
 
-  claim every vertex in 0..positions.size {
+  tested claim every vertex in 0..positions.size {
     if @is_in_no_tile(vertex) { identical(positions[vertex], @neutral(vertex)) }
   }
 
   claim never allocates
 
-  copy_neutral(@bytes[header_size..@layout.slots_at()], edit positions)
-  if weights.all(weight => weight == 0.0) { return }
   @add_movements(weights, edit positions)
 }
 
@@ -53,47 +51,41 @@ simd fn copy_neutral(neutral: [u8], edit positions: [Vector]) {
 }
 
 simd fn Block.add_movements(self, weights: [F32], edit positions: [Vector]) {
-  claim every vertex in 0..positions.size {
-    if @is_in_no_tile(vertex) { identical(positions[vertex], (old positions)[vertex]) }
-  }
-
-  var playing = [u64(0); max_expressions / 64]
-  for expression, weight in weights {
-    if weight != 0.0 { playing[expression / 64] |= u64(1) << (expression % 64) }
-  }
-
-  masks = @bytes[@layout.masks_at()..@layout.references_at()]
-  references = @bytes[@layout.references_at()..@layout.patches_at()]
-  word_count = @layout.mask_words()
-  var signs: [Vector; 2] = [[1.0; 3]; 2]
-  signs[1][Int(@mirror_axis)] = -1.0
-
-  var references_passed = 0
-  for tile in 0..@layout.tile_count {
-    var tile_sums = sums.zero, is_moved = false
-    for word in 0..word_count {
-      stored = masks.load_le64(8 * (tile * word_count + word))
-      var wanted = stored & playing[word]
-      while wanted != 0 {
-        bit = wanted.trailing_zeros()
-        wanted &= wanted - 1
-        index = references_passed + (stored & ((u64(1) << bit) - 1)).count_ones()
-        reference = references.load_le32(4 * index)
-        weight = weights[64 * word + bit]
-        sign = signs[reference & 1]
-        signed = [weight * sign[0], weight * sign[1], weight * sign[2]]
-        sums.add_patch(edit tile_sums, @bytes, patch_offset(reference), signed)
-        is_moved = true
-      }
-
-      references_passed += stored.count_ones()
+  neutral = @bytes[header_size..@layout.slots_at()]
+  var band_sums = [F32(0); band_size * sums.per_tile], waiting = Queue()
+  var copied = 0, fetched = 0
+  for band in @bands {
+    for tile in band.tiles {
+      @bytes.prefetch(@layout.slots_at() + 4 * tile_size * tile)
+      @bytes.prefetch(@layout.slots_at() + 4 * tile_size * tile + 64)
     }
 
-    if is_moved { @move_tile(tile, tile_sums, edit positions) }
+    var next_run = 0, moved = u64(0)
+    while next_run < band.runs.size {
+      next_run = waiting.refill(band, next_run, weights, @mirror_axis)
+      moved |= waiting.add_to(edit band_sums, @bytes, neutral[12 * fetched..], positions[fetched..])
+      fetched = min(fetched + queue.vertices_per_line * waiting.size, positions.size)
+    }
+
+    copy_neutral(
+      neutral[12 * copied..12 * band.vertex_end],
+      edit positions[copied..band.vertex_end],
+    )
+    copied = band.vertex_end
+    fetched = max(fetched, copied)
+    while moved != 0 {
+      place = moved.trailing_zeros()
+      moved &= moved - 1
+      edit tile_sums = band_sums.chunk(place, sums.per_tile)
+      @move_tile(band.tiles[place], tile_sums, edit positions)
+      for index in 0..sums.per_tile { tile_sums[index] = 0.0 }
+    }
   }
+
+  copy_neutral(neutral[12 * copied..], edit positions[copied..])
 }
 
-inline fn Block.move_tile(self, tile: Count, tile_sums: sums.Sums, edit positions: [Vector]) {
+inline fn Block.move_tile(self, tile: Count, tile_sums: [F32], edit positions: [Vector]) {
   require tile < @layout.tile_count
 
   claim every vertex in 0..positions.size {
@@ -104,7 +96,8 @@ inline fn Block.move_tile(self, tile: Count, tile_sums: sums.Sums, edit position
   for slot in 0..tile_size {
     vertex = slots.load_le32(4 * slot)
     if vertex == spare_slot { continue }
-    movement = sums.movement(tile_sums, slot)
-    for axis in 0..3 { positions[vertex][axis] += movement[axis] }
+    for axis in 0..3 {
+      positions[vertex][axis] += tile_sums[tile_size * axis + slot]
+    }
   }
 }

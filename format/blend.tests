@@ -7,10 +7,12 @@ import ./writer { Contents, Reference, Tile }
 fn plain_blend(contents: Contents, weights: [F32]) -> List<Vector> {
   var positions = contents.neutral
   for tile in contents.tiles {
+    playing = tile.references.filter(reference => weights[reference.expression] != 0.0)
+    if playing.is_empty() { continue }
     for slot, vertex in tile.vertices {
       for axis in 0..3 {
         var sum = F32(0)
-        for reference in tile.references {
+        for reference in playing {
           is_negated = reference.is_mirrored and axis == Int(contents.mirror_axis)
           weight = if is_negated {
             -weights[reference.expression]
@@ -116,6 +118,49 @@ test "blending matches a plain version" (seed: Int) {
     List.filled_by(expression_count, _ => F32(if rng.chance(0.5) { rng.normal() } else { 0.0 }))
   bytes = try writer.write(contents)
   expect Block.open(bytes).blended(weights) == plain_blend(contents, weights)
+}
+
+// Has several bands, in which a vertex's number is up to `disorder` from its place in the tiles.
+// Some vertices are in no tile, and some neutral positions have a -0.
+fn long_contents(disorder: F64, edit rng: random.Rng) -> Contents {
+  var contents = random_contents(24, edit rng)
+  count = 4000 + rng.below(1000)
+  contents.neutral = List.filled_by(count, _ => [-0.0, F32(rng.float()), 0.0])
+  keys = List.filled_by(count, vertex => F64(vertex) + disorder * rng.float())
+  free = List.filled_by(count, vertex => vertex).filter(_ => rng.chance(0.95))
+  contents.tiles = free.sorted_by(vertex => keys[vertex]).chunks(tile_size).map(vertices => {
+    var references = List<Reference>()
+    density = rng.float()
+    for expression in 0..contents.expression_count {
+      if rng.chance(density) {
+        references.push(Reference { expression, patch: rng.below(6), is_mirrored: rng.chance(0.5) })
+      }
+    }
+
+    Tile { vertices, references }
+  })
+
+  for edit narrow in contents.patches[..3] {
+    narrow = patch_of_widths([rng.below(9), rng.below(9), rng.below(9)], edit rng)
+  }
+
+  contents
+}
+
+fn bits_of(positions: [Vector]) -> List<u32> {
+  positions.flat_map(position => position.map(part => part.bits()))
+}
+
+test "a long block matches the plain version bit for bit, in any order of vertices" (seed: Int) {
+  var rng = random.new(seed)
+  contents = long_contents(try rng.choice([0.0, 50.0, 1000.0, 1e6]), edit rng)
+  share = try rng.choice([0.0, 0.1, 1.0])
+  var weights = List.filled_by(24, _ => F32(if rng.chance(share) { rng.normal() } else { 0.0 }))
+  weights[rng.below(24)] = try rng.choice([F32(0), -0.0, 1e-42, F32.infinity(), F32.nan()])
+  bytes = try writer.write(contents)
+  var positions = List.filled(contents.neutral.size, [F32.nan(); 3])
+  Block.open(bytes).blend(weights, edit positions)
+  expect bits_of(positions) == bits_of(plain_blend(contents, weights))
 }
 
 test "a forged block that opens can be blended" {

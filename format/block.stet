@@ -18,7 +18,9 @@ part blend, storage
 
 import crc
 import ../mesh/vector { Axis, Vector }
+import ./bands { Band, band_size }
 import ./patch { tile_size }
+import ./queue { Queue }
 import ./sums
 
 pub const magic = "FPK1"
@@ -27,7 +29,7 @@ pub const padding_size = 36
 pub const checksum_size = 4
 pub const spare_slot: u32 = 0xffff_ffff
 
-// Blending keeps a bit for each expression on the stack.
+// An opened block's index gives an expression's number 16 bits.
 pub const max_expressions = 65_536
 
 // A reference has 32 bits.
@@ -50,8 +52,9 @@ pub fn Layout.masks_at(self) -> Size { @slots_at() + 4 * tile_size * @tile_count
 pub fn Layout.references_at(self) -> Size { @masks_at() + 8 * @mask_words() * @tile_count }
 pub fn Layout.patches_at(self) -> Size { @references_at() + 4 * @reference_count }
 
-// A packed face that's ready to blend. It borrows its bytes, and nothing is unpacked.
-pub type Block { bytes: [u8], layout: Layout, mirror_axis: Axis }
+// A packed face that's ready to blend. It borrows its bytes and owns an index into them. No patch
+// is unpacked.
+pub type Block { bytes: [u8], layout: Layout, mirror_axis: Axis, bands: List<Band> }
   claim @layout.patches_at() <= @bytes.size
 
 pub type OpenError = not_a_block | bad_checksum | malformed
@@ -67,7 +70,7 @@ pub OpenError is Shown {
 }
 
 pub fn Block.open(bytes: [u8]) -> Block fails OpenError {
-  claim never panics
+  tested claim never panics
 
   if not bytes.starts_with(magic) { fail :not_a_block }
   if bytes.size < header_size + padding_size + checksum_size { fail :bad_checksum }
@@ -88,7 +91,7 @@ pub fn Block.open(bytes: [u8]) -> Block fails OpenError {
     and masks_are_sound(contents, layout)
     and references_are_sound(contents, layout)
   if not is_sound { fail :malformed }
-  Block { bytes, layout, mirror_axis }
+  Block { bytes, layout, mirror_axis, bands: bands.bands_of(bytes, layout) }
 }
 
 pub fn Block.vertex_count(self) -> Int { @layout.vertex_count }
@@ -145,4 +148,4 @@ fn references_are_sound(contents: [u8], layout: Layout) -> Bool {
   true
 }
 
-fn patch_offset(reference: u32) -> Size { Int(reference & ~u32(1)) }
+pub fn patch_offset(reference: u32) -> Size { Int(reference & ~u32(1)) }
