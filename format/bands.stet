@@ -4,98 +4,104 @@
 
 import ./block { Layout }
 import ./patch { tile_size }
+import ./route { Route }
 import ./sums
+import ./unpacking { lanes }
 
 pub const band_size = 64
-pub const run_size = 16
 
-// Some of a band's references, which all belong to one expression.
-pub data Run { first: u32, expression: u16, count: u8 where it <= run_size }
+// The references that one expression has in one band.
+pub data Run { first: u32, expression: u16, count: u8 where it <= band_size }
 
-pub data Band {
-  tiles: List<u32>,
-  // One more than the highest vertex in this band or an earlier one.
-  vertex_end: Size,
-  runs: List<Run>,
-  // These two end with spare items, so that a whole row can be loaded from the last run.
+// The runs are in the order of their expressions, which is the order in which they're added.
+pub data Band { runs: List<Run>, route: Route }
+
+pub data Index {
+  bands: List<Band>,
+  // The block's references, by expression and then by band. This list and the next end with spare
+  // items, so that a whole row can be loaded from the last run.
   references: List<u32>,
-  // Each reference's index in `tiles`, plus band_size if its patch isn't narrow.
+  // The number within its band of each reference's tile, plus band_size if the patch isn't narrow.
   places: List<u8>,
 }
 
-type Member { tile: u32, references_at: Size, vertex_end: Size }
-type Entry { reference: u32, expression: u16, place: u8 }
+type Member { tile: Size, references_at: Size, vertex_end: Size }
 
-// The block has to be sound. Tiles are taken in the order of their vertices, so that a blend goes
-// through the positions from start to end.
-pub fn bands_of(bytes: [u8], layout: Layout) -> List<Band> {
+// The block has to be sound.
+pub fn Index.new(bytes: [u8], layout: Layout) -> Index {
+  size = layout.reference_count + lanes
+  var index = Index { bands: [], references: List.filled(size, 0), places: List.filled(size, 0) }
+  var cursors = expression_starts(bytes, layout)
+  members = members_of(bytes, layout)
+  for chunk in members.chunks(band_size) { index.add_band(bytes, layout, chunk, edit cursors) }
+  index
+}
+
+// `cursors` says where each expression's next reference goes.
+fn Index.add_band(edit self, bytes: [u8], layout: Layout, members: [Member], edit cursors: [u32]) {
+  starts = copy cursors
+  for place, member in members {
+    var at = member.references_at
+    each_expression(bytes, layout, member.tile, expression => {
+      reference = bytes.load_le32(at)
+      is_narrow = sums.is_narrow(bytes[block.patch_offset(reference)..])
+      @references[cursors[expression]] = reference
+      @places[cursors[expression]] = u8(if is_narrow { place } else { place + band_size })
+      cursors[expression] += 1
+      at += 4
+    })
+  }
+
+  var runs = List<Run>()
+  for expression, first in starts {
+    count = u8(cursors[expression] - first)
+    if count > 0 { runs.push(Run { first, expression: u16(expression), count }) }
+  }
+
+  slots = members.flat_map(member => slots_of(bytes, layout, member.tile))
+  @bands.push(Band { runs, route: Route(slots) })
+}
+
+fn expression_starts(bytes: [u8], layout: Layout) -> List<u32> {
+  var starts = List.filled(layout.expression_count, u32(0)), total = u32(0)
+  for tile in 0..layout.tile_count {
+    each_expression(bytes, layout, tile, expression => { starts[expression] += 1 })
+  }
+
+  for edit start in starts { total += replace(edit start, total) }
+  starts
+}
+
+// Puts the tiles in the order of their vertices, so that a blend goes through the positions from
+// start to end.
+fn members_of(bytes: [u8], layout: Layout) -> List<Member> {
   var members = List<Member>(), references_at = layout.references_at()
   for tile in 0..layout.tile_count {
     var vertex_end = 0
-    for slot in 0..tile_size {
-      vertex = bytes.load_le32(layout.slots_at() + 4 * (tile_size * tile + slot))
+    for vertex in slots_of(bytes, layout, tile) {
       if vertex != block.spare_slot { vertex_end = max(vertex_end, Int(vertex) + 1) }
     }
 
-    members.push(Member { tile: u32(tile), references_at, vertex_end })
-    references_at += 4 * mask_of(bytes, layout, tile).sum(byte => byte.count_ones())
+    members.push(Member { tile, references_at, vertex_end })
+    each_expression(bytes, layout, tile, _ => { references_at += 4 })
   }
 
   members.sort_by_int(member => member.vertex_end)
-  members.chunks(band_size).map(chunk => band_of(bytes, layout, chunk))
+  members
 }
 
-fn mask_of(bytes: [u8], layout: Layout, tile: Int) -> [u8] {
-  bytes[layout.masks_at()..].chunk(tile, 8 * layout.mask_words())
+fn slots_of(bytes: [u8], layout: Layout, tile: Size) -> List<u32> {
+  bytes[layout.slots_at()..].chunk(tile, 4 * tile_size).load_le32s(vertex => vertex)
 }
 
-fn band_of(bytes: [u8], layout: Layout, members: [Member]) -> Band {
-  var entries = entries_of(bytes, layout, members)
-  entries.sort_by_int(entry => entry.expression)
-  runs = runs_of(entries)
-  entries.grow_by(run_size, Entry { reference: 0, expression: 0, place: 0 })
-  Band {
-    tiles: members.map(member => member.tile),
-    vertex_end: members[members.size - 1].vertex_end,
-    runs,
-    references: entries.map(entry => entry.reference),
-    places: entries.map(entry => entry.place),
-  }
-}
-
-fn entries_of(bytes: [u8], layout: Layout, members: [Member]) -> List<Entry> {
-  var entries = List<Entry>()
-  for index, member in members {
-    mask = mask_of(bytes, layout, member.tile)
-    var at = member.references_at
-    for word in 0..layout.mask_words() {
-      var bits = mask.load_le64(8 * word)
-      while bits != 0 {
-        reference = bytes.load_le32(at)
-        is_narrow = sums.is_narrow(bytes[block.patch_offset(reference)..])
-        entries.push(Entry {
-          reference,
-          expression: u16(64 * word + bits.trailing_zeros()),
-          place: u8(if is_narrow { index } else { index + band_size }),
-        })
-
-        bits &= bits - 1
-        at += 4
-      }
+// Visits the expressions that move a tile, in the order of its references.
+inline fn each_expression(bytes: [u8], layout: Layout, tile: Size, visit: fn(Int)) {
+  mask = bytes[layout.masks_at()..].chunk(tile, 8 * layout.mask_words())
+  for word in 0..layout.mask_words() {
+    var bits = mask.load_le64(8 * word)
+    while bits != 0 {
+      visit(64 * word + bits.trailing_zeros())
+      bits &= bits - 1
     }
   }
-
-  entries
-}
-
-fn runs_of(entries: [Entry]) -> List<Run> {
-  var runs = List<Run>(), first = 0
-  for alike in entries.chunks_by(entry => entry.expression) {
-    for run in alike.chunks(run_size) {
-      runs.push(Run { first: u32(first), expression: run[0].expression, count: u8(run.size) })
-      first += run.size
-    }
-  }
-
-  runs
 }

@@ -18,10 +18,10 @@ part blend, storage
 
 import crc
 import ../mesh/vector { Axis, Vector }
-import ./bands { Band, band_size }
+import ./bands { Index }
 import ./patch { tile_size }
 import ./queue { Queue }
-import ./sums
+import ./route
 
 pub const magic = "FPK1"
 pub const header_size = 24
@@ -54,7 +54,7 @@ pub fn Layout.patches_at(self) -> Size { @references_at() + 4 * @reference_count
 
 // A packed face that's ready to blend. It borrows its bytes and owns an index into them. No patch
 // is unpacked.
-pub type Block { bytes: [u8], layout: Layout, mirror_axis: Axis, bands: List<Band> }
+pub type Block { bytes: [u8], layout: Layout, mirror_axis: Axis, index: Index }
   claim @layout.patches_at() <= @bytes.size
 
 pub type OpenError = not_a_block | bad_checksum | malformed
@@ -91,7 +91,7 @@ pub fn Block.open(bytes: [u8]) -> Block fails OpenError {
     and masks_are_sound(contents, layout)
     and references_are_sound(contents, layout)
   if not is_sound { fail :malformed }
-  Block { bytes, layout, mirror_axis, bands: bands.bands_of(bytes, layout) }
+  Block { bytes, layout, mirror_axis, index: Index(bytes, layout) }
 }
 
 pub fn Block.vertex_count(self) -> Int { @layout.vertex_count }

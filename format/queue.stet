@@ -2,16 +2,17 @@
 // the cache, so they're listed first, and each is fetched while earlier ones are being added.
 
 import ../mesh/vector { Axis, Vector }
-import ./bands { Band, Run, band_size, run_size }
+import ./bands { Index, Run, band_size }
 import ./sums
+import ./unpacking { lanes }
 
 const capacity = 512
 
 // How many patches ahead to fetch.
-const lead = 12
+const lead = 16
 
 // How many runs are looked at together.
-const batch_size = 64
+const batch_size = 256
 
 // A line of the cache holds a little more than this.
 pub const vertices_per_line = 5
@@ -27,59 +28,66 @@ pub inline fn Queue.new() -> Queue {
   Queue { weights: [[0.0; capacity]; 3], offsets: [0; capacity], places: [0; capacity], size: 0 }
 }
 
-// Replaces what's queued with a band's patches whose weights aren't zero, starting at a run.
-// Returns the run to go on from.
+// Replaces what's queued with the patches of the runs whose weights aren't zero. Returns how many
+// runs it got through before it was full.
 pub simd fn Queue.refill(
   edit self,
-  band: Band,
-  from: Size,
+  runs: [Run],
+  index: Index,
   weights: [F32],
   mirror_axis: Axis,
 ) -> Size {
   @size = 0
-  for start in from..band.runs.size by batch_size {
-    batch = band.runs[start..].first_items(batch_size)
-    var playing = [u8(0); batch_size], playing_count = 0
-    for index, run in batch {
-      playing[playing_count] = u8(index)
+  var playing = [u8(0); batch_size]
+  for start in 0..runs.size by batch_size {
+    batch = runs[start..].first_items(batch_size)
+
+    // Which runs are playing is too hard to predict, so this loop has no branch.
+    var playing_count = 0
+    for number, run in batch {
+      playing[playing_count] = u8(number)
       playing_count += Int(weights[run.expression] != 0.0)
     }
 
-    for index in playing[..playing_count] {
-      band.references.prefetch(batch[index].first)
-      band.references.prefetch(Int(batch[index].first) + run_size - 1)
-      band.places.prefetch(batch[index].first)
+    // What follows a run is the same expression's run in a later band.
+    for number in playing[..playing_count] {
+      first = Int(batch[number].first)
+      for row in 0..4 { index.references.prefetch(first + lanes * row) }
+      index.places.prefetch(first)
+      index.places.prefetch(first + 4 * lanes)
     }
 
-    for index in playing[..playing_count] {
-      if @size + run_size > capacity - lead { return start + index }
-      @push(band, batch[index], weights[batch[index].expression], mirror_axis)
+    for number in playing[..playing_count] {
+      if @size + band_size > capacity - lead { return start + number }
+      @push(batch[number], index, weights[batch[number].expression], mirror_axis)
     }
   }
 
-  band.runs.size
+  runs.size
 }
 
-// Copies a whole row whatever the run's count, since a branch on that would be hard to predict.
-inline fn Queue.push(edit self, band: Band, run: Run, weight: F32, mirror_axis: Axis) {
-  require @size + run_size <= capacity - lead
+// Copies whole rows, and leaves the excess for the next run to overwrite.
+inline fn Queue.push(edit self, run: Run, index: Index, weight: F32, mirror_axis: Axis) {
+  require @size + band_size <= capacity - lead
 
-  at = @size
-  references = band.references[run.first..Int(run.first) + run_size]
-  places = band.places[run.first..Int(run.first) + run_size]
-  var row = [u32(0); run_size], place_row = [u8(0); run_size]
-  for lane in 0..run_size { row[lane] = references[lane] }
-  for lane in 0..run_size { place_row[lane] = places[lane] }
-  for lane in 0..run_size { @offsets[at + lane] = row[lane] & ~u32(1) }
-  for lane in 0..run_size { @places[at + lane] = place_row[lane] }
-  for axis in 0..3 {
-    mirrored = if axis == Int(mirror_axis) { -weight } else { weight }
-    for lane in 0..run_size {
-      @weights[axis][at + lane] = if row[lane] & 1 != 0 { mirrored } else { weight }
+  for done in 0..Int(run.count) by lanes {
+    (from, to) = (Int(run.first) + done, @size + done)
+    references = index.references[from..from + lanes]
+    places = index.places[from..from + lanes]
+    var row = [u32(0); lanes], place_row = [u8(0); lanes]
+    for lane in 0..lanes { row[lane] = references[lane] }
+    for lane in 0..lanes { place_row[lane] = places[lane] }
+    for lane in 0..lanes { @offsets[to + lane] = row[lane] & ~u32(1) }
+    for lane in 0..lanes { @places[to + lane] = place_row[lane] }
+    for axis in 0..3 {
+      mirrored = if axis == Int(mirror_axis) { -weight } else { weight }
+      for lane in 0..lanes {
+        @weights[axis][to + lane] = if row[lane] & 1 != 0 { mirrored } else { weight }
+      }
     }
   }
 
-  @size = at + run.count
+  @size += run.count
 }
 
 // Adds the patches to their band's sums, and returns a bit for each tile that they move. This
@@ -94,34 +102,32 @@ pub simd fn Queue.add_to(
 ) -> u64 {
   require band_sums.size >= band_size * sums.per_tile
 
-  for index in 0..min(@size, lead) { fetch_patch(bytes, @offsets[index]) }
-  var moved = u64(0)
-  for index in 0..@size {
-    fetch_patch(bytes, @offsets[index + lead])
-    neutral.prefetch(12 * vertices_per_line * index)
-    positions.prefetch(vertices_per_line * index)
-
-    at = Int(@offsets[index])
-    place = Int(@places[index])
-    if place < band_size {
+  for early in 0..min(@size, lead) { fetch_patch(bytes, @offsets[early]) }
+  var moved = u64(0), next = 0
+  while next < @size {
+    // Narrow patches have a loop of their own, so that the rare kinds don't take its registers.
+    while next < @size and @places[next] < band_size {
+      fetch_patch(bytes, @offsets[next + lead])
+      neutral.prefetch(12 * vertices_per_line * next)
+      positions.prefetch(vertices_per_line * next)
+      (at, place) = (Int(@offsets[next]), Int(@places[next]))
+      edit tile_sums = band_sums.chunk(place, sums.per_tile)
       window = bytes[at..at + sums.window_size]
-      sums.add_narrow(edit band_sums.chunk(place, sums.per_tile), window, @weights_of(index))
-    } else {
-      sums.add_any(
-        edit band_sums.chunk(place - band_size, sums.per_tile),
-        bytes[at..],
-        @weights_of(index),
-      )
+      sums.add_narrow(edit tile_sums, window, axis => @weights[axis][next])
+      moved |= u64(1) << place
+      next += 1
     }
 
-    moved |= u64(1) << (place % band_size)
+    if next == @size { break }
+    fetch_patch(bytes, @offsets[next + lead])
+    place = Int(@places[next]) - band_size
+    weights = [@weights[0][next], @weights[1][next], @weights[2][next]]
+    sums.add_any(edit band_sums.chunk(place, sums.per_tile), bytes[@offsets[next]..], weights)
+    moved |= u64(1) << place
+    next += 1
   }
 
   moved
-}
-
-inline fn Queue.weights_of(self, index: Int) -> Vector {
-  [@weights[0][index], @weights[1][index], @weights[2][index]]
 }
 
 inline fn fetch_patch(bytes: [u8], at: Int) {

@@ -22,7 +22,7 @@ pub fn is_narrow(bytes: [u8]) -> Bool {
 }
 
 // Adds a quantized patch whose codes are all in one layer, without a branch.
-pub inline fn add_narrow(edit sums: [F32], bytes: [u8], weights: Vector) {
+pub inline fn add_narrow(edit sums: [F32], bytes: [u8], weight_along: fn(Int) -> F32) {
   require sums.size == per_tile, bytes.size == window_size
 
   steps = unpacking.steps(bytes)
@@ -32,7 +32,8 @@ pub inline fn add_narrow(edit sums: [F32], bytes: [u8], weights: Vector) {
     width = (widths >> (5 * axis)) & 15
     origins = unpacking.origins(bytes, axis, width)
     var scales = [F32(0); lanes]
-    for lane in 0..lanes { scales[lane] = steps[lane] * weights[axis] }
+    weight = weight_along(axis)
+    for lane in 0..lanes { scales[lane] = steps[lane] * weight }
     for half in 0..2 {
       codes = unpacking.anchored_codes(bytes, at, width)
       for lane in 0..lanes {

@@ -26,11 +26,13 @@ const blank: u8 = 128
 // 2^23 + 2^15. Flipping the bits of an i16 in it adds that number.
 const base_anchor: F32 = 8_421_376.0
 
+const high_half: u32 = 0xffff_0000
+
 type Tables {
   step_picks: Picks = [blank; 64],
   picks: [Picks; 16] = [[blank; 64]; 16],
+  // The low half of each has the code's bits set, and the high half is the anchor.
   masks: [Words; 16] = [[0; lanes]; 16],
-  anchors: [Words; 16] = [[0; lanes]; 16],
   // Each anchor plus base_anchor.
   anchor_sums: [Row; 16] = [[0.0; lanes]; 16],
 }
@@ -47,8 +49,7 @@ fn make_tables() -> Tables {
       anchor = F32(1 << (23 - bit))
       made.picks[width][4 * lane] = u8(byte)
       if bit + width > 8 { made.picks[width][4 * lane + 1] = u8(byte + 1) }
-      made.masks[width][lane] = u32(((1 << width) - 1) << bit)
-      made.anchors[width][lane] = anchor.bits()
+      made.masks[width][lane] = u32(((1 << width) - 1) << bit) | anchor.bits()
       made.anchor_sums[width][lane] = anchor + base_anchor
     }
   }
@@ -69,8 +70,7 @@ pub inline fn anchored_codes(bytes: [u8], at: Int, width: Width) -> Row {
   words = pick(bytes, at, tables.picks[width])
   var row = [F32(0); lanes]
   for lane in 0..lanes {
-    code = words[lane] & tables.masks[width][lane]
-    row[lane] = F32.from_bits(code | tables.anchors[width][lane])
+    row[lane] = F32.from_bits((words[lane] | high_half) & tables.masks[width][lane])
   }
 
   row
@@ -78,7 +78,10 @@ pub inline fn anchored_codes(bytes: [u8], at: Int, width: Width) -> Row {
 
 pub inline fn codes(bytes: [u8], at: Int, width: Width) -> Row {
   var row = anchored_codes(bytes, at, width)
-  for lane in 0..lanes { row[lane] -= F32.from_bits(tables.anchors[width][lane]) }
+  for lane in 0..lanes {
+    row[lane] -= F32.from_bits(tables.masks[width][lane] & high_half)
+  }
+
   row
 }
 

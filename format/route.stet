@@ -1,0 +1,212 @@
+// Takes a band's finished sums to their vertices. Moving one vertex at a time is slow, so where a
+// range of the mesh is mostly the band's, the sums are put in the vertices' order, and the whole
+// range is moved with vector instructions.
+
+import ../mesh/vector { Vector }
+import ./bands { band_size }
+import ./block { spare_slot }
+import ./patch { tile_size }
+import ./sums
+import ./unpacking { lanes }
+
+// After the tiles' sums comes the movement of a vertex that isn't in the band.
+const stillness_at = band_size * sums.per_tile
+
+// Adding this changes no float's bits, whereas adding 0 would change -0.
+const stillness: F32 = -0.0
+
+// A movement is copied as a row of 4, so these buffers have a little to spare.
+pub type BandSums = [F32; stillness_at + 4]
+type Stage = [F32; 3 * stage_size + 1]
+
+// How many vertices are put in order at a time.
+const stage_size = 64
+
+// Moving a stray takes about as long as this many vertices of the range.
+const stray_cost = 3
+
+// Where a vertex's movement starts in the interleaved sums.
+type Source = u16 where it <= stillness_at
+type Member { vertex: u32, source: Source }
+
+// `sources` has an item for each vertex of the range. The band's other vertices are strays.
+pub type Route {
+  tile_count: Size where it <= band_size,
+  start: u32,
+  sources: List<Source>,
+  strays: List<Member>,
+}
+
+// `slots` has the vertices of each of the band's tiles in turn.
+pub fn Route.new(slots: [u32]) -> Route {
+  require slots.size <= band_size * tile_size
+
+  var members = List<Member>()
+  for slot, vertex in slots {
+    if vertex != spare_slot { members.push(Member { vertex, source: u16(3 * slot) }) }
+  }
+
+  members.sort_by_int(member => member.vertex)
+  (start, end) = best_range(members)
+  var route = Route {
+    tile_count: slots.size / tile_size,
+    start,
+    sources: List.filled(end - start, stillness_at),
+    strays: [],
+  }
+
+  for member in members {
+    // Only a forged block has a vertex in two slots.
+    if start <= member.vertex < end and route.sources[member.vertex - start] == stillness_at {
+      route.sources[member.vertex - start] = member.source
+    } else {
+      route.strays.push(member)
+    }
+  }
+
+  route
+}
+
+// Returns the range that saves the most time, given the members in order. It may be empty.
+fn best_range(members: [Member]) -> (u32, Int) {
+  var best = (u32(0), 0), best_saving = 0, start = u32(0), count = 0
+  for member in members {
+    if stray_cost * count <= Int(member.vertex) - start { (start, count) = (member.vertex, 0) }
+    count += 1
+    end = Int(member.vertex) + 1
+    saving = stray_cost * count - (end - start)
+    if saving > best_saving { (best, best_saving) = ((start, end), saving) }
+  }
+
+  best
+}
+
+pub inline fn new_sums() -> BandSums { [0.0; stillness_at + 4] }
+
+// Adds the sums to their vertices, and clears them for the next band. `moved` has a bit for each
+// tile that got a patch. Only the first `ready` positions have been written so far, and the rest
+// start from the neutral face. Returns how many are ready now.
+pub fn Route.deliver(
+  self,
+  edit band_sums: BandSums,
+  moved: u64,
+  neutral: [u8],
+  edit positions: [Vector],
+  ready: Size,
+) -> Size {
+  @prepare(edit band_sums, moved)
+  copy_neutral(neutral, edit positions, ready, @start)
+  @move_range(band_sums, neutral, edit positions, ready)
+
+  var now_ready = max(ready, Int(@start) + @sources.size)
+  if @strays.last() is some(highest) and highest.vertex >= now_ready {
+    copy_neutral(neutral, edit positions, now_ready, Int(highest.vertex) + 1)
+    now_ready = Int(highest.vertex) + 1
+  }
+
+  for stray in @strays {
+    for axis in 0..3 {
+      positions[stray.vertex][axis] += band_sums[Int(stray.source) + axis]
+    }
+  }
+
+  band_sums[..@tile_count * sums.per_tile].fill(0.0)
+  now_ready
+}
+
+// Turns the sums into what the sources refer to, and meanwhile fetches the sources.
+simd fn Route.prepare(self, edit band_sums: BandSums, moved: u64) {
+  for lane in 0..4 { band_sums[stillness_at + lane] = stillness }
+  for place in 0..@tile_count {
+    @sources.prefetch(2 * tile_size * place)
+    @sources.prefetch(2 * tile_size * place + tile_size)
+    edit tile_sums = band_sums.chunk(place, sums.per_tile)
+    if (moved >> place) & 1 != 0 { interleave(edit tile_sums) } else { tile_sums.fill(stillness) }
+  }
+}
+
+simd fn Route.move_range(
+  self,
+  band_sums: BandSums,
+  neutral: [u8],
+  edit positions: [Vector],
+  ready: Size,
+) {
+  start = Int(@start)
+  end = start + @sources.size
+  first_unwritten = ready.clamp(start, end)
+  var stage: Stage = [0.0; 3 * stage_size + 1]
+  for first in start..first_unwritten by stage_size {
+    edit moving = positions[first..min(first + stage_size, first_unwritten)]
+    put_in_order(band_sums, @sources[first - start..][..moving.size], edit stage)
+    for index in 0..moving.size {
+      for axis in 0..3 { moving[index][axis] += stage[3 * index + axis] }
+    }
+  }
+
+  for first in first_unwritten..end by stage_size {
+    edit moving = positions[first..min(first + stage_size, end)]
+    resting = neutral[12 * first..][..12 * moving.size]
+    put_in_order(band_sums, @sources[first - start..][..moving.size], edit stage)
+    for index in 0..moving.size {
+      rest = patch.load_vector(resting, 12 * index)
+      for axis in 0..3 { moving[index][axis] = rest[axis] + stage[3 * index + axis] }
+    }
+  }
+}
+
+// Does nothing if `end` isn't after `start`.
+pub simd fn copy_neutral(neutral: [u8], edit positions: [Vector], start: Size, end: Size) {
+  require neutral.size == 12 * positions.size, end <= positions.size
+
+  for vertex in start..end { positions[vertex] = patch.load_vector(neutral, 12 * vertex) }
+}
+
+// Rearranges a tile's sums so that each slot's x, y and z are together.
+inline fn interleave(edit tile_sums: [F32]) {
+  require tile_sums.size == sums.per_tile
+
+  var mixed = [[F32(0); lanes]; 6]
+  for half in 0..2 {
+    var x = [F32(0); lanes], y = [F32(0); lanes], z = [F32(0); lanes]
+    for lane in 0..lanes { x[lane] = tile_sums[lanes * half + lane] }
+    for lane in 0..lanes { y[lane] = tile_sums[tile_size + lanes * half + lane] }
+    for lane in 0..lanes { z[lane] = tile_sums[2 * tile_size + lanes * half + lane] }
+    for third in 0..3 {
+      for lane in 0..lanes {
+        slot = (lanes * third + lane) / 3
+        axis = (lanes * third + lane) % 3
+        mixed[3 * half + third][lane] = if axis == 0 {
+          x[slot]
+        } else if axis == 1 {
+          y[slot]
+        } else {
+          z[slot]
+        }
+      }
+    }
+  }
+
+  for row in 0..6 {
+    for lane in 0..lanes { tile_sums[lanes * row + lane] = mixed[row][lane] }
+  }
+}
+
+inline fn put_in_order(band_sums: BandSums, sources: [Source], edit stage: Stage) {
+  require sources.size <= stage_size
+
+  whole = sources.size / 8 * 8
+  for first in 0..whole by 8 {
+    eight = sources[first..first + 8]
+    edit staged = stage[3 * first..3 * first + 25]
+    for index in 0..8 { copy_movement(band_sums, eight[index], edit staged, index) }
+  }
+
+  for index in whole..sources.size { copy_movement(band_sums, sources[index], edit stage, index) }
+}
+
+inline fn copy_movement(band_sums: BandSums, source: Source, edit staged: [F32], index: Int) {
+  var movement = [F32(0); 4]
+  for lane in 0..4 { movement[lane] = band_sums[Int(source) + lane] }
+  for lane in 0..4 { staged[3 * index + lane] = movement[lane] }
+}
