@@ -24,17 +24,23 @@ pub type Storage = block.Storage
 // within `tolerance` of its original blended position, as a straight-line distance.
 pub fn pack(face: Face, combinations: [Combination], tolerance: F64) -> List<u8> fails PackError {
   claim if succeeds { audit.is_faithful(Block.open(result), face) }
-  claim if succeeds {
-    audit.first_miss(Block.open(result), face, combinations, tolerance) is none
+  tested claim if succeeds {
+    audit.first_miss(
+      Block.open(result),
+      face,
+      input.validate(face, combinations, tolerance),
+      combinations,
+      tolerance,
+    ) is none
   }
 
-  input.validate(face, combinations, tolerance)
+  footprints = input.validate(face, combinations, tolerance)
   if face.expressions.size > block.max_expressions { fail :too_many_expressions }
   bytes = writer.write(plan.contents_of(face, combinations, tolerance)) else fail :too_large
 
   packed = Block.open(bytes) catch _ { panic("a block that was just written has to open") }
   if not audit.check_faithful(packed, face) { panic("the block lost the neutral face or a pin") }
-  if audit.first_miss(packed, face, combinations, tolerance) is some(miss) {
+  if audit.first_miss(packed, face, footprints, combinations, tolerance) is some(miss) {
     if face.pinned.has(miss.vertex) { fail :pinned_vertex_moves(miss) }
     fail :tolerance_missed(miss)
   }

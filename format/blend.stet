@@ -29,7 +29,7 @@ pub fn Block.blend(self, weights: [F32], edit positions: [Vector]) {
     while next_run < band.runs.size {
       next_run += waiting.refill(band.runs[next_run..], @index, weights, @mirror_axis)
       moved |= waiting.add_to(edit band_sums, @bytes, neutral[12 * fetched..], positions[fetched..])
-      fetched = min(fetched + queue.vertices_per_line * waiting.size, positions.size)
+      fetched = min(fetched + vector.per_line * waiting.size, positions.size)
     }
 
     if moved == 0 { continue }

@@ -14,9 +14,6 @@ const lead = 16
 // How many runs are looked at together.
 const batch_size = 256
 
-// A line of the cache holds a little more than this.
-pub const vertices_per_line = 5
-
 pub type Queue {
   weights: [[F32; capacity]; 3],
   offsets: [u32; capacity],
@@ -108,8 +105,8 @@ pub simd fn Queue.add_to(
     // Narrow patches have a loop of their own, so that the rare kinds don't take its registers.
     while next < @size and @places[next] < band_size {
       fetch_patch(bytes, @offsets[next + lead])
-      neutral.prefetch(12 * vertices_per_line * next)
-      positions.prefetch(vertices_per_line * next)
+      neutral.prefetch(12 * vector.per_line * next)
+      positions.prefetch(vector.per_line * next)
       (at, place) = (Int(@offsets[next]), Int(@places[next]))
       edit tile_sums = band_sums.chunk(place, sums.per_tile)
       window = bytes[at..at + sums.window_size]

@@ -1,5 +1,7 @@
 // What the packer is given, and the reasons for which it may refuse.
 
+import parallel
+import ./footprint { Footprint }
 import ./vector { Axis, Vector }
 
 pub data Face {
@@ -19,7 +21,7 @@ pub data Face {
 
 // Takes the pinned vertices out of every expression, for a face whose pins should overrule them.
 pub fn Face.clear_pinned_movements(edit self) fails PackError {
-  validate_face(self)
+  _ = validate_face(self)
   for edit movements in @expressions {
     for vertex in @pinned { movements[vertex] = vector.zero }
   }
@@ -27,6 +29,18 @@ pub fn Face.clear_pinned_movements(edit self) fails PackError {
 
 // One weight for each expression.
 pub type Combination = List<F32>
+
+// An expression whose weight in a combination isn't zero.
+pub data Play { expression: u32, weight: F32 }
+
+pub fn plays_of(weights: [F32]) -> List<Play> {
+  var plays = List<Play>()
+  for expression, weight in weights {
+    if weight != 0.0 { plays.push(Play { expression: u32(expression), weight }) }
+  }
+
+  plays
+}
 
 // A vertex that a combination would put too far from its original blended position.
 pub data Miss { combination: Int, vertex: Int, distance: F64 }
@@ -61,14 +75,18 @@ pub PackError is Shown {
   }
 }
 
-pub fn validate(face: Face, combinations: [Combination], tolerance: F64) fails PackError {
+// Returns each expression's footprint, which is found on the way.
+pub fn validate(face: Face, combinations: [Combination], tolerance: F64) -> List<Footprint>
+    fails PackError {
   if not tolerance.is_finite() or tolerance < 0.0 { fail :bad_tolerance }
-  validate_face(face)
+  footprints = validate_face(face)
   for index, weights in combinations {
     if weights.size != face.expressions.size or not weights.all(weight => weight.is_finite()) {
       fail :bad_combination(index)
     }
   }
+
+  footprints
 }
 
 pub fn validate_positions(positions: [Vector]) fails PackError {
@@ -77,13 +95,9 @@ pub fn validate_positions(positions: [Vector]) fails PackError {
   }
 }
 
-fn validate_face(face: Face) fails PackError {
+fn validate_face(face: Face) -> List<Footprint> fails PackError {
   validate_positions(face.neutral)
-  for index, movements in face.expressions {
-    if movements.size != face.neutral.size or not movements.all(vector.is_finite) {
-      fail :bad_expression(index)
-    }
-  }
+  footprints = parallel.filled_by(face.expressions.size, index => validate_expression(face, index))
 
   for vertex in face.pinned {
     if not (0 <= vertex < face.neutral.size) { fail :bad_pin(vertex) }
@@ -95,4 +109,19 @@ fn validate_face(face: Face) fails PackError {
       if twins.get(twin) != vertex { fail :bad_twins }
     }
   }
+
+  footprints
+}
+
+fn validate_expression(face: Face, index: Int) -> Footprint fails PackError {
+  movements = face.expressions[index]
+  if movements.size != face.neutral.size { fail :bad_expression(index) }
+  strips = footprint.of(movements)
+  for strip, groups in strips {
+    if groups != 0 and not vector.are_finite(movements.chunk_up_to(strip, footprint.strip_size)) {
+      fail :bad_expression(index)
+    }
+  }
+
+  strips
 }

@@ -2,8 +2,8 @@ const up: Vector = [0.0, 1.0, 0.0]
 const sound = Face { neutral: [vector.zero, up], expressions: [[up, up]] }
 
 test "a sound face is accepted, and so is an empty one" {
-  validate(Face { ..sound, pinned: [1, 0, 1] }, [[-2.0], [0.0]], 0.0)
-  validate(Face { neutral: [], expressions: [] }, [], 0.1)
+  _ = validate(Face { ..sound, pinned: [1, 0, 1] }, [[-2.0], [0.0]], 0.0)
+  _ = validate(Face { neutral: [], expressions: [] }, [], 0.1)
 }
 
 test "a tolerance has to be a distance" {
@@ -31,7 +31,15 @@ test "a pin has to name a vertex" {
 }
 
 test "twins have to pair the vertices up" {
-  validate(Face { ..sound, twins: each([0, 1], [1, 0]) }, [], 0.1)
+  _ = validate(Face { ..sound, twins: each([0, 1], [1, 0]) }, [], 0.1)
   wrong: List<List<Int>> = [[0], [0, 1, 2], [1, 1], [0, 2], [-1, 1]]
   expect validate(Face { ..sound, twins: each(wrong) }, [], 0.1) fails :bad_twins
+}
+
+test "the first bad expression is named, wherever its bad number is among the zeros" {
+  still = List.filled(50, vector.zero)
+  var broken = copy still
+  broken[each(0, 15, 16, 47, 49)][each(0..3)] = each(F32.nan(), -F32.infinity())
+  face = Face { neutral: still, expressions: [still, broken, []] }
+  expect validate(face, [], 0.1) fails :bad_expression(1)
 }

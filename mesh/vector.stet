@@ -7,6 +7,25 @@ pub const zero: Vector = [0.0, 0.0, 0.0]
 
 pub fn is_finite(vector: Vector) -> Bool { vector.all(part => part.is_finite()) }
 
+pub simd fn are_finite(vectors: [Vector]) -> Bool {
+  var faults = u32(0)
+  for index in 0..vectors.size {
+    for axis in 0..3 {
+      faults |= if vectors[index][axis].is_finite() { 0 } else { 1 }
+    }
+  }
+
+  faults == 0
+}
+
+// A line of the cache holds a little more than this many vectors.
+pub const per_line = 5
+
+// Starts loading some vectors into the cache.
+pub inline fn fetch(vectors: [Vector]) {
+  for index in 0..vectors.size by per_line { vectors.prefetch(index) }
+}
+
 pub fn mirrored(vector: Vector, axis: Axis) -> Vector {
   var image = vector
   image[Int(axis)] = -vector[Int(axis)]

@@ -1,3 +1,5 @@
+import random
+import ../facepack
 import ../format/samples { small_block, small_contents }
 
 // The face that the small block holds exactly.
@@ -24,7 +26,60 @@ test "a miss is a straight-line distance, and one right at the tolerance is allo
   var original = small_face()
   original.expressions[2][2] = [1.0, 5.0, 9.0]  // This is off by (2, 3, 6), whose length is 7.
   combinations: List<Combination> = [[1.0, 0.0, 0.5], [0.0, 0.0, -1.0]]
-  expect first_miss(packed, original, combinations, 7.0) is none
-  expect first_miss(packed, original, combinations, 6.99)
+  footprints = original.expressions.map(movements => footprint.of(movements))
+  expect first_miss(packed, original, footprints, combinations, 7.0) is none
+  expect first_miss(packed, original, footprints, combinations, 6.99)
     == Miss { combination: 1, vertex: 2, distance: 7.0 }
+}
+
+fn plain_first_miss(
+  packed: Block,
+  original: Face,
+  combinations: [Combination],
+  tolerance: F64,
+) -> Miss? {
+  for combination, weights in combinations {
+    for vertex, position in packed.blended(weights) {
+      var squared = 0.0
+      for axis in 0..3 {
+        var travel = 0.0
+        for expression, weight in weights {
+          travel += F64(weight) * F64(original.expressions[expression][vertex][axis])
+        }
+
+        error = F64(position[axis]) - F64(original.neutral[vertex][axis]) - travel
+        squared += error * error
+      }
+
+      distance = squared.sqrt()
+      if not (distance <= tolerance) { return Miss { combination, vertex, distance } }
+    }
+  }
+
+  none
+}
+
+test "the audit finds the same miss as a plain one" (seed: Int) {
+  var rng = random.new(seed)
+  neutral: List<Vector> = List.filled_by(1 + rng.below(300), _ => [F32(rng.normal()); 3])
+  var original = Face { neutral, expressions: List.filled(3, neutral.map(_ => vector.zero)) }
+  for edit movements in original.expressions {
+    movements[rng.below(neutral.size)] = [F32(rng.normal()); 3]
+  }
+
+  quiet_count = rng.below(2 * batch_size)
+  combinations = List.filled_by(quiet_count + 3, index => {
+    List.filled_by(3, _ => F32(if index < quiet_count { 0.0 } else { rng.normal() }))
+  })
+
+  // The audit is then shown a face that has gained or lost movements.
+  bytes = facepack.pack(original, [], 0.01)
+  original.expressions[rng.below(3)][rng.below(neutral.size)][rng.below(3)] += F32(rng.normal())
+  if rng.chance(0.3) { original.expressions[0].fill(vector.zero) }
+
+  packed = Block.open(bytes)
+  footprints = original.expressions.map(movements => footprint.of(movements))
+  tolerance = try rng.choice([0.0, 0.005, 0.1, 1.0, 1e200])
+  expect first_miss(packed, original, footprints, combinations, tolerance)
+    == plain_first_miss(packed, original, combinations, tolerance)
 }

@@ -1,6 +1,7 @@
 // The three promises, on random faces of every scale.
 
-import facepack { Axis, Combination, Face, Vector, pack }
+import crc
+import facepack { Axis, Block, Combination, Face, Vector, pack }
 import random { Rng }
 import ./model { gives_neutral_back, keeps_pins_still, worst_error }
 
@@ -124,4 +125,28 @@ test "a tolerance close to the rounding of floats is still met" (seed: Int) {
   weights = any_combination(face, edit rng)
   tolerance = error_without_packing(face, weights) * any_scale(0.001, 3.0, edit rng)
   expect worst_error(pack(face, [weights], tolerance), face, weights) <= tolerance
+}
+
+// Sums up all that a caller sees of one random face: its block or its failure, and its blends.
+fn fingerprint(seed: Int) -> u32 {
+  var rng = random.new(seed)
+  face = any_face(0.1, edit rng)
+  combinations = List.filled_by(rng.below(5), _ => any_combination(face, edit rng))
+  bytes = pack(face, combinations, any_scale(-6.0, 0.0, edit rng)) catch failure {
+    return crc.crc32(0, "{failure}")
+  }
+
+  var checksum = crc.crc32(0, bytes[..bytes.size - 4])
+  for weights in combinations {
+    for position in Block.open(bytes).blended(weights) {
+      for part in position { checksum = crc.crc32(checksum, part.bits().le_bytes()) }
+    }
+  }
+
+  checksum
+}
+
+// This number has to change only with a change that's meant to alter blocks or positions.
+test "blocks, failures and positions are those of the first version, which wasn't tuned" {
+  expect List.filled_by(60, seed => Int(fingerprint(seed))).sum() == 136_255_227_431
 }

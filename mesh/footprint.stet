@@ -1,0 +1,52 @@
+// An expression usually moves a small part of the face. Its footprint says which part, so that the
+// packer reads all those zeros only once.
+
+import ./vector { Vector }
+
+const group_size = 16
+pub const strip_size = 16 * group_size
+
+// A bit for each group of a strip's vertices.
+pub type Groups = u16
+
+// For each strip, the groups that the expression moves. A movement that isn't finite counts.
+pub type Footprint = List<Groups>
+
+pub simd fn of(movements: [Vector]) -> Footprint {
+  var strips = List.filled(movements.size.ceil_div(strip_size), u16(0))
+  for strip, edit groups in strips {
+    members = movements.chunk_up_to(strip, strip_size)
+    vector.fetch(movements[strip * strip_size + members.size..].first_items(strip_size))
+    if is_still(members) { continue }
+    for start in 0..members.size by group_size {
+      if not is_still(members[start..].first_items(group_size)) { groups |= group_of(start) }
+    }
+  }
+
+  strips
+}
+
+// Returns the bit of a vertex's group in its strip.
+pub fn group_of(vertex: Size) -> Groups { u16(1) << (vertex % strip_size / group_size) }
+
+// Calls `visit(start, end)` for each run of groups, in a strip that has `size` vertices.
+pub inline fn each_span(groups: Groups, size: Size, visit: fn(Int, Int)) {
+  var edges = u32(groups) ^ (u32(groups) << 1)
+  while edges != 0 {
+    start = group_size * edges.trailing_zeros()
+    edges &= edges - 1
+    visit(start, min(group_size * edges.trailing_zeros(), size))
+    edges &= edges - 1
+  }
+}
+
+inline fn is_still(movements: [Vector]) -> Bool {
+  var moves = u32(0)
+  for vertex in 0..movements.size {
+    for axis in 0..3 {
+      moves |= if movements[vertex][axis] != 0.0 { 1 } else { 0 }
+    }
+  }
+
+  moves == 0
+}
