@@ -21,7 +21,7 @@ fn plain_blend(contents: Contents, weights: [F32]) -> List<Vector> {
           }
 
           sum += match contents.patches[reference.patch] {
-            :exact(movements) => movements[slot][axis] * weight
+            :exact(movements) => movements[axis][slot] * weight
             :quantized(stored) =>
               F32(stored.levels[axis][slot]) * (patch.step_of(stored.step_code) * weight)
           }
@@ -55,8 +55,11 @@ fn random_vector(edit rng: random.Rng) -> Vector {
 fn random_contents(expression_count: ExpressionCount, edit rng: random.Rng) -> Contents {
   var patches =
     List.filled_by(5, _ => patch_of_widths([rng.below(17), rng.below(17), rng.below(17)], edit rng))
-  var exact = [vector.zero; tile_size]
-  for edit movement in exact { movement = random_vector(edit rng) }
+  var exact = samples.all_alike(vector.zero)
+  for edit parts in exact {
+    for edit part in parts { part = F32(rng.normal()) }
+  }
+
   patches.insert(rng.below(6), :exact(exact))
 
   var vertices = List.filled_by(80, vertex => vertex), tiles = List<Tile>()

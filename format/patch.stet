@@ -19,7 +19,8 @@ pub const layer_width = 8
 pub const header_size = 10
 pub const exact_size = 2 + 12 * tile_size
 
-pub type Movements = [Vector; tile_size]
+// For each axis, how far each vertex moves.
+pub type Movements = [[F32; tile_size]; 3]
 
 // How many steps each vertex moves along one axis.
 pub type Levels = [i16; tile_size]
@@ -27,6 +28,12 @@ pub type Levels = [i16; tile_size]
 pub type StepCode = u16 where it != 0
 pub data Quantized { step_code: StepCode, levels: [Levels; 3] }
 pub type Patch = exact(Movements) | quantized(Quantized)
+
+pub fn movement_of(movements: Movements, slot: Int) -> Vector {
+  require 0 <= slot < tile_size
+
+  [movements[0][slot], movements[1][slot], movements[2][slot]]
+}
 
 pub fn step_of(code: u16) -> F32 { F32.from_bits(u32(code) << 16) }
 
@@ -37,38 +44,34 @@ pub fn width_of(widths: u16, axis: Int) -> Int {
   Int((widths >> (5 * axis)) & 31)
 }
 
-// Rounds the movements to the nearest multiples of a step, which is itself first rounded to one
-// that can be stored. Returns none if the step is too fine for movements of this size.
-pub fn quantize(movements: Movements, wanted_step: F64) -> Patch? {
+// Rounds a step down to one that can be stored, or returns none if it's too small for that.
+pub fn step_code_of(wanted_step: F64) -> StepCode? {
   require wanted_step >= 0.0
 
-  step_code = try StepCode.of(u16(F32(wanted_step).bits() >> 16))
-  step = step_of(step_code)
-  var levels = [[i16(0); tile_size]; 3]
-  for slot, movement in movements {
-    for axis in 0..3 {
-      level = try (movement[axis] / step).round_half_even().to_int()
-      levels[axis][slot] = try i16.of(level)
-    }
-  }
-
-  :quantized(Quantized { step_code, levels })
+  StepCode.of(u16(F32(wanted_step).bits() >> 16))
 }
 
-pub fn Patch.movements(self) -> Movements {
-  match self {
-    :exact(movements) => movements
-    :quantized(Quantized { step_code, levels }) => {
-      var movements = [vector.zero; tile_size]
-      for slot in 0..tile_size {
-        for axis in 0..3 {
-          movements[slot][axis] = F32(levels[axis][slot]) * step_of(step_code)
-        }
-      }
+// Returns the nearest whole number of steps.
+pub inline fn level_of(part: F32, step: F32) -> F32 { (part / step).round_half_even() }
 
-      movements
+// Rounds the movements to the nearest multiples of a step, which is itself first rounded to one
+// that can be stored. Returns none if the step is too fine for movements of this size.
+pub simd fn quantize(movements: Movements, wanted_step: F64) -> Patch? {
+  require wanted_step >= 0.0
+
+  step_code = try step_code_of(wanted_step)
+  var levels = [[i16(0); tile_size]; 3], misfits = u32(0)
+  for axis in 0..3 {
+    for slot in 0..tile_size {
+      level = level_of(movements[axis][slot], step_of(step_code))
+      stored = level.to_int_clamped(i16.min_value(), i16.max_value())
+      levels[axis][slot] = i16(stored)
+      misfits |= if F32(stored) == level { 0 } else { 1 }
     }
   }
+
+  if misfits != 0 { return none }
+  :quantized(Quantized { step_code, levels })
 }
 
 // The number of bytes that `write` adds.
@@ -84,10 +87,10 @@ pub fn Patch.write(self, edit bytes: List<u8>) {
   match self {
     :exact(movements) => {
       bytes.put_le16(0)
-      for movement in movements { put_vector(movement, edit bytes) }
+      for slot in 0..tile_size { put_vector(movement_of(movements, slot), edit bytes) }
     }
     :quantized(Quantized { step_code, levels }) => {
-      ranges = levels.map(range_of)
+      ranges = [range_of(levels[0]), range_of(levels[1]), range_of(levels[2])]
       bytes.put_le16(step_code)
       bytes.put_le16(u16(ranges[0].width | (ranges[1].width << 5) | (ranges[2].width << 10)))
       for range in ranges { bytes.put_le16(u16.wrap(range.base)) }
@@ -141,11 +144,14 @@ fn range_of(levels: Levels) -> Range {
 }
 
 fn put_codes(levels: Levels, range: Range, edit bytes: List<u8>) {
-  codes = levels.map(level => u16(Int(level) - range.base))
-  put_layer(codes.map(code => u8.wrap(code)), min(range.width, layer_width), edit bytes)
-  if range.width > layer_width {
-    put_layer(codes.map(code => u8(code >> layer_width)), range.width - layer_width, edit bytes)
+  var low = [u8(0); tile_size], high = [u8(0); tile_size]
+  for slot in 0..tile_size {
+    code = u16(Int(levels[slot]) - range.base)
+    (low[slot], high[slot]) = (u8.wrap(code), u8(code >> layer_width))
   }
+
+  put_layer(low, min(range.width, layer_width), edit bytes)
+  if range.width > layer_width { put_layer(high, range.width - layer_width, edit bytes) }
 }
 
 fn put_layer(codes: [u8], width: Int, edit bytes: List<u8>) {

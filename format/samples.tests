@@ -1,13 +1,14 @@
 // Blocks for the tests of this folder.
 
 import crc
-import ./patch { tile_size }
+import ../mesh/vector { Vector }
+import ./patch { Movements, Patch, tile_size }
 import ./writer { Contents, Reference, Tile }
 
 // Expression 0 moves vertex 0 by (1, 2, 3), and expression 2 moves vertex 2 by its mirror image.
 // Vertex 1 is in no tile.
 pub fn small_contents() -> Contents {
-  moved = patch.quantize([[1.0, 2.0, 3.0]; tile_size], 1.0) else panic("whole numbers fit")
+  moved = patch.quantize(all_alike([1.0, 2.0, 3.0]), 1.0) else panic("whole numbers fit")
   Contents {
     neutral: [[1.0, 0.0, 0.0], [-0.0, 5.0, 0.0], [-1.0, 0.0, 0.0]],
     expression_count: 3,
@@ -28,4 +29,23 @@ pub fn small_block() -> List<u8> { writer.write(small_contents()) else panic("it
 pub fn reseal(edit bytes: [u8]) {
   end = bytes.size - 4
   bytes.store_le32(end, crc.crc32(0, bytes[..end]))
+}
+
+pub fn all_alike(movement: Vector) -> Movements {
+  [[movement[0]; tile_size], [movement[1]; tile_size], [movement[2]; tile_size]]
+}
+
+pub fn movements_of(stored: Patch) -> Movements {
+  match stored {
+    :exact(movements) => movements
+    :quantized(quantized) => {
+      var movements = all_alike(vector.zero)
+      step = patch.step_of(quantized.step_code)
+      for axis, levels in quantized.levels {
+        for slot, level in levels { movements[axis][slot] = F32(level) * step }
+      }
+
+      movements
+    }
+  }
 }

@@ -104,7 +104,7 @@ simd fn joint_reach(played: [Play], dropped: [Demand], places: [Int?]) -> F64 {
     movements = dropped[place].movements
     for slot in 0..tile_size {
       for axis in 0..3 {
-        pull = play.weight * F64(movements[slot][axis])
+        pull = play.weight * F64(movements[axis][slot])
         forward[slot][axis] += if pull > 0.0 { pull } else { 0.0 }
         backward[slot][axis] -= if pull < 0.0 { pull } else { 0.0 }
       }

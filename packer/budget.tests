@@ -1,8 +1,11 @@
 import random
+import ../format/samples { all_alike }
 import ../mesh/vector { Vector }
+import ./gaps
 
 fn demand_of(expression: Int, movement: Vector) -> Demand {
-  Demand { expression, movements: [movement; tile_size], reach: vector.longest([movement]) }
+  movements = all_alike(movement)
+  Demand { expression, movements, reach: gaps.reach(movements) }
 }
 
 // Returns the allowances, in hundredths, of expressions that move this far, at a tolerance of 1.
@@ -70,7 +73,7 @@ test "no combination is overspent, whichever of its weights have faded" (seed: I
           spent += F64(weight).abs() * allowances[index]
         } else {
           for axis in 0..3 {
-            lost[axis] += F64(weight) * F64(demands[index].movements[0][axis])
+            lost[axis] += F64(weight) * F64(demands[index].movements[axis][0])
           }
         }
       }

@@ -1,7 +1,7 @@
 // Finds the smallest patch that's close enough to an expression's movements.
 
-import ../format/patch { Movements, Patch }
-import ../mesh/vector
+import ../format/patch { Movements, Patch, tile_size }
+import ./gaps
 
 // The search for a step starts at twice the allowance, since rounding along just one axis may then
 // use it all, and each try is a little finer. A step of 1.15 times the allowance fits one
@@ -12,22 +12,20 @@ const max_tries = 32
 // What one expression does to one tile, and how far off the stored movements may be.
 pub data Target { expression: Int, movements: Movements, allowance: F64 }
 
-fn Target.accepts(self, movements: Movements) -> Bool {
-  for slot, movement in movements {
-    is_close = vector.squared_distance(movement, @movements[slot]) <= @allowance * @allowance
-    if not is_close { return false }
-  }
-
-  true
+// Whether some movements are close enough, once they're rounded to a step.
+inline fn Target.accepts(self, movements: Movements, step: F32) -> Bool {
+  gaps.is_within(@movements, @allowance * @allowance, (axis, slot) => {
+    patch.level_of(movements[axis][slot], step) * step
+  })
 }
 
-pub fn fit(target: Target) -> Patch {
-  coarsest(target.movements, target.allowance, movements => target.accepts(movements))
+pub simd fn fit(target: Target) -> Patch {
+  coarsest(target.movements, target.allowance, step => target.accepts(target.movements, step))
     else :exact(target.movements)
 }
 
 // Returns one patch that serves both targets, if it can find one.
-pub fn fit_both(a: Target, b: Target) -> Patch? {
+pub simd fn fit_both(a: Target, b: Target) -> Patch? {
   if a.movements == b.movements {
     return fit(if a.allowance < b.allowance { a } else { b })
   }
@@ -37,24 +35,25 @@ pub fn fit_both(a: Target, b: Target) -> Patch? {
 
   // The compromise uses up the same fraction of each allowance.
   var between = a.movements
-  for slot, movement in b.movements {
-    for axis in 0..3 {
-      between[slot][axis] += (movement[axis] - a.movements[slot][axis]) * F32(a.allowance / total)
+  fraction = F32(a.allowance / total)
+  for axis in 0..3 {
+    for slot in 0..tile_size {
+      between[axis][slot] += (b.movements[axis][slot] - a.movements[axis][slot]) * fraction
     }
   }
 
   coarsest(
     between,
     min(a.allowance, b.allowance),
-    movements => a.accepts(movements) and b.accepts(movements),
+    step => a.accepts(between, step) and b.accepts(between, step),
   )
 }
 
-fn coarsest(movements: Movements, allowance: F64, accepts: fn(Movements) -> Bool) -> Patch? {
+inline fn coarsest(movements: Movements, allowance: F64, accepts: fn(F32) -> Bool) -> Patch? {
   var step = 2.0 * allowance
   for _ in 0..max_tries {
-    if patch.quantize(movements, step) is some(found) and accepts(found.movements()) {
-      return found
+    if patch.step_code_of(step) is some(code) and accepts(patch.step_of(code)) {
+      if patch.quantize(movements, step) is some(found) { return found }
     }
 
     step *= step_ratio

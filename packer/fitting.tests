@@ -1,8 +1,28 @@
+import random
+import ../format/patch { Quantized }
+import ../format/samples { movements_of }
+
+fn squared_distance(a: Movements, b: Movements, slot: Int) -> F64 {
+  var squared = 0.0
+  for axis in 0..3 { squared += (F64(a[axis][slot]) - F64(b[axis][slot])).powi(2) }
+  squared
+}
+
+fn Target.is_served_by(self, movements: Movements) -> Bool {
+  for slot in 0..tile_size {
+    if not (squared_distance(movements, @movements, slot) <= @allowance * @allowance) {
+      return false
+    }
+  }
+
+  true
+}
+
 // Movements that grow evenly from nothing to `reach` along each axis.
 fn ramp(reach: F32, allowance: F64) -> Target {
-  var movements = [vector.zero; patch.tile_size]
-  for slot in 0..patch.tile_size { movements[slot] = [reach * F32(slot) / 31.0; 3] }
-  Target { expression: 0, movements, allowance }
+  var parts = [F32(0); tile_size]
+  for slot in 0..tile_size { parts[slot] = reach * F32(slot) / 31.0 }
+  Target { expression: 0, movements: [parts; 3], allowance }
 }
 
 test "a patch's width follows its range and its allowance" {
@@ -19,20 +39,58 @@ test "a patch is exact where 16 bits aren't enough" {
 
 test "a patch is within its allowance" (reach: i16, thousandths: u16) {
   target = ramp(F32(reach) / 7.0, F64(thousandths) / 1000.0)
-  for slot, movement in fit(target).movements() {
-    expect vector.squared_distance(movement, target.movements[slot]).sqrt() <= target.allowance
+  stored = movements_of(fit(target))
+  for slot in 0..tile_size {
+    expect squared_distance(stored, target.movements, slot).sqrt() <= target.allowance
   }
 }
 
 test "one patch serves two targets only if their allowances cover the gap" {
   strict = ramp(1.0, 0.01)
   loose = ramp(1.02, 0.04)
-  shared_movements = (try fit_both(strict, loose)).movements()
-  expect strict.accepts(shared_movements) and loose.accepts(shared_movements)
+  shared_movements = movements_of(try fit_both(strict, loose))
+  expect strict.is_served_by(shared_movements) and loose.is_served_by(shared_movements)
   expect fit_both(strict, ramp(1.02, 0.02)) is none
 }
 
 test "equal targets are served at the stricter allowance" {
   expect fit_both(ramp(1.0, 0.3), ramp(1.0, 0.0)) == :exact(ramp(1.0, 0.0).movements)
   expect fit_both(ramp(1.0, 0.01), ramp(1.0, 0.3)) == fit(ramp(1.0, 0.01))
+}
+
+fn plain_quantize(movements: Movements, wanted_step: F64) -> Patch? {
+  step_code = try patch.StepCode.of(u16(F32(wanted_step).bits() >> 16))
+  var levels = [[i16(0); tile_size]; 3]
+  for axis, parts in movements {
+    for slot, part in parts {
+      level = try (part / patch.step_of(step_code)).round_half_even().to_int()
+      levels[axis][slot] = try i16.of(level)
+    }
+  }
+
+  :quantized(Quantized { step_code, levels })
+}
+
+fn plain_fit(target: Target) -> Patch {
+  var step = 2.0 * target.allowance
+  for _ in 0..max_tries {
+    if plain_quantize(target.movements, step) is some(found) {
+      if target.is_served_by(movements_of(found)) { return found }
+    }
+
+    step *= step_ratio
+  }
+
+  :exact(target.movements)
+}
+
+test "fitting matches a plain version, from the smallest floats to the largest" (seed: Int) {
+  var rng = random.new(seed)
+  scale = try rng.choice([1e-41, 1e-20, 1.0, 1e20, 3e38])
+  var target = ramp(0.0, scale * F64(10).pow(-5.5 * rng.float()))
+  for edit parts in target.movements {
+    for edit part in parts { part = F32(scale * (2.0 * rng.float() - 1.0)) }
+  }
+
+  expect fit(target) == plain_fit(target)
 }

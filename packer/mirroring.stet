@@ -2,49 +2,43 @@
 // finds the two halves of a symmetric expression, and the matching parts of a pair that an artist
 // has touched up on one side.
 
-import ../format/patch { Movements, Patch }
+import ../format/patch { Patch }
 import ../mesh/vector { Axis }
 import ./fitting { Target }
+import ./gaps
 
-// `patch` serves the target as it is, and the candidate at `index` when it's mirrored.
-pub data Partner { index: Int, patch: Patch }
+// `patch` serves the target as it is, and any partner among the candidates when it's mirrored.
+pub data Choice { patch: Patch, partner: Int? = none }
 
-// Finds the candidate that's most like the target's mirror image, if sharing a patch with it keeps
-// both within their allowances and saves room.
-pub fn find_partner(target: Target, candidates: [Target], axis: Axis) -> Partner? {
-  index = try closest(mirrored(target, axis), candidates)
-  common = try fitting.fit_both(target, mirrored(candidates[index], axis))
-  separate_size = fitting.fit(target).size() + fitting.fit(candidates[index]).size()
-  if common.size() < separate_size { Partner { index, patch: common } } else { none }
+// Fits a patch to a target. It's shared with the candidate that's most like the target's mirror
+// image, if that keeps both within their allowances and saves room.
+pub fn choose_patch(target: Target, candidates: [Target], axis: Axis) -> Choice {
+  alone = Choice { patch: fitting.fit(target) }
+  partner = closest(mirrored(target, axis), candidates) else return alone
+  common = fitting.fit_both(target, mirrored(candidates[partner], axis)) else return alone
+  growth = common.size() - alone.patch.size()
+  saves_room = growth <= 0 or growth < fitting.fit(candidates[partner]).size()
+  if saves_room { Choice { patch: common, partner } } else { alone }
 }
 
 fn mirrored(target: Target, axis: Axis) -> Target {
   var image = target
-  for edit movement in image.movements { movement = vector.mirrored(movement, axis) }
+  for edit part in image.movements[Int(axis)] { part = -part }
   image
 }
 
-fn closest(target: Target, candidates: [Target]) -> Int? {
+simd fn closest(target: Target, candidates: [Target]) -> Int? {
   var best: Int? = none, best_gap = F64.infinity()
   for index, candidate in candidates {
     limit = min(best_gap, target.allowance + candidate.allowance)
-    if gap_within(target.movements, candidate.movements, limit) is some(gap) {
-      if gap == 0.0 { return index }
-      best = index
-      best_gap = gap
-    }
+    is_near = gaps.is_within(target.movements, limit * limit, (axis, slot) => {
+      candidate.movements[axis][slot]
+    })
+
+    if not is_near { continue }
+    (best, best_gap) = (index, gaps.between(target.movements, candidate.movements))
+    if best_gap == 0.0 { break }
   }
 
   best
-}
-
-// Returns the greatest distance between two patches' movements, or none if it's above the limit.
-fn gap_within(a: Movements, b: Movements, limit: F64) -> F64? {
-  var squared = 0.0
-  for slot, movement in a {
-    squared = max(squared, vector.squared_distance(movement, b[slot]))
-    if squared > limit * limit { return none }
-  }
-
-  squared.sqrt()
 }

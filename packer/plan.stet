@@ -7,6 +7,7 @@ import ../mesh/face as input { Combination, Face }
 import ../mesh/vector { Vector }
 import ./budget as budgets { Budget, Demand }
 import ./fitting { Target }
+import ./gaps
 import ./mirroring
 import ./tiling
 
@@ -70,14 +71,11 @@ fn add_patch(
 ) -> (Reference, Reference?) {
   index = contents.patches.size
   own = Reference { expression: target.expression, patch: index }
-  if mirroring.find_partner(target, waiting, contents.mirror_axis) is some(partner) {
-    contents.patches.push(partner.patch)
-    expression = waiting.swap_remove(partner.index).expression
-    return (own, Reference { expression, patch: index, is_mirrored: true })
-  }
-
-  contents.patches.push(fitting.fit(target))
-  (own, none)
+  choice = mirroring.choose_patch(target, waiting, contents.mirror_axis)
+  contents.patches.push(choice.patch)
+  partner = choice.partner else return (own, none)
+  expression = waiting.swap_remove(partner).expression
+  (own, Reference { expression, patch: index, is_mirrored: true })
 }
 
 // Returns a target for each expression whose effect on a tile is too large to drop.
@@ -85,11 +83,11 @@ fn targets_of(vertices: [Int], face: Face, budget: Budget) -> List<Target> {
   var demands = List<Demand>()
   for expression, all_movements in face.expressions {
     movements = gather(all_movements, vertices)
-    reach = vector.longest(movements)
+    reach = gaps.reach(movements)
     if reach > 0.0 { demands.push(Demand { expression, movements, reach }) }
   }
 
-  allowances = budget.allowances(demands, vector.longest(gather(face.neutral, vertices)))
+  allowances = budget.allowances(demands, gaps.reach(gather(face.neutral, vertices)))
   var targets = List<Target>()
   for index, allowance in allowances {
     Demand { expression, movements, reach } = demands[index]
@@ -102,7 +100,11 @@ fn targets_of(vertices: [Int], face: Face, budget: Budget) -> List<Target> {
 
 // Spare slots repeat the first vertex, so that they don't widen a patch's range.
 fn gather(vectors: [Vector], vertices: [Int]) -> Movements {
-  var gathered = [vectors[vertices[0]]; tile_size]
-  for slot, vertex in vertices { gathered[slot] = vectors[vertex] }
+  var gathered = [[F32(0); tile_size]; 3]
+  for slot in 0..tile_size {
+    parts = vectors[vertices[if slot < vertices.size { slot } else { 0 }]]
+    for axis in 0..3 { gathered[axis][slot] = parts[axis] }
+  }
+
   gathered
 }
