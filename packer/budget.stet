@@ -8,7 +8,8 @@
 // the faintest patches may first be dropped as a group, for the most that they could add up to.
 
 import ../format/patch { Movements, tile_size }
-import ../mesh/face { Combination }
+import ../mesh/face { Combination, Play }
+import ./gaps { lanes, larger }
 
 // Later rounds hand out less and less. Stopping early costs only size, and never accuracy.
 const max_rounds = 8
@@ -16,11 +17,13 @@ const max_rounds = 8
 // The fractions of the tolerance below which patches are tried as noise, in rising order.
 const noise_levels = [0.125, 0.25, 0.5]
 
-// An expression that a combination plays.
-type Play { expression: Int, weight: F64 }
+// The tolerance is shared out in four trials side by side, one in each lane of a vector. The first
+// drops no noise, and the others have a level each.
+const trial_count = 4
+type Trials = [F64; trial_count]
 
 // A combination that plays an expression, with the size of the weight.
-type Use { combination: Int, weight: F64 }
+type Use { combination: u32, weight: F32 }
 
 // `plays` has a list for each combination, and `uses` has one for each expression.
 pub type Budget { tolerance: F64, plays: List<List<Play>>, uses: List<List<Use>> }
@@ -29,21 +32,18 @@ pub type Budget { tolerance: F64, plays: List<List<Play>>, uses: List<List<Use>>
 pub data Demand { expression: Int, movements: Movements, reach: F64 }
 
 pub fn Budget.new(expression_count: Size, combinations: [Combination], tolerance: F64) -> Budget {
-  var plays = List.filled(combinations.size, List<Play>())
-  for combination, weights in combinations {
-    for expression, weight in weights {
-      if weight != 0.0 { plays[combination].push(Play { expression, weight }) }
-    }
-  }
+  var plays = combinations.map(weights => face.plays_of(weights))
 
   // Each expression alone at weight 1 counts as one more combination, so that an expression which
   // nobody uses yet still works.
-  for expression in 0..expression_count { plays.push([Play { expression, weight: 1.0 }]) }
+  for expression in 0..expression_count {
+    plays.push([Play { expression: u32(expression), weight: 1.0 }])
+  }
 
   var uses = List.filled(expression_count, List<Use>())
   for combination, played in plays {
     for play in played {
-      uses[play.expression].push(Use { combination, weight: play.weight.abs() })
+      uses[play.expression].push(Use { combination: u32(combination), weight: play.weight.abs() })
     }
   }
 
@@ -54,15 +54,28 @@ pub fn Budget.new(expression_count: Size, combinations: [Combination], tolerance
 // dropped. `extent` is how far the tile's neutral positions are from the origin.
 pub fn Budget.allowances(self, demands: [Demand], extent: F64) -> List<F64> {
   available = @left_after_rounding(demands, extent)
-  var best = @share_out(available, demands, 0.0), faint_count = 0
-  for level in noise_levels {
-    noise_limit = level * @tolerance
-    faint = demands.filter(demand => demand.reach <= noise_limit)
-    if faint.size == faint_count { continue }
-    faint_count = faint.size
-    left = @left_after_dropping(copy available, faint) else break
-    allowances = @share_out(left, demands, noise_limit)
-    if likely_size(demands, allowances) < likely_size(demands, best) { best = allowances }
+  var unspent: List<Trials> = available.map(amount => [amount; trial_count])
+  var noise_limits = [0.0; trial_count], left = copy available, last_limit = -1.0
+  for step, level in noise_levels {
+    limit = level * @tolerance
+    affected = @combinations_using(demands, reach => last_limit < reach <= limit)
+    if affected.is_empty() { continue }
+    if not @drop_noise(demands, limit, affected, available, edit left) { break }
+    for combination, amount in left { unspent[combination][1 + step] = amount }
+    (noise_limits[1 + step], last_limit) = (limit, limit)
+  }
+
+  smallest_trial(demands, @share_out(unspent, demands, noise_limits))
+}
+
+fn smallest_trial(demands: [Demand], allowances: [Trials]) -> List<F64> {
+  var best = allowances.map(trials => trials[0])
+  var best_size = likely_size(demands, best)
+  for trial in 1..trial_count {
+    tried = allowances.map(trials => trials[trial])
+    if tried == best { continue }
+    size = likely_size(demands, tried)
+    if size < best_size { (best, best_size) = (tried, size) }
   }
 
   best
@@ -80,83 +93,164 @@ fn likely_size(demands: [Demand], allowances: [F64]) -> F64 {
   size
 }
 
-// Returns what each combination has left if these patches are dropped, or none if one can't afford
-// it.
-fn Budget.left_after_dropping(self, take unspent: List<F64>, dropped: [Demand]) -> List<F64>? {
-  var places: List<Int?> = List.filled(@uses.size, none)
-  for index, demand in dropped { places[demand.expression] = index }
-  for combination, played in @plays {
-    if played.all(play => places[play.expression] is none) { continue }
-    unspent[combination] -= joint_reach(played, dropped, places)
-    if unspent[combination] < 0.0 { return none }
+fn Budget.combinations_using(self, demands: [Demand], has_reach: fn(F64) -> Bool) -> List<u32> {
+  var is_listed = List.filled(@plays.size, false), found = List<u32>()
+  for demand in demands {
+    if not has_reach(demand.reach) { continue }
+    for use in @uses[demand.expression] {
+      if not is_listed[use.combination] { found.push(use.combination) }
+      is_listed[use.combination] = true
+    }
   }
 
-  unspent
+  found
+}
+
+// Works out what the affected combinations have left if every patch within the limit is dropped.
+// Returns false if one can't afford it.
+fn Budget.drop_noise(
+  self,
+  demands: [Demand],
+  limit: F64,
+  affected: [u32],
+  available: [F64],
+  edit left: [F64],
+) -> Bool {
+  var places: List<u32?> = List.filled(@uses.size, none)
+  for index, demand in demands {
+    if demand.reach <= limit { places[demand.expression] = u32(index) }
+  }
+
+  for combination in affected {
+    left[combination] = available[combination] - joint_reach(@plays[combination], demands, places)
+    if left[combination] < 0.0 { return false }
+  }
+
+  true
 }
 
 // Bounds how far the dropped patches could move a vertex in one combination. Pulls in opposite
-// directions are added up apart, since either may fade before the other. `places` has each
-// expression's index in `dropped`.
-simd fn joint_reach(played: [Play], dropped: [Demand], places: [Int?]) -> F64 {
-  var forward = [[0.0; 3]; tile_size], backward = [[0.0; 3]; tile_size]
+// directions are added up apart, since either may fade before the other. `places` has each dropped
+// expression's index in `demands`.
+simd fn joint_reach(played: [Play], demands: [Demand], places: [u32?]) -> F64 {
+  var forward = [[[0.0; lanes]; 4]; 3], backward = [[[0.0; lanes]; 4]; 3]
   for play in played {
     place = places[play.expression] else continue
-    movements = dropped[place].movements
-    for slot in 0..tile_size {
-      for axis in 0..3 {
-        pull = play.weight * F64(movements[axis][slot])
-        forward[slot][axis] += if pull > 0.0 { pull } else { 0.0 }
-        backward[slot][axis] -= if pull < 0.0 { pull } else { 0.0 }
+    for axis in 0..3 {
+      for row in 0..4 {
+        for lane in 0..lanes {
+          pull = F64(play.weight) * F64(demands[place].movements[axis][lanes * row + lane])
+          forward[axis][row][lane] += larger(pull, 0.0)
+          backward[axis][row][lane] -= if pull < 0.0 { pull } else { 0.0 }
+        }
       }
     }
   }
 
-  var largest = 0.0
-  for slot in 0..tile_size {
-    var squared = 0.0
+  var largest = [0.0; lanes]
+  for row in 0..4 {
+    var squares = [0.0; lanes]
     for axis in 0..3 {
-      farthest = max(forward[slot][axis], backward[slot][axis])
-      squared += farthest * farthest
+      for lane in 0..lanes {
+        farthest = larger(forward[axis][row][lane], backward[axis][row][lane])
+        squares[lane] += farthest * farthest
+      }
     }
 
-    largest = max(largest, squared)
+    for lane in 0..lanes { largest[lane] = larger(largest[lane], squares[lane]) }
   }
 
-  largest.sqrt()
+  gaps.largest_of(largest).sqrt()
 }
 
-// Demands whose reach is within `noise_limit` have been paid for already.
-fn Budget.share_out(
+// Demands whose reach is within a trial's noise limit have been paid for already.
+simd fn Budget.share_out(
   self,
-  take unspent: List<F64>,
+  take unspent: List<Trials>,
   demands: [Demand],
-  noise_limit: F64,
-) -> List<F64> {
-  var allowances =
-    demands.map(demand => if demand.reach <= noise_limit { demand.reach } else { 0.0 })
+  noise_limits: Trials,
+) -> List<Trials> {
+  // A combination's load is the total weight of its expressions that want more.
+  var loads = List.filled(unspent.size, [0.0; trial_count]), offers = copy loads
+  var allowances = List.filled(demands.size, [0.0; trial_count])
+  for index, demand in demands {
+    for trial, limit in noise_limits {
+      if demand.reach <= limit { allowances[index][trial] = demand.reach }
+    }
+
+    @charge(demand, allowances[index], allowances[index], edit unspent, edit loads)
+  }
 
   // In each round, a combination offers equal shares of what it has left to its expressions that
   // want more, and each expression takes the smallest of its offers.
   for _ in 0..max_rounds {
-    var loads = List.filled(@plays.size, 0.0)
+    make_offers(unspent, edit loads, edit offers)
     for index, demand in demands {
-      if allowances[index] == demand.reach { continue }
-      for use in @uses[demand.expression] { loads[use.combination] += use.weight }
-    }
+      allowance = allowances[index]
+      if allowance == [demand.reach; trial_count] { continue }
+      offer = @smallest_offer(demand, offers)
+      var raised = [0.0; trial_count]
+      for trial in 0..trial_count {
+        // The offer may be NaN in a trial where nothing more is wanted, which gives the reach too.
+        offered = allowance[trial] + offer[trial]
+        raised[trial] = if offered < demand.reach { offered } else { demand.reach }
+      }
 
-    offers = List.filled_by(loads.size, index => max(unspent[index], 0.0) / loads[index])
-    for index, demand in demands {
-      if allowances[index] == demand.reach { continue }
-      var offer = F64.infinity()
-      for use in @uses[demand.expression] { offer = min(offer, offers[use.combination]) }
-      raised = min(allowances[index] + offer, demand.reach)
-      taken = raised - allowances[index]
-      for use in @uses[demand.expression] { unspent[use.combination] -= use.weight * taken }
+      @charge(demand, allowance, raised, edit unspent, edit loads)
       allowances[index] = raised
     }
   }
 
   allowances
+}
+
+// Also clears the loads, for the next round.
+inline fn make_offers(unspent: [Trials], edit loads: [Trials], edit offers: [Trials]) {
+  require loads.size == unspent.size, offers.size == unspent.size
+
+  for combination in 0..unspent.size {
+    for trial in 0..trial_count {
+      offers[combination][trial] =
+        larger(unspent[combination][trial], 0.0) / loads[combination][trial]
+      loads[combination][trial] = 0.0
+    }
+  }
+}
+
+inline fn Budget.smallest_offer(self, demand: Demand, offers: [Trials]) -> Trials {
+  var smallest = [F64.infinity(); trial_count]
+  for use in @uses[demand.expression] {
+    for trial in 0..trial_count {
+      offer = offers[use.combination][trial]
+      smallest[trial] = if offer < smallest[trial] { offer } else { smallest[trial] }
+    }
+  }
+
+  smallest
+}
+
+// Takes a rise in an allowance from the combinations that use it, and adds to their next loads.
+inline fn Budget.charge(
+  self,
+  demand: Demand,
+  allowance: Trials,
+  raised: Trials,
+  edit unspent: [Trials],
+  edit loads: [Trials],
+) {
+  require loads.size == unspent.size
+
+  var taken = [0.0; trial_count], wanting = [0.0; trial_count]
+  for trial in 0..trial_count {
+    taken[trial] = raised[trial] - allowance[trial]
+    wanting[trial] = if raised[trial] == demand.reach { 0.0 } else { 1.0 }
+  }
+
+  for use in @uses[demand.expression] {
+    weight = F64(use.weight)
+    for trial in 0..trial_count { unspent[use.combination][trial] -= weight * taken[trial] }
+    for trial in 0..trial_count { loads[use.combination][trial] += weight * wanting[trial] }
+  }
 }
 
 // Returns each combination's tolerance, less the most that blending in F32s can round away. That
@@ -166,7 +260,7 @@ fn Budget.left_after_rounding(self, demands: [Demand], extent: F64) -> List<F64>
   var roundings = List.filled(@plays.size, 3.0)
   for demand in demands {
     for use in @uses[demand.expression] {
-      travels[use.combination] += use.weight * demand.reach
+      travels[use.combination] += F64(use.weight) * demand.reach
       roundings[use.combination] += 1.0
     }
   }

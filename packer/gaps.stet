@@ -3,7 +3,7 @@
 
 import ../format/patch { Movements, tile_size }
 
-const lanes = 8
+pub const lanes = 8
 
 // Whether every slot's squared distance is within a limit. `part_of(axis, slot)` gives the other
 // patch's movements. Most patches that are too far fail in the first row, so this stops early.
