@@ -3,7 +3,6 @@
 pub module
 
 import ./format/block
-import ./format/writer
 import ./mesh/face as input
 import ./mesh/symmetry
 import ./mesh/vector
@@ -36,7 +35,7 @@ pub fn pack(face: Face, combinations: [Combination], tolerance: F64) -> List<u8>
 
   footprints = input.validate(face, combinations, tolerance)
   if face.expressions.size > block.max_expressions { fail :too_many_expressions }
-  bytes = writer.write(plan.contents_of(face, combinations, tolerance)) else fail :too_large
+  bytes = plan.block_of(face, footprints, combinations, tolerance) else fail :too_large
 
   packed = Block.open(bytes) catch _ { panic("a block that was just written has to open") }
   if not audit.check_faithful(packed, face) { panic("the block lost the neutral face or a pin") }

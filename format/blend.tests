@@ -1,7 +1,7 @@
 import random
 import ./patch { Patch, Quantized }
 import ./samples { reseal, small_block }
-import ./writer { Contents, Reference, Tile }
+import ./plain_writer { Contents, Reference, Tile }
 
 // Blends from what the writer was given, one number at a time.
 fn plain_blend(contents: Contents, weights: [F32]) -> List<Vector> {
@@ -108,7 +108,7 @@ test "codes of every width are unpacked" {
       patches: [patch_of_widths([width, 16 - width, width], edit rng)],
     }
 
-    bytes = try writer.write(contents)
+    bytes = try plain_writer.write(contents)
     expect Block.open(bytes).blended([1.0]) == plain_blend(contents, [1.0])
   }
 }
@@ -119,7 +119,7 @@ test "blending matches a plain version" (seed: Int) {
   contents = random_contents(expression_count, edit rng)
   weights =
     List.filled_by(expression_count, _ => F32(if rng.chance(0.5) { rng.normal() } else { 0.0 }))
-  bytes = try writer.write(contents)
+  bytes = try plain_writer.write(contents)
   expect Block.open(bytes).blended(weights) == plain_blend(contents, weights)
 }
 
@@ -160,7 +160,7 @@ test "a long block matches the plain version bit for bit, in any order of vertic
   share = try rng.choice([0.0, 0.1, 1.0])
   var weights = List.filled_by(24, _ => F32(if rng.chance(share) { rng.normal() } else { 0.0 }))
   weights[rng.below(24)] = try rng.choice([F32(0), -0.0, 1e-42, F32.infinity(), F32.nan()])
-  bytes = try writer.write(contents)
+  bytes = try plain_writer.write(contents)
   var positions = List.filled(contents.neutral.size, [F32.nan(); 3])
   Block.open(bytes).blend(weights, edit positions)
   expect bits_of(positions) == bits_of(plain_blend(contents, weights))
@@ -186,7 +186,7 @@ test "a forged block that opens can be blended" {
 
 test "a forged block with wide and exact patches can be blended, if it opens" (seed: Int) {
   var rng = random.new(seed)
-  var bytes = try writer.write(random_contents(70, edit rng))
+  var bytes = try plain_writer.write(random_contents(70, edit rng))
   for _ in 0..=rng.below(3) { bytes[rng.below(bytes.size)] ^= u8(1) << rng.below(8) }
   reseal(edit bytes)
   opened = Block.open(bytes) catch _ { return }

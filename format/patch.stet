@@ -75,7 +75,7 @@ pub simd fn quantize(movements: Movements, wanted_step: F64) -> Patch? {
 }
 
 // The number of bytes that `write` adds.
-pub fn Patch.size(self) -> Int {
+pub simd fn Patch.size(self) -> Int {
   match self {
     :exact(_) => exact_size
     :quantized(patch) =>
@@ -83,7 +83,7 @@ pub fn Patch.size(self) -> Int {
   }
 }
 
-pub fn Patch.write(self, edit bytes: List<u8>) {
+pub simd fn Patch.write(self, edit bytes: List<u8>) {
   match self {
     :exact(movements) => {
       bytes.put_le16(0)

@@ -3,7 +3,7 @@
 import crc
 import ../mesh/vector { Vector }
 import ./patch { Movements, Patch, tile_size }
-import ./writer { Contents, Reference, Tile }
+import ./plain_writer { Contents, Reference, Tile }
 
 // Expression 0 moves vertex 0 by (1, 2, 3), and expression 2 moves vertex 2 by its mirror image.
 // Vertex 1 is in no tile.
@@ -23,7 +23,9 @@ pub fn small_contents() -> Contents {
   }
 }
 
-pub fn small_block() -> List<u8> { writer.write(small_contents()) else panic("it's small") }
+pub fn small_block() -> List<u8> {
+  plain_writer.write(small_contents()) else panic("it's small")
+}
 
 // Corrects the checksum after an edit, as someone who forged a block would.
 pub fn reseal(edit bytes: [u8]) {

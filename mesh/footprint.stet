@@ -26,8 +26,23 @@ pub simd fn of(movements: [Vector]) -> Footprint {
   strips
 }
 
+// Returns the expressions that may move any of these vertices.
+pub fn expressions_near(vertices: [Int], footprints: [Footprint]) -> List<Int> {
+  var wanted = Map<Int, Groups>()
+  for vertex in vertices {
+    wanted.get_or_insert(vertex / strip_size, 0) |= group_of(vertex)
+  }
+
+  var found = List<Int>()
+  for expression, strips in footprints {
+    if wanted.any((strip, groups) => strips[strip] & groups != 0) { found.push(expression) }
+  }
+
+  found
+}
+
 // Returns the bit of a vertex's group in its strip.
-pub fn group_of(vertex: Size) -> Groups { u16(1) << (vertex % strip_size / group_size) }
+fn group_of(vertex: Size) -> Groups { u16(1) << (vertex % strip_size / group_size) }
 
 // Calls `visit(start, end)` for each run of groups, in a strip that has `size` vertices.
 pub inline fn each_span(groups: Groups, size: Size, visit: fn(Int, Int)) {

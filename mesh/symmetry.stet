@@ -1,6 +1,7 @@
 // Finds each vertex's twin, which is its counterpart on the other side of the face. A wrong twin
 // can only make a block larger, since a mirrored patch is tested against the true movements.
 
+import parallel
 import ./vector { Axis, Vector }
 
 // Returns each vertex's twin. Two vertices are twins if each is the nearest to the other's mirror
@@ -17,7 +18,7 @@ pub fn find_twins(positions: [Vector], mirror_axis: Axis) -> List<Int> {
 
   points: List<Point> = positions.map(position => [position[0], position[1], position[2]])
   sweep = Sweep(points)
-  nearest = points.map(point => {
+  nearest = parallel.map(points, point => {
     var image = point
     image[axis] = twice_center - point[axis]
     sweep.nearest(image)

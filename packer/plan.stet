@@ -1,88 +1,111 @@
 // Decides what a block holds: the tiles, the patches that are worth keeping, and their precision.
 
+import parallel
 import ../format/block
-import ../format/patch { Movements, tile_size }
-import ../format/writer { Contents, Reference, Tile }
+import ../format/patch { Movements, Patch, tile_size }
+import ../format/writer { Reference, Section, Tile }
 import ../mesh/face as input { Combination, Face }
-import ../mesh/vector { Vector }
+import ../mesh/footprint { Footprint }
+import ../mesh/vector { Axis, Vector }
 import ./budget as budgets { Budget, Demand }
 import ./fitting { Target }
 import ./gaps
 import ./mirroring
 import ./tiling
 
-// The input has to have passed `validate`.
-pub fn contents_of(face: Face, combinations: [Combination], tolerance: F64) -> Contents {
+// The input has to have passed `validate`, which gives the footprints. Returns none if the block
+// would be too large.
+pub fn block_of(
+  face: Face,
+  footprints: [Footprint],
+  combinations: [Combination],
+  tolerance: F64,
+) -> List<u8>? {
   require face.expressions.size <= block.max_expressions
 
   budget = Budget(face.expressions.size, combinations, tolerance)
-  var contents = Contents {
-    neutral: face.neutral,
-    expression_count: face.expressions.size,
-    mirror_axis: face.mirror_axis,
-  }
+  sections = parallel.map(tiling.groups_of(face), group => match group {
+    :pair(left, right) => pair_section(left, right, face, footprints, budget)
+    :single(vertices) => single_section(vertices, face, footprints, budget)
+  })
 
-  for group in tiling.groups_of(face) {
-    match group {
-      :pair(left, right) => add_pair(edit contents, left, right, face, budget)
-      :single(vertices) => add_single(edit contents, vertices, face, budget)
-    }
-  }
-
-  contents.tiles.retain(tile => not tile.references.is_empty())
-  contents
+  writer.write(face.neutral, face.expressions.size, face.mirror_axis, sections)
 }
 
-fn add_pair(edit contents: Contents, left: [Int], right: [Int], face: Face, budget: Budget) {
+fn pair_section(
+  left: [Int],
+  right: [Int],
+  face: Face,
+  footprints: [Footprint],
+  budget: Budget,
+) -> Section {
+  var section = Section()
   var left_references = List<Reference>(), right_references = List<Reference>()
-  var waiting = targets_of(right, face, budget)
-  for target in targets_of(left, face, budget) {
-    (own, mirrored) = add_patch(edit contents, target, edit waiting)
+  var waiting = targets_of(right, face, footprints, budget)
+  for target in targets_of(left, face, footprints, budget) {
+    (own, mirrored) = add_patch(edit section, target, edit waiting, face.mirror_axis)
     left_references.push(own)
     if mirrored is some(reference) { right_references.push(reference) }
   }
 
   for target in waiting {
-    right_references.push(Reference { expression: target.expression, patch: contents.patches.size })
-    contents.patches.push(fitting.fit(target))
+    right_references.push(store(edit section, fitting.fit(target), target))
   }
 
-  contents.tiles.push(Tile { vertices: left, references: left_references })
-  contents.tiles.push(Tile { vertices: right, references: right_references })
+  section.add_tile(Tile { vertices: left, references: left_references })
+  section.add_tile(Tile { vertices: right, references: right_references })
+  section
 }
 
-fn add_single(edit contents: Contents, vertices: [Int], face: Face, budget: Budget) {
-  var references = List<Reference>(), waiting = targets_of(vertices, face, budget)
+fn single_section(vertices: [Int], face: Face, footprints: [Footprint], budget: Budget) -> Section {
+  var section = Section(), references = List<Reference>()
+  var waiting = targets_of(vertices, face, footprints, budget)
   while waiting.pop() is some(target) {
-    (own, mirrored) = add_patch(edit contents, target, edit waiting)
+    (own, mirrored) = add_patch(edit section, target, edit waiting, face.mirror_axis)
     references.push(own)
     if mirrored is some(reference) { references.push(reference) }
   }
 
-  contents.tiles.push(Tile { vertices, references })
+  section.add_tile(Tile { vertices, references })
+  section
 }
 
 // Stores a patch for a target, and returns the reference to it. If its mirror image can serve one
 // of the targets that are waiting in the twin tile, that one is removed and gets a reference too.
 fn add_patch(
-  edit contents: Contents,
+  edit section: Section,
   target: Target,
   edit waiting: List<Target>,
+  mirror_axis: Axis,
 ) -> (Reference, Reference?) {
-  index = contents.patches.size
-  own = Reference { expression: target.expression, patch: index }
-  choice = mirroring.choose_patch(target, waiting, contents.mirror_axis)
-  contents.patches.push(choice.patch)
+  choice = mirroring.choose_patch(target, waiting, mirror_axis)
+  own = store(edit section, choice.patch, target)
   partner = choice.partner else return (own, none)
-  expression = waiting.swap_remove(partner).expression
-  (own, Reference { expression, patch: index, is_mirrored: true })
+  expression = u16(waiting.swap_remove(partner).expression)
+  (own, Reference { patch: own.patch, expression, is_mirrored: true })
+}
+
+fn store(edit section: Section, fitted: Patch, target: Target) -> Reference {
+  expression = u16(target.expression)
+  Reference { patch: section.add_patch(fitted, expression), expression }
 }
 
 // Returns a target for each expression whose effect on a tile is too large to drop.
-fn targets_of(vertices: [Int], face: Face, budget: Budget) -> List<Target> {
+fn targets_of(
+  vertices: [Int],
+  face: Face,
+  footprints: [Footprint],
+  budget: Budget,
+) -> List<Target> {
+  nearby = footprint.expressions_near(vertices, footprints)
   var demands = List<Demand>()
-  for expression, all_movements in face.expressions {
-    movements = gather(all_movements, vertices)
+  demands.reserve_exact(nearby.size)
+  for index, expression in nearby {
+    if nearby.get(index + 2) is some(later) {
+      for vertex in vertices { face.expressions[later].prefetch(vertex) }
+    }
+
+    movements = gather(face.expressions[expression], vertices)
     reach = gaps.reach(movements)
     if reach > 0.0 { demands.push(Demand { expression, movements, reach }) }
   }
