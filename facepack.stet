@@ -23,7 +23,7 @@ pub type Storage = block.Storage
 // within `tolerance` of its original blended position, as a straight-line distance.
 pub fn pack(face: Face, combinations: [Combination], tolerance: F64) -> List<u8> fails PackError {
   claim if succeeds { audit.is_faithful(Block.open(result), face) }
-  tested claim if succeeds {
+  claim if succeeds {
     audit.first_miss(
       Block.open(result),
       face,

@@ -1,5 +1,5 @@
 // Two of the spec's promises, from the face that's packed to the positions that the game gets.
-// This file is only here for its proofs.
+// This file is only here for its claims.
 
 import ./facepack { Block, Combination, Face, Vector, pack }
 
@@ -23,7 +23,7 @@ pub fn pack_and_blend(
   }
 
   // Pinned vertices never move under any blend.
-  claim if succeeds {
+  tested claim if succeeds {
     every vertex in face.pinned { has_same_bits(result[vertex], face.neutral[vertex]) }
   }
 

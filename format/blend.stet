@@ -9,7 +9,7 @@ pub fn Block.blend(self, weights: [F32], edit positions: [Vector]) {
   require weights.size == @expression_count(), positions.size == @vertex_count()
 
   // Zero weights give the neutral face, and no weights can move a vertex that's in no tile.
-  tested claim if weights.all(weight => weight == 0.0) {
+  claim if weights.all(weight => weight == 0.0) {
     every vertex in 0..positions.size { identical(positions[vertex], @neutral(vertex)) }
   }
 
@@ -20,6 +20,13 @@ pub fn Block.blend(self, weights: [F32], edit positions: [Vector]) {
   claim never allocates
 
   neutral = @bytes[header_size..@layout.slots_at()]
+  is_at_rest = weights.all(weight => weight == 0.0)
+  ready = if is_at_rest { 0 } else { @blend_bands(weights, neutral, edit positions) }
+  route.copy_neutral(neutral, edit positions, ready, positions.size)
+}
+
+// Writes the first positions, as far as the last that moves, and returns how many that is.
+fn Block.blend_bands(self, weights: [F32], neutral: [u8], edit positions: [Vector]) -> Size {
   var band_sums = route.new_sums(), waiting = Queue()
 
   // How many of the first positions have been written, and how many have been fetched.
@@ -37,7 +44,7 @@ pub fn Block.blend(self, weights: [F32], edit positions: [Vector]) {
     fetched = max(fetched, ready)
   }
 
-  route.copy_neutral(neutral, edit positions, ready, positions.size)
+  ready
 }
 
 // Does the same as `blend`, into a new list.
@@ -49,7 +56,7 @@ pub fn Block.blended(self, weights: [F32]) -> List<Vector> {
     every vertex in 0..result.size { identical(result[vertex], @neutral(vertex)) }
   }
 
-  claim every vertex in 0..result.size {
+  tested claim every vertex in 0..result.size {
     if @is_in_no_tile(vertex) { identical(result[vertex], @neutral(vertex)) }
   }
 

@@ -72,6 +72,15 @@ pub OpenError is Shown {
 pub fn Block.open(bytes: [u8]) -> Block fails OpenError {
   tested claim never panics
 
+  (layout, mirror_axis) = check(bytes)
+  Block { bytes, layout, mirror_axis, index: Index(bytes, layout) }
+}
+
+// Returns what the header says, if the whole block is sound.
+fn check(bytes: [u8]) -> (Layout, Axis) fails OpenError {
+  claim never panics
+  claim if succeeds { result.0.patches_at() <= bytes.size }
+
   if not bytes.starts_with(magic) { fail :not_a_block }
   if bytes.size < header_size + padding_size + checksum_size { fail :bad_checksum }
   checksum_at = bytes.size - checksum_size
@@ -91,7 +100,7 @@ pub fn Block.open(bytes: [u8]) -> Block fails OpenError {
     and masks_are_sound(contents, layout)
     and references_are_sound(contents, layout)
   if not is_sound { fail :malformed }
-  Block { bytes, layout, mirror_axis, index: Index(bytes, layout) }
+  (layout, mirror_axis)
 }
 
 pub fn Block.vertex_count(self) -> Int { @layout.vertex_count }

@@ -159,6 +159,10 @@ simd fn Route.move_range(
 pub simd fn copy_neutral(neutral: [u8], edit positions: [Vector], start: Size, end: Size) {
   require neutral.size == 12 * positions.size, end <= positions.size
 
+  claim every vertex in start..end {
+    identical(positions[vertex], patch.load_vector(neutral, 12 * vertex))
+  }
+
   for vertex in start..end { positions[vertex] = patch.load_vector(neutral, 12 * vertex) }
 }
 

@@ -7,9 +7,6 @@ import ../mesh/face { Combination, Face, Miss, Play }
 import ../mesh/footprint { Footprint, strip_size }
 import ../mesh/vector { Vector }
 
-// How many combinations are checked together, so that they share their reads of the original face.
-const batch_size = 32
-
 // A combination, and where the block puts the vertices for it.
 type Pose { combination: Int = 0, plays: List<Play> = [], positions: List<Vector> }
 
@@ -61,6 +58,7 @@ pub fn first_miss(
   combinations: [Combination],
   tolerance: F64,
 ) -> Miss? {
+  batch_size = batch_size_for(original)
   var poses = List.filled_by(min(combinations.size, batch_size), _ => {
     Pose { positions: List.filled(original.neutral.size, vector.zero) }
   })
@@ -83,6 +81,10 @@ pub fn first_miss(
 
   none
 }
+
+// Combinations are checked several at a time, so that they share their reads of the original face.
+// Each takes as much memory as an expression does, so a face with few of those gets small batches.
+fn batch_size_for(original: Face) -> Int { (original.expressions.size / 16).clamp(4, 32) }
 
 // Blends one strip's original movements in F64s for each pose, and compares the two.
 fn first_miss_in(

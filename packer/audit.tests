@@ -67,7 +67,7 @@ test "the audit finds the same miss as a plain one" (seed: Int) {
     movements[rng.below(neutral.size)] = [F32(rng.normal()); 3]
   }
 
-  quiet_count = rng.below(2 * batch_size)
+  quiet_count = rng.below(64)
   combinations = List.filled_by(quiet_count + 3, index => {
     List.filled_by(3, _ => F32(if index < quiet_count { 0.0 } else { rng.normal() }))
   })

@@ -192,8 +192,7 @@ simd fn Budget.share_out(
       var raised = [0.0; trial_count]
       for trial in 0..trial_count {
         // The offer may be NaN in a trial where nothing more is wanted, which gives the reach too.
-        offered = allowance[trial] + offer[trial]
-        raised[trial] = if offered < demand.reach { offered } else { demand.reach }
+        raised[trial] = smaller(allowance[trial] + offer[trial], demand.reach)
       }
 
       @charge(demand, allowance, raised, edit unspent, edit loads)
@@ -217,16 +216,23 @@ inline fn make_offers(unspent: [Trials], edit loads: [Trials], edit offers: [Tri
   }
 }
 
+// Goes from both ends at once, since each comparison has to wait for the one before it.
 inline fn Budget.smallest_offer(self, demand: Demand, offers: [Trials]) -> Trials {
+  uses = @uses[demand.expression]
   var smallest = [F64.infinity(); trial_count]
-  for use in @uses[demand.expression] {
+  for index in 0..uses.size.ceil_div(2) {
+    (early, late) = (uses[index].combination, uses[uses.size - 1 - index].combination)
     for trial in 0..trial_count {
-      offer = offers[use.combination][trial]
-      smallest[trial] = if offer < smallest[trial] { offer } else { smallest[trial] }
+      smallest[trial] = smaller(smaller(offers[early][trial], offers[late][trial]), smallest[trial])
     }
   }
 
   smallest
+}
+
+// Returns `b` if `a` is NaN.
+inline fn smaller(a: F64, b: F64) -> F64 {
+  if a < b { a } else { b }
 }
 
 // Takes a rise in an allowance from the combinations that use it, and adds to their next loads.
