@@ -166,6 +166,13 @@ test "a long block matches the plain version bit for bit, in any order of vertic
   expect bits_of(positions) == bits_of(plain_blend(contents, weights))
 }
 
+test "a vertex that a forged block puts in two tiles gets both movements" {
+  var contents = samples.small_contents()
+  contents.tiles[1].vertices = [0]
+  bytes = try plain_writer.write(contents)
+  expect Block.open(bytes).blended([1.0, 0.0, 2.0])[0] == [0.0, 6.0, 9.0]
+}
+
 test "a forged block that opens can be blended" {
   original = small_block()
   var opened_count = 0

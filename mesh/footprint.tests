@@ -4,14 +4,22 @@ test "each group has a bit, and -0 doesn't count as a movement" {
   expect of(movements) == [0b10110, 1]
 }
 
-test "a footprint covers every movement" (count: u8, moved: List<(u8, vector.Axis, F32)>) {
+type Place = Int where 0 <= it <= 3 * strip_size
+
+test "a footprint covers every movement" (count: Place, moved: List<(Place, vector.Axis, F32)>) {
   var movements = List.filled(count, vector.zero)
   for (vertex, axis, part) in moved {
     if vertex < count { movements[vertex][Int(axis)] = part }
   }
 
-  for groups in of(movements) {
-    each_span(groups, count, (start, end) => movements[start..end].fill(vector.zero))
+  strips = of(movements)
+  for vertex, movement in movements {
+    if movement != vector.zero { expect expressions_near([vertex], [strips]) == [0] }
+  }
+
+  for strip, groups in strips {
+    edit members = movements.chunk_up_to(strip, strip_size)
+    each_span(groups, members.size, (start, end) => members[start..end].fill(vector.zero))
   }
 
   expect movements.all(movement => movement == vector.zero)

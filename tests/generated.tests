@@ -3,6 +3,7 @@
 import crc
 import facepack { Axis, Block, Combination, Face, Vector, pack }
 import random { Rng }
+import ../demo/athlete
 import ./model { gives_neutral_back, keeps_pins_still, worst_error }
 
 fn any_vector(scale: F64, edit rng: Rng) -> Vector {
@@ -149,4 +150,15 @@ fn fingerprint(seed: Int) -> u32 {
 // This number has to change only with a change that's meant to alter blocks or positions.
 test "blocks, failures and positions are those of the first version, which wasn't tuned" {
   expect List.filled_by(60, seed => Int(fingerprint(seed))).sum() == 136_255_227_431
+}
+
+test "an athlete's block is the first version's too, with or without a scan's noise" {
+  set_time_limit(120s)
+  (noise, checksum) = each((0.0, u32(0x6165_d4e5)), (0.02, u32(0x1873_95be)))
+  var rng = random.new(1), face = athlete.any_face(50, 24, edit rng)
+  athlete.add_noise(edit face, noise, edit rng)
+  face.clear_pinned_movements()
+  combinations = List.filled_by(10, _ => athlete.any_combination(24, 12, edit rng))
+  bytes = pack(face, combinations, 0.1)
+  expect bytes.load_le32(bytes.size - 4) == checksum
 }
