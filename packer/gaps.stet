@@ -52,10 +52,11 @@ inline fn squared_distances(
 
   var squares = [0.0; lanes]
   for axis in 0..3 {
-    var parts = [F32(0); lanes]
-    for lane in 0..lanes { parts[lane] = part_of(axis, lanes * row + lane) }
+    // With both sides widened in one loop, the AVX2 version would go a lane at a time.
+    var parts = [0.0; lanes]
+    for lane in 0..lanes { parts[lane] = F64(part_of(axis, lanes * row + lane)) }
     for lane in 0..lanes {
-      difference = F64(parts[lane]) - F64(movements[axis][lanes * row + lane])
+      difference = parts[lane] - F64(movements[axis][lanes * row + lane])
       squares[lane] += difference * difference
     }
   }
