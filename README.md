@@ -35,7 +35,7 @@ fn main() {
 | `pack(face, combinations, tolerance)` | Returns the block, or fails with a `PackError` that says what's wrong. The tolerance is a straight-line distance, in the mesh's units. |
 | `face.clear_pinned_movements()` | Lets the pins overrule the expressions. Without it, `pack` refuses a combination that moves a pinned vertex by more than the tolerance. |
 | `find_twins(positions, axis)` | Pairs left and right vertices. `pack` does this itself, across `face.mirror_axis`, which is x by default. For a lopsided face, call it on your symmetric template and set `face.twins`. |
-| `Block.open(bytes)` | Checks the bytes and borrows them, or fails with an `OpenError`. |
+| `Block.open(bytes)` | Checks the bytes, borrows them and builds a small index into them, or fails with an `OpenError`. |
 | `block.blend(weights, edit positions)` | Writes every vertex's position. It panics unless there's a weight for each expression and a position for each vertex. `block.blended(weights)` returns a new list. |
 | `block.storage()` | Says which expressions were dropped, and which are mirror pairs. |
 
@@ -43,35 +43,40 @@ fn main() {
 
     stet build demo/main.stet -o tmp/demo && tmp/demo
     stet build demo/bench.stet -o tmp/bench && tmp/bench
+    stet build demo/match.stet -o tmp/match && tmp/match
 
 ## What you can rely on
 **Proved**
-- With all weights at zero, the neutral face comes back bit for bit.
-- A pinned vertex keeps its neutral position bit for bit under any weights, even infinite or NaN ones.
-- No bytes can make `Block.open` panic.
-- `blend` allocates no memory.
-
-The first two hold for every block that `pack` returns, and every blend of it that returns. They rest on a check that `pack` makes on every call: that the block has your neutral face, and lists no pinned vertex among those that can move.
+- With all weights at zero, the neutral face comes back bit for bit. That holds for every block that `pack` returns and every blend of it that returns, and rests on the second check below.
+- No bytes can make `Block.open` panic while it checks them.
+- `blend` allocates no memory. It uses about 35 KB of stack.
 
 **Checked on every call of `pack`**
-- In each supplied combination, every vertex lands within the tolerance. `pack` plays them all through `blend`, compares that with the original movements blended in 64-bit floats, and fails if one is off. That comparison is only tested.
+- In each supplied combination, every vertex lands within the tolerance. `pack` plays them all through `blend`, compares that with the original movements blended in 64-bit floats, and fails if one is off. That comparison is only tested, and so is the search for the zero movements that it skips.
+- The block has your neutral face, and lists no pinned vertex among those that can move.
 
 **Only tested**
+- `blend` moves only the vertices that the block lists. So a pinned vertex keeps its neutral position bit for bit under any weights, even infinite or NaN ones.
 - `pack` succeeds on a sound face, unless its pins or the rounding of 32-bit floats put the tolerance out of reach.
 - Unpinned vertices also stay within the tolerance while any of a combination's weights fade to zero, during a cross-fade between two combinations, and for an expression that's played alone at weight 1. This assumes a tolerance well above the rounding of 32-bit floats. Other mixes have no bound.
 - Negligible movements are dropped, and mirror pairs are found.
-- The fast blend agrees with a plain one at every bit width, and doesn't panic on a block that opens.
+- The fast blend agrees with a plain one bit for bit, and doesn't panic on a block that opens. Nor does building the index in `Block.open`.
+- The packer's budget, fitting, writer and final comparison agree exactly with plain versions.
 - A block that's cut short or has a flipped bit is refused.
 
 ## Size and speed
-The benchmark invents faces with 24,025 vertices and 500 expressions, and 1,000 combinations of 30 expressions each, at a tolerance of 0.1 mm. On an x86-64 server, with blending on one core:
+[demo/match.stet](demo/match.stet) invents ten faces with 24,025 vertices and 500 expressions, and packs each with 1,000 combinations of 10 to 60 expressions, at a tolerance of 0.1 mm. One has a scan's noise of up to 0.005 mm on every vertex. It then cross-fades all ten for 18,000 frames. These times are from a shared x86-64 server with AVX-512, whose speed varies with its load:
 
-| | Size | One blend |
+| | Size | Time |
 |-|-:|-:|
-| Dense floats | 144 MB | |
-| Sparse floats | 16.2 MB | 93 µs |
-| Packed | 1.9 MB | 64 µs |
+| A face as dense floats | 144 MB | |
+| Packing it, on four cores | 2.1 MB | 0.13 to 0.25 s |
+| Packing the scanned face | 6.6 MB | 0.6 to 1 s |
+| Opening a block | an index of 10 to 15% more | 1 to 3 ms |
+| One blend of about 70 expressions, on one core | | 105 to 190 µs |
 
-Packing such a face takes 0.7 s on four cores, or about 5 s if every vertex has a scan's noise. Noise above a few percent of the tolerance isn't negligible once 30 expressions add up, so it's stored, and the block is several times larger and slower.
+A blend takes about a fifth longer with only AVX2. It stays on the calling thread, since starting threads would allocate. If your game has cores to spare, blend the faces side by side, as in `meshes.parallel_each(…)`, which is two to three times as fast on four cores. [demo/bench.stet](demo/bench.stet) compares a blend with one from sparse floats, which take 16 MB a face.
+
+Noise above a few percent of the tolerance isn't negligible once dozens of expressions add up, so it's stored, and the block is several times larger and slower.
 
 A block holds at most 65,536 expressions, and is under 4 GiB.
