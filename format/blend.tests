@@ -200,3 +200,67 @@ test "a forged block with wide and exact patches can be blended, if it opens" (s
   positions = opened.blended(List.filled(opened.expression_count(), F32(1)))
   expect positions.size == opened.vertex_count()
 }
+
+// Every expression moves every one of the tiles, which are in two bands.
+fn crowded_contents(expression_count: ExpressionCount, edit rng: random.Rng) -> Contents {
+  var contents = random_contents(expression_count, edit rng)
+  contents.patches[0] = patch_of_widths([8, 0, 3], edit rng)
+  contents.neutral = List.filled_by(3 * 70, _ => random_vector(edit rng))
+  contents.tiles = List.filled_by(70, tile => Tile {
+    vertices: [3 * tile + 2, 3 * tile],
+    references: List.filled_by(expression_count, expression => {
+      Reference { expression, patch: rng.below(6), is_mirrored: rng.chance(0.5) }
+    }),
+  })
+
+  contents
+}
+
+test "a band that fills the queue, or has several batches of runs, matches the plain version" {
+  var rng = random.new(1)
+  contents = crowded_contents(260, edit rng)
+  spacing = each(1, 37, 259)
+  weights = List.filled_by(260, index => F32(if index % spacing == 0 { rng.normal() } else { 0.0 }))
+  bytes = try plain_writer.write(contents)
+  expect bits_of(Block.open(bytes).blended(weights)) == bits_of(plain_blend(contents, weights))
+}
+
+// Unlike a flipped bit, most of these edits leave a block that opens.
+type Forgery = copy_slot | any_slot | copy_reference | shift_reference | patch_byte
+
+fn forge(edit bytes: [u8], layout: Layout, forgery: Forgery, edit rng: random.Rng) {
+  slot_at = layout.slots_at() + 4 * rng.below(tile_size * layout.tile_count)
+  reference_at = layout.references_at() + 4 * rng.below(layout.reference_count)
+  match forgery {
+    :copy_slot => bytes.copy_items(layout.slots_at(), slot_at, 4)
+    :any_slot => bytes.store_le32(slot_at, u32(rng.below(layout.vertex_count + 1)))
+    :copy_reference => bytes.copy_items(layout.references_at(), reference_at, 4)
+    :shift_reference =>
+      bytes.store_le32(reference_at, u32(bytes.size - padding_size - rng.below(500)))
+    :patch_byte => bytes[bytes.size - 1 - rng.below(bytes.size - layout.patches_at())] ^= 0x11
+  }
+}
+
+test "a forged block with two crowded bands can be blended, and moves only what it lists" {
+  var rng = random.new(2)
+  original = try plain_writer.write(crowded_contents(9, edit rng))
+  layout = Block.open(original).layout
+  forgery = each(Forgery.all)
+  var opened_count = 0
+  for _ in 0..20 {
+    var bytes = copy original
+    for _ in 0..=rng.below(3) { forge(edit bytes, layout, forgery, edit rng) }
+    reseal(edit bytes)
+    opened = Block.open(bytes) catch :malformed { continue }
+    listed = Set.of(List.filled_by(opened.slot_count(), slot => Int(opened.vertex_in(slot))))
+    for vertex, position in opened.blended(List.filled(9, F32.infinity())) {
+      if not listed.has(vertex) {
+        expect bits_of([position]) == bits_of([opened.neutral(vertex)])
+      }
+    }
+
+    opened_count += 1
+  }
+
+  expect opened_count > 0
+}
