@@ -48,6 +48,7 @@ fn main() {
 ## What you can rely on
 **Proved**
 - With all weights at zero, the neutral face comes back bit for bit. That holds for every block that `pack` returns and every blend of it that returns, and rests on the second check below.
+- A pinned vertex keeps its neutral position bit for bit under any weights, even infinite or NaN ones. `blend` is proved to move only the vertices that the block lists, and the rest is the second check below.
 - No bytes can make `Block.open` panic while it checks them.
 - `blend` allocates no memory. It uses about 35 KB of stack.
 
@@ -56,7 +57,6 @@ fn main() {
 - The block has your neutral face, and lists no pinned vertex among those that can move.
 
 **Only tested**
-- `blend` moves only the vertices that the block lists. So a pinned vertex keeps its neutral position bit for bit under any weights, even infinite or NaN ones.
 - `pack` succeeds on a sound face, unless its pins or the rounding of 32-bit floats put the tolerance out of reach.
 - Unpinned vertices also stay within the tolerance while any of a combination's weights fade to zero, during a cross-fade between two combinations, and for an expression that's played alone at weight 1. This assumes a tolerance well above the rounding of 32-bit floats. Other mixes have no bound.
 - Negligible movements are dropped, and mirror pairs are found.

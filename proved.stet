@@ -23,7 +23,7 @@ pub fn pack_and_blend(
   }
 
   // Pinned vertices never move under any blend.
-  tested claim if succeeds {
+  claim if succeeds {
     every vertex in face.pinned { has_same_bits(result[vertex], face.neutral[vertex]) }
   }
 

@@ -16,6 +16,14 @@ pub data Run { first: u32, expression: u16, count: u8 where it <= band_size }
 // The runs are in the order of their expressions, which is the order in which they're added.
 pub data Band { runs: List<Run>, route: Route }
 
+pub spec fn Band.stays_in_tiles(self, bytes: [u8], layout: Layout) -> Bool {
+  require layout.patches_at() <= bytes.size
+
+  every vertex: Int {
+    if @route.reaches(vertex) { block.is_listed(bytes, layout, vertex) }
+  }
+}
+
 pub data Index {
   bands: List<Band>,
   // The block's references, by expression and then by band. This list and the next end with spare
@@ -29,6 +37,10 @@ type Member { tile: Size, references_at: Size, vertex_end: Size }
 
 // The block has to be sound.
 pub fn Index.new(bytes: [u8], layout: Layout) -> Index {
+  proved require layout.patches_at() <= bytes.size
+
+  claim every band in result.bands { band.stays_in_tiles(bytes, layout) }
+
   size = layout.reference_count + lanes
   var index = Index { bands: [], references: List.filled(size, 0), places: List.filled(size, 0) }
   var cursors = expression_starts(bytes, layout)
@@ -39,6 +51,12 @@ pub fn Index.new(bytes: [u8], layout: Layout) -> Index {
 
 // `cursors` says where each expression's next reference goes.
 fn Index.add_band(edit self, bytes: [u8], layout: Layout, members: [Member], edit cursors: [u32]) {
+  proved require layout.patches_at() <= bytes.size
+  proved require every member in members { member.tile < layout.tile_count }
+  proved require every band in @bands { band.stays_in_tiles(bytes, layout) }
+
+  claim every band in @bands { band.stays_in_tiles(bytes, layout) }
+
   starts = copy cursors
   for place, member in members {
     var at = member.references_at
@@ -58,7 +76,13 @@ fn Index.add_band(edit self, bytes: [u8], layout: Layout, members: [Member], edi
     if count > 0 { runs.push(Run { first, expression: u16(expression), count }) }
   }
 
-  slots = members.flat_map(member => slots_of(bytes, layout, member.tile))
+  var slots = List<u32>()
+  for member in members {
+    invariant every vertex in slots { block.is_listed(bytes, layout, vertex) }
+
+    slots.append(slots_of(bytes, layout, member.tile))
+  }
+
   @bands.push(Band { runs, route: Route(slots) })
 }
 
@@ -75,6 +99,10 @@ fn expression_starts(bytes: [u8], layout: Layout) -> List<u32> {
 // Puts the tiles in the order of their vertices, so that a blend goes through the positions from
 // start to end.
 fn members_of(bytes: [u8], layout: Layout) -> List<Member> {
+  proved require layout.patches_at() <= bytes.size
+
+  claim every member in result { member.tile < layout.tile_count }
+
   var members = List<Member>(), references_at = layout.references_at()
   for tile in 0..layout.tile_count {
     var vertex_end = 0
@@ -91,6 +119,13 @@ fn members_of(bytes: [u8], layout: Layout) -> List<Member> {
 }
 
 fn slots_of(bytes: [u8], layout: Layout, tile: Size) -> List<u32> {
+  proved require layout.patches_at() <= bytes.size, tile < layout.tile_count
+
+  claim result.size == tile_size
+  claim every slot in 0..tile_size {
+    result[slot] == bytes.load_le32(layout.slots_at() + 4 * (tile_size * tile + slot))
+  }
+
   bytes[layout.slots_at()..].chunk(tile, 4 * tile_size).load_le32s(vertex => vertex)
 }
 

@@ -13,7 +13,7 @@ pub fn Block.blend(self, weights: [F32], edit positions: [Vector]) {
     every vertex in 0..positions.size { identical(positions[vertex], @neutral(vertex)) }
   }
 
-  tested claim every vertex in 0..positions.size {
+  claim every vertex in 0..positions.size {
     if @is_in_no_tile(vertex) { identical(positions[vertex], @neutral(vertex)) }
   }
 
@@ -27,6 +27,17 @@ pub fn Block.blend(self, weights: [F32], edit positions: [Vector]) {
 
 // Writes the first positions, as far as the last that moves, and returns how many that is.
 fn Block.blend_bands(self, weights: [F32], neutral: [u8], edit positions: [Vector]) -> Size {
+  proved require neutral.size == 12 * positions.size
+
+  claim every vertex in 0..positions.size {
+    if @is_in_no_tile(vertex) {
+      identical(
+        route.so_far(positions, neutral, result, vertex),
+        patch.load_vector(neutral, 12 * vertex),
+      )
+    }
+  }
+
   var band_sums = route.new_sums(), waiting = Queue()
 
   // How many of the first positions have been written, and how many have been fetched.
@@ -56,7 +67,7 @@ pub fn Block.blended(self, weights: [F32]) -> List<Vector> {
     every vertex in 0..result.size { identical(result[vertex], @neutral(vertex)) }
   }
 
-  tested claim every vertex in 0..result.size {
+  claim every vertex in 0..result.size {
     if @is_in_no_tile(vertex) { identical(result[vertex], @neutral(vertex)) }
   }
 

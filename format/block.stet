@@ -56,6 +56,7 @@ pub fn Layout.patches_at(self) -> Size { @references_at() + 4 * @reference_count
 // is unpacked.
 pub type Block { bytes: [u8], layout: Layout, mirror_axis: Axis, index: Index }
   claim @layout.patches_at() <= @bytes.size
+  claim every band in @index.bands { band.stays_in_tiles(@bytes, @layout) }
 
 pub type OpenError = not_a_block | bad_checksum | malformed
 
@@ -124,6 +125,15 @@ pub fn Block.vertex_in(self, slot: Int) -> u32 {
 
 pub spec fn Block.is_in_no_tile(self, vertex: Int) -> Bool {
   every slot in 0..@slot_count() { @vertex_in(slot) != vertex }
+}
+
+// Whether any tile has a vertex in one of its slots.
+pub spec fn is_listed(bytes: [u8], layout: Layout, vertex: Int) -> Bool {
+  require layout.patches_at() <= bytes.size
+
+  any slot in 0..tile_size * layout.tile_count {
+    bytes.load_le32(layout.slots_at() + 4 * slot) == vertex
+  }
 }
 
 fn slots_are_sound(contents: [u8], layout: Layout) -> Bool {

@@ -37,9 +37,28 @@ pub type Route {
   strays: List<Member>,
 }
 
+// Whether the route takes any of the band's sums to a vertex.
+pub spec fn Route.reaches(self, vertex: Int) -> Bool {
+  (0 <= vertex - @start < @sources.size and @sources[vertex - @start] != stillness_at)
+    or any stray in @strays { stray.vertex == vertex }
+}
+
+// Where a blend has put a vertex so far, if it has written the first `ready` positions.
+pub spec fn so_far(positions: [Vector], neutral: [u8], ready: Int, vertex: Int) -> Vector {
+  require neutral.size == 12 * positions.size, 0 <= vertex < positions.size
+
+  if vertex < ready { positions[vertex] } else { patch.load_vector(neutral, 12 * vertex) }
+}
+
 // `slots` has the vertices of each of the band's tiles in turn.
 pub fn Route.new(slots: [u32]) -> Route {
   require slots.size <= band_size * tile_size
+
+  claim every vertex: Int {
+    if result.reaches(vertex) {
+      any slot in slots { slot == vertex }
+    }
+  }
 
   var members = List<Member>()
   for slot, vertex in slots {
@@ -47,6 +66,10 @@ pub fn Route.new(slots: [u32]) -> Route {
   }
 
   members.sort_by_int(member => member.vertex)
+  prove every member in members {
+    any slot in slots { slot == member.vertex }
+  }
+
   (start, end) = best_range(members)
   var route = Route {
     tile_count: slots.size / tile_size,
@@ -94,6 +117,17 @@ pub fn Route.deliver(
   edit positions: [Vector],
   ready: Size,
 ) -> Size {
+  proved require neutral.size == 12 * positions.size
+
+  claim every vertex in 0..positions.size {
+    if not @reaches(vertex) {
+      identical(
+        so_far(positions, neutral, result, vertex),
+        so_far(old positions, neutral, ready, vertex),
+      )
+    }
+  }
+
   @prepare(edit band_sums, moved)
   copy_neutral(neutral, edit positions, ready, @start)
   @move_range(band_sums, neutral, edit positions, ready)
@@ -116,6 +150,8 @@ pub fn Route.deliver(
 
 // Turns the sums into what the sources refer to, and meanwhile fetches the sources.
 simd fn Route.prepare(self, edit band_sums: BandSums, moved: u64) {
+  claim is_still(band_sums)
+
   for lane in 0..4 { band_sums[stillness_at + lane] = stillness }
   for place in 0..@tile_count {
     @sources.prefetch(2 * tile_size * place)
@@ -132,27 +168,113 @@ simd fn Route.move_range(
   edit positions: [Vector],
   ready: Size,
 ) {
+  proved require neutral.size == 12 * positions.size
+
+  claim @has_moved(band_sums, neutral, old positions, ready, positions, @start + @sources.size)
+
   start = Int(@start)
   end = start + @sources.size
   first_unwritten = ready.clamp(start, end)
   var stage: Stage = [0.0; 3 * stage_size + 1]
+  spec var done = start
   for first in start..first_unwritten by stage_size {
     edit moving = positions[first..min(first + stage_size, first_unwritten)]
-    put_in_order(band_sums, @sources[first - start..][..moving.size], edit stage)
-    for index in 0..moving.size {
-      for axis in 0..3 { moving[index][axis] += stage[3 * index + axis] }
-    }
+    move_written(edit moving, band_sums, @sources[first - start..][..moving.size], edit stage)
+    spec done += moving.size
   }
 
   for first in first_unwritten..end by stage_size {
+    invariant done == min(first, end)
+    invariant @has_moved(band_sums, neutral, old positions, ready, positions, done)
+
     edit moving = positions[first..min(first + stage_size, end)]
     resting = neutral[12 * first..][..12 * moving.size]
-    put_in_order(band_sums, @sources[first - start..][..moving.size], edit stage)
-    for index in 0..moving.size {
-      rest = patch.load_vector(resting, 12 * index)
-      for axis in 0..3 { moving[index][axis] = rest[axis] + stage[3 * index + axis] }
+    sources = @sources[first - start..][..moving.size]
+    move_resting(edit moving, resting, band_sums, sources, edit stage)
+    spec done += moving.size
+  }
+}
+
+// Whether the range's vertices before `end` have got their movements, and no other has changed.
+spec fn Route.has_moved(
+  self,
+  band_sums: BandSums,
+  neutral: [u8],
+  before: [Vector],
+  ready: Int,
+  after: [Vector],
+  end: Int,
+) -> Bool {
+  require neutral.size == 12 * before.size, after.size == before.size, end <= @start + @sources.size
+
+  every vertex in 0..after.size {
+    if @start <= vertex < end {
+      identical(
+        after[vertex],
+        plus(so_far(before, neutral, ready, vertex), band_sums, @sources[vertex - @start]),
+      )
+    } else {
+      identical(after[vertex], before[vertex])
     }
   }
+}
+
+inline fn move_written(
+  edit moving: [Vector],
+  band_sums: BandSums,
+  sources: [Source],
+  edit stage: Stage,
+) {
+  require moving.size == sources.size <= stage_size
+
+  claim every index in 0..moving.size {
+    identical(moving[index], plus((old moving)[index], band_sums, sources[index]))
+  }
+
+  put_in_order(band_sums, sources, edit stage)
+  for index in 0..moving.size {
+    for axis in 0..3 { moving[index][axis] += stage[3 * index + axis] }
+  }
+}
+
+inline fn move_resting(
+  edit moving: [Vector],
+  resting: [u8],
+  band_sums: BandSums,
+  sources: [Source],
+  edit stage: Stage,
+) {
+  require moving.size == sources.size <= stage_size, resting.size == 12 * moving.size
+
+  claim every index in 0..moving.size {
+    identical(
+      moving[index],
+      plus(patch.load_vector(resting, 12 * index), band_sums, sources[index]),
+    )
+  }
+
+  put_in_order(band_sums, sources, edit stage)
+  for index in 0..moving.size {
+    rest = patch.load_vector(resting, 12 * index)
+    for axis in 0..3 { moving[index][axis] = rest[axis] + stage[3 * index + axis] }
+  }
+}
+
+// Whether the sums end with the movement of a vertex that isn't in the band.
+spec fn is_still(band_sums: BandSums) -> Bool {
+  identical(band_sums[stillness_at], stillness)
+    and identical(band_sums[stillness_at + 1], stillness)
+    and identical(band_sums[stillness_at + 2], stillness)
+}
+
+spec fn plus(position: Vector, band_sums: BandSums, source: Source) -> Vector {
+  claim if source == stillness_at and is_still(band_sums) { identical(result, position) }
+
+  [
+    position[0] + band_sums[source],
+    position[1] + band_sums[source + 1],
+    position[2] + band_sums[source + 2],
+  ]
 }
 
 // Does nothing if `end` isn't after `start`.
@@ -161,6 +283,10 @@ pub simd fn copy_neutral(neutral: [u8], edit positions: [Vector], start: Size, e
 
   claim every vertex in start..end {
     identical(positions[vertex], patch.load_vector(neutral, 12 * vertex))
+  }
+
+  claim every vertex in 0..positions.size {
+    start <= vertex < end or identical(positions[vertex], (old positions)[vertex])
   }
 
   for vertex in start..end { positions[vertex] = patch.load_vector(neutral, 12 * vertex) }
@@ -199,6 +325,8 @@ inline fn interleave(edit tile_sums: [F32]) {
 inline fn put_in_order(band_sums: BandSums, sources: [Source], edit stage: Stage) {
   require sources.size <= stage_size
 
+  claim is_staged(band_sums, sources, stage, sources.size)
+
   whole = sources.size / 8 * 8
   for first in 0..whole by 8 {
     eight = sources[first..first + 8]
@@ -207,6 +335,14 @@ inline fn put_in_order(band_sums: BandSums, sources: [Source], edit stage: Stage
   }
 
   for index in whole..sources.size { copy_movement(band_sums, sources[index], edit stage, index) }
+}
+
+spec fn is_staged(band_sums: BandSums, sources: [Source], stage: Stage, count: Int) -> Bool {
+  count <= sources.size <= stage_size and every index in 0..count {
+    identical(stage[3 * index], band_sums[sources[index]])
+      and identical(stage[3 * index + 1], band_sums[sources[index] + 1])
+      and identical(stage[3 * index + 2], band_sums[sources[index] + 2])
+  }
 }
 
 inline fn copy_movement(band_sums: BandSums, source: Source, edit staged: [F32], index: Int) {
