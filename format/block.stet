@@ -22,11 +22,13 @@ import ./bands { Index }
 import ./patch { tile_size }
 import ./queue { Queue }
 import ./route
+import ./tiles
 
 pub const magic = "FPK1"
 pub const header_size = 24
 pub const padding_size = 36
 pub const checksum_size = 4
+pub const trailer_size = padding_size + checksum_size
 pub const spare_slot: u32 = 0xffff_ffff
 
 // An opened block's index gives an expression's number 16 bits.
@@ -73,17 +75,18 @@ pub OpenError is Shown {
 pub fn Block.open(bytes: [u8]) -> Block fails OpenError {
   tested claim never panics
 
-  (layout, mirror_axis) = check(bytes)
-  Block { bytes, layout, mirror_axis, index: Index(bytes, layout) }
+  (layout, mirror_axis) = read_header(bytes)
+  found = tiles.read_all(bytes, layout) else fail :malformed
+  Block { bytes, layout, mirror_axis, index: Index(bytes, layout, found) }
 }
 
-// Returns what the header says, if the whole block is sound.
-fn check(bytes: [u8]) -> (Layout, Axis) fails OpenError {
+// Returns what the header says, if the checksum is right and the block has room for all that.
+fn read_header(bytes: [u8]) -> (Layout, Axis) fails OpenError {
   claim never panics
-  claim if succeeds { result.0.patches_at() <= bytes.size }
+  claim if succeeds { result.0.patches_at() <= bytes.size - trailer_size }
 
   if not bytes.starts_with(magic) { fail :not_a_block }
-  if bytes.size < header_size + padding_size + checksum_size { fail :bad_checksum }
+  if bytes.size < header_size + trailer_size { fail :bad_checksum }
   checksum_at = bytes.size - checksum_size
   if crc.crc32(0, bytes[..checksum_at]) != bytes.load_le32(checksum_at) { fail :bad_checksum }
 
@@ -95,12 +98,7 @@ fn check(bytes: [u8]) -> (Layout, Axis) fails OpenError {
     reference_count: bytes.load_le32(20),
   }
 
-  contents = bytes[..checksum_at - padding_size]
-  is_sound = layout.patches_at() <= contents.size
-    and slots_are_sound(contents, layout)
-    and masks_are_sound(contents, layout)
-    and references_are_sound(contents, layout)
-  if not is_sound { fail :malformed }
+  if layout.patches_at() > bytes.size - trailer_size { fail :malformed }
   (layout, mirror_axis)
 }
 
@@ -134,37 +132,6 @@ pub spec fn is_listed(bytes: [u8], layout: Layout, vertex: Int) -> Bool {
   any slot in 0..tile_size * layout.tile_count {
     bytes.load_le32(layout.slots_at() + 4 * slot) == vertex
   }
-}
-
-fn slots_are_sound(contents: [u8], layout: Layout) -> Bool {
-  for slot in 0..tile_size * layout.tile_count {
-    vertex = contents.load_le32(layout.slots_at() + 4 * slot)
-    if vertex >= layout.vertex_count and vertex != spare_slot { return false }
-  }
-
-  true
-}
-
-// Every set bit needs an expression and a reference.
-fn masks_are_sound(contents: [u8], layout: Layout) -> Bool {
-  var set_bits = 0
-  for index in 0..layout.mask_words() * layout.tile_count {
-    mask = contents.load_le64(layout.masks_at() + 8 * index)
-    first_expression = 64 * (index % layout.mask_words())
-    if first_expression + mask.bit_width() > layout.expression_count { return false }
-    set_bits += mask.count_ones()
-  }
-
-  set_bits == layout.reference_count
-}
-
-fn references_are_sound(contents: [u8], layout: Layout) -> Bool {
-  for index in 0..layout.reference_count {
-    at = patch_offset(contents.load_le32(layout.references_at() + 4 * index))
-    if at < layout.patches_at() or patch.size_at(contents, at) is none { return false }
-  }
-
-  true
 }
 
 pub fn patch_offset(reference: u32) -> Size { Int(reference & ~u32(1)) }

@@ -1,0 +1,98 @@
+// Reads and checks a block's tiles as it's opened. They're only kept until its index is built.
+
+import masks
+import ./block { Layout, spare_slot }
+import ./patch { tile_size }
+
+// Each expression that moves the tile has the reference at the same index.
+pub type Tile {
+  pub readonly number: Size,
+  pub readonly slots: List<u32>,
+  // The number after the highest vertex.
+  pub readonly vertex_end: Size,
+  pub readonly expressions: List<u16>,
+  pub readonly references: List<u32>,
+}
+  claim @slots.size == tile_size, @references.size == @expressions.size
+
+// Returns none unless all the tiles are sound, and the masks have a bit for each reference.
+pub fn read_all(bytes: [u8], layout: Layout) -> List<Tile>? {
+  require layout.patches_at() <= bytes.size - block.trailer_size
+
+  claim never panics
+  claim if result is some(tiles) {
+    every tile in tiles { tile.has_slots_of(bytes, layout) }
+  }
+
+  var tiles = List<Tile>(), used = 0
+  for number in 0..layout.tile_count {
+    mask = bytes[layout.masks_at()..].chunk(number, 8 * layout.mask_words())
+    expressions = try expressions_in(mask, layout.expression_count)
+    if expressions.size > layout.reference_count - used { return none }
+    references = words_at(bytes, layout.references_at() + 4 * used, expressions.size)
+    slots = words_at(bytes, layout.slots_at() + 4 * tile_size * number, tile_size)
+    tile = Tile { number, vertex_end: vertex_end(slots), slots, expressions, references }
+    if not tile.is_sound(bytes, layout) { return none }
+    used += tile.references.size
+    tiles.push(tile)
+  }
+
+  if used == layout.reference_count { tiles } else { none }
+}
+
+pub spec fn Tile.has_slots_of(self, bytes: [u8], layout: Layout) -> Bool {
+  require layout.patches_at() <= bytes.size
+
+  claim if result {
+    every vertex in @slots { block.is_listed(bytes, layout, vertex) }
+  }
+
+  @number < layout.tile_count and every slot, vertex in @slots {
+    vertex == bytes.load_le32(layout.slots_at() + 4 * (tile_size * @number + slot))
+  }
+}
+
+fn vertex_end(slots: [u32]) -> Size {
+  var end: Size = 0
+  for vertex in slots {
+    if vertex != spare_slot { end = max(end, Int(vertex) + 1) }
+  }
+
+  end
+}
+
+fn Tile.is_sound(self, bytes: [u8], layout: Layout) -> Bool {
+  require bytes.size >= block.trailer_size
+
+  contents = bytes[..bytes.size - block.trailer_size]
+  @slots.all(vertex => vertex < layout.vertex_count or vertex == spare_slot)
+    and @references.all(reference => {
+      at = block.patch_offset(reference)
+      at >= layout.patches_at() and patch.size_at(contents, at) is not none
+    })
+}
+
+// Returns the positions of a mask's set bits, or none if one of them has no expression.
+fn expressions_in(mask: [u8], expression_count: block.ExpressionCount) -> List<u16>? {
+  var expressions = List<u16>()
+  for word in 0..mask.size / 8 {
+    var bits = mask.load_le64(8 * word)
+    while bits != 0 {
+      expression = 64 * word + masks.first_set_bit(bits)
+      if expression >= expression_count { return none }
+      expressions.push(u16(expression))
+      bits = masks.clear_first_set_bit(bits)
+    }
+  }
+
+  expressions
+}
+
+fn words_at(bytes: [u8], at: Size, count: Size) -> List<u32> {
+  require at + 4 * count <= bytes.size
+
+  claim result.size == count
+  claim every index, word in result { word == bytes.load_le32(at + 4 * index) }
+
+  bytes[at..at + 4 * count].load_le32s(word => word)
+}
