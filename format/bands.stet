@@ -2,6 +2,8 @@
 // only a few expressions, and would waste its time skipping the rest. So the tiles are grouped into
 // bands, whose sums fit in the processor's first cache, and a band lists its patches by expression.
 
+part proofs/counting
+
 import ./block { Layout }
 import ./route { Route }
 import ./sums
@@ -35,22 +37,35 @@ pub data Index {
 
 pub fn Index.new(bytes: [u8], layout: Layout, take tiles: List<Tile>) -> Index {
   proved require layout.patches_at() <= bytes.size
-  proved require every tile in tiles { tile.has_slots_of(bytes, layout) }
+  proved require every tile in tiles {
+    tile.has_slots_of(bytes, layout) and tile.fits(bytes, layout)
+  }
 
+  proved require total_uses(tiles) == layout.reference_count
+
+  claim never panics
   claim every band in result.bands { band.stays_in_tiles(bytes, layout) }
 
   // In this order, a blend goes through the positions from start to end.
   tiles.sort_by_int(tile => tile.vertex_end)
+  prove every tile in tiles {
+    tile.has_slots_of(bytes, layout) and tile.fits(bytes, layout)
+  }
 
   size = layout.reference_count + lanes
   var index = Index { bands: [], references: List.filled(size, 0), places: List.filled(size, 0) }
   var cursors = expression_starts(tiles, layout.expression_count)
   for first in 0..tiles.size by band_size {
-    invariant every band in index.bands { band.stays_in_tiles(bytes, layout) }
-
     members = tiles[first..min(first + band_size, tiles.size)]
     starts = copy cursors
-    for place, tile in members { index.add_tile(bytes, tile, place, edit cursors) }
+    for place, tile in members {
+      invariant are_cursors(cursors, tiles, first + place)
+      invariant every expression, start in starts { start <= cursors[expression] <= start + place }
+
+      proof has_room(cursors, tiles, first + place)
+      index.add_tile(bytes, layout, tile, place, edit cursors)
+    }
+
     band = Band { runs: runs_between(starts, cursors), route: route_of(members) }
     prove band.stays_in_tiles(bytes, layout)
     index.bands.push(band)
@@ -60,8 +75,32 @@ pub fn Index.new(bytes: [u8], layout: Layout, take tiles: List<Tile>) -> Index {
 }
 
 // `cursors` says where each expression's next reference goes.
-fn Index.add_tile(edit self, bytes: [u8], tile: Tile, place: Size, edit cursors: [u32]) {
+fn Index.add_tile(
+  edit self,
+  bytes: [u8],
+  layout: Layout,
+  tile: Tile,
+  place: Size,
+  edit cursors: [u32],
+) {
+  proved require tile.fits(bytes, layout),
+    place < band_size,
+    cursors.size == layout.expression_count
+  proved require @references.size == @places.size >= layout.reference_count
+  proved require every expression, cursor in cursors {
+    cursor + tile.uses(expression) <= layout.reference_count
+  }
+
+  claim never panics
+  claim every expression, cursor in cursors {
+    cursor == (old cursors)[expression] + tile.uses(expression)
+  }
+
   for number, expression in tile.expressions {
+    invariant every each, cursor in cursors {
+      cursor == (old cursors)[each] + tile.expressions[..number].count(other => other == each)
+    }
+
     reference = tile.references[number]
     is_narrow = sums.is_narrow(bytes[block.patch_offset(reference)..])
     @references[cursors[expression]] = reference
@@ -71,6 +110,13 @@ fn Index.add_tile(edit self, bytes: [u8], tile: Tile, place: Size, edit cursors:
 }
 
 fn runs_between(starts: [u32], ends: [u32]) -> List<Run> {
+  proved require starts.size == ends.size <= block.max_expressions
+  proved require every expression, start in starts {
+    start <= ends[expression] <= start + band_size
+  }
+
+  claim never panics
+
   var runs = List<Run>()
   for expression, first in starts {
     count = u8(ends[expression] - first)
@@ -81,6 +127,9 @@ fn runs_between(starts: [u32], ends: [u32]) -> List<Run> {
 }
 
 fn route_of(members: [Tile]) -> Route {
+  require members.size <= band_size
+
+  claim never panics
   claim every vertex: Int {
     if result.reaches(vertex) {
       any tile in members {
@@ -93,11 +142,35 @@ fn route_of(members: [Tile]) -> Route {
 }
 
 fn expression_starts(tiles: [Tile], expression_count: Size) -> List<u32> {
-  var starts = List.filled(expression_count, u32(0)), total = u32(0)
-  for tile in tiles {
-    for expression in tile.expressions { starts[expression] += 1 }
+  proved require total_uses(tiles) <= block.max_size, expression_count <= block.max_expressions
+  proved require every tile in tiles {
+    every expression in tile.expressions { expression < expression_count }
   }
 
-  for edit start in starts { total += replace(edit start, total) }
+  claim never panics
+  claim result.size == expression_count, are_cursors(result, tiles, 0)
+
+  var starts = List.filled(expression_count, u32(0)), total = u32(0)
+  for done, tile in tiles {
+    for number, expression in tile.expressions {
+      invariant every each, count in starts {
+        count
+          == uses(tiles[..done], each) + tile.expressions[..number].count(other => other == each)
+      }
+
+      starts[expression] += 1
+    }
+  }
+
+  for expression in 0..expression_count {
+    invariant starts.size == expression_count, total == start_of(tiles, expression)
+    invariant every each, start in starts {
+      start == if each < expression { start_of(tiles, each) } else { uses(tiles, each) }
+    }
+
+    proof next_start(tiles, expression)
+    total += replace(edit starts[expression], total)
+  }
+
   starts
 }

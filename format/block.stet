@@ -73,7 +73,7 @@ pub OpenError is Shown {
 }
 
 pub fn Block.open(bytes: [u8]) -> Block fails OpenError {
-  tested claim never panics
+  claim never panics
 
   (layout, mirror_axis) = read_header(bytes)
   found = tiles.read_all(bytes, layout) else fail :malformed

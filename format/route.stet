@@ -54,6 +54,7 @@ pub spec fn so_far(positions: [Vector], neutral: [u8], ready: Int, vertex: Int) 
 pub fn Route.new(slots: [u32]) -> Route {
   require slots.size <= band_size * tile_size
 
+  claim never panics
   claim every vertex: Int {
     if result.reaches(vertex) {
       any slot in slots { slot == vertex }
@@ -92,6 +93,15 @@ pub fn Route.new(slots: [u32]) -> Route {
 
 // Returns the range that saves the most time, given the members in order. It may be empty.
 fn best_range(members: [Member]) -> (u32, Int) {
+  require members.size <= band_size * tile_size
+  proved require every later in 0..members.size {
+    every earlier in 0..later { members[earlier].vertex <= members[later].vertex }
+  }
+
+  claim never panics
+  claim result.0 <= result.1
+  claim result.1 == 0 or any member in members { result.1 == member.vertex + 1 }
+
   var best = (u32(0), 0), best_saving = 0, start = u32(0), count = 0
   for member in members {
     if stray_cost * count <= Int(member.vertex) - start { (start, count) = (member.vertex, 0) }

@@ -14,6 +14,25 @@ pub type Tile {
   pub readonly references: List<u32>,
 }
   claim @slots.size == tile_size, @references.size == @expressions.size
+  claim is_rising(@expressions)
+
+spec fn is_rising(expressions: [u16]) -> Bool {
+  every later in 0..expressions.size {
+    every earlier in 0..later { expressions[earlier] < expressions[later] }
+  }
+}
+
+// How many of the tile's references are for an expression.
+pub spec fn Tile.uses(self, expression: Int) -> Int {
+  claim 0 <= result <= 1 by { at_most_once(@expressions, expression) }
+
+  @expressions.count(each => each == expression)
+}
+
+proof fn at_most_once(expressions: [u16], expression: Int) {
+  require is_rising(expressions)
+  claim expressions.count(each => each == expression) <= 1
+}
 
 // Returns none unless all the tiles are sound, and the masks have a bit for each reference.
 pub fn read_all(bytes: [u8], layout: Layout) -> List<Tile>? {
@@ -21,11 +40,15 @@ pub fn read_all(bytes: [u8], layout: Layout) -> List<Tile>? {
 
   claim never panics
   claim if result is some(tiles) {
-    every tile in tiles { tile.has_slots_of(bytes, layout) }
+    (every tile in tiles {
+      tile.has_slots_of(bytes, layout) and tile.fits(bytes, layout)
+    }) and tiles.sum(tile => tile.expressions.size) == layout.reference_count
   }
 
   var tiles = List<Tile>(), used = 0
   for number in 0..layout.tile_count {
+    invariant used == tiles.sum(tile => tile.expressions.size), used <= layout.reference_count
+
     mask = bytes[layout.masks_at()..].chunk(number, 8 * layout.mask_words())
     expressions = try expressions_in(mask, layout.expression_count)
     if expressions.size > layout.reference_count - used { return none }
@@ -52,6 +75,12 @@ pub spec fn Tile.has_slots_of(self, bytes: [u8], layout: Layout) -> Bool {
   }
 }
 
+// Whether the block has all the expressions and patches that the tile names.
+pub spec fn Tile.fits(self, bytes: [u8], layout: Layout) -> Bool {
+  (every expression in @expressions { expression < layout.expression_count })
+    and every reference in @references { block.patch_offset(reference) <= bytes.size }
+}
+
 fn vertex_end(slots: [u32]) -> Size {
   var end: Size = 0
   for vertex in slots {
@@ -64,6 +93,10 @@ fn vertex_end(slots: [u32]) -> Size {
 fn Tile.is_sound(self, bytes: [u8], layout: Layout) -> Bool {
   require bytes.size >= block.trailer_size
 
+  claim if result {
+    every reference in @references { block.patch_offset(reference) <= bytes.size }
+  }
+
   contents = bytes[..bytes.size - block.trailer_size]
   @slots.all(vertex => vertex < layout.vertex_count or vertex == spare_slot)
     and @references.all(reference => {
@@ -74,10 +107,18 @@ fn Tile.is_sound(self, bytes: [u8], layout: Layout) -> Bool {
 
 // Returns the positions of a mask's set bits, or none if one of them has no expression.
 fn expressions_in(mask: [u8], expression_count: block.ExpressionCount) -> List<u16>? {
+  claim if result is some(expressions) {
+    is_rising(expressions) and every expression in expressions { expression < expression_count }
+  }
+
   var expressions = List<u16>()
   for word in 0..mask.size / 8 {
     var bits = mask.load_le64(8 * word)
     while bits != 0 {
+      invariant every expression in expressions {
+        expression < min(64 * word + masks.first_set_bit(bits), expression_count)
+      }
+
       expression = 64 * word + masks.first_set_bit(bits)
       if expression >= expression_count { return none }
       expressions.push(u16(expression))
