@@ -35,6 +35,32 @@ pub data Index {
   places: List<u8>,
 }
 
+// Whether a blend of any weights can follow the band, without leaving the index, block or face.
+pub spec fn Index.is_safe(self, band: Band, bytes: [u8], layout: Layout) -> Bool {
+  band.route.stays_below(layout.vertex_count) and every run in band.runs {
+    run.expression < layout.expression_count
+      and @has_room_for(run)
+      and every at in run.first..run.first + run.count { @is_safe_at(at, bytes) }
+  }
+}
+
+pub spec fn Index.has_room_for(self, run: Run) -> Bool {
+  run.first + run.count + lanes <= @references.size == @places.size
+}
+
+pub spec fn Index.is_safe_at(self, at: Int, bytes: [u8]) -> Bool {
+  0 <= at < @references.size == @places.size
+    and can_add(bytes, block.patch_offset(@references[at]), @places[at])
+}
+
+// Whether the patch at an offset can be added in the way that its place says.
+pub spec fn can_add(bytes: [u8], offset: Int, place: Int) -> Bool {
+  0 <= offset <= bytes.size
+    and place < 2 * band_size
+    and sums.is_whole(bytes[offset..])
+    and (place >= band_size or sums.is_narrow(bytes[offset..]))
+}
+
 pub fn Index.new(bytes: [u8], layout: Layout, take tiles: List<Tile>) -> Index {
   proved require layout.patches_at() <= bytes.size
   proved require every tile in tiles {
@@ -45,33 +71,72 @@ pub fn Index.new(bytes: [u8], layout: Layout, take tiles: List<Tile>) -> Index {
 
   claim never panics
   claim every band in result.bands { band.stays_in_tiles(bytes, layout) }
+  claim every band in result.bands { result.is_safe(band, bytes, layout) }
 
   // In this order, a blend goes through the positions from start to end.
   tiles.sort_by_int(tile => tile.vertex_end)
-  prove every tile in tiles {
-    tile.has_slots_of(bytes, layout) and tile.fits(bytes, layout)
-  }
 
   size = layout.reference_count + lanes
   var index = Index { bands: [], references: List.filled(size, 0), places: List.filled(size, 0) }
   var cursors = expression_starts(tiles, layout.expression_count)
   for first in 0..tiles.size by band_size {
-    members = tiles[first..min(first + band_size, tiles.size)]
-    starts = copy cursors
-    for place, tile in members {
-      invariant are_cursors(cursors, tiles, first + place)
-      invariant every expression, start in starts { start <= cursors[expression] <= start + place }
-
-      proof has_room(cursors, tiles, first + place)
-      index.add_tile(bytes, layout, tile, place, edit cursors)
-    }
-
-    band = Band { runs: runs_between(starts, cursors), route: route_of(members) }
-    prove band.stays_in_tiles(bytes, layout)
+    end = min(first + band_size, tiles.size)
+    runs = index.add_runs(bytes, layout, tiles, first, end, edit cursors)
+    band = Band { runs, route: route_of(tiles[first..end], layout) }
     index.bands.push(band)
   }
 
   index
+}
+
+// Lists the references of the tiles from `first` to `end`, which make up a band.
+fn Index.add_runs(
+  edit self,
+  bytes: [u8],
+  layout: Layout,
+  tiles: [Tile],
+  first: Size,
+  end: Size,
+  edit cursors: [u32],
+) -> List<Run> {
+  proved require first <= end <= min(first + band_size, tiles.size)
+  proved require every tile in tiles { tile.fits(bytes, layout) }
+  proved require cursors.size == layout.expression_count, are_cursors(cursors, tiles, first)
+  proved require @references.size == @places.size == total_uses(tiles) + lanes,
+    total_uses(tiles) == layout.reference_count
+
+  claim never panics
+  claim are_cursors(cursors, tiles, end)
+  claim @extends(old self, bytes)
+  claim every run in result {
+    run.expression < layout.expression_count
+      and @has_room_for(run)
+      and every at in run.first..run.first + run.count { @is_safe_at(at, bytes) }
+  }
+
+  starts = copy cursors
+  for place, tile in tiles[first..end] {
+    invariant are_cursors(cursors, tiles, first + place)
+    invariant every expression, start in starts { start <= cursors[expression] <= start + place }
+
+    proof has_room(cursors, tiles, first + place)
+    @add_tile(bytes, layout, tile, place, edit cursors)
+  }
+
+  prove every expression, cursor in cursors { cursor <= layout.reference_count } by {
+    next_start(tiles, expression)
+  }
+
+  runs_between(starts, cursors)
+}
+
+spec fn Index.extends(self, earlier: Index, bytes: [u8]) -> Bool {
+  identical(@bands, earlier.bands)
+    and @references.size == earlier.references.size
+    and @places.size == earlier.places.size
+    and every at in 0..@references.size {
+      if earlier.is_safe_at(at, bytes) { @is_safe_at(at, bytes) }
+    }
 }
 
 // `cursors` says where each expression's next reference goes.
@@ -96,6 +161,11 @@ fn Index.add_tile(
     cursor == (old cursors)[expression] + tile.uses(expression)
   }
 
+  claim @extends(old self, bytes)
+  claim every expression, cursor in cursors {
+    every at in (old cursors)[expression]..cursor { @is_safe_at(at, bytes) }
+  }
+
   for number, expression in tile.expressions {
     invariant every each, cursor in cursors {
       cursor == (old cursors)[each] + tile.expressions[..number].count(other => other == each)
@@ -116,6 +186,11 @@ fn runs_between(starts: [u32], ends: [u32]) -> List<Run> {
   }
 
   claim never panics
+  claim every run in result {
+    run.expression < starts.size
+      and run.first == starts[run.expression]
+      and run.first + run.count == ends[run.expression]
+  }
 
   var runs = List<Run>()
   for expression, first in starts {
@@ -126,10 +201,14 @@ fn runs_between(starts: [u32], ends: [u32]) -> List<Run> {
   runs
 }
 
-fn route_of(members: [Tile]) -> Route {
+fn route_of(members: [Tile], layout: Layout) -> Route {
   require members.size <= band_size
+  proved require every tile in members {
+    every vertex in tile.slots { vertex < layout.vertex_count or vertex == block.spare_slot }
+  }
 
   claim never panics
+  claim result.stays_below(layout.vertex_count)
   claim every vertex: Int {
     if result.reaches(vertex) {
       any tile in members {

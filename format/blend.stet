@@ -17,6 +17,7 @@ pub fn Block.blend(self, weights: [F32], edit positions: [Vector]) {
     if @is_in_no_tile(vertex) { identical(positions[vertex], @neutral(vertex)) }
   }
 
+  claim never panics
   claim never allocates
 
   neutral = @bytes[header_size..@layout.slots_at()]
@@ -27,8 +28,11 @@ pub fn Block.blend(self, weights: [F32], edit positions: [Vector]) {
 
 // Writes the first positions, as far as the last that moves, and returns how many that is.
 fn Block.blend_bands(self, weights: [F32], neutral: [u8], edit positions: [Vector]) -> Size {
-  proved require neutral.size == 12 * positions.size
+  proved require neutral.size == 12 * positions.size, positions.size == @vertex_count()
+  proved require weights.size == @expression_count()
 
+  claim never panics
+  claim result <= positions.size
   claim every vertex in 0..positions.size {
     if @is_in_no_tile(vertex) {
       identical(
@@ -39,13 +43,16 @@ fn Block.blend_bands(self, weights: [F32], neutral: [u8], edit positions: [Vecto
   }
 
   var band_sums = route.new_sums(), waiting = Queue()
+  spec mix = queue.Mix { index: @index, weights, mirror_axis: @mirror_axis }
 
   // How many of the first positions have been written, and how many have been fetched.
   var ready = 0, fetched = 0
   for band in @index.bands {
     var next_run = 0, moved = u64(0)
     while next_run < band.runs.size {
-      next_run += waiting.refill(band.runs[next_run..], @index, weights, @mirror_axis)
+      taken = waiting.refill(band.runs[next_run..], @index, weights, @mirror_axis)
+      proof queue.jobs_can_be_added(mix, band.runs[next_run..][..taken], @bytes)
+      next_run += taken
       moved |= waiting.add_to(edit band_sums, @bytes, neutral[12 * fetched..], positions[fetched..])
       fetched = min(fetched + vector.per_line * waiting.size, positions.size)
     }
@@ -62,6 +69,7 @@ fn Block.blend_bands(self, weights: [F32], neutral: [u8], edit positions: [Vecto
 pub fn Block.blended(self, weights: [F32]) -> List<Vector> {
   require weights.size == @expression_count()
 
+  claim never panics
   claim result.size == @vertex_count()
   claim if weights.all(weight => weight == 0.0) {
     every vertex in 0..result.size { identical(result[vertex], @neutral(vertex)) }

@@ -1,6 +1,8 @@
 // The patches that a blend is about to add. With several faces in play, hardly any of them is in
 // the cache, so they're listed first, and each is fetched while earlier ones are being added.
 
+part proofs/queued
+
 import ../mesh/vector { Axis, Vector }
 import ./bands { Index, Run, band_size }
 import ./sums
@@ -34,14 +36,31 @@ pub simd fn Queue.refill(
   weights: [F32],
   mirror_axis: Axis,
 ) -> Size {
+  proved require every run in runs { index.has_room_for(run) and run.expression < weights.size }
+
+  spec mix = Mix { index, weights, mirror_axis }
+
+  claim never panics
+  claim result <= runs.size
+  claim identical(@jobs(), mix.jobs(runs[..result]))
+
   @size = 0
   var playing = [u8(0); batch_size]
   for start in 0..runs.size by batch_size {
+    invariant identical(@jobs(), mix.jobs(runs[..min(start, runs.size)]))
+
     batch = runs[start..].first_items(batch_size)
 
     // Which runs are playing is too hard to predict, so this loop has no branch.
     var playing_count = 0
     for number, run in batch {
+      invariant playing_count == mix.playing_count(batch[..number])
+      invariant every rank in 0..playing_count {
+        playing[rank] < number
+          and mix.plays(batch[playing[rank]])
+          and mix.playing_count(batch[..playing[rank]]) == rank
+      }
+
       playing[playing_count] = u8(number)
       playing_count += Int(weights[run.expression] != 0.0)
     }
@@ -54,10 +73,18 @@ pub simd fn Queue.refill(
       index.places.prefetch(first + 4 * lanes)
     }
 
-    for number in playing[..playing_count] {
+    spec var done = 0
+    for rank, number in playing[..playing_count] {
+      invariant 0 <= done <= batch.size, mix.playing_count(batch[..done]) == rank
+      invariant identical(@jobs(), mix.jobs(runs[..start + done]))
+
+      proof skip_idle(mix, runs, start, batch, done, number)
       if @size + band_size > capacity - lead { return start + number }
       @push(batch[number], index, weights[batch[number].expression], mirror_axis)
+      spec done = number + 1
     }
+
+    proof skip_idle(mix, runs, start, batch, done, batch.size)
   }
 
   runs.size
@@ -66,25 +93,53 @@ pub simd fn Queue.refill(
 // Copies whole rows, and leaves the excess for the next run to overwrite.
 inline fn Queue.push(edit self, run: Run, index: Index, weight: F32, mirror_axis: Axis) {
   require @size + band_size <= capacity - lead
+  proved require index.has_room_for(run)
+
+  claim never panics
+  claim identical(@jobs(), (old self).jobs() + jobs_of(run, index, weight, mirror_axis))
 
   for done in 0..Int(run.count) by lanes {
-    (from, to) = (Int(run.first) + done, @size + done)
-    references = index.references[from..from + lanes]
-    places = index.places[from..from + lanes]
-    var row = [u32(0); lanes], place_row = [u8(0); lanes]
-    for lane in 0..lanes { row[lane] = references[lane] }
-    for lane in 0..lanes { place_row[lane] = places[lane] }
-    for lane in 0..lanes { @offsets[to + lane] = row[lane] & ~u32(1) }
-    for lane in 0..lanes { @places[to + lane] = place_row[lane] }
-    for axis in 0..3 {
-      mirrored = if axis == Int(mirror_axis) { -weight } else { weight }
-      for lane in 0..lanes {
-        @weights[axis][to + lane] = if row[lane] & 1 != 0 { mirrored } else { weight }
-      }
+    invariant every at in 0..@size { identical(@job(at), (old self).job(at)) }
+    invariant every at in @size..@size + min(done, run.count) {
+      identical(@job(at), job_of(index, run.first + at - @size, weight, mirror_axis))
     }
+
+    @copy_row(index, Int(run.first) + done, @size + done, weight, mirror_axis)
   }
 
   @size += run.count
+}
+
+inline fn Queue.copy_row(
+  edit self,
+  index: Index,
+  from: Size,
+  to: Size,
+  weight: F32,
+  mirror_axis: Axis,
+) {
+  proved require from + lanes <= index.references.size == index.places.size, to + lanes <= capacity
+
+  claim never panics
+  claim @size == old @size
+  claim every at in 0..to { identical(@job(at), (old self).job(at)) }
+  claim every at in to..to + lanes {
+    identical(@job(at), job_of(index, from + at - to, weight, mirror_axis))
+  }
+
+  references = index.references[from..from + lanes]
+  places = index.places[from..from + lanes]
+  var row = [u32(0); lanes], place_row = [u8(0); lanes]
+  for lane in 0..lanes { row[lane] = references[lane] }
+  for lane in 0..lanes { place_row[lane] = places[lane] }
+  for lane in 0..lanes { @offsets[to + lane] = row[lane] & ~u32(1) }
+  for lane in 0..lanes { @places[to + lane] = place_row[lane] }
+  for axis in 0..3 {
+    mirrored = if axis == Int(mirror_axis) { -weight } else { weight }
+    for lane in 0..lanes {
+      @weights[axis][to + lane] = if row[lane] & 1 != 0 { mirrored } else { weight }
+    }
+  }
 }
 
 // Adds the patches to their band's sums, and returns a bit for each tile that they move. This
@@ -98,6 +153,11 @@ pub simd fn Queue.add_to(
   positions: [Vector],
 ) -> u64 {
   require band_sums.size >= band_size * sums.per_tile
+  proved require every job in @jobs() { bands.can_add(bytes, job.offset, job.place) }
+
+  claim never panics
+
+  prove every at in 0..@size { bands.can_add(bytes, @offsets[at], @places[at]) }
 
   for early in 0..min(@size, lead) { fetch_patch(bytes, @offsets[early]) }
   var moved = u64(0), next = 0

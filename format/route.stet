@@ -43,6 +43,10 @@ pub spec fn Route.reaches(self, vertex: Int) -> Bool {
     or any stray in @strays { stray.vertex == vertex }
 }
 
+pub spec fn Route.stays_below(self, limit: Int) -> Bool {
+  @start + @sources.size <= limit and every stray in @strays { stray.vertex < limit }
+}
+
 // Where a blend has put a vertex so far, if it has written the first `ready` positions.
 pub spec fn so_far(positions: [Vector], neutral: [u8], ready: Int, vertex: Int) -> Vector {
   require neutral.size == 12 * positions.size, 0 <= vertex < positions.size
@@ -55,6 +59,10 @@ pub fn Route.new(slots: [u32]) -> Route {
   require slots.size <= band_size * tile_size
 
   claim never panics
+  claim every limit: Size {
+    if slots.all(vertex => vertex < limit or vertex == spare_slot) { result.stays_below(limit) }
+  }
+
   claim every vertex: Int {
     if result.reaches(vertex) {
       any slot in slots { slot == vertex }
@@ -68,7 +76,7 @@ pub fn Route.new(slots: [u32]) -> Route {
 
   members.sort_by_int(member => member.vertex)
   prove every member in members {
-    any slot in slots { slot == member.vertex }
+    member.vertex != spare_slot and any slot in slots { slot == member.vertex }
   }
 
   (start, end) = best_range(members)
@@ -127,8 +135,11 @@ pub fn Route.deliver(
   edit positions: [Vector],
   ready: Size,
 ) -> Size {
-  proved require neutral.size == 12 * positions.size
+  proved require neutral.size == 12 * positions.size, ready <= positions.size
+  proved require @stays_below(positions.size)
 
+  claim never panics
+  claim result <= positions.size
   claim every vertex in 0..positions.size {
     if not @reaches(vertex) {
       identical(
@@ -178,8 +189,9 @@ simd fn Route.move_range(
   edit positions: [Vector],
   ready: Size,
 ) {
-  proved require neutral.size == 12 * positions.size
+  proved require neutral.size == 12 * positions.size, @stays_below(positions.size)
 
+  claim never panics
   claim @has_moved(band_sums, neutral, old positions, ready, positions, @start + @sources.size)
 
   start = Int(@start)

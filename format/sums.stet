@@ -21,6 +21,16 @@ pub fn is_narrow(bytes: [u8]) -> Bool {
   widest <= layer_width
 }
 
+// Whether the bytes start with a possible patch, and have all that `add_any` will read.
+pub spec fn is_whole(bytes: [u8]) -> Bool {
+  if bytes.size < patch.header_size { return false }
+  if bytes.load_le16(0) == 0 { return bytes.size >= patch.exact_size }
+  x = patch.width_of(bytes.load_le16(2), 0)
+  y = patch.width_of(bytes.load_le16(2), 1)
+  z = patch.width_of(bytes.load_le16(2), 2)
+  max(x, max(y, z)) <= patch.max_width and bytes.size >= patch.header_size + 4 * (x + y + z) + 16
+}
+
 // Adds a quantized patch whose codes are all in one layer, without a branch.
 pub inline fn add_narrow(edit sums: [F32], bytes: [u8], weight_along: fn(Int) -> F32) {
   require sums.size == per_tile, bytes.size == window_size
@@ -47,6 +57,9 @@ pub inline fn add_narrow(edit sums: [F32], bytes: [u8], weight_along: fn(Int) ->
 
 pub inline fn add_any(edit sums: [F32], bytes: [u8], weights: Vector) {
   require sums.size == per_tile
+  proved require is_whole(bytes)
+
+  claim never panics
 
   if bytes.load_le16(0) == 0 {
     add_exact(edit sums, bytes[..patch.exact_size], weights)

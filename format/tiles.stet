@@ -3,6 +3,7 @@
 import masks
 import ./block { Layout, spare_slot }
 import ./patch { tile_size }
+import ./sums
 
 // Each expression that moves the tile has the reference at the same index.
 pub type Tile {
@@ -75,10 +76,16 @@ pub spec fn Tile.has_slots_of(self, bytes: [u8], layout: Layout) -> Bool {
   }
 }
 
-// Whether the block has all the expressions and patches that the tile names.
+// Whether the block has all the vertices, expressions and patches that the tile names.
 pub spec fn Tile.fits(self, bytes: [u8], layout: Layout) -> Bool {
   (every expression in @expressions { expression < layout.expression_count })
-    and every reference in @references { block.patch_offset(reference) <= bytes.size }
+    and (every vertex in @slots { vertex < layout.vertex_count or vertex == spare_slot })
+    and every reference in @references { has_patch(bytes, reference) }
+}
+
+pub spec fn has_patch(bytes: [u8], reference: u32) -> Bool {
+  block.patch_offset(reference) <= bytes.size
+    and sums.is_whole(bytes[block.patch_offset(reference)..])
 }
 
 fn vertex_end(slots: [u32]) -> Size {
@@ -94,15 +101,22 @@ fn Tile.is_sound(self, bytes: [u8], layout: Layout) -> Bool {
   require bytes.size >= block.trailer_size
 
   claim if result {
-    every reference in @references { block.patch_offset(reference) <= bytes.size }
+    (every vertex in @slots { vertex < layout.vertex_count or vertex == spare_slot })
+      and every reference in @references { has_patch(bytes, reference) }
   }
 
-  contents = bytes[..bytes.size - block.trailer_size]
   @slots.all(vertex => vertex < layout.vertex_count or vertex == spare_slot)
-    and @references.all(reference => {
-      at = block.patch_offset(reference)
-      at >= layout.patches_at() and patch.size_at(contents, at) is not none
-    })
+    and @references.all(reference => is_sound_reference(reference, bytes, layout))
+}
+
+fn is_sound_reference(reference: u32, bytes: [u8], layout: Layout) -> Bool {
+  require bytes.size >= block.trailer_size
+
+  claim if result { has_patch(bytes, reference) }
+
+  at = block.patch_offset(reference)
+  at >= layout.patches_at()
+    and patch.size_at(bytes[..bytes.size - block.trailer_size], at) is not none
 }
 
 // Returns the positions of a mask's set bits, or none if one of them has no expression.

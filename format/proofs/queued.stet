@@ -1,0 +1,73 @@
+// What a queue holds, as a plain list.
+
+part of queue
+
+// A patch to be added, with its weight along each axis.
+pub spec data Job { offset: Int, place: Int, x: F32, y: F32, z: F32 }
+
+spec fn Queue.job(self, at: Int) -> Job {
+  require 0 <= at < capacity
+
+  Job {
+    offset: @offsets[at],
+    place: @places[at],
+    x: @weights[0][at],
+    y: @weights[1][at],
+    z: @weights[2][at],
+  }
+}
+
+pub spec fn Queue.jobs(self) -> [Job] { range_list(0, @size).map(at => @job(at)) }
+
+// The job for one of an index's references.
+pub spec fn job_of(index: Index, at: Int, weight: F32, mirror_axis: Axis) -> Job {
+  reference = index.references.get(at) else 0
+  mirrored = if reference & 1 != 0 { -weight } else { weight }
+  Job {
+    offset: reference & ~u32(1),
+    place: index.places.get(at) else 0,
+    x: if mirror_axis is :x { mirrored } else { weight },
+    y: if mirror_axis is :y { mirrored } else { weight },
+    z: if mirror_axis is :z { mirrored } else { weight },
+  }
+}
+
+pub spec fn jobs_of(run: Run, index: Index, weight: F32, mirror_axis: Axis) -> [Job] {
+  range_list(run.first, run.first + run.count).map(at => job_of(index, at, weight, mirror_axis))
+}
+
+// All that decides which jobs a run gives.
+pub spec data Mix { index: Index, weights: List<F32>, mirror_axis: Axis }
+
+pub spec fn Mix.plays(self, run: Run) -> Bool {
+  run.expression < @weights.size and @weights[run.expression] != 0.0
+}
+
+spec fn Mix.playing_count(self, runs: [Run]) -> Int { runs.count(run => @plays(run)) }
+
+pub spec fn Mix.jobs(self, runs: [Run]) -> [Job] {
+  run = runs.last() else return []
+  earlier = @jobs(runs[..runs.size - 1])
+  if not @plays(run) { return earlier }
+  earlier + jobs_of(run, @index, @weights[run.expression], @mirror_axis)
+}
+
+// Runs that aren't playing give no jobs.
+proof fn skip_idle(mix: Mix, runs: [Run], start: Int, batch: [Run], from: Int, to: Int) {
+  require 0 <= start <= runs.size - batch.size, batch == runs[start..start + batch.size]
+  require 0 <= from <= batch.size, 0 <= to <= batch.size
+  require mix.playing_count(batch[..from]) == mix.playing_count(batch[..to])
+  decreases (from - to).abs()
+  claim identical(mix.jobs(runs[..start + from]), mix.jobs(runs[..start + to]))
+
+  if from < to { skip_idle(mix, runs, start, batch, from, to - 1) }
+  if from > to { skip_idle(mix, runs, start, batch, from - 1, to) }
+}
+
+pub proof fn jobs_can_be_added(mix: Mix, runs: [Run], bytes: [u8]) {
+  require every run in runs {
+    every at in run.first..run.first + run.count { mix.index.is_safe_at(at, bytes) }
+  }
+
+  claim every job in mix.jobs(runs) { bands.can_add(bytes, job.offset, job.place) }
+}
