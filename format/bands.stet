@@ -58,7 +58,7 @@ pub spec fn can_add(bytes: [u8], offset: Int, place: Int) -> Bool {
   0 <= offset <= bytes.size
     and place < 2 * band_size
     and sums.is_whole(bytes[offset..])
-    and (place >= band_size or sums.is_narrow(bytes[offset..]))
+    and (place < band_size) == sums.is_narrow(bytes[offset..])
 }
 
 pub fn Index.new(bytes: [u8], layout: Layout, take tiles: List<Tile>) -> Index {
@@ -117,7 +117,6 @@ fn Index.add_runs(
   starts = copy cursors
   for place, tile in tiles[first..end] {
     invariant are_cursors(cursors, tiles, first + place)
-    invariant every expression, start in starts { start <= cursors[expression] <= start + place }
 
     proof has_room(cursors, tiles, first + place)
     @add_tile(bytes, layout, tile, place, edit cursors)

@@ -156,21 +156,39 @@ pub simd fn Queue.add_to(
   proved require every job in @jobs() { bands.can_add(bytes, job.offset, job.place) }
 
   claim never panics
+  claim every at in 0..band_sums.size {
+    identical(band_sums[at], add_jobs((old band_sums)[at], @jobs(), bytes, at))
+  }
+
+  claim every place in 0..band_size { has_bit(result, place) == moves(@jobs(), place) }
 
   prove every at in 0..@size { bands.can_add(bytes, @offsets[at], @places[at]) }
 
   for early in 0..min(@size, lead) { fetch_patch(bytes, @offsets[early]) }
   var moved = u64(0), next = 0
   while next < @size {
+    invariant 0 <= next <= @size, has_added(old band_sums, band_sums, moved, @jobs()[..next], bytes)
+
     // Narrow patches have a loop of their own, so that the rare kinds don't take its registers.
     while next < @size and @places[next] < band_size {
+      invariant 0 <= next <= @size,
+        has_added(old band_sums, band_sums, moved, @jobs()[..next], bytes)
+
       fetch_patch(bytes, @offsets[next + lead])
       neutral.prefetch(12 * vector.per_line * next)
       positions.prefetch(vector.per_line * next)
       (at, place) = (Int(@offsets[next]), Int(@places[next]))
+      spec earlier = band_sums
       edit tile_sums = band_sums.chunk(place, sums.per_tile)
       window = bytes[at..at + sums.window_size]
       sums.add_narrow(edit tile_sums, window, axis => @weights[axis][next])
+      prove every part in 0..sums.per_tile {
+        every weight: F32 {
+          identical(sums.term(window, part, weight), sums.term(bytes[at..], part, weight))
+        }
+      }
+
+      proof one_more_job(old band_sums, earlier, band_sums, moved, @jobs(), next, bytes)
       moved |= u64(1) << place
       next += 1
     }
@@ -179,7 +197,9 @@ pub simd fn Queue.add_to(
     fetch_patch(bytes, @offsets[next + lead])
     place = Int(@places[next]) - band_size
     weights = [@weights[0][next], @weights[1][next], @weights[2][next]]
+    spec earlier = band_sums
     sums.add_any(edit band_sums.chunk(place, sums.per_tile), bytes[@offsets[next]..], weights)
+    proof one_more_job(old band_sums, earlier, band_sums, moved, @jobs(), next, bytes)
     moved |= u64(1) << place
     next += 1
   }
@@ -187,7 +207,7 @@ pub simd fn Queue.add_to(
   moved
 }
 
-inline fn fetch_patch(bytes: [u8], at: Int) {
+inline fn fetch_patch(bytes: [u8], at: Size) {
   bytes.prefetch(at)
   bytes.prefetch(at + 64)
 }

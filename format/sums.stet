@@ -10,6 +10,8 @@ import ./unpacking { lanes }
 
 pub const per_tile = 3 * tile_size
 
+pub type AxisNumber = Int where 0 <= it < 3
+
 // Enough for widths of any 4 bits, so that one guard covers all of `add_narrow`'s loads.
 pub const window_size = 176
 
@@ -31,22 +33,112 @@ pub spec fn is_whole(bytes: [u8]) -> Bool {
   max(x, max(y, z)) <= patch.max_width and bytes.size >= patch.header_size + 4 * (x + y + z) + 16
 }
 
+// What a weighted patch adds to one of a tile's sums. It takes the unpacking of levels as given.
+pub spec fn term(bytes: [u8], at: Int, weight: F32) -> F32 {
+  opaque
+
+  if not (is_whole(bytes) and 0 <= at < per_tile) { return 0.0 }
+  (axis, slot) = (at / tile_size, at % tile_size)
+  if bytes.load_le16(0) == 0 {
+    return patch.load_vector(bytes, 2 + 12 * slot)[axis] * weight
+  }
+
+  level = if is_narrow(bytes) {
+    narrow_level(bytes[..window_size], axis, slot)
+  } else {
+    wide_level(bytes, axis, slot)
+  }
+
+  level * (patch.step_of(bytes.load_le16(0)) * weight)
+}
+
+spec fn narrow_level(window: [u8], axis: Int, slot: Int) -> F32 {
+  require window.size == window_size, is_narrow(window), 0 <= axis < 3, 0 <= slot < tile_size
+
+  width = patch.width_of(window.load_le16(2), axis)
+  codes =
+    unpacking.anchored_codes(window, codes_at(window, axis) + 2 * width * (slot / lanes), width)
+  codes[slot % lanes] - unpacking.origins(window, axis, width)[slot % lanes]
+}
+
+spec fn wide_level(bytes: [u8], axis: Int, slot: Int) -> F32 {
+  require is_whole(bytes), bytes.load_le16(0) != 0, 0 <= axis < 3, 0 <= slot < tile_size
+
+  width = patch.width_of(bytes.load_le16(2), axis)
+  (low_width, high_width) = (min(width, layer_width), width - min(width, layer_width))
+  (at, half, lane) = (codes_at(bytes, axis), slot / lanes, slot % lanes)
+  low = unpacking.anchored_codes(bytes, at + 2 * low_width * half, low_width)
+  high = unpacking.codes(bytes, at + 4 * low_width + 2 * high_width * half, high_width)
+  low[lane] - unpacking.origins(bytes, axis, low_width)[lane] + F32(1 << layer_width) * high[lane]
+}
+
+spec fn codes_at(bytes: [u8], axis: Int) -> Int {
+  require bytes.size >= patch.header_size
+
+  patch.header_size
+    + (if axis > 0 { 4 * patch.width_of(bytes.load_le16(2), 0) } else { 0 })
+    + (if axis > 1 { 4 * patch.width_of(bytes.load_le16(2), 1) } else { 0 })
+    + (if axis > 2 { 4 * patch.width_of(bytes.load_le16(2), 2) } else { 0 })
+}
+
+// Whether the first `count` sums have got their terms, and the rest haven't changed.
+pub spec fn has_terms(
+  before: [F32],
+  after: [F32],
+  count: Int,
+  bytes: [u8],
+  weights: Vector,
+) -> Bool {
+  before.size == per_tile and after.size == per_tile and every at in 0..per_tile {
+    identical(
+      after[at],
+      if at < count { before[at] + term(bytes, at, weights[at / tile_size]) } else { before[at] },
+    )
+  }
+}
+
 // Adds a quantized patch whose codes are all in one layer, without a branch.
-pub inline fn add_narrow(edit sums: [F32], bytes: [u8], weight_along: fn(Int) -> F32) {
+pub inline fn add_narrow(edit sums: [F32], bytes: [u8], weight_along: fn(AxisNumber) -> F32) {
   require sums.size == per_tile, bytes.size == window_size
+  proved require is_narrow(bytes)
+
+  spec weights = [weight_along(0), weight_along(1), weight_along(2)]
+
+  claim has_terms(old sums, sums, per_tile, bytes, weights)
 
   steps = unpacking.steps(bytes)
   widths = Int(bytes.load_le16(2))
   var at = patch.header_size
   for axis in 0..3 {
+    invariant at == codes_at(bytes, axis),
+      has_terms(old sums, sums, tile_size * axis, bytes, weights)
+
     width = (widths >> (5 * axis)) & 15
+    prove width == patch.width_of(bytes.load_le16(2), axis) by { cases axis }
     origins = unpacking.origins(bytes, axis, width)
     var scales = [F32(0); lanes]
     weight = weight_along(axis)
     for lane in 0..lanes { scales[lane] = steps[lane] * weight }
+    prove every lane in 0..lanes {
+      identical(scales[lane], patch.step_of(bytes.load_le16(0)) * weights[axis])
+    }
+
     for half in 0..2 {
+      invariant at == codes_at(bytes, axis) + 2 * width * half
+      invariant has_terms(old sums, sums, tile_size * axis + lanes * half, bytes, weights)
+
       codes = unpacking.anchored_codes(bytes, at, width)
       for lane in 0..lanes {
+        invariant has_terms(old sums, sums, tile_size * axis + lanes * half + lane, bytes, weights)
+
+        prove identical(
+          term(bytes, tile_size * axis + lanes * half + lane, weight),
+          (codes[lane] - origins[lane]) * scales[lane],
+        ) by {
+          prove bytes[..window_size] == bytes
+          cases half
+        }
+
         sums[tile_size * axis + lanes * half + lane] += (codes[lane] - origins[lane]) * scales[lane]
       }
 
@@ -57,9 +149,10 @@ pub inline fn add_narrow(edit sums: [F32], bytes: [u8], weight_along: fn(Int) ->
 
 pub inline fn add_any(edit sums: [F32], bytes: [u8], weights: Vector) {
   require sums.size == per_tile
-  proved require is_whole(bytes)
+  proved require is_whole(bytes), not is_narrow(bytes)
 
   claim never panics
+  claim has_terms(old sums, sums, per_tile, bytes, weights)
 
   if bytes.load_le16(0) == 0 {
     add_exact(edit sums, bytes[..patch.exact_size], weights)
@@ -70,10 +163,16 @@ pub inline fn add_any(edit sums: [F32], bytes: [u8], weights: Vector) {
 
 inline fn add_wide(edit sums: [F32], bytes: [u8], weights: Vector) {
   require sums.size == per_tile
+  proved require is_whole(bytes), not is_narrow(bytes), bytes.load_le16(0) != 0
+
+  claim has_terms(old sums, sums, per_tile, bytes, weights)
 
   step = patch.step_of(bytes.load_le16(0))
   var at = patch.header_size
   for axis in 0..3 {
+    invariant at == codes_at(bytes, axis),
+      has_terms(old sums, sums, tile_size * axis, bytes, weights)
+
     width = patch.width_of(bytes.load_le16(2), axis)
     low_width = min(width, layer_width)
     high_width = width - low_width
@@ -81,10 +180,21 @@ inline fn add_wide(edit sums: [F32], bytes: [u8], weights: Vector) {
     origins = unpacking.origins(bytes, axis, low_width)
     scale = step * weights[axis]
     for half in 0..2 {
+      invariant has_terms(old sums, sums, tile_size * axis + lanes * half, bytes, weights)
+
       low = unpacking.anchored_codes(bytes, at + 2 * low_width * half, low_width)
       high = unpacking.codes(bytes, high_at + 2 * high_width * half, high_width)
       for lane in 0..lanes {
+        invariant has_terms(old sums, sums, tile_size * axis + lanes * half + lane, bytes, weights)
+
         level = low[lane] - origins[lane] + F32(1 << layer_width) * high[lane]
+        prove identical(
+          term(bytes, tile_size * axis + lanes * half + lane, weights[axis]),
+          level * scale,
+        ) by {
+          cases half
+        }
+
         sums[tile_size * axis + lanes * half + lane] += level * scale
       }
     }
@@ -95,6 +205,15 @@ inline fn add_wide(edit sums: [F32], bytes: [u8], weights: Vector) {
 
 inline fn add_exact(edit sums: [F32], bytes: [u8], weights: Vector) {
   require sums.size == per_tile, bytes.size == patch.exact_size
+
+  claim every at in 0..per_tile {
+    identical(
+      sums[at],
+      (old sums)[at]
+        + patch.load_vector(bytes, 2 + 12 * (at % tile_size))[at / tile_size]
+          * weights[at / tile_size],
+    )
+  }
 
   for slot in 0..tile_size {
     movement = patch.load_vector(bytes, 2 + 12 * slot)

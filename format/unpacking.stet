@@ -59,6 +59,10 @@ fn make_tables() -> Tables {
 
 // Returns the step in every lane. Here and below, `bytes` starts with the patch.
 pub inline fn steps(bytes: [u8]) -> Row {
+  require bytes.size >= 16
+
+  claim every lane in 0..lanes { identical(result[lane], patch.step_of(bytes.load_le16(0))) }
+
   words = pick(bytes, 0, tables.step_picks)
   var row = [F32(0); lanes]
   for lane in 0..lanes { row[lane] = F32.from_bits(words[lane]) }

@@ -71,3 +71,49 @@ pub proof fn jobs_can_be_added(mix: Mix, runs: [Run], bytes: [u8]) {
 
   claim every job in mix.jobs(runs) { bands.can_add(bytes, job.offset, job.place) }
 }
+
+// What one of a band's sums becomes as some jobs are added to it in turn.
+pub spec fn add_jobs(start: F32, jobs: [Job], bytes: [u8], at: Int) -> F32 {
+  job = jobs.last() else return start
+  job.add_to(add_jobs(start, jobs[..jobs.size - 1], bytes, at), bytes, at)
+}
+
+pub spec fn Job.add_to(self, sum: F32, bytes: [u8], at: Int) -> F32 {
+  offset = at - sums.per_tile * (@place % band_size)
+  if not (0 <= offset < sums.per_tile and 0 <= @offset <= bytes.size) { return sum }
+  sum + sums.term(bytes[@offset..], offset, [@x, @y, @z][offset / 32])
+}
+
+pub spec fn moves(jobs: [Job], place: Int) -> Bool {
+  jobs.any(job => job.place % band_size == place)
+}
+
+pub spec fn has_added(before: [F32], after: [F32], moved: u64, jobs: [Job], bytes: [u8]) -> Bool {
+  after.size == before.size
+    and (every at in 0..after.size { identical(after[at], add_jobs(before[at], jobs, bytes, at)) })
+    and every place in 0..band_size { has_bit(moved, place) == moves(jobs, place) }
+}
+
+proof fn one_more_job(
+  start: [F32],
+  before: [F32],
+  after: [F32],
+  moved: u64,
+  jobs: [Job],
+  next: Int,
+  bytes: [u8],
+) {
+  require 0 <= next < jobs.size, has_added(start, before, moved, jobs[..next], bytes)
+  require after.size == before.size, 0 <= jobs[next].place
+  require every at in 0..after.size {
+    identical(after[at], jobs[next].add_to(before[at], bytes, at))
+  }
+
+  claim has_added(
+    start,
+    after,
+    moved | (u64(1) << (jobs[next].place % band_size)),
+    jobs[..next + 1],
+    bytes,
+  )
+}
