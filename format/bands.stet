@@ -5,6 +5,7 @@
 part proofs/counting
 
 import ./block { Layout }
+import ./patch { tile_size }
 import ./route { Route }
 import ./sums
 import ./tiles { Tile }
@@ -207,6 +208,11 @@ fn route_of(members: [Tile], layout: Layout) -> Route {
   }
 
   claim never panics
+  claim result.slots.size == tile_size * members.size
+  claim every slot, vertex in result.slots {
+    vertex == members[slot / tile_size].slots[slot % tile_size]
+  }
+
   claim result.stays_below(layout.vertex_count)
   claim every vertex: Int {
     if result.reaches(vertex) {
@@ -216,7 +222,14 @@ fn route_of(members: [Tile], layout: Layout) -> Route {
     }
   }
 
-  Route(members.flat_map(tile => tile.slots))
+  var slots = List<u32>()
+  for done, tile in members {
+    invariant slots.size == tile_size * done
+
+    slots.extend(tile.slots)
+  }
+
+  Route(slots)
 }
 
 fn expression_starts(tiles: [Tile], expression_count: Size) -> List<u32> {

@@ -2,6 +2,8 @@
 // range of the mesh is mostly the band's, the sums are put in the vertices' order, and the whole
 // range is moved with vector instructions.
 
+part proofs/moves
+
 import ../mesh/vector { Vector }
 import ./bands { band_size }
 import ./block { spare_slot }
@@ -35,7 +37,14 @@ pub type Route {
   start: u32,
   sources: List<Source>,
   strays: List<Member>,
+  pub readonly slots: ProofOnly<List<u32>>,
 }
+  claim @slots.size == tile_size * @tile_count, is_in_order(@strays)
+  // Each vertex gets the movement of every slot that it's in, in their order.
+  claim every vertex in 0..spare_slot {
+    range_source(@start, @sources, vertex) + sources_among(@strays, vertex)
+      == sources_in(@slots, vertex)
+  }
 
 // Whether the route takes any of the band's sums to a vertex.
 pub spec fn Route.reaches(self, vertex: Int) -> Bool {
@@ -56,9 +65,10 @@ pub spec fn so_far(positions: [Vector], neutral: [u8], ready: Int, vertex: Int) 
 
 // `slots` has the vertices of each of the band's tiles in turn.
 pub fn Route.new(slots: [u32]) -> Route {
-  require slots.size <= band_size * tile_size
+  require slots.size <= band_size * tile_size, slots.size % tile_size == 0
 
   claim never panics
+  claim result.slots == slots
   claim every limit: Size {
     if slots.all(vertex => vertex < limit or vertex == spare_slot) { result.stays_below(limit) }
   }
@@ -69,42 +79,70 @@ pub fn Route.new(slots: [u32]) -> Route {
     }
   }
 
+  members = members_of(slots)
+  (start, end) = best_range(members)
+  var sources = List<Source>.filled(end - start, stillness_at), strays = List<Member>()
+  for done, member in members {
+    invariant sources.size == end - start
+    invariant every vertex in 0..spare_slot {
+      range_source(start, sources, vertex) + sources_among(strays, vertex)
+        == sources_among(members[..done], vertex)
+    }
+
+    invariant every stray in strays { sources.get(Int(stray.vertex) - start) != stillness_at }
+    invariant is_in_order(strays),
+      every stray in strays { done > 0 and stray.vertex <= members[done - 1].vertex }
+
+    // Only a forged block has a vertex in two slots.
+    if start <= member.vertex < end and sources[member.vertex - start] == stillness_at {
+      prove sources_among(strays, member.vertex) == []
+      sources[member.vertex - start] = member.source
+    } else {
+      strays.push(member)
+    }
+  }
+
+  Route { tile_count: slots.size / tile_size, start, sources, strays, slots: proof_only(slots) }
+}
+
+fn members_of(slots: [u32]) -> List<Member> {
+  require slots.size <= band_size * tile_size
+
+  claim never panics
+  claim result.size <= slots.size, is_in_order(result)
+  claim every vertex in 0..spare_slot { sources_among(result, vertex) == sources_in(slots, vertex) }
+  claim every member in result {
+    member.source != stillness_at
+      and member.vertex != spare_slot
+      and any slot in slots { slot == member.vertex }
+  }
+
   var members = List<Member>()
   for slot, vertex in slots {
     if vertex != spare_slot { members.push(Member { vertex, source: u16(3 * slot) }) }
   }
 
+  spec unsorted = members
   members.sort_by_int(member => member.vertex)
-  prove every member in members {
-    member.vertex != spare_slot and any slot in slots { slot == member.vertex }
+  prove every vertex in 0..spare_slot {
+    sources_among(members, vertex) == sources_among(unsorted, vertex)
+  } by {
+    sorting_keeps_sources(members, unsorted, vertex)
   }
 
-  (start, end) = best_range(members)
-  var route = Route {
-    tile_count: slots.size / tile_size,
-    start,
-    sources: List.filled(end - start, stillness_at),
-    strays: [],
-  }
+  members
+}
 
-  for member in members {
-    // Only a forged block has a vertex in two slots.
-    if start <= member.vertex < end and route.sources[member.vertex - start] == stillness_at {
-      route.sources[member.vertex - start] = member.source
-    } else {
-      route.strays.push(member)
-    }
+spec fn is_in_order(members: [Member]) -> Bool {
+  every later in 0..members.size {
+    every earlier in 0..later { members[earlier].vertex <= members[later].vertex }
   }
-
-  route
 }
 
 // Returns the range that saves the most time, given the members in order. It may be empty.
 fn best_range(members: [Member]) -> (u32, Int) {
   require members.size <= band_size * tile_size
-  proved require every later in 0..members.size {
-    every earlier in 0..later { members[earlier].vertex <= members[later].vertex }
-  }
+  proved require is_in_order(members)
 
   claim never panics
   claim result.0 <= result.1
@@ -136,10 +174,23 @@ pub fn Route.deliver(
   ready: Size,
 ) -> Size {
   proved require neutral.size == 12 * positions.size, ready <= positions.size
-  proved require @stays_below(positions.size)
+  proved require @stays_below(positions.size), positions.size <= spare_slot
+
+  spec moves = moves_of(@slots, old band_sums, moved)
 
   claim never panics
   claim result <= positions.size
+  claim every vertex in 0..positions.size {
+    identical(
+      so_far(positions, neutral, result, vertex),
+      after_moves(so_far(old positions, neutral, ready, vertex), moves, vertex),
+    )
+  }
+
+  claim every at in 0..stillness_at {
+    identical(band_sums[at], if at < 3 * @slots.size { 0.0 } else { (old band_sums)[at] })
+  }
+
   claim every vertex in 0..positions.size {
     if not @reaches(vertex) {
       identical(
@@ -159,10 +210,40 @@ pub fn Route.deliver(
     now_ready = Int(highest.vertex) + 1
   }
 
-  for stray in @strays {
+  for done, stray in @strays {
+    invariant every vertex in 0..positions.size {
+      identical(
+        so_far(positions, neutral, now_ready, vertex),
+        after_sources(
+          so_far(old positions, neutral, ready, vertex),
+          band_sums,
+          range_source(@start, @sources, vertex) + sources_among(@strays[..done], vertex),
+        ),
+      )
+    }
+
+    prove stray.vertex < now_ready
+    spec before = positions
     for axis in 0..3 {
       positions[stray.vertex][axis] += band_sums[Int(stray.source) + axis]
     }
+
+    prove identical(positions[stray.vertex], plus(before[stray.vertex], band_sums, stray.source))
+  }
+
+  prove every vertex in 0..positions.size {
+    identical(
+      so_far(positions, neutral, now_ready, vertex),
+      after_moves(so_far(old positions, neutral, ready, vertex), moves, vertex),
+    )
+  } by {
+    sources_give_moves(
+      so_far(old positions, neutral, ready, vertex),
+      band_sums,
+      @slots,
+      moves,
+      vertex,
+    )
   }
 
   band_sums[..@tile_count * sums.per_tile].fill(0.0)
@@ -172,6 +253,16 @@ pub fn Route.deliver(
 // Turns the sums into what the sources refer to, and meanwhile fetches the sources.
 simd fn Route.prepare(self, edit band_sums: BandSums, moved: u64) {
   claim is_still(band_sums)
+  claim every at in 0..stillness_at {
+    identical(
+      band_sums[at],
+      if at < sums.per_tile * @tile_count {
+        interleaved(old band_sums, moved, at)
+      } else {
+        (old band_sums)[at]
+      },
+    )
+  }
 
   for lane in 0..4 { band_sums[stillness_at + lane] = stillness }
   for place in 0..@tile_count {
@@ -317,6 +408,10 @@ pub simd fn copy_neutral(neutral: [u8], edit positions: [Vector], start: Size, e
 // Rearranges a tile's sums so that each slot's x, y and z are together.
 inline fn interleave(edit tile_sums: [F32]) {
   require tile_sums.size == sums.per_tile
+
+  claim every at in 0..sums.per_tile {
+    identical(tile_sums[at], (old tile_sums)[tile_size * (at % 3) + at / 3])
+  }
 
   var mixed = [[F32(0); lanes]; 6]
   for half in 0..2 {
