@@ -2,7 +2,7 @@
 // only a few expressions, and would waste its time skipping the rest. So the tiles are grouped into
 // bands, whose sums fit in the processor's first cache, and a band lists its patches by expression.
 
-part proofs/counting
+part proofs/counting, proofs/listing
 
 import ./block { Layout }
 import ./patch { tile_size }
@@ -34,32 +34,8 @@ pub data Index {
   references: List<u32>,
   // The number within its band of each reference's tile, plus band_size if the patch isn't narrow.
   places: List<u8>,
-}
-
-// Whether a blend of any weights can follow the band, without leaving the index, block or face.
-pub spec fn Index.is_safe(self, band: Band, bytes: [u8], layout: Layout) -> Bool {
-  band.route.stays_below(layout.vertex_count) and every run in band.runs {
-    run.expression < layout.expression_count
-      and @has_room_for(run)
-      and every at in run.first..run.first + run.count { @is_safe_at(at, bytes) }
-  }
-}
-
-pub spec fn Index.has_room_for(self, run: Run) -> Bool {
-  run.first + run.count + lanes <= @references.size == @places.size
-}
-
-pub spec fn Index.is_safe_at(self, at: Int, bytes: [u8]) -> Bool {
-  0 <= at < @references.size == @places.size
-    and can_add(bytes, block.patch_offset(@references[at]), @places[at])
-}
-
-// Whether the patch at an offset can be added in the way that its place says.
-pub spec fn can_add(bytes: [u8], offset: Int, place: Int) -> Bool {
-  0 <= offset <= bytes.size
-    and place < 2 * band_size
-    and sums.is_whole(bytes[offset..])
-    and (place < band_size) == sums.is_narrow(bytes[offset..])
+  // The tiles that the bands were made from, in their order.
+  tiles: ProofOnly<List<Tile>>,
 }
 
 pub fn Index.new(bytes: [u8], layout: Layout, take tiles: List<Tile>) -> Index {
@@ -71,110 +47,80 @@ pub fn Index.new(bytes: [u8], layout: Layout, take tiles: List<Tile>) -> Index {
   proved require total_uses(tiles) == layout.reference_count
 
   claim never panics
+  claim is_permutation(result.tiles, tiles), result.is_right(bytes, layout)
   claim every band in result.bands { band.stays_in_tiles(bytes, layout) }
-  claim every band in result.bands { result.is_safe(band, bytes, layout) }
 
   // In this order, a blend goes through the positions from start to end.
   tiles.sort_by_int(tile => tile.vertex_end)
+  prove every tile in tiles {
+    tile.has_slots_of(bytes, layout) and tile.fits(bytes, layout)
+  }
 
   size = layout.reference_count + lanes
-  var index = Index { bands: [], references: List.filled(size, 0), places: List.filled(size, 0) }
-  var cursors = expression_starts(tiles, layout.expression_count)
+  var references = List.filled(size, u32(0)), places = List.filled(size, u8(0))
+  var bands = List<Band>(), cursors = expression_starts(tiles, layout.expression_count)
   for first in 0..tiles.size by band_size {
+    invariant cursors.size == layout.expression_count,
+      are_cursors(cursors, tiles, min(first, tiles.size))
+    invariant every number, band in bands { band.is_right(tiles, number, layout) }
+
     end = min(first + band_size, tiles.size)
-    runs = index.add_runs(bytes, layout, tiles, first, end, edit cursors)
-    band = Band { runs, route: route_of(tiles[first..end], layout) }
-    index.bands.push(band)
-  }
+    starts = copy cursors
+    for number in first..end {
+      invariant are_cursors(cursors, tiles, number),
+        are_listed(tiles, number, references, places, bytes)
+      invariant every expression, start in starts {
+        start <= cursors[expression] <= start + number - first
+      }
 
-  index
-}
-
-// Lists the references of the tiles from `first` to `end`, which make up a band.
-fn Index.add_runs(
-  edit self,
-  bytes: [u8],
-  layout: Layout,
-  tiles: [Tile],
-  first: Size,
-  end: Size,
-  edit cursors: [u32],
-) -> List<Run> {
-  proved require first <= end <= min(first + band_size, tiles.size)
-  proved require every tile in tiles { tile.fits(bytes, layout) }
-  proved require cursors.size == layout.expression_count, are_cursors(cursors, tiles, first)
-  proved require @references.size == @places.size == total_uses(tiles) + lanes,
-    total_uses(tiles) == layout.reference_count
-
-  claim never panics
-  claim are_cursors(cursors, tiles, end)
-  claim @extends(old self, bytes)
-  claim every run in result {
-    run.expression < layout.expression_count
-      and @has_room_for(run)
-      and every at in run.first..run.first + run.count { @is_safe_at(at, bytes) }
-  }
-
-  starts = copy cursors
-  for place, tile in tiles[first..end] {
-    invariant are_cursors(cursors, tiles, first + place)
-
-    proof has_room(cursors, tiles, first + place)
-    @add_tile(bytes, layout, tile, place, edit cursors)
-  }
-
-  prove every expression, cursor in cursors { cursor <= layout.reference_count } by {
-    next_start(tiles, expression)
-  }
-
-  runs_between(starts, cursors)
-}
-
-spec fn Index.extends(self, earlier: Index, bytes: [u8]) -> Bool {
-  identical(@bands, earlier.bands)
-    and @references.size == earlier.references.size
-    and @places.size == earlier.places.size
-    and every at in 0..@references.size {
-      if earlier.is_safe_at(at, bytes) { @is_safe_at(at, bytes) }
+      list_tile(bytes, layout, tiles, number, edit references, edit places, edit cursors)
     }
+
+    band = Band { runs: runs_between(starts, cursors), route: route_of(tiles[first..end], layout) }
+    prove are_runs(band.runs, tiles, first, end, layout.expression_count)
+    prove band.is_right(tiles, bands.size, layout)
+    prove band.stays_in_tiles(bytes, layout)
+    bands.push(band)
+  }
+
+  Index { bands, references, places, tiles: proof_only(tiles) }
 }
 
 // `cursors` says where each expression's next reference goes.
-fn Index.add_tile(
-  edit self,
+fn list_tile(
   bytes: [u8],
   layout: Layout,
-  tile: Tile,
-  place: Size,
+  tiles: [Tile],
+  number: Size,
+  edit references: [u32],
+  edit places: [u8],
   edit cursors: [u32],
 ) {
-  proved require tile.fits(bytes, layout),
-    place < band_size,
-    cursors.size == layout.expression_count
-  proved require @references.size == @places.size >= layout.reference_count
-  proved require every expression, cursor in cursors {
-    cursor + tile.uses(expression) <= layout.reference_count
-  }
+  proved require number < tiles.size, tiles[number].fits(bytes, layout)
+  proved require references.size == places.size >= total_uses(tiles) == layout.reference_count
+  proved require cursors.size == layout.expression_count, are_cursors(cursors, tiles, number)
+  proved require are_listed(tiles, number, references, places, bytes)
 
   claim never panics
-  claim every expression, cursor in cursors {
-    cursor == (old cursors)[expression] + tile.uses(expression)
-  }
+  claim are_cursors(cursors, tiles, number + 1)
+  claim are_listed(tiles, number + 1, references, places, bytes)
 
-  claim @extends(old self, bytes)
-  claim every expression, cursor in cursors {
-    every at in (old cursors)[expression]..cursor { @is_safe_at(at, bytes) }
-  }
-
-  for number, expression in tile.expressions {
+  tile = tiles[number]
+  place = number % band_size
+  for at, expression in tile.expressions {
     invariant every each, cursor in cursors {
-      cursor == (old cursors)[each] + tile.expressions[..number].count(other => other == each)
+      cursor == (old cursors)[each] + tile.expressions[..at].count(other => other == each)
     }
 
-    reference = tile.references[number]
+    invariant are_listed(tiles, number, references, places, bytes)
+    invariant every done in 0..at { is_listed(tiles, number, done, references, places, bytes) }
+
+    prove cursors[expression] == position(tiles, number, expression)
+    proof position_is_free(tiles, number, at)
+    reference = tile.references[at]
     is_narrow = sums.is_narrow(bytes[block.patch_offset(reference)..])
-    @references[cursors[expression]] = reference
-    @places[cursors[expression]] = u8(if is_narrow { place } else { place + band_size })
+    references[cursors[expression]] = reference
+    places[cursors[expression]] = u8(if is_narrow { place } else { place + band_size })
     cursors[expression] += 1
   }
 }
@@ -186,6 +132,11 @@ fn runs_between(starts: [u32], ends: [u32]) -> List<Run> {
   }
 
   claim never panics
+  claim are_in_order(result)
+  claim every expression, start in starts {
+    start == ends[expression] or any run in result { run.expression == expression }
+  }
+
   claim every run in result {
     run.expression < starts.size
       and run.first == starts[run.expression]

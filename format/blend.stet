@@ -47,7 +47,8 @@ fn Block.blend_bands(self, weights: [F32], neutral: [u8], edit positions: [Vecto
 
   // How many of the first positions have been written, and how many have been fetched.
   var ready = 0, fetched = 0
-  for band in @index.bands {
+  for number, band in @index.bands {
+    proof bands.band_is_safe(@index, number, @bytes, @layout)
     var next_run = 0, moved = u64(0)
     while next_run < band.runs.size {
       taken = waiting.refill(band.runs[next_run..], @index, weights, @mirror_axis)

@@ -59,7 +59,7 @@ pub fn Layout.patches_at(self) -> Size { @references_at() + 4 * @reference_count
 pub type Block { bytes: [u8], layout: Layout, mirror_axis: Axis, index: Index }
   claim @layout.patches_at() <= @bytes.size
   claim every band in @index.bands { band.stays_in_tiles(@bytes, @layout) }
-  claim every band in @index.bands { @index.is_safe(band, @bytes, @layout) }
+  claim @index.is_right(@bytes, @layout)
 
 pub type OpenError = not_a_block | bad_checksum | malformed
 
