@@ -60,8 +60,6 @@ pub fn Index.new(bytes: [u8], layout: Layout, take tiles: List<Tile>) -> Index {
   var references = List.filled(size, u32(0)), places = List.filled(size, u8(0))
   var bands = List<Band>(), cursors = expression_starts(tiles, layout.expression_count)
   for first in 0..tiles.size by band_size {
-    invariant cursors.size == layout.expression_count,
-      are_cursors(cursors, tiles, min(first, tiles.size))
     invariant every number, band in bands { band.is_right(tiles, number, layout) }
 
     end = min(first + band_size, tiles.size)
@@ -69,9 +67,6 @@ pub fn Index.new(bytes: [u8], layout: Layout, take tiles: List<Tile>) -> Index {
     for number in first..end {
       invariant are_cursors(cursors, tiles, number),
         are_listed(tiles, number, references, places, bytes)
-      invariant every expression, start in starts {
-        start <= cursors[expression] <= start + number - first
-      }
 
       list_tile(bytes, layout, tiles, number, edit references, edit places, edit cursors)
     }

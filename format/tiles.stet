@@ -3,6 +3,7 @@
 import masks
 import ./block { Layout, spare_slot }
 import ./patch { tile_size }
+import ./plain
 import ./sums
 
 // Each expression that moves the tile has the reference at the same index.
@@ -46,17 +47,24 @@ pub fn read_all(bytes: [u8], layout: Layout) -> List<Tile>? {
     }) and tiles.sum(tile => tile.expressions.size) == layout.reference_count
   }
 
+  claim if result is some(tiles) {
+    tiles.size == layout.tile_count and every number, tile in tiles {
+      tile.number == number and tile.has_references_of(bytes, layout)
+    }
+  }
+
   var tiles = List<Tile>(), used = 0
   for number in 0..layout.tile_count {
     invariant used == tiles.sum(tile => tile.expressions.size), used <= layout.reference_count
+    invariant used == plain.references_before(bytes, layout, number), tiles.size == number
 
-    mask = bytes[layout.masks_at()..].chunk(number, 8 * layout.mask_words())
-    expressions = try expressions_in(mask, layout.expression_count)
+    expressions = try expressions_of(bytes, layout, number)
     if expressions.size > layout.reference_count - used { return none }
     references = words_at(bytes, layout.references_at() + 4 * used, expressions.size)
     slots = words_at(bytes, layout.slots_at() + 4 * tile_size * number, tile_size)
     tile = Tile { number, vertex_end: vertex_end(slots), slots, expressions, references }
     if not tile.is_sound(bytes, layout) { return none }
+    prove tile.has_references_of(bytes, layout)
     used += tile.references.size
     tiles.push(tile)
   }
@@ -74,6 +82,15 @@ pub spec fn Tile.has_slots_of(self, bytes: [u8], layout: Layout) -> Bool {
   @number < layout.tile_count and every slot, vertex in @slots {
     vertex == bytes.load_le32(layout.slots_at() + 4 * (tile_size * @number + slot))
   }
+}
+
+pub spec fn Tile.has_references_of(self, bytes: [u8], layout: Layout) -> Bool {
+  (every at, expression in @expressions {
+    plain.reference_of(bytes, layout, @number, expression) == @references[at]
+  })
+    and every expression in 0..layout.expression_count {
+      @uses(expression) == 1 or plain.reference_of(bytes, layout, @number, expression) is none
+    }
 }
 
 // Whether the block has all the vertices, expressions and patches that the tile names.
@@ -119,28 +136,69 @@ fn is_sound_reference(reference: u32, bytes: [u8], layout: Layout) -> Bool {
     and patch.size_at(bytes[..bytes.size - block.trailer_size], at) is not none
 }
 
-// Returns the positions of a mask's set bits, or none if one of them has no expression.
-fn expressions_in(mask: [u8], expression_count: block.ExpressionCount) -> List<u16>? {
+// Returns the positions of the set bits in a tile's mask, or none if one has no expression.
+fn expressions_of(bytes: [u8], layout: Layout, tile: Size) -> List<u16>? {
+  proved require layout.patches_at() <= bytes.size, tile < layout.tile_count
+
+  claim never panics
   claim if result is some(expressions) {
-    is_rising(expressions) and every expression in expressions { expression < expression_count }
+    is_rising(expressions)
+      and every expression in expressions { expression < layout.expression_count }
   }
 
+  claim if result is some(expressions) {
+    expressions.map(each => Int(each)) == plain.expressions_of(bytes, layout, tile)
+  }
+
+  mask_at = layout.masks_at() + 8 * layout.mask_words() * tile
   var expressions = List<u16>()
-  for word in 0..mask.size / 8 {
-    var bits = mask.load_le64(8 * word)
+  for word in 0..layout.mask_words() {
+    invariant is_rising(expressions),
+      every each in expressions { each < min(64 * word, layout.expression_count) }
+    invariant are_set_below(expressions, bytes, mask_at, 64 * word)
+
+    var bits = bytes.load_le64(mask_at + 8 * word)
+    spec var done = 0
     while bits != 0 {
-      invariant every expression in expressions {
-        expression < min(64 * word + masks.first_set_bit(bits), expression_count)
+      invariant 0 <= done <= 64, is_rising(expressions)
+      invariant every each in expressions { each < min(64 * word + done, layout.expression_count) }
+      invariant are_set_below(expressions, bytes, mask_at, 64 * word + done)
+      invariant every bit in 0..64 {
+        has_bit(bits, bit) == (bit >= done and plain.is_set(bytes, mask_at, 64 * word + bit))
       }
 
       expression = 64 * word + masks.first_set_bit(bits)
-      if expression >= expression_count { return none }
+      if expression >= layout.expression_count { return none }
+      proof skip_clear_bits(bytes, mask_at, 64 * word + done, expression)
       expressions.push(u16(expression))
+      spec done = masks.first_set_bit(bits) + 1
       bits = masks.clear_first_set_bit(bits)
     }
+
+    proof skip_clear_bits(bytes, mask_at, 64 * word + done, 64 * word + 64)
   }
 
+  prove every bit in 0..64 * layout.mask_words() {
+    if plain.is_set(bytes, mask_at, bit) { bit < layout.expression_count }
+  } by {
+    prove expressions.map(each => Int(each)).has(bit)
+  }
+
+  proof skip_clear_bits(bytes, mask_at, layout.expression_count, 64 * layout.mask_words())
   expressions
+}
+
+spec fn set_below(bytes: [u8], mask_at: Int, end: Int) -> [Int] {
+  range_list(0, end).filter(bit => plain.is_set(bytes, mask_at, bit))
+}
+
+spec fn are_set_below(expressions: [u16], bytes: [u8], mask_at: Int, end: Int) -> Bool {
+  expressions.map(each => Int(each)) == set_below(bytes, mask_at, end)
+}
+
+proof fn skip_clear_bits(bytes: [u8], mask_at: Int, from: Int, to: Int) {
+  require 0 <= from <= to, every bit in from..to { not plain.is_set(bytes, mask_at, bit) }
+  claim set_below(bytes, mask_at, to) == set_below(bytes, mask_at, from)
 }
 
 fn words_at(bytes: [u8], at: Size, count: Size) -> List<u32> {
