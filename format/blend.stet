@@ -43,20 +43,15 @@ fn Block.blend_bands(self, weights: [F32], neutral: [u8], edit positions: [Vecto
   }
 
   var band_sums = route.new_sums(), waiting = Queue()
-  spec mix = queue.Mix { index: @index, weights, mirror_axis: @mirror_axis }
 
   // How many of the first positions have been written, and how many have been fetched.
   var ready = 0, fetched = 0
   for number, band in @index.bands {
-    proof bands.band_is_safe(@index, number, @bytes, @layout)
-    var next_run = 0, moved = u64(0)
-    while next_run < band.runs.size {
-      taken = waiting.refill(band.runs[next_run..], @index, weights, @mirror_axis)
-      proof queue.jobs_can_be_added(mix, band.runs[next_run..][..taken], @bytes)
-      next_run += taken
-      moved |= waiting.add_to(edit band_sums, @bytes, neutral[12 * fetched..], positions[fetched..])
-      fetched = min(fetched + vector.per_line * waiting.size, positions.size)
-    }
+    invariant 0 <= ready <= positions.size, 0 <= fetched <= positions.size
+    invariant every at in 0..band_size * per_tile { identical(band_sums[at], 0.0) }
+
+    moved =
+      @sum_band(number, weights, edit band_sums, edit waiting, neutral, positions, edit fetched)
 
     if moved == 0 { continue }
     ready = band.route.deliver(edit band_sums, moved, neutral, edit positions, ready)
@@ -64,6 +59,56 @@ fn Block.blend_bands(self, weights: [F32], neutral: [u8], edit positions: [Vecto
   }
 
   ready
+}
+
+// Adds up a band's weighted patches, and returns a bit for each tile that they move.
+inline fn Block.sum_band(
+  self,
+  number: Size,
+  weights: [F32],
+  edit band_sums: BandSums,
+  edit waiting: Queue,
+  neutral: [u8],
+  positions: [Vector],
+  edit fetched: Int,
+) -> u64 {
+  proved require number < @index.bands.size, weights.size == @expression_count()
+  proved require neutral.size == 12 * positions.size, 0 <= fetched <= positions.size
+  proved require every at in 0..band_size * per_tile { identical(band_sums[at], 0.0) }
+
+  claim never panics
+  claim 0 <= fetched <= positions.size
+  claim are_plain_sums(band_sums, result, @frame(weights), @index.members(number))
+
+  runs = @index.bands[number].runs[..]
+  spec mix = @mix(weights)
+  proof bands.band_is_safe(@index, number, @bytes, @layout)
+  var next_run = 0, moved = u64(0)
+  while next_run < runs.size {
+    invariant every at in 0..band_size * per_tile {
+      identical(band_sums[at], queue.add_jobs(0.0, mix.jobs(runs[..next_run]), @bytes, at))
+    }
+
+    invariant every place in 0..band_size {
+      has_bit(moved, place) == queue.moves(mix.jobs(runs[..next_run]), place)
+    }
+
+    taken = waiting.refill(runs[next_run..], @index, weights, @mirror_axis)
+    proof queue.jobs_can_be_added(mix, runs[next_run..][..taken], @bytes)
+    proof runs_join(mix, runs, next_run, taken)
+    moved |= waiting.add_to(edit band_sums, @bytes, neutral[12 * fetched..], positions[fetched..])
+    prove every at in 0..band_size * per_tile {
+      identical(band_sums[at], queue.add_jobs(0.0, mix.jobs(runs[..next_run + taken]), @bytes, at))
+    } by {
+      jobs_join(0.0, mix.jobs(runs[..next_run]), waiting.jobs(), @bytes, at)
+    }
+
+    next_run += taken
+    fetched = min(fetched + vector.per_line * waiting.size, positions.size)
+  }
+
+  proof band_gives_plain_sums(self, weights, number, band_sums, moved)
+  moved
 }
 
 // Does the same as `blend`, into a new list.

@@ -14,14 +14,16 @@
 //
 // All numbers are little-endian.
 
-part blend, storage
+part blend, storage, proofs/summing
 
 import crc
 import ../mesh/vector { Axis, Vector }
-import ./bands { Index }
+import ./bands { Index, Run, band_size }
 import ./patch { tile_size }
-import ./queue { Queue }
-import ./route
+import ./plain { Frame }
+import ./queue { Job, Mix, Queue }
+import ./route { BandSums }
+import ./sums { per_tile }
 import ./tiles
 
 pub const magic = "FPK1"
@@ -60,6 +62,7 @@ pub type Block { bytes: [u8], layout: Layout, mirror_axis: Axis, index: Index }
   claim @layout.patches_at() <= @bytes.size
   claim every band in @index.bands { band.stays_in_tiles(@bytes, @layout) }
   claim @index.is_right(@bytes, @layout)
+  claim every tile in @index.tiles { tile.has_references_of(@bytes, @layout) }
 
 pub type OpenError = not_a_block | bad_checksum | malformed
 

@@ -1,7 +1,10 @@
 // A plain blend, which reads a block's bytes as block.stet describes them and uses no index. It's
 // only for claims, so it's never run.
 
+import ../mesh/vector { Axis, Vector }
 import ./block { Layout }
+import ./patch { tile_size }
+import ./sums
 
 // The expressions whose bits are set in a tile's mask.
 pub spec fn expressions_of(bytes: [u8], layout: Layout, tile: Int) -> [Int] {
@@ -23,4 +26,45 @@ pub spec fn reference_of(bytes: [u8], layout: Layout, tile: Int, expression: Int
   rank = try expressions_of(bytes, layout, tile).find(expression)
   at = layout.references_at() + 4 * (references_before(bytes, layout, tile) + rank)
   if 0 <= at <= bytes.size - 4 { bytes.load_le32(at) } else { none }
+}
+
+// A block, and the weights to blend it with.
+pub spec data Frame { bytes: List<u8>, layout: Layout, mirror_axis: Axis, weights: List<F32> }
+
+// Whether an expression has a weight, and a patch for a tile.
+pub spec fn Frame.plays(self, tile: Int, expression: Int) -> Bool {
+  0 <= expression < @weights.size
+    and @weights[expression] != 0.0
+    and reference_of(@bytes, @layout, tile, expression) is not none
+}
+
+// Adds an expression's weighted patch to one of a tile's sums.
+pub spec fn Frame.add(self, sum: F32, tile: Int, at: Int, expression: Int) -> F32 {
+  if not @plays(tile, expression) { return sum }
+  reference = reference_of(@bytes, @layout, tile, expression) else never
+  is_negated = reference & 1 != 0 and at / tile_size == Int(@mirror_axis)
+  weight = if is_negated { -@weights[expression] } else { @weights[expression] }
+  sum + sums.term(@bytes[min(block.patch_offset(reference), @bytes.size)..], at, weight)
+}
+
+// One of a tile's sums, after the first `count` expressions.
+pub spec fn Frame.sum(self, tile: Int, at: Int, count: Int) -> F32 {
+  claim @moves(tile, count) or identical(result, 0.0)
+
+  if count <= 0 { 0.0 } else { @add(@sum(tile, at, count - 1), tile, at, count - 1) }
+}
+
+pub spec fn Frame.moves(self, tile: Int, count: Int) -> Bool {
+  count > 0 and (@moves(tile, count - 1) or @plays(tile, count - 1))
+}
+
+// How far a tile moves one of its slots. Adding -0 changes no float.
+pub spec fn Frame.movement(self, tile: Int, slot: Int) -> Vector {
+  count = @layout.expression_count
+  if not @moves(tile, count) { return [-0.0, -0.0, -0.0] }
+  [
+    @sum(tile, slot, count),
+    @sum(tile, tile_size + slot, count),
+    @sum(tile, 2 * tile_size + slot, count),
+  ]
 }

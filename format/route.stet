@@ -58,7 +58,7 @@ pub spec fn Route.stays_below(self, limit: Int) -> Bool {
 
 // Where a blend has put a vertex so far, if it has written the first `ready` positions.
 pub spec fn so_far(positions: [Vector], neutral: [u8], ready: Int, vertex: Int) -> Vector {
-  require neutral.size == 12 * positions.size, 0 <= vertex < positions.size
+  require neutral.size == 12 * positions.size <= Size.max_items(), 0 <= vertex < positions.size
 
   if vertex < ready { positions[vertex] } else { patch.load_vector(neutral, 12 * vertex) }
 }

@@ -37,7 +37,7 @@ pub spec fn is_whole(bytes: [u8]) -> Bool {
 pub spec fn term(bytes: [u8], at: Int, weight: F32) -> F32 {
   opaque
 
-  if not (is_whole(bytes) and 0 <= at < per_tile) { return 0.0 }
+  if not (bytes.size <= Size.max_items() and is_whole(bytes) and 0 <= at < per_tile) { return 0.0 }
   (axis, slot) = (at / tile_size, at % tile_size)
   if bytes.load_le16(0) == 0 {
     return patch.load_vector(bytes, 2 + 12 * slot)[axis] * weight

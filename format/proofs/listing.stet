@@ -12,6 +12,11 @@ pub spec fn Index.is_right(self, bytes: [u8], layout: Layout) -> Bool {
     and every number, band in @bands { band.is_right(@tiles, number, layout) }
 }
 
+// A band's tiles.
+pub spec fn Index.members(self, band: Int) -> [Tile] {
+  @tiles[(band_size * band).clamp(0, @tiles.size)..(band_size * (band + 1)).clamp(0, @tiles.size)]
+}
+
 pub spec fn Band.is_right(self, tiles: [Tile], number: Int, layout: Layout) -> Bool {
   (first, end) = (band_size * number, min(band_size * (number + 1), tiles.size))
   0 <= first <= end
