@@ -50,6 +50,7 @@ fn main() {
 - With all weights at zero, the neutral face comes back bit for bit. That holds for every block that `pack` returns and every blend of it that returns, and rests on the second check below.
 - A pinned vertex keeps its neutral position bit for bit under any weights, even infinite or NaN ones. `blend` is proved to move only the vertices that the block lists, and the rest is the second check below.
 - No bytes can make `Block.open` panic, and no block that opens can make `blend` or `blended` panic, given lists of the right sizes.
+- `blend` agrees bit for bit with a plain blend that reads the block's bytes and uses no index. Both turn a patch's codes into floats in the same way, and that step is only tested.
 - `blend` allocates no memory. It uses about 35 KB of stack.
 
 **Checked on every call of `pack`**
@@ -60,7 +61,6 @@ fn main() {
 - `pack` succeeds on a sound face, unless its pins or the rounding of 32-bit floats put the tolerance out of reach.
 - Unpinned vertices also stay within the tolerance while any of a combination's weights fade to zero, during a cross-fade between two combinations, and for an expression that's played alone at weight 1. This assumes a tolerance well above the rounding of 32-bit floats. Other mixes have no bound.
 - Negligible movements are dropped, and mirror pairs are found.
-- The fast blend agrees with a plain one bit for bit.
 - The packer's budget, fitting, writer and final comparison agree exactly with plain versions.
 - A block that's cut short or has a flipped bit is refused.
 

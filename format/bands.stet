@@ -19,14 +19,6 @@ pub data Run { first: u32, expression: u16, count: u8 where it <= band_size }
 // The runs are in the order of their expressions, which is the order in which they're added.
 pub data Band { runs: List<Run>, route: Route }
 
-pub spec fn Band.stays_in_tiles(self, bytes: [u8], layout: Layout) -> Bool {
-  require layout.patches_at() <= bytes.size
-
-  every vertex: Int {
-    if @route.reaches(vertex) { block.is_listed(bytes, layout, vertex) }
-  }
-}
-
 pub data Index {
   bands: List<Band>,
   // The block's references, by expression and then by band. This list and the next end with spare
@@ -39,22 +31,16 @@ pub data Index {
 }
 
 pub fn Index.new(bytes: [u8], layout: Layout, take tiles: List<Tile>) -> Index {
-  proved require layout.patches_at() <= bytes.size
-  proved require every tile in tiles {
-    tile.has_slots_of(bytes, layout) and tile.fits(bytes, layout)
-  }
+  proved require every tile in tiles { tile.fits(bytes, layout) }
 
   proved require total_uses(tiles) == layout.reference_count
 
   claim never panics
   claim is_permutation(result.tiles, tiles), result.is_right(bytes, layout)
-  claim every band in result.bands { band.stays_in_tiles(bytes, layout) }
 
   // In this order, a blend goes through the positions from start to end.
   tiles.sort_by_int(tile => tile.vertex_end)
-  prove every tile in tiles {
-    tile.has_slots_of(bytes, layout) and tile.fits(bytes, layout)
-  }
+  prove every tile in tiles { tile.fits(bytes, layout) }
 
   size = layout.reference_count + lanes
   var references = List.filled(size, u32(0)), places = List.filled(size, u8(0))
@@ -74,7 +60,6 @@ pub fn Index.new(bytes: [u8], layout: Layout, take tiles: List<Tile>) -> Index {
     band = Band { runs: runs_between(starts, cursors), route: route_of(tiles[first..end], layout) }
     prove are_runs(band.runs, tiles, first, end, layout.expression_count)
     prove band.is_right(tiles, bands.size, layout)
-    prove band.stays_in_tiles(bytes, layout)
     bands.push(band)
   }
 
@@ -160,13 +145,6 @@ fn route_of(members: [Tile], layout: Layout) -> Route {
   }
 
   claim result.stays_below(layout.vertex_count)
-  claim every vertex: Int {
-    if result.reaches(vertex) {
-      any tile in members {
-        any slot in tile.slots { slot == vertex }
-      }
-    }
-  }
 
   var slots = List<u32>()
   for done, tile in members {

@@ -15,6 +15,24 @@ pub fn Block.blend(self, weights: [F32], edit positions: [Vector]) {
 
   claim every vertex in 0..positions.size {
     if @is_in_no_tile(vertex) { identical(positions[vertex], @neutral(vertex)) }
+  } by {
+    unlisted_vertex_rests(self, weights, vertex)
+  }
+
+  // Any other vertex goes where a plain blend puts it, bit for bit.
+  claim every vertex in 0..positions.size {
+    every slot in 0..@slot_count() {
+      if @is_only_in(vertex, slot) {
+        identical(positions[vertex], @plain_position(weights, vertex, slot))
+      }
+    }
+  } by {
+    listed_vertex_moves_plainly(self, weights, vertex, slot)
+  }
+
+  // What was in `positions` makes no difference, even for a forged block.
+  claim every vertex in 0..positions.size {
+    identical(positions[vertex], @position(weights, vertex))
   }
 
   claim never panics
@@ -24,22 +42,37 @@ pub fn Block.blend(self, weights: [F32], edit positions: [Vector]) {
   is_at_rest = weights.all(weight => weight == 0.0)
   ready = if is_at_rest { 0 } else { @blend_bands(weights, neutral, edit positions) }
   route.copy_neutral(neutral, edit positions, ready, positions.size)
+  prove every vertex in 0..positions.size {
+    identical(positions[vertex], @position(weights, vertex))
+  } by {
+    if is_at_rest { rests_without_weights(self, weights, vertex) }
+  }
+}
+
+// A vertex's neutral position, plus the movement that plain.stet works out for its slot.
+pub spec fn Block.plain_position(self, weights: [F32], vertex: Int, slot: Int) -> Vector {
+  require 0 <= vertex < @vertex_count()
+
+  plain.plus(@neutral(vertex), @frame(weights).movement(slot / tile_size, slot % tile_size))
+}
+
+// A vertex's neutral position, plus the movement of each slot that it's in.
+pub spec fn Block.position(self, weights: [F32], vertex: Int) -> Vector {
+  require 0 <= vertex < @vertex_count()
+
+  @position_after(weights, @index.tiles.size, vertex)
 }
 
 // Writes the first positions, as far as the last that moves, and returns how many that is.
 fn Block.blend_bands(self, weights: [F32], neutral: [u8], edit positions: [Vector]) -> Size {
   proved require neutral.size == 12 * positions.size, positions.size == @vertex_count()
-  proved require weights.size == @expression_count()
+  proved require weights.size == @expression_count(),
+    neutral == @bytes[header_size..@layout.slots_at()]
 
   claim never panics
   claim result <= positions.size
   claim every vertex in 0..positions.size {
-    if @is_in_no_tile(vertex) {
-      identical(
-        route.so_far(positions, neutral, result, vertex),
-        patch.load_vector(neutral, 12 * vertex),
-      )
-    }
+    identical(route.so_far(positions, neutral, result, vertex), @position(weights, vertex))
   }
 
   var band_sums = route.new_sums(), waiting = Queue()
@@ -48,11 +81,17 @@ fn Block.blend_bands(self, weights: [F32], neutral: [u8], edit positions: [Vecto
   var ready = 0, fetched = 0
   for number, band in @index.bands {
     invariant 0 <= ready <= positions.size, 0 <= fetched <= positions.size
-    invariant every at in 0..band_size * per_tile { identical(band_sums[at], 0.0) }
+    invariant every vertex in 0..positions.size {
+      identical(
+        route.so_far(positions, neutral, ready, vertex),
+        @position_after(weights, band_size * number, vertex),
+      )
+    }
 
     moved =
       @sum_band(number, weights, edit band_sums, edit waiting, neutral, positions, edit fetched)
 
+    proof band_moves_on(self, weights, number, band_sums, moved)
     if moved == 0 { continue }
     ready = band.route.deliver(edit band_sums, moved, neutral, edit positions, ready)
     fetched = max(fetched, ready)
@@ -124,6 +163,8 @@ pub fn Block.blended(self, weights: [F32]) -> List<Vector> {
   claim every vertex in 0..result.size {
     if @is_in_no_tile(vertex) { identical(result[vertex], @neutral(vertex)) }
   }
+
+  claim every vertex in 0..result.size { identical(result[vertex], @position(weights, vertex)) }
 
   var positions = List.filled(@layout.vertex_count, vector.zero)
   @blend(weights, edit positions)

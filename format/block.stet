@@ -14,7 +14,7 @@
 //
 // All numbers are little-endian.
 
-part blend, storage, proofs/summing
+part blend, storage, proofs/summing, proofs/placing
 
 import crc
 import ../mesh/vector { Axis, Vector }
@@ -22,7 +22,7 @@ import ./bands { Index, Run, band_size }
 import ./patch { tile_size }
 import ./plain { Frame }
 import ./queue { Job, Mix, Queue }
-import ./route { BandSums }
+import ./route { BandSums, Move }
 import ./sums { per_tile }
 import ./tiles
 
@@ -60,9 +60,8 @@ pub fn Layout.patches_at(self) -> Size { @references_at() + 4 * @reference_count
 // is unpacked.
 pub type Block { bytes: [u8], layout: Layout, mirror_axis: Axis, index: Index }
   claim @layout.patches_at() <= @bytes.size
-  claim every band in @index.bands { band.stays_in_tiles(@bytes, @layout) }
   claim @index.is_right(@bytes, @layout)
-  claim every tile in @index.tiles { tile.has_references_of(@bytes, @layout) }
+  claim tiles.are_all_of(@index.tiles, @bytes, @layout)
 
 pub type OpenError = not_a_block | bad_checksum | malformed
 
@@ -129,13 +128,10 @@ pub spec fn Block.is_in_no_tile(self, vertex: Int) -> Bool {
   every slot in 0..@slot_count() { @vertex_in(slot) != vertex }
 }
 
-// Whether any tile has a vertex in one of its slots.
-pub spec fn is_listed(bytes: [u8], layout: Layout, vertex: Int) -> Bool {
-  require layout.patches_at() <= bytes.size
-
-  any slot in 0..tile_size * layout.tile_count {
-    bytes.load_le32(layout.slots_at() + 4 * slot) == vertex
-  }
+// Only a forged block has a vertex in two slots.
+pub spec fn Block.is_only_in(self, vertex: Int, slot: Int) -> Bool {
+  0 <= slot < @slot_count()
+    and every each in 0..@slot_count() { (@vertex_in(each) == vertex) == (each == slot) }
 }
 
 pub fn patch_offset(reference: u32) -> Size { Int(reference & ~u32(1)) }

@@ -68,3 +68,13 @@ pub spec fn Frame.movement(self, tile: Int, slot: Int) -> Vector {
     @sum(tile, 2 * tile_size + slot, count),
   ]
 }
+
+pub spec fn is_still(movement: Vector) -> Bool {
+  identical(movement[0], -0.0) and identical(movement[1], -0.0) and identical(movement[2], -0.0)
+}
+
+pub spec fn plus(position: Vector, movement: Vector) -> Vector {
+  claim if is_still(movement) { identical(result, position) }
+
+  [position[0] + movement[0], position[1] + movement[1], position[2] + movement[2]]
+}

@@ -8,6 +8,7 @@ import ../mesh/vector { Vector }
 import ./bands { band_size }
 import ./block { spare_slot }
 import ./patch { tile_size }
+import ./plain
 import ./sums
 import ./unpacking { lanes }
 
@@ -46,12 +47,6 @@ pub type Route {
       == sources_in(@slots, vertex)
   }
 
-// Whether the route takes any of the band's sums to a vertex.
-pub spec fn Route.reaches(self, vertex: Int) -> Bool {
-  (0 <= vertex - @start < @sources.size and @sources[vertex - @start] != stillness_at)
-    or any stray in @strays { stray.vertex == vertex }
-}
-
 pub spec fn Route.stays_below(self, limit: Int) -> Bool {
   @start + @sources.size <= limit and every stray in @strays { stray.vertex < limit }
 }
@@ -73,25 +68,16 @@ pub fn Route.new(slots: [u32]) -> Route {
     if slots.all(vertex => vertex < limit or vertex == spare_slot) { result.stays_below(limit) }
   }
 
-  claim every vertex: Int {
-    if result.reaches(vertex) {
-      any slot in slots { slot == vertex }
-    }
-  }
-
   members = members_of(slots)
   (start, end) = best_range(members)
   var sources = List<Source>.filled(end - start, stillness_at), strays = List<Member>()
   for done, member in members {
-    invariant sources.size == end - start
     invariant every vertex in 0..spare_slot {
       range_source(start, sources, vertex) + sources_among(strays, vertex)
         == sources_among(members[..done], vertex)
     }
 
     invariant every stray in strays { sources.get(Int(stray.vertex) - start) != stillness_at }
-    invariant is_in_order(strays),
-      every stray in strays { done > 0 and stray.vertex <= members[done - 1].vertex }
 
     // Only a forged block has a vertex in two slots.
     if start <= member.vertex < end and sources[member.vertex - start] == stillness_at {
@@ -189,15 +175,6 @@ pub fn Route.deliver(
 
   claim every at in 0..stillness_at {
     identical(band_sums[at], if at < 3 * @slots.size { 0.0 } else { (old band_sums)[at] })
-  }
-
-  claim every vertex in 0..positions.size {
-    if not @reaches(vertex) {
-      identical(
-        so_far(positions, neutral, result, vertex),
-        so_far(old positions, neutral, ready, vertex),
-      )
-    }
   }
 
   @prepare(edit band_sums, moved)

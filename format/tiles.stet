@@ -47,16 +47,17 @@ pub fn read_all(bytes: [u8], layout: Layout) -> List<Tile>? {
     }) and tiles.sum(tile => tile.expressions.size) == layout.reference_count
   }
 
-  claim if result is some(tiles) {
-    tiles.size == layout.tile_count and every number, tile in tiles {
-      tile.number == number and tile.has_references_of(bytes, layout)
-    }
-  }
+  claim if result is some(tiles) { are_all_of(tiles, bytes, layout) }
 
   var tiles = List<Tile>(), used = 0
   for number in 0..layout.tile_count {
     invariant used == tiles.sum(tile => tile.expressions.size), used <= layout.reference_count
     invariant used == plain.references_before(bytes, layout, number), tiles.size == number
+    invariant every done, tile in tiles {
+      tile.number == done
+        and tile.has_slots_of(bytes, layout)
+        and tile.has_references_of(bytes, layout)
+    }
 
     expressions = try expressions_of(bytes, layout, number)
     if expressions.size > layout.reference_count - used { return none }
@@ -72,12 +73,23 @@ pub fn read_all(bytes: [u8], layout: Layout) -> List<Tile>? {
   if used == layout.reference_count { tiles } else { none }
 }
 
-pub spec fn Tile.has_slots_of(self, bytes: [u8], layout: Layout) -> Bool {
+// Whether these are the block's tiles, each once, in any order.
+pub spec fn are_all_of(tiles: [Tile], bytes: [u8], layout: Layout) -> Bool {
   require layout.patches_at() <= bytes.size
 
-  claim if result {
-    every vertex in @slots { block.is_listed(bytes, layout, vertex) }
-  }
+  (every tile in tiles {
+    tile.has_slots_of(bytes, layout) and tile.has_references_of(bytes, layout)
+  })
+    and (every number in 0..layout.tile_count {
+      any tile in tiles { tile.number == number }
+    })
+    and every later in 0..tiles.size {
+      every earlier in 0..later { tiles[earlier].number != tiles[later].number }
+    }
+}
+
+spec fn Tile.has_slots_of(self, bytes: [u8], layout: Layout) -> Bool {
+  require layout.patches_at() <= bytes.size
 
   @number < layout.tile_count and every slot, vertex in @slots {
     vertex == bytes.load_le32(layout.slots_at() + 4 * (tile_size * @number + slot))

@@ -8,8 +8,7 @@ pub spec data Move { vertex: Int, movement: Vector }
 pub spec fn after_moves(start: Vector, moves: [Move], vertex: Int) -> Vector {
   move = moves.last() else return start
   position = after_moves(start, moves[..moves.size - 1], vertex)
-  if move.vertex != vertex { return position }
-  [position[0] + move.movement[0], position[1] + move.movement[1], position[2] + move.movement[2]]
+  if move.vertex == vertex { plain.plus(position, move.movement) } else { position }
 }
 
 // A move for each of a band's slots.
