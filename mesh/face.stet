@@ -78,6 +78,10 @@ pub PackError is Shown {
 // Returns each expression's footprint, which is found on the way.
 pub fn validate(face: Face, combinations: [Combination], tolerance: F64) -> List<Footprint>
     fails PackError {
+  claim if succeeds {
+    face.has_footprints(result) and every weights in combinations { face.accepts(weights) }
+  }
+
   if not tolerance.is_finite() or tolerance < 0.0 { fail :bad_tolerance }
   footprints = validate_face(face)
   for index, weights in combinations {
@@ -89,6 +93,19 @@ pub fn validate(face: Face, combinations: [Combination], tolerance: F64) -> List
   footprints
 }
 
+// Whether each expression has a finite movement for each vertex, and a footprint that covers them.
+pub spec fn Face.has_footprints(self, footprints: [Footprint]) -> Bool {
+  footprints.size == @expressions.size and every index, movements in @expressions {
+    movements.size == @neutral.size
+      and footprint.covers(footprints[index], movements)
+      and every movement in movements { vector.is_finite(movement) }
+  }
+}
+
+pub spec fn Face.accepts(self, weights: [F32]) -> Bool {
+  weights.size == @expressions.size and every weight in weights { weight.is_finite() }
+}
+
 pub fn validate_positions(positions: [Vector]) fails PackError {
   for vertex, position in positions {
     if not vector.is_finite(position) { fail :bad_position(vertex) }
@@ -96,6 +113,8 @@ pub fn validate_positions(positions: [Vector]) fails PackError {
 }
 
 fn validate_face(face: Face) -> List<Footprint> fails PackError {
+  claim if succeeds { face.has_footprints(result) }
+
   validate_positions(face.neutral)
   footprints = parallel.filled_by(face.expressions.size, index => validate_expression(face, index))
 
@@ -114,6 +133,14 @@ fn validate_face(face: Face) -> List<Footprint> fails PackError {
 }
 
 fn validate_expression(face: Face, index: Int) -> Footprint fails PackError {
+  require 0 <= index < face.expressions.size
+
+  claim if succeeds {
+    face.expressions[index].size == face.neutral.size
+      and footprint.covers(result, face.expressions[index])
+      and every movement in face.expressions[index] { vector.is_finite(movement) }
+  }
+
   movements = face.expressions[index]
   if movements.size != face.neutral.size { fail :bad_expression(index) }
   strips = footprint.of(movements)

@@ -12,18 +12,46 @@ pub type Groups = u16
 // For each strip, the groups that the expression moves. A movement that isn't finite counts.
 pub type Footprint = List<Groups>
 
+// Whether a strip's groups include the one that has the vertex at an offset.
+pub spec fn has(groups: Groups, offset: Int) -> Bool { has_bit(groups, offset / group_size) }
+
+// Whether a footprint leaves out only vertices that don't move.
+pub spec fn covers(strips: [Groups], movements: [Vector]) -> Bool {
+  strips.size == (movements.size + strip_size - 1) / strip_size
+    and every vertex, movement in movements {
+      has(strips[vertex / strip_size], vertex % strip_size) or vector.is_zero(movement)
+    }
+}
+
 pub simd fn of(movements: [Vector]) -> Footprint {
+  claim covers(result, movements)
+
   var strips = List.filled(movements.size.ceil_div(strip_size), u16(0))
-  for strip, edit groups in strips {
+  for strip in 0..strips.size {
     members = movements.chunk_up_to(strip, strip_size)
     vector.fetch(movements[strip * strip_size + members.size..].first_items(strip_size))
-    if is_still(members) { continue }
-    for start in 0..members.size by group_size {
-      if not is_still(members[start..].first_items(group_size)) { groups |= group_of(start) }
-    }
+    strips[strip] = moving_groups(members)
   }
 
   strips
+}
+
+inline fn moving_groups(members: [Vector]) -> Groups {
+  require members.size <= strip_size
+
+  claim every offset, movement in members { has(result, offset) or vector.is_zero(movement) }
+
+  if is_still(members) { return 0 }
+  var groups = u16(0)
+  for start in 0..members.size by group_size {
+    invariant every offset in 0..min(start, members.size) {
+      has(groups, offset) or vector.is_zero(members[offset])
+    }
+
+    if not is_still(members[start..].first_items(group_size)) { groups |= group_of(start) }
+  }
+
+  groups
 }
 
 // Returns the expressions that may move any of these vertices.
@@ -56,6 +84,8 @@ pub inline fn each_span(groups: Groups, size: Size, visit: fn(Int, Int)) {
 }
 
 inline fn is_still(movements: [Vector]) -> Bool {
+  claim result == every movement in movements { vector.is_zero(movement) }
+
   var moves = u32(0)
   for vertex in 0..movements.size {
     for axis in 0..3 {

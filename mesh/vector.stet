@@ -7,7 +7,13 @@ pub const zero: Vector = [0.0, 0.0, 0.0]
 
 pub fn is_finite(vector: Vector) -> Bool { vector.all(part => part.is_finite()) }
 
+pub spec fn is_zero(vector: Vector) -> Bool {
+  vector[0] == 0.0 and vector[1] == 0.0 and vector[2] == 0.0
+}
+
 pub simd fn are_finite(vectors: [Vector]) -> Bool {
+  claim result == every vector in vectors { is_finite(vector) }
+
   var faults = u32(0)
   for index in 0..vectors.size {
     for axis in 0..3 {
