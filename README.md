@@ -54,7 +54,7 @@ fn main() {
 - `blend` allocates no memory. It uses about 35 KB of stack.
 
 **Checked on every call of `pack`**
-- In each supplied combination, every vertex lands within the tolerance. `pack` plays them all through `blend`, compares that with the original movements blended in 64-bit floats, and fails if one is off. That comparison is only tested, and so is the search for the zero movements that it skips.
+- In each supplied combination, every vertex lands within the tolerance. `pack` plays them all through `blend`, compares that with the original movements blended in 64-bit floats, and fails if one is off. That comparison is proved to miss nothing, though it skips zero weights and zero movements.
 - The block has your neutral face, and lists no pinned vertex among those that can move.
 
 **Only tested**

@@ -24,13 +24,9 @@ pub type Storage = block.Storage
 pub fn pack(face: Face, combinations: [Combination], tolerance: F64) -> List<u8> fails PackError {
   claim if succeeds { audit.is_faithful(Block.open(result), face) }
   claim if succeeds {
-    audit.first_miss(
-      Block.open(result),
-      face,
-      input.validate(face, combinations, tolerance),
-      combinations,
-      tolerance,
-    ) is none
+    every weights in combinations {
+      audit.is_within_tolerance(Block.open(result), face, weights, tolerance)
+    }
   }
 
   footprints = input.validate(face, combinations, tolerance)

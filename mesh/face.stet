@@ -34,12 +34,27 @@ pub type Combination = List<F32>
 pub data Play { expression: u32, weight: F32 }
 
 pub fn plays_of(weights: [F32]) -> List<Play> {
+  claim if weights.size <= u32.max_value() { identical(result, plays_among(weights, weights.size)) }
+
   var plays = List<Play>()
   for expression, weight in weights {
     if weight != 0.0 { plays.push(Play { expression: u32(expression), weight }) }
   }
 
   plays
+}
+
+pub spec fn plays_among(weights: [F32], count: Int) -> [Play] {
+  require 0 <= count <= weights.size <= u32.max_value()
+
+  claim every play in result {
+    play.expression < count and identical(play.weight, weights[play.expression])
+  }
+
+  if count == 0 { return [] }
+  earlier = plays_among(weights, count - 1)
+  if weights[count - 1] == 0.0 { return earlier }
+  earlier + [Play { expression: u32(count - 1), weight: weights[count - 1] }]
 }
 
 // A vertex that a combination would put too far from its original blended position.

@@ -72,15 +72,24 @@ pub fn expressions_near(vertices: [Int], footprints: [Footprint]) -> List<Int> {
 // Returns the bit of a vertex's group in its strip.
 fn group_of(vertex: Size) -> Groups { u16(1) << (vertex % strip_size / group_size) }
 
-// Calls `visit(start, end)` for each run of groups, in a strip that has `size` vertices.
-pub inline fn each_span(groups: Groups, size: Size, visit: fn(Int, Int)) {
-  var edges = u32(groups) ^ (u32(groups) << 1)
-  while edges != 0 {
-    start = group_size * edges.trailing_zeros()
-    edges &= edges - 1
-    visit(start, min(group_size * edges.trailing_zeros(), size))
-    edges &= edges - 1
+// Returns where the next run of groups starts and ends, in a strip that has `size` vertices. `from`
+// is 0, or the end of the last run.
+pub inline fn next_span(groups: Groups, from: Size, size: Size) -> (Size, Size)? {
+  proved require size <= strip_size, from % group_size == 0 or from == size
+
+  claim match result {
+    some((start, end)) => from <= start < end <= size
+      and (end % group_size == 0 or end == size)
+      and every offset in from..start { not has(groups, offset) }
+    none => every offset in from..size { not has(groups, offset) }
   }
+
+  if from >= size { return none }
+  later = u32(groups) >> (from / group_size)
+  skipped = later.trailing_zeros()
+  start = from + group_size * skipped
+  if start >= size { return none }
+  (start, min(start + group_size * (~(later >> skipped)).trailing_zeros(), size))
 }
 
 inline fn is_still(movements: [Vector]) -> Bool {

@@ -19,7 +19,11 @@ test "a footprint covers every movement" (count: Place, moved: List<(Place, vect
 
   for strip, groups in strips {
     edit members = movements.chunk_up_to(strip, strip_size)
-    each_span(groups, members.size, (start, end) => members[start..end].fill(vector.zero))
+    var done: Size = 0
+    while next_span(groups, done, members.size) is some((start, end)) {
+      members[start..end].fill(vector.zero)
+      done = end
+    }
   }
 
   expect movements.all(movement => movement == vector.zero)

@@ -1,14 +1,45 @@
 // Compares a finished block with the original face, so that the package's promises don't depend on
 // the packer's reasoning being right.
 
+part proofs/skipping
+
 import parallel
 import ../format/block { Block }
 import ../mesh/face { Combination, Face, Miss, Play }
 import ../mesh/footprint { Footprint, strip_size }
+import ../mesh/original as truth
 import ../mesh/vector { Vector }
 
 // A combination, and where the block puts the vertices for it.
-type Pose { combination: Int = 0, plays: List<Play> = [], positions: List<Vector> }
+type Pose {
+  combination: Int = 0,
+  weights: ProofOnly<List<F32>> = proof_only([]),
+  plays: List<Play> = [],
+  positions: List<Vector>,
+}
+
+fn Pose.play(edit self, packed: Block, combination: Int, weights: [F32]) {
+  @combination = combination
+  @weights = proof_only(weights)
+  @plays = face.plays_of(weights)
+  packed.blend(weights, edit @positions)
+}
+
+spec fn Pose.is_of(self, original: Face) -> Bool {
+  original.accepts(@weights)
+    and @weights.size <= block.max_expressions
+    and identical(@plays, face.plays_among(@weights, @weights.size))
+    and @positions.size == original.neutral.size
+}
+
+spec fn Pose.shows(self, packed: Block, original: Face, weights: [F32]) -> Bool {
+  @is_of(original)
+    and identical(@weights, weights)
+    and @positions.size == packed.vertex_count()
+    and every vertex, position in @positions {
+      identical(position, packed.position(weights, vertex))
+    }
+}
 
 // Some of an expression's movements, which begin `start` vertices into a strip.
 type Term { start: Int, movements: [Vector], weight: F64 }
@@ -50,6 +81,18 @@ fn is_same(a: Vector, b: Vector) -> Bool {
   a[0].bits() == b[0].bits() and a[1].bits() == b[1].bits() and a[2].bits() == b[2].bits()
 }
 
+// Whether a blend puts every vertex close enough to its original blended position.
+pub spec fn is_within_tolerance(
+  packed: Block,
+  original: Face,
+  weights: [F32],
+  tolerance: F64,
+) -> Bool {
+  packed.vertex_count() == original.neutral.size and every vertex in 0..original.neutral.size {
+    truth.distance(original, weights, vertex, packed.position(weights, vertex)) <= tolerance
+  }
+}
+
 // Plays every combination through the routine that the game will use.
 pub fn first_miss(
   packed: Block,
@@ -58,17 +101,30 @@ pub fn first_miss(
   combinations: [Combination],
   tolerance: F64,
 ) -> Miss? {
+  proved require original.has_footprints(footprints),
+    every weights in combinations { original.accepts(weights) }
+  proved require packed.vertex_count() == original.neutral.size,
+    packed.expression_count() == original.expressions.size
+
+  claim if result is none {
+    every weights in combinations { is_within_tolerance(packed, original, weights, tolerance) }
+  }
+
   batch_size = batch_size_for(original)
   var poses = List.filled_by(min(combinations.size, batch_size), _ => {
     Pose { positions: List.filled(original.neutral.size, vector.zero) }
   })
 
   for first in 0..combinations.size by batch_size {
+    invariant min(combinations.size - first, batch_size) <= poses.size <= batch_size
+
     poses.truncate(combinations.size - first)
     poses.parallel_each((offset, edit pose) => {
-      pose.combination = first + offset
-      pose.plays = face.plays_of(combinations[first + offset])
-      packed.blend(combinations[first + offset], edit pose.positions)
+      invariant every done in 0..offset {
+        poses[done].shows(packed, original, combinations[first + done])
+      }
+
+      pose.play(packed, first + offset, combinations[first + offset])
     })
 
     misses = parallel.filled_by(original.neutral.size.ceil_div(strip_size), strip => {
@@ -77,6 +133,19 @@ pub fn first_miss(
 
     found = misses.filter_map(miss => miss)
     if found.min_by(miss => (miss.combination, miss.vertex)) is some(miss) { return miss }
+    prove every pose in poses {
+      every vertex in 0..original.neutral.size {
+        truth.distance(original, pose.weights, vertex, pose.positions[vertex]) <= tolerance
+      }
+    } by {
+      prove misses[vertex / strip_size] is none
+    }
+
+    prove every done in first..first + poses.size {
+      is_within_tolerance(packed, original, combinations[done], tolerance)
+    } by {
+      prove poses[done - first].shows(packed, original, combinations[done])
+    }
   }
 
   none
@@ -94,21 +163,69 @@ fn first_miss_in(
   footprints: [Footprint],
   tolerance: F64,
 ) -> Miss? {
+  spec vertices_end = min((strip + 1) * strip_size, original.neutral.size)
+
+  proved require strip * strip_size < original.neutral.size, original.has_footprints(footprints)
+  proved require original.expressions.size <= block.max_expressions
+  proved require every pose in poses { pose.is_of(original) }
+
+  claim if result is none {
+    every pose in poses {
+      every vertex in strip * strip_size..vertices_end {
+        truth.distance(original, pose.weights, vertex, pose.positions[vertex]) <= tolerance
+      }
+    }
+  }
+
   first = strip * strip_size
   neutral = original.neutral.chunk_up_to(strip, strip_size)
   var travels = List.filled(neutral.size, [0.0; 3]), terms = List<Term>()
   for pose in poses {
     terms.clear()
-    for play in pose.plays {
-      footprint.each_span(footprints[play.expression][strip], neutral.size, (start, end) => {
-        movements = original.expressions[play.expression][first + start..first + end]
-        terms.push(Term { start, movements, weight: play.weight })
-      })
+    for number, play in pose.plays {
+      invariant every offset in 0..neutral.size {
+        every axis in 0..3 {
+          identical(
+            total(terms, offset, axis),
+            played_travel(original, pose.plays[..number], first + offset, axis),
+          )
+        }
+      }
+
+      movements = original.expressions[play.expression][first..first + neutral.size]
+
+      push_terms(edit terms, movements, footprints[play.expression][strip], play.weight)
     }
 
     positions = pose.positions.chunk_up_to(strip, strip_size)
     vector.fetch(positions)
     add_up(terms, edit travels)
+    prove every offset, travel in travels {
+      every axis in 0..3 {
+        identical(
+          travel[axis],
+          truth.travel(original, pose.weights, first + offset, axis, original.expressions.size),
+        )
+      }
+    } by {
+      only_plays_count(
+        original,
+        footprints,
+        pose.weights,
+        first + offset,
+        axis,
+        original.expressions.size,
+      )
+    }
+
+    prove every vertex in first..vertices_end {
+      identical(
+        truth.distance(original, pose.weights, vertex, pose.positions[vertex]),
+        squared_error(positions[vertex - first], neutral[vertex - first], travels[vertex - first])
+          .sqrt(),
+      )
+    }
+
     if first_too_far(positions, neutral, travels, tolerance) is some((offset, distance)) {
       return Miss { combination: pose.combination, vertex: first + offset, distance }
     }
@@ -117,10 +234,65 @@ fn first_miss_in(
   none
 }
 
+// Adds a term for each part of a strip that an expression moves.
+inline fn push_terms(
+  edit terms: List<Term>,
+  movements: [Vector],
+  groups: footprint.Groups,
+  weight: F32,
+) {
+  from movements
+
+  proved require movements.size <= strip_size, weight.is_finite(), all_fit(terms, movements.size)
+  proved require every offset, movement in movements {
+    footprint.has(groups, offset) or vector.is_zero(movement)
+  }
+
+  claim all_fit(terms, movements.size)
+  claim every offset, movement in movements {
+    every axis in 0..3 {
+      identical(
+        total(terms, offset, axis),
+        total(old terms, offset, axis) + F64(weight) * F64(movement[axis]),
+      )
+    }
+  }
+
+  var done: Size = 0
+  while footprint.next_span(groups, done, movements.size) is some((start, end)) {
+    invariant done % 16 == 0 or done == movements.size, all_fit(terms, movements.size)
+    invariant every offset, movement in movements {
+      every axis in 0..3 {
+        identical(
+          total(terms, offset, axis),
+          if offset < done {
+            total(old terms, offset, axis) + F64(weight) * F64(movement[axis])
+          } else {
+            total(old terms, offset, axis)
+          },
+        )
+      }
+    }
+
+    terms.push(Term { start, movements: movements[start..end], weight })
+    done = end
+  }
+}
+
 simd fn add_up(terms: [Term], edit travels: [Travel]) {
+  proved require all_fit(terms, travels.size)
+
+  claim every offset, travel in travels {
+    every axis in 0..3 { identical(travel[axis], total(terms, offset, axis)) }
+  }
+
   for term in terms.first_items(2) { vector.fetch(term.movements) }
   travels.fill([0.0; 3])
   for index, term in terms {
+    invariant every offset, travel in travels {
+      every axis in 0..3 { identical(travel[axis], total(terms[..index], offset, axis)) }
+    }
+
     if terms.get(index + 2) is some(later) { vector.fetch(later.movements) }
     add_weighted(edit travels[term.start..][..term.movements.size], term.movements, term.weight)
   }
@@ -128,6 +300,12 @@ simd fn add_up(terms: [Term], edit travels: [Travel]) {
 
 inline fn add_weighted(edit travels: [Travel], movements: [Vector], weight: F64) {
   require travels.size == movements.size
+
+  claim every vertex, travel in travels {
+    every axis in 0..3 {
+      identical(travel[axis], (old travels)[vertex][axis] + weight * F64(movements[vertex][axis]))
+    }
+  }
 
   for vertex in 0..travels.size {
     for axis in 0..3 {
@@ -146,12 +324,23 @@ simd fn first_too_far(
 ) -> (Int, F64)? {
   require neutral.size == positions.size, travels.size == positions.size
 
-  // A square that's strictly less is safe however the tolerance's square was rounded, so square
-  // roots are seldom needed.
+  claim (result is none) == every vertex in 0..positions.size {
+    squared_error(positions[vertex], neutral[vertex], travels[vertex]).sqrt() <= tolerance
+  }
+
+  // A smaller square than this has a root that's within the tolerance, so roots are seldom needed.
+  square = tolerance * tolerance
+  safe_square = if square.sqrt() <= tolerance { square } else { 0.0 }
   var doubts = 0
   for vertex in 0..positions.size {
+    invariant if doubts == 0 {
+      every done in 0..vertex {
+        squared_error(positions[done], neutral[done], travels[done]).sqrt() <= tolerance
+      }
+    }
+
     squared = squared_error(positions[vertex], neutral[vertex], travels[vertex])
-    doubts |= if squared < tolerance * tolerance { 0 } else { 1 }
+    doubts |= if squared < safe_square { 0 } else { 1 }
   }
 
   if doubts == 0 { return none }

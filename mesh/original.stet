@@ -1,0 +1,30 @@
+// What "within tolerance of its original blended position" means. This is only for claims. It reads
+// every expression's movement, whatever its weight, and knows nothing of footprints or blocks.
+
+import ./face { Face }
+import ./vector { Vector }
+
+// How far the first `count` expressions move a vertex along an axis, added up in F64s.
+pub spec fn travel(face: Face, weights: [F32], vertex: Int, axis: Int, count: Int) -> F64 {
+  if count <= 0 { return 0.0 }
+  weight = weights.get(count - 1) else 0.0
+  travel(face, weights, vertex, axis, count - 1)
+    + F64(weight) * part_of(face, count - 1, vertex, axis)
+}
+
+pub spec fn part_of(face: Face, expression: Int, vertex: Int, axis: Int) -> F64 {
+  movements = face.expressions.get(expression) else return 0.0
+  movement = movements.get(vertex) else return 0.0
+  if 0 <= axis < 3 { F64(movement[axis]) } else { 0.0 }
+}
+
+// The straight-line distance from a position to where the original expressions put a vertex.
+pub spec fn distance(face: Face, weights: [F32], vertex: Int, position: Vector) -> F64 {
+  require 0 <= vertex < face.neutral.size
+
+  (rest, count) = (face.neutral[vertex], face.expressions.size)
+  x = F64(position[0]) - F64(rest[0]) - travel(face, weights, vertex, 0, count)
+  y = F64(position[1]) - F64(rest[1]) - travel(face, weights, vertex, 1, count)
+  z = F64(position[2]) - F64(rest[2]) - travel(face, weights, vertex, 2, count)
+  (x * x + y * y + z * z).sqrt()
+}
