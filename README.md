@@ -49,7 +49,7 @@ fn main() {
 **Proved**
 - With all weights at zero, the neutral face comes back bit for bit. That holds for every block that `pack` returns and every blend of it that returns, and rests on the second check below.
 - A pinned vertex keeps its neutral position bit for bit under any weights, even infinite or NaN ones. `blend` is proved to move only the vertices that the block lists, and the rest is the second check below.
-- No bytes can make `Block.open` panic, and no block that opens can make `blend` or `blended` panic, given lists of the right sizes.
+- No bytes can make `Block.open` panic, and no block that opens can make `blend` or `blended` panic, given lists of the right sizes. None of them can loop forever.
 - `blend` agrees bit for bit with a plain blend that reads the block's bytes and uses no index. Both turn a patch's codes into floats in the same way, and that step is only tested.
 - `blend` allocates no memory. It uses about 35 KB of stack.
 

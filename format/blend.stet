@@ -36,6 +36,7 @@ pub fn Block.blend(self, weights: [F32], edit positions: [Vector]) {
   }
 
   claim never panics
+  claim terminates
   claim never allocates
 
   neutral = @bytes[header_size..@layout.slots_at()]
@@ -124,6 +125,7 @@ inline fn Block.sum_band(
   proof bands.band_is_safe(@index, number, @bytes, @layout)
   var next_run = 0, moved = u64(0)
   while next_run < runs.size {
+    decreases runs.size - next_run
     invariant every at in 0..band_size * per_tile {
       identical(band_sums[at], queue.add_jobs(0.0, mix.jobs(runs[..next_run]), @bytes, at))
     }

@@ -77,6 +77,7 @@ pub OpenError is Shown {
 
 pub fn Block.open(bytes: [u8]) -> Block fails OpenError {
   claim never panics
+  claim terminates
 
   (layout, mirror_axis) = read_header(bytes)
   found = tiles.read_all(bytes, layout) else fail :malformed

@@ -41,7 +41,7 @@ pub simd fn Queue.refill(
   spec mix = Mix { index, weights, mirror_axis }
 
   claim never panics
-  claim result <= runs.size
+  claim min(runs.size, 1) <= result <= runs.size
   claim identical(@jobs(), mix.jobs(runs[..result]))
 
   @size = 0
