@@ -13,6 +13,10 @@ import ./gaps
 import ./mirroring
 import ./tiling
 
+// A blend multiplies a patch's step by its weight, which gives up to twice the planned error. That
+// and the rounded movements have to stay well short of overflowing an F32.
+const max_planned_error = 1e30
+
 // The input has to have passed `validate`, which gives the footprints. Returns none if the block
 // would be too large.
 pub fn block_of(
@@ -23,7 +27,7 @@ pub fn block_of(
 ) -> List<u8>? {
   require face.expressions.size <= block.max_expressions
 
-  budget = Budget(face.expressions.size, combinations, tolerance)
+  budget = Budget(face.expressions.size, combinations, min(tolerance, max_planned_error))
   sections = parallel.map(tiling.groups_of(face), group => match group {
     :pair(left, right) => pair_section(left, right, face, footprints, budget)
     :single(vertices) => single_section(vertices, face, footprints, budget)

@@ -162,3 +162,36 @@ test "an athlete's block is the first version's too, with or without a scan's no
   bytes = pack(face, combinations, 0.1)
   expect bytes.load_le32(bytes.size - 4) == checksum
 }
+
+type Finite = F32 where it.is_finite()
+type Point { x: Finite, y: Finite, z: Finite }
+type Tolerance = F64 where 0.0 <= it <= F64.max_value()
+
+fn Point.vector(self) -> Vector { [@x, @y, @z] }
+fn Point.mirrored(self) -> Vector { [-@x, @y, @z] }
+
+// These include the largest floats and the subnormal ones, which `any_face` never gives.
+test "a face of any finite floats is packed, unless blending in F32s misses the tolerance" (
+  rest: Point,
+  near: Point,
+  far: Point,
+  left_weight: Finite,
+  right_weight: Finite,
+  any_tolerance: Tolerance,
+) {
+  face = Face {
+    neutral: [rest.vector(), rest.mirrored()],
+    expressions: [[near.vector(), far.vector()], [far.mirrored(), near.mirrored()]],
+  }
+
+  weights: Combination = [left_weight, right_weight]
+  rounding = error_without_packing(face, weights)
+  tolerance = each(any_tolerance, rounding, 8.0 * rounding, 1000.0 * rounding)
+  if not tolerance.is_finite() { return }
+  bytes = pack(face, [weights], tolerance) catch :tolerance_missed(_) {
+    expect not (rounding <= tolerance)
+    return
+  }
+
+  expect gives_neutral_back(bytes, face)
+}

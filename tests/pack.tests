@@ -83,6 +83,11 @@ test "a blend that overflows is refused" {
   expect pack(face, [[2.0, each(0.0, 2.0)]], 1.0) fails :tolerance_missed(_)
 }
 
+test "a tolerance near the largest float doesn't make a blend overflow" {
+  face = lifted_row(1, [1.5e38])
+  expect worst_error(pack(face, [[2.0]], 2e38), face, [2.0]) <= 2e38
+}
+
 test "input that makes no sense is refused" {
   var face = Face { ..lifted_row(1, [1.0]), pinned: [1] }
   expect pack(face, [], 0.1) fails :bad_pin(1)
