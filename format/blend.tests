@@ -199,6 +199,7 @@ test "a forged block with wide and exact patches can be blended, if it opens" (s
   opened = Block.open(bytes) catch _ { return }
   positions = opened.blended(List.filled(opened.expression_count(), F32(1)))
   expect positions.size == opened.vertex_count()
+  expect opened.storage().size == opened.expression_count()
 }
 
 // Every expression moves every one of the tiles, which are in two bands.
@@ -259,6 +260,7 @@ test "a forged block with two crowded bands can be blended, and moves only what 
       }
     }
 
+    expect opened.storage().sum(storage => storage.patch_count) == layout.reference_count
     opened_count += 1
   }
 

@@ -10,12 +10,14 @@ fn small_face() -> Face {
   Face { neutral: small_contents().neutral, expressions, pinned: [1] }
 }
 
-test "a changed neutral position or a pin in a tile is noticed" {
+test "a changed neutral position, a wrong count or a pin in a tile is noticed" {
   bytes = small_block()
   packed = Block.open(bytes)
   var original = small_face()
   expect check_faithful(packed, original)
   expect not check_faithful(packed, Face { ..original, pinned: [1, 2] })
+  expect not check_faithful(packed, Face { ..original, neutral: original.neutral[..2] })
+  expect not check_faithful(packed, Face { ..original, expressions: [] })
   original.neutral[1][0] = 0.0  // The block has -0.
   expect not check_faithful(packed, original)
 }

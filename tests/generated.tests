@@ -85,6 +85,16 @@ test "a sound face is packed, and keeps all three promises" (seed: Int) {
   expect keeps_pins_still(bytes, face, wild)
 }
 
+// The proof that a blend agrees with a plain one is about such vertices.
+test "a packed face has no vertex in two slots" (seed: Int) {
+  var rng = random.new(seed)
+  bytes = pack(any_face(0.1, edit rng), [], 0.1)
+  block = Block.open(bytes)
+  slots = List.filled_by(block.slot_count(), slot => block.vertex_in(slot))
+  listed = slots.filter(vertex => vertex < block.vertex_count())
+  expect Set.of(listed).size == listed.size
+}
+
 test "the tolerance holds while weights fade, and between two combinations" (seed: Int) {
   var rng = random.new(seed)
   face = any_face(0.1, edit rng)
