@@ -30,9 +30,9 @@ pub data Index {
   tiles: ProofOnly<List<Tile>>,
 }
 
+// `tiles` has all of the block's tiles.
 pub fn Index.new(bytes: [u8], layout: Layout, take tiles: List<Tile>) -> Index {
   proved require every tile in tiles { tile.fits(bytes, layout) }
-
   proved require total_uses(tiles) == layout.reference_count
 
   claim never panics

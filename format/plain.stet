@@ -1,5 +1,6 @@
 // A plain blend, which reads a block's bytes as block.stet describes them and uses no index. It's
-// only for claims, so it's never run.
+// only for claims, so it's never run. It shares the unpacking of a patch's levels with the real
+// one.
 
 import ../mesh/vector { Axis, Vector }
 import ./block { Layout }
@@ -54,6 +55,7 @@ pub spec fn Frame.sum(self, tile: Int, at: Int, count: Int) -> F32 {
   if count <= 0 { 0.0 } else { @add(@sum(tile, at, count - 1), tile, at, count - 1) }
 }
 
+// Whether any of the first `count` expressions plays in a tile.
 pub spec fn Frame.moves(self, tile: Int, count: Int) -> Bool {
   count > 0 and (@moves(tile, count - 1) or @plays(tile, count - 1))
 }

@@ -3,7 +3,7 @@
 
 import ./vector { Vector }
 
-const group_size = 16
+pub const group_size = 16
 pub const strip_size = 16 * group_size
 
 // A bit for each group of a strip's vertices.

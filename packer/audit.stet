@@ -25,22 +25,6 @@ fn Pose.play(edit self, packed: Block, combination: Int, weights: [F32]) {
   packed.blend(weights, edit @positions)
 }
 
-spec fn Pose.is_of(self, original: Face) -> Bool {
-  original.accepts(@weights)
-    and @weights.size <= block.max_expressions
-    and identical(@plays, face.plays_among(@weights, @weights.size))
-    and @positions.size == original.neutral.size
-}
-
-spec fn Pose.shows(self, packed: Block, original: Face, weights: [F32]) -> Bool {
-  @is_of(original)
-    and identical(@weights, weights)
-    and @positions.size == packed.vertex_count()
-    and every vertex, position in @positions {
-      identical(position, packed.position(weights, vertex))
-    }
-}
-
 // Some of an expression's movements, which begin `start` vertices into a strip.
 type Term { start: Int, movements: [Vector], weight: F64 }
 
@@ -181,43 +165,10 @@ fn first_miss_in(
   neutral = original.neutral.chunk_up_to(strip, strip_size)
   var travels = List.filled(neutral.size, [0.0; 3]), terms = List<Term>()
   for pose in poses {
-    terms.clear()
-    for number, play in pose.plays {
-      invariant every offset in 0..neutral.size {
-        every axis in 0..3 {
-          identical(
-            total(terms, offset, axis),
-            played_travel(original, pose.plays[..number], first + offset, axis),
-          )
-        }
-      }
-
-      movements = original.expressions[play.expression][first..first + neutral.size]
-
-      push_terms(edit terms, movements, footprints[play.expression][strip], play.weight)
-    }
-
+    list_terms(edit terms, pose, strip, original, footprints)
     positions = pose.positions.chunk_up_to(strip, strip_size)
     vector.fetch(positions)
     add_up(terms, edit travels)
-    prove every offset, travel in travels {
-      every axis in 0..3 {
-        identical(
-          travel[axis],
-          truth.travel(original, pose.weights, first + offset, axis, original.expressions.size),
-        )
-      }
-    } by {
-      only_plays_count(
-        original,
-        footprints,
-        pose.weights,
-        first + offset,
-        axis,
-        original.expressions.size,
-      )
-    }
-
     prove every vertex in first..vertices_end {
       identical(
         truth.distance(original, pose.weights, vertex, pose.positions[vertex]),
@@ -232,6 +183,51 @@ fn first_miss_in(
   }
 
   none
+}
+
+// Replaces the terms with those that add up to a strip's original movements in a pose.
+inline fn list_terms(
+  edit terms: List<Term>,
+  pose: Pose,
+  strip: Size,
+  original: Face,
+  footprints: [Footprint],
+) {
+  from original
+
+  proved require strip * strip_size < original.neutral.size, original.has_footprints(footprints)
+  proved require pose.is_of(original)
+
+  spec size = min(strip_size, original.neutral.size - strip * strip_size)
+  spec count = original.expressions.size
+
+  claim all_fit(terms, size)
+  claim every offset in 0..size {
+    every axis in 0..3 {
+      identical(
+        total(terms, offset, axis),
+        truth.travel(original, pose.weights, strip * strip_size + offset, axis, count),
+      )
+    }
+  } by {
+    only_plays_count(original, footprints, pose.weights, strip * strip_size + offset, axis, count)
+  }
+
+  terms.clear()
+  for done, play in pose.plays {
+    invariant all_fit(terms, size)
+    invariant every offset in 0..size {
+      every axis in 0..3 {
+        identical(
+          total(terms, offset, axis),
+          played_travel(original, pose.plays[..done], strip * strip_size + offset, axis),
+        )
+      }
+    }
+
+    movements = original.expressions[play.expression].chunk_up_to(strip, strip_size)
+    push_terms(edit terms, movements, footprints[play.expression][strip], play.weight)
+  }
 }
 
 // Adds a term for each part of a strip that an expression moves.
@@ -260,7 +256,8 @@ inline fn push_terms(
 
   var done: Size = 0
   while footprint.next_span(groups, done, movements.size) is some((start, end)) {
-    invariant done % 16 == 0 or done == movements.size, all_fit(terms, movements.size)
+    invariant done % footprint.group_size == 0 or done == movements.size,
+      all_fit(terms, movements.size)
     invariant every offset, movement in movements {
       every axis in 0..3 {
         identical(

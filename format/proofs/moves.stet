@@ -99,3 +99,58 @@ proof fn sorting_keeps_sources(sorted: [Member], members: [Member], vertex: Int)
   wanted = members.filter(member => member.vertex == vertex)
   permutation_sorted(found, wanted, (a, b) => a.source < b.source)
 }
+
+spec fn is_in_order(members: [Member]) -> Bool {
+  every later in 0..members.size {
+    every earlier in 0..later { members[earlier].vertex <= members[later].vertex }
+  }
+}
+
+// Whether the range's vertices before `end` have got their movements, and no other has changed.
+spec fn Route.has_moved(
+  self,
+  band_sums: BandSums,
+  neutral: [u8],
+  before: [Vector],
+  ready: Int,
+  after: [Vector],
+  end: Int,
+) -> Bool {
+  require neutral.size == 12 * before.size, after.size == before.size, end <= @start + @sources.size
+
+  every vertex in 0..after.size {
+    if @start <= vertex < end {
+      identical(
+        after[vertex],
+        plus(so_far(before, neutral, ready, vertex), band_sums, @sources[vertex - @start]),
+      )
+    } else {
+      identical(after[vertex], before[vertex])
+    }
+  }
+}
+
+// Whether the sums end with the movement of a vertex that isn't in the band.
+spec fn is_still(band_sums: BandSums) -> Bool {
+  identical(band_sums[stillness_at], stillness)
+    and identical(band_sums[stillness_at + 1], stillness)
+    and identical(band_sums[stillness_at + 2], stillness)
+}
+
+spec fn plus(position: Vector, band_sums: BandSums, source: Source) -> Vector {
+  claim if source == stillness_at and is_still(band_sums) { identical(result, position) }
+
+  [
+    position[0] + band_sums[source],
+    position[1] + band_sums[source + 1],
+    position[2] + band_sums[source + 2],
+  ]
+}
+
+spec fn is_staged(band_sums: BandSums, sources: [Source], stage: Stage, count: Int) -> Bool {
+  count <= sources.size <= stage_size and every index in 0..count {
+    identical(stage[3 * index], band_sums[sources[index]])
+      and identical(stage[3 * index + 1], band_sums[sources[index] + 1])
+      and identical(stage[3 * index + 2], band_sums[sources[index] + 2])
+  }
+}

@@ -57,3 +57,19 @@ proof fn zero_weight_adds_nothing(sum: F64, weight: F32, part: F64) {
   require not identical(sum, -0.0), weight == 0.0, part.is_finite()
   claim identical(sum + F64(weight) * part, sum)
 }
+
+spec fn Pose.is_of(self, original: Face) -> Bool {
+  original.accepts(@weights)
+    and @weights.size <= block.max_expressions
+    and identical(@plays, face.plays_among(@weights, @weights.size))
+    and @positions.size == original.neutral.size
+}
+
+spec fn Pose.shows(self, packed: Block, original: Face, weights: [F32]) -> Bool {
+  @is_of(original)
+    and identical(@weights, weights)
+    and @positions.size == packed.vertex_count()
+    and every vertex, position in @positions {
+      identical(position, packed.position(weights, vertex))
+    }
+}
