@@ -46,23 +46,27 @@ fn main() {
     stet build demo/match.stet -o tmp/match && tmp/match
 
 ## What you can rely on
-**Proved**
-- With all weights at zero, the neutral face comes back bit for bit. That holds for every block that `pack` returns and every blend of it that returns, and rests on the second check below.
-- A pinned vertex keeps its neutral position bit for bit under any weights, even infinite or NaN ones. `blend` is proved to move only the vertices that the block lists, and the rest is the second check below.
-- No bytes can make `Block.open` panic, and no block that opens can make `blend` or `blended` panic, given lists of the right sizes. None of them can loop forever.
-- `blend` agrees bit for bit with a plain blend that reads the block's bytes and uses no index. Both turn a patch's codes into floats in the same way, and that step is only tested.
-- `blend` allocates no memory. It uses about 35 KB of stack.
+[proved.stet](proved.stet) states the three promises, from the face that you pack to the positions that your game gets. They're proved for every block that `pack` returns. That rests on the checks below, and not on the packer being right.
 
-**Checked on every call of `pack`**
-- In each supplied combination, every vertex lands within the tolerance. `pack` plays them all through `blend`, compares that with the original movements blended in 64-bit floats, and fails if one is off. That comparison is proved to miss nothing, though it skips zero weights and zero movements.
-- The block has your neutral face, and lists no pinned vertex among those that can move.
+**Proved**
+- With all weights at zero, `blend` gives the block's neutral face bit for bit.
+- `blend` moves only the vertices that the block lists, under any weights, even infinite or NaN ones. So a pinned vertex keeps its neutral position bit for bit.
+- `blend` puts each other vertex where the plain blend in [format/plain.stet](format/plain.stet) does, bit for bit, whatever was in `positions`. The proof stops at two places. Both blends unpack a patch's codes in the same way, which is only tested, and a vertex that's listed twice isn't compared.
+- No bytes can make `Block.open` panic. No block that opens can make `blend` or `blended` panic, given lists of the right sizes. `open` and `blend` always finish.
+- `blend` allocates no memory.
+
+**Checked on every call of `pack`,** by checks that are proved to miss nothing
+- In each supplied combination, every vertex lands within the tolerance. `pack` plays them all through `blend`, and fails if one is off. The distance is from the sum of all the original movements, and both are worked out in 64-bit floats, as [mesh/original.stet](mesh/original.stet) defines.
+- The block opens, has your neutral face, and lists no pinned vertex among those that can move. `pack` panics otherwise.
 
 **Only tested**
-- `pack` succeeds on a sound face, unless its pins or the rounding of 32-bit floats put the tolerance out of reach.
+- `pack` succeeds on a sound face, unless its pins or the rounding of 32-bit floats put the tolerance out of reach. A refusal names the first vertex that's off.
 - Unpinned vertices also stay within the tolerance while any of a combination's weights fade to zero, during a cross-fade between two combinations, and for an expression that's played alone at weight 1. This assumes a tolerance well above the rounding of 32-bit floats. Other mixes have no bound.
-- Negligible movements are dropped, and mirror pairs are found.
-- The packer's budget, fitting, writer and final comparison agree exactly with plain versions.
+- Negligible movements are dropped, mirror pairs are found, and `pack` lists no vertex twice.
+- A patch's codes are unpacked exactly. The tests try every base, and every value of each byte of a code, in every slot and at every width.
+- The packer's budget, fitting and writer agree exactly with plain versions.
 - A block that's cut short or has a flipped bit is refused.
+- `storage` reports correctly, and doesn't panic on a forged block.
 
 ## Size and speed
 [demo/match.stet](demo/match.stet) invents ten faces with 24,025 vertices and 500 expressions, and packs each with 1,000 combinations of 10 to 60 expressions, at a tolerance of 0.1 mm. One has a scan's noise of up to 0.005 mm on every vertex. It then cross-fades all ten for 18,000 frames. These times are from a shared x86-64 server with AVX-512, whose speed varies with its load:
@@ -75,7 +79,7 @@ fn main() {
 | Opening a block | an index of 10 to 15% more | 1 to 3 ms |
 | One blend of about 70 expressions, on one core | | 105 to 190 µs |
 
-A blend takes about a fifth longer with only AVX2. It stays on the calling thread, since starting threads would allocate. If your game has cores to spare, blend the faces side by side, as in `meshes.parallel_each(…)`, which is two to three times as fast on four cores. [demo/bench.stet](demo/bench.stet) compares a blend with one from sparse floats, which take 16 MB a face.
+A blend takes about a fifth longer with only AVX2. It uses about 35 KB of stack, and stays on the calling thread, since starting threads would allocate. If your game has cores to spare, blend the faces side by side, as in `meshes.parallel_each(…)`, which is two to three times as fast on four cores. [demo/bench.stet](demo/bench.stet) compares a blend with one from sparse floats, which take 16 MB a face.
 
 Noise above a few percent of the tolerance isn't negligible once dozens of expressions add up, so it's stored, and the block is several times larger and slower.
 
