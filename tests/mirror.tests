@@ -1,5 +1,6 @@
 import facepack { Axis, Block, Face, Storage, Vector, pack }
 import random
+import ../demo/athlete { Muscle }
 import ./model { worst_error }
 
 const side = 64
@@ -96,4 +97,27 @@ test "a pair is recognized on the center line too" {
   face = Face { neutral: [[0.0, 1.0, 2.0]], expressions: [[[3.0, 1.0, 0.0]], [[-3.0, 1.0, 0.0]]] }
   bytes = pack(face, [[1.0, 0.0], [0.0, 1.0]], tolerance)
   expect Block.open(bytes).storage().map(storage => storage.mirror) == [1, 0]
+}
+
+// A symmetric mask with a smile on each side.
+fn smiling(columns: Size) -> Face {
+  smile = Muscle { x: 25.0, y: -45.0, radius: 35.0, pull: [7.0, 9.0, -3.0] }
+  neutral = athlete.blank_face(columns).neutral
+  expressions = [smile, smile.opposite()].map(muscle => athlete.expression(neutral, [muscle]))
+  Face { neutral, expressions }
+}
+
+fn mirrors_of(face: Face) -> List<Int?> {
+  bytes = pack(face, [[1.0, 1.0]], tolerance)
+  Block.open(bytes).storage().map(storage => storage.mirror)
+}
+
+test "an earring on one side doesn't hide a pair of smiles" {
+  var face = smiling(each(30, 31))
+  for link in 0..100 {
+    face.neutral.push([80.0, -20.0 + 5.0 * F32(link).sin(), 5.0 * F32(link).cos()])
+    for edit movements in face.expressions { movements.push([0.0; 3]) }
+  }
+
+  expect mirrors_of(face) == [1, 0]
 }
