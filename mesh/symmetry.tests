@@ -1,4 +1,5 @@
-import random
+import arrays
+import random { Rng }
 
 test "twins are found across any axis, wherever the face is, even if it's a little lopsided" {
   mirror_axis = each(Axis.all)
@@ -22,6 +23,72 @@ test "an earring has no twin, and doesn't disturb the rest" {
     [30.0, 0.0, 0.0],
   ]
   expect find_twins(positions, :x) == [1, 0, 2, 3, 4]
+}
+
+// A vertex, and where its twin has to be, unless it's an ornament.
+type Planted { position: Vector, image: Vector? }
+
+// Returns a symmetric face around the center, whose rows are flat or curved, and which may have
+// no vertex on the center line. Each vertex is then moved by up to `roughness`.
+fn any_symmetric_face(center: F64, roughness: F64, edit rng: Rng) -> List<Planted> {
+  (columns, rows) = (6 + rng.below(10), 6 + rng.below(10))
+  (inset, curve) = (0.5 * F64(rng.below(2)), 0.1 * F64(rng.below(2)))
+  var planted = List<Planted>()
+  for row in 0..rows {
+    for column in 0..columns {
+      across = inset + F64(column)
+      sides = [center - across, center + across].map(x => {
+        arrays.map([x, F64(row), curve * across * across], part => {
+          F32(part + roughness * (2.0 * rng.float() - 1.0))
+        })
+      })
+
+      if across == 0.0 {
+        planted.push(Planted { position: sides[0], image: sides[0] })
+      } else {
+        planted.push(Planted { position: sides[0], image: sides[1] })
+        planted.push(Planted { position: sides[1], image: sides[0] })
+      }
+    }
+  }
+
+  planted
+}
+
+// Returns `count` vertices in a cloud of any size, which is behind the face and on either side.
+fn any_ornament(count: Size, center: F64, edit rng: Rng) -> List<Planted> {
+  (across, size) = (center + 30.0 * rng.normal(), 10.0 * rng.float())
+  List.filled_by(count, _ => Planted {
+    position: arrays.map([across, 0.0, -12.0], part => F32(part + size * rng.float())),
+    image: none,
+  })
+}
+
+// Looks for twins in any order of vertices and across any axis, and expects the planted ones.
+fn expect_twins(take planted: List<Planted>, edit rng: Rng) {
+  rng.shuffle(edit planted)
+  mirror_axis = Axis.all[rng.below(3)]
+  positions = planted.map(vertex => {
+    var position = vertex.position
+    position.swap(0, Int(mirror_axis))
+    position
+  })
+
+  for vertex, twin in find_twins(positions, mirror_axis) {
+    if planted[vertex].image is some(image) { expect planted[twin].position == image }
+  }
+}
+
+test "a symmetric face keeps its twins, whatever ornament it wears" (seed: Int) {
+  var rng = random.new(seed)
+  center = try rng.choice([0.0, 100.0 * rng.normal()])
+  face = any_symmetric_face(center, 0.0, edit rng)
+  expect_twins(face + any_ornament(rng.below(face.size / 2), center, edit rng), edit rng)
+}
+
+test "a face that's only roughly symmetric has its twins too" (seed: Int) {
+  var rng = random.new(seed)
+  expect_twins(any_symmetric_face(100.0 * rng.normal(), 0.1 * rng.float(), edit rng), edit rng)
 }
 
 test "a vertex is its twin's twin, even among ties" (points: List<[i8; 3]>, mirror_axis: Axis) {
