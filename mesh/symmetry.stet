@@ -12,18 +12,8 @@ pub fn find_twins(positions: [Vector], mirror_axis: Axis) -> List<Int> {
   if positions.is_empty() { return [] }
   axis = Int(mirror_axis)
 
-  // Unlike the mean, the median isn't pulled off the center line by something like one earring.
-  across = positions.map(position => F64(position[axis])).sorted_by(part => part)
-  twice_center = across[(across.size - 1) / 2] + across[across.size / 2]
-
   points: List<Point> = positions.map(position => [position[0], position[1], position[2]])
-  sweep = Sweep(points)
-  nearest = parallel.map(points, point => {
-    var image = point
-    image[axis] = twice_center - point[axis]
-    sweep.nearest(image)
-  })
-
+  nearest = best_reflection(points, axis).nearest
   List.filled_by(points.size, vertex => if nearest[nearest[vertex]] == vertex {
     nearest[vertex]
   } else {
@@ -32,6 +22,72 @@ pub fn find_twins(positions: [Vector], mirror_axis: Axis) -> List<Int> {
 }
 
 type Point = [F64; 3]
+
+// For each point, the point that's nearest to its mirror image, and the gap between the two.
+type Reflection { nearest: List<Int>, gaps: List<F64> }
+
+fn Reflection.new(points: [Point], sweep: Sweep, axis: Int, center: F64) -> Reflection {
+  images = points.map(point => mirrored(point, axis, center))
+  nearest = parallel.map(images, image => sweep.nearest(image))
+  gaps = List.filled_by(points.size, at => squared_distance(images[at], points[nearest[at]]).sqrt())
+  Reflection { nearest, gaps }
+}
+
+// There are two guesses at the center line. The median point is on it if both sides have equally
+// many points, however rough they are. A vote finds it in spite of something like an earring, as
+// long as most points are level with their twins. The guess that lands more images on a point wins.
+fn best_reflection(points: [Point], axis: Int) -> Reflection {
+  sweep = Sweep(points)
+  in_order = points.sorted_by(point => point[axis])
+  middle = median(in_order.map(point => point[axis]))
+  elected = elected_center(in_order, axis)
+  by_middle = Reflection(points, sweep, axis, middle)
+  if elected == middle { return by_middle }
+  by_vote = Reflection(points, sweep, axis, elected)
+
+  // An image may be off by a few times the face's roughness, or the rounding of its positions.
+  roughness = min(median(by_middle.gaps), median(by_vote.gaps))
+  rounding = F64(F32.epsilon()) * median(points.map(point => point[axis].abs()))
+  slack = 3.0 * (roughness + rounding)
+  lands_more = by_vote.gaps.count(gap => gap <= slack) > by_middle.gaps.count(gap => gap <= slack)
+  if lands_more { by_vote } else { by_middle }
+}
+
+fn median(numbers: [F64]) -> F64 {
+  in_order = numbers.sorted_by(number => number)
+  (in_order[(numbers.size - 1) / 2] + in_order[numbers.size / 2]) / 2.0
+}
+
+fn mirrored(point: Point, axis: Int, center: F64) -> Point {
+  var image = point
+  image[axis] = 2.0 * center - point[axis]
+  image
+}
+
+const voter_count = 63
+
+// The voters are spread evenly from ear to ear, so an ornament gets only its share of the votes.
+fn elected_center(in_order: [Point], axis: Int) -> F64 {
+  median(parallel.filled_by(voter_count, voter => {
+    vote_of(in_order[(2 * voter + 1) * in_order.size / (2 * voter_count)], in_order, axis)
+  }))
+}
+
+// Returns the middle of a point and those that are most nearly level with it, as seen along the
+// axis. That's usually just its twin, but may be a whole row.
+fn vote_of(own: Point, points: [Point], axis: Int) -> F64 {
+  (up, forward) = ((axis + 1) % 3, (axis + 2) % 3)
+  var least = F64.infinity(), low = own[axis], high = own[axis]
+  for point in points {
+    squared = square(point[up] - own[up]) + square(point[forward] - own[forward])
+    if squared > least or point == own { continue }
+    if squared < least { (least, low, high) = (squared, own[axis], own[axis]) }
+    (low, high) = (min(low, point[axis]), max(high, point[axis]))
+  }
+
+  (low + high) / 2.0
+}
+
 type Entry { depth: F64, point: Point, vertex: Int }
 
 // Points in order of their depth along one direction. Two points are at least as far apart as their
@@ -58,14 +114,17 @@ fn Sweep.nearest(self, point: Point) -> Int {
   for (first, direction) in [(start, 1), (start - 1, -1)] {
     var index = first
     while @entries.get(index) is some(entry) and square(entry.depth - depth) < best_squared {
-      var squared = 0.0
-      for axis in 0..3 { squared += square(entry.point[axis] - point[axis]) }
+      squared = squared_distance(entry.point, point)
       if squared < best_squared { (best, best_squared) = (entry.vertex, squared) }
       index += direction
     }
   }
 
   best
+}
+
+fn squared_distance(a: Point, b: Point) -> F64 {
+  square(a[0] - b[0]) + square(a[1] - b[1]) + square(a[2] - b[2])
 }
 
 fn square(x: F64) -> F64 { x * x }
