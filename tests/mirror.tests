@@ -121,3 +121,14 @@ test "an earring on one side doesn't hide a pair of smiles" {
 
   expect mirrors_of(face) == [1, 0]
 }
+
+// An exporter gives each triangle its own corners where normals or textures differ.
+test "vertices that are split in three don't hide a pair of smiles" {
+  var face = smiling(30)
+  face.neutral = face.neutral.flat_map(position => List.filled(3, position))
+  for edit movements in face.expressions {
+    movements = movements.flat_map(movement => List.filled(3, movement))
+  }
+
+  expect mirrors_of(face) == [1, 0]
+}
