@@ -91,6 +91,31 @@ test "a face that's only roughly symmetric has its twins too" (seed: Int) {
   expect_twins(any_symmetric_face(100.0 * rng.normal(), 0.1 * rng.float(), edit rng), edit rng)
 }
 
+test "split vertices all have twins, as far as the other side has as many" (seed: Int) {
+  var rng = random.new(seed)
+  face = any_symmetric_face(try rng.choice([0.0, 100.0 * rng.normal()]), 0.0, edit rng)
+  (most_left, most_right) = (1 + rng.below(6), 1 + rng.below(6))
+  var planted = face.flat_map(vertex => {
+    is_left = vertex.image is some(image) and vertex.position[0] < image[0]
+    List.filled(1 + rng.below(if is_left { most_left } else { most_right }), vertex)
+  })
+
+  rng.shuffle(edit planted)
+  positions = planted.map(vertex => vertex.position)
+  twins = find_twins(positions, :x)
+  for vertex, twin in twins {
+    image = try planted[vertex].image
+    expect twins[twin] == vertex
+    if twin != vertex {
+      expect positions[twin] == image and image != positions[vertex]
+    } else if image != positions[vertex] {
+      for other, position in positions {
+        if position == image { expect twins[other] != other }
+      }
+    }
+  }
+}
+
 test "a vertex is its twin's twin, even among ties" (points: List<[i8; 3]>, mirror_axis: Axis) {
   positions: List<Vector> =
     points.map(point => [F32(point[0] % 3), F32(point[1] % 3), F32(point[2])])
