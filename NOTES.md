@@ -16,3 +16,4 @@
 - A face may have no vertices, no expressions or no combinations, and may list a pin twice.
 - A tolerance of zero is accepted. It's met only where blending in 32-bit floats is exact.
 - An expression that's dropped keeps its number, and its weight then has no effect.
+- Vertices that share a position, as along a seam, are paired with those on the other side in the order of their numbers.

@@ -1,24 +1,38 @@
 // Finds each vertex's twin, which is its counterpart on the other side of the face. A wrong twin
 // can only make a block larger, since a mirrored patch is tested against the true movements.
 
+import arrays
 import parallel
 import ./vector { Axis, Vector }
 
 // Returns each vertex's twin. Two vertices are twins if each is the nearest to the other's mirror
-// image. A vertex on the center line, or with no counterpart, is its own twin.
+// image. Where several have one position, they're paired with the other side's in order. A vertex
+// on the center line, or with no counterpart, is its own twin.
 pub fn find_twins(positions: [Vector], mirror_axis: Axis) -> List<Int> {
   require positions.all(vector.is_finite)
 
   if positions.is_empty() { return [] }
-  axis = Int(mirror_axis)
+  places = vertices_by_place(positions)
+  points: List<Point> =
+    places.map(vertices => arrays.map(positions[vertices[0]], part => F64(part)))
+  nearest = best_reflection(points, Int(mirror_axis)).nearest
 
-  points: List<Point> = positions.map(position => [position[0], position[1], position[2]])
-  nearest = best_reflection(points, axis).nearest
-  List.filled_by(points.size, vertex => if nearest[nearest[vertex]] == vertex {
-    nearest[vertex]
-  } else {
-    vertex
-  })
+  var twins = List.filled_by(positions.size, vertex => vertex)
+  for place, opposite in nearest {
+    if nearest[opposite] != place { continue }
+    for rank, vertex in places[place] { twins[vertex] = places[opposite].get(rank) else vertex }
+  }
+
+  twins
+}
+
+// Groups the vertices that have the same position, as those along a seam do. Adding 0 turns -0
+// to 0.
+fn vertices_by_place(positions: [Vector]) -> List<List<Int>> {
+  List
+    .filled_by(positions.size, vertex => vertex)
+    .group_by(vertex => arrays.map(positions[vertex], part => (part + 0.0).bits()))
+    .values()
 }
 
 type Point = [F64; 3]

@@ -116,6 +116,17 @@ test "split vertices all have twins, as far as the other side has as many" (seed
   }
 }
 
+test "vertices at one position are paired in order, and -0 is the same place as 0" {
+  positions: [Vector; 5] = [
+    [-1.0, 0.0, 0.0],
+    [-1.0, -0.0, 0.0],
+    [1.0, 0.0, 0.0],
+    [1.0, 0.0, 0.0],
+    [1.0, 0.0, 0.0],
+  ]
+  expect find_twins(positions, :x) == [2, 3, 0, 1, 4]
+}
+
 test "a vertex is its twin's twin, even among ties" (points: List<[i8; 3]>, mirror_axis: Axis) {
   positions: List<Vector> =
     points.map(point => [F32(point[0] % 3), F32(point[1] % 3), F32(point[2])])
