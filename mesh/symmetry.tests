@@ -1,5 +1,6 @@
 import arrays
 import random { Rng }
+import ../demo/athlete
 
 test "twins are found across any axis, wherever the face is, even if it's a little lopsided" {
   mirror_axis = each(Axis.all)
@@ -143,4 +144,10 @@ test "the sweep finds the same point as a search of them all" (seed: Int) {
   expect Sweep(points).nearest(wanted) == points.find_min_by(point => {
     (point[0] - wanted[0]).hypot(point[1] - wanted[1]).hypot(point[2] - wanted[2])
   })
+}
+
+// This fails by running out of time.
+test "a dense scan that's mirrored across the wrong axis doesn't take long" {
+  twins = find_twins(athlete.blank_face(350).neutral, :z)
+  expect twins.size == 122_500
 }
