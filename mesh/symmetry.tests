@@ -151,3 +151,24 @@ test "a dense scan that's mirrored across the wrong axis doesn't take long" {
   twins = find_twins(athlete.blank_face(350).neutral, :z)
   expect twins.size == 122_500
 }
+
+type Awkward = half | turned | slanted_sheet | two_sheets | far_clump
+
+fn Awkward.reshape(self, position: Vector, vertex: Int) -> Vector {
+  [x, y, z] = position
+  match self {
+    :half => [x.abs() + 0.01 * x, y, z]
+    :turned => [0.8 * x + 0.6 * z, y, 0.8 * z - 0.6 * x]
+    :slanted_sheet => [x, y, -(0.48 * x + 0.64 * y) / 0.6]
+    :two_sheets => [F32(50 * (vertex % 3 / 2)) + z / 1e3, x, y]
+    :far_clump => if vertex % 2 == 0 { position } else { [500.0 + x / 1e3, y / 1e3, z / 1e3] }
+  }
+}
+
+// This fails by running out of time too. Few of these meshes' mirror images are near a vertex.
+test "no shape of mesh makes the search compare most pairs of vertices" {
+  shape = each(Awkward.all)
+  neutral = athlete.blank_face(300).neutral
+  twins = find_twins(List.filled_by(neutral.size, at => shape.reshape(neutral[at], at)), :x)
+  for vertex, twin in twins { expect twins[twin] == vertex }
+}
