@@ -3,6 +3,7 @@
 
 import arrays
 import parallel
+import ./nearest as search { Point, Tree, squared_distance }
 import ./vector { Axis, Vector }
 
 // Returns each vertex's twin. Two vertices are twins if each is the nearest to the other's mirror
@@ -35,14 +36,12 @@ fn vertices_by_place(positions: [Vector]) -> List<List<Int>> {
     .values()
 }
 
-type Point = [F64; 3]
-
 // For each point, the point that's nearest to its mirror image, and the gap between the two.
 type Reflection { nearest: List<Int>, gaps: List<F64> }
 
-fn Reflection.new(points: [Point], sweep: Sweep, axis: Int, center: F64) -> Reflection {
+fn Reflection.new(points: [Point], tree: Tree, axis: Int, center: F64) -> Reflection {
   images = points.map(point => mirrored(point, axis, center))
-  nearest = parallel.map(images, image => sweep.nearest(image))
+  nearest = parallel.map(images, image => tree.nearest(image))
   gaps = List.filled_by(points.size, at => squared_distance(images[at], points[nearest[at]]).sqrt())
   Reflection { nearest, gaps }
 }
@@ -51,13 +50,13 @@ fn Reflection.new(points: [Point], sweep: Sweep, axis: Int, center: F64) -> Refl
 // many points, however rough they are. A vote finds it in spite of something like an earring, as
 // long as most points are level with their twins. The guess that lands more images on a point wins.
 fn best_reflection(points: [Point], axis: Int) -> Reflection {
-  sweep = Sweep(points)
+  tree = Tree(points)
   in_order = points.sorted_by(point => point[axis])
   middle = median(in_order.map(point => point[axis]))
   elected = elected_center(in_order, axis)
-  by_middle = Reflection(points, sweep, axis, middle)
+  by_middle = Reflection(points, tree, axis, middle)
   if elected == middle { return by_middle }
-  by_vote = Reflection(points, sweep, axis, elected)
+  by_vote = Reflection(points, tree, axis, elected)
 
   // An image may be off by a few times the face's roughness, or the rounding of its positions.
   roughness = min(median(by_middle.gaps), median(by_vote.gaps))
@@ -100,45 +99,6 @@ fn vote_of(own: Point, points: [Point], axis: Int) -> F64 {
   }
 
   (low + high) / 2.0
-}
-
-type Entry { depth: F64, point: Point, vertex: Int }
-
-// Points in order of their depth along one direction. Two points are at least as far apart as their
-// depths are, so a search only has to look at nearby entries.
-type Sweep { entries: List<Entry> }
-
-// The direction is a unit vector. It's oblique, because a mesh's rows often line up with an axis.
-fn depth_of(point: Point) -> F64 { 0.48 * point[0] + 0.64 * point[1] + 0.6 * point[2] }
-
-fn Sweep.new(points: [Point]) -> Sweep {
-  var entries = List<Entry>()
-  for vertex, point in points {
-    entries.push(Entry { depth: depth_of(point), point, vertex })
-  }
-
-  entries.sort_by(entry => entry.depth)
-  Sweep { entries }
-}
-
-fn Sweep.nearest(self, point: Point) -> Int {
-  depth = depth_of(point)
-  start = @entries.partition_point(entry => entry.depth < depth)
-  var best = @entries[0].vertex, best_squared = F64.infinity()
-  for (first, direction) in [(start, 1), (start - 1, -1)] {
-    var index = first
-    while @entries.get(index) is some(entry) and square(entry.depth - depth) < best_squared {
-      squared = squared_distance(entry.point, point)
-      if squared < best_squared { (best, best_squared) = (entry.vertex, squared) }
-      index += direction
-    }
-  }
-
-  best
-}
-
-fn squared_distance(a: Point, b: Point) -> F64 {
-  square(a[0] - b[0]) + square(a[1] - b[1]) + square(a[2] - b[2])
 }
 
 fn square(x: F64) -> F64 { x * x }

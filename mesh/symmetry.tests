@@ -136,16 +136,6 @@ test "a vertex is its twin's twin, even among ties" (points: List<[i8; 3]>, mirr
   for vertex, twin in twins { expect twins[twin] == vertex }
 }
 
-test "the sweep finds the same point as a search of them all" (seed: Int) {
-  var rng = random.new(seed)
-  points: List<Point> =
-    List.filled_by(1 + rng.below(60), _ => [rng.normal(), rng.normal(), rng.normal()])
-  wanted: Point = [rng.normal(), rng.normal(), rng.normal()]
-  expect Sweep(points).nearest(wanted) == points.find_min_by(point => {
-    (point[0] - wanted[0]).hypot(point[1] - wanted[1]).hypot(point[2] - wanted[2])
-  })
-}
-
 // This fails by running out of time.
 test "a dense scan that's mirrored across the wrong axis doesn't take long" {
   twins = find_twins(athlete.blank_face(350).neutral, :z)
