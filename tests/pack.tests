@@ -88,6 +88,11 @@ test "a tolerance near the largest float doesn't make a blend overflow" {
   expect worst_error(pack(face, [[2.0]], 2e38), face, [2.0]) <= 2e38
 }
 
+test "a tolerance among the subnormal floats is met, where unpacked floats would meet it" {
+  face = lifted_row(1, [1.96e-36])
+  expect worst_error(pack(face, [[0.99]], 5e-41), face, [0.99]) <= 5e-41
+}
+
 test "input that makes no sense is refused" {
   var face = Face { ..lifted_row(1, [1.0]), pinned: [1] }
   expect pack(face, [], 0.1) fails :bad_pin(1)
