@@ -205,3 +205,22 @@ test "a face of any finite floats is packed, unless blending in F32s misses the 
 
   expect gives_neutral_back(bytes, face)
 }
+
+// With so many vertices moving along one axis, some use up nearly all of a patch's allowance.
+test "a face is packed at every scale that F32s have, unless they miss the tolerance" (seed: Int) {
+  var rng = random.new(seed)
+  for power in -149..108 {
+    tolerance = F64(2).powi(power) * (1.0 + rng.float())
+    reach = tolerance * any_scale(3.0, 5.0, edit rng)
+    face = Face {
+      neutral: List.filled(32, [0.0; 3]),
+      expressions: [List.filled_by(32, _ => [0.0, F32(reach * rng.float()), 0.0])],
+    }
+
+    weights: Combination = [F32(2.0 * rng.float())]
+    _ = pack(face, [weights], tolerance) catch :tolerance_missed(_) {
+      expect error_without_packing(face, weights) > tolerance
+      continue
+    }
+  }
+}
