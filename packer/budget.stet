@@ -14,6 +14,10 @@ import ./gaps { lanes, larger }
 // Later rounds hand out less and less. Stopping early costs only size, and never accuracy.
 const max_rounds = 8
 
+// A step times a weight may be subnormal. It's then rounded to a multiple of the smallest F32,
+// however small it is, and a patch's level multiplies that error.
+const max_underflow = F64(F32.from_bits(1)) * -F64(i16.min_value())
+
 // The fractions of the tolerance below which patches are tried as noise, in rising order.
 const noise_levels = [0.125, 0.25, 0.5]
 
@@ -272,8 +276,8 @@ fn Budget.left_after_rounding(self, demands: [Demand], extent: F64) -> List<F64>
   }
 
   epsilon = F64(F32.epsilon())
-  List.filled_by(
-    @plays.size,
-    index => @tolerance - epsilon * extent - epsilon * roundings[index] * travels[index],
-  )
+  List.filled_by(@plays.size, index => {
+    left = @tolerance - epsilon * extent - epsilon * roundings[index] * travels[index]
+    left - max_underflow * roundings[index]
+  })
 }

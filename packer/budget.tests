@@ -222,8 +222,8 @@ fn Budget.plain_left_after_rounding(self, demands: [Demand], extent: F64) -> Lis
   }
 
   epsilon = F64(F32.epsilon())
-  List.filled_by(
-    @plays.size,
-    index => @tolerance - epsilon * extent - epsilon * roundings[index] * travels[index],
-  )
+  List.filled_by(@plays.size, index => {
+    left = @tolerance - epsilon * extent - epsilon * roundings[index] * travels[index]
+    left - 32_768.0 * F64(2).powi(-149) * roundings[index]
+  })
 }

@@ -207,7 +207,7 @@ test "a face of any finite floats is packed, unless blending in F32s misses the 
 }
 
 // With so many vertices moving along one axis, some use up nearly all of a patch's allowance.
-test "a face is packed at every scale that F32s have, unless they miss the tolerance" (seed: Int) {
+test "a face is packed at every scale that F32s have" (seed: Int) {
   var rng = random.new(seed)
   for power in -149..108 {
     tolerance = F64(2).powi(power) * (1.0 + rng.float())
@@ -218,9 +218,6 @@ test "a face is packed at every scale that F32s have, unless they miss the toler
     }
 
     weights: Combination = [F32(2.0 * rng.float())]
-    _ = pack(face, [weights], tolerance) catch :tolerance_missed(_) {
-      expect error_without_packing(face, weights) > tolerance
-      continue
-    }
+    expect worst_error(pack(face, [weights], tolerance), face, weights) <= tolerance
   }
 }
