@@ -34,7 +34,7 @@ fn main() {
 |-|-|
 | `pack(face, combinations, tolerance)` | Returns the block, or fails with a `PackError` that says what's wrong. The tolerance is a straight-line distance, in the mesh's units. |
 | `face.clear_pinned_movements()` | Lets the pins overrule the expressions. Without it, `pack` refuses a combination that moves a pinned vertex by more than the tolerance. |
-| `find_twins(positions, axis)` | Pairs left and right vertices. `pack` does this itself, across `face.mirror_axis`, which is x by default. For a lopsided face, call it on your symmetric template and set `face.twins`. |
+| `find_twins(positions, axis)` | Pairs left and right vertices. `pack` does this itself, across `face.mirror_axis`, which is x by default. It allows for split vertices, and for an ornament on one side. For a lopsided face, call it on your symmetric template and set `face.twins`. |
 | `Block.open(bytes)` | Checks the bytes, borrows them and builds a small index into them, or fails with an `OpenError`. |
 | `block.blend(weights, edit positions)` | Writes every vertex's position. It panics unless there's a weight for each expression and a position for each vertex. `block.blended(weights)` returns a new list. |
 | `block.storage()` | Says which expressions were dropped, and which are mirror pairs. |
@@ -62,7 +62,8 @@ fn main() {
 **Only tested**
 - `pack` succeeds on a sound face, unless its pins or the rounding of 32-bit floats put the tolerance out of reach. A refusal names the first vertex that's off.
 - Unpinned vertices also stay within the tolerance while any of a combination's weights fade to zero, during a cross-fade between two combinations, and for an expression that's played alone at weight 1. This assumes a tolerance well above the rounding of 32-bit floats. Other mixes have no bound.
-- Negligible movements are dropped, mirror pairs are found, and `pack` lists no vertex twice.
+- Negligible movements are dropped, and `pack` lists no vertex twice.
+- Mirror pairs are found, even if vertices are split or up to a third of them belong to an ornament. A wrong twin costs only size.
 - A patch's codes are unpacked exactly. The tests try every base, and every value of each byte of a code, in every slot and at every width.
 - The packer's budget, fitting and writer agree exactly with plain versions.
 - A block that's cut short or has a flipped bit is refused.
@@ -83,4 +84,6 @@ A blend takes about a fifth longer with only AVX2. It uses about 35 KB of stack,
 
 Noise above a few percent of the tolerance isn't negligible once dozens of expressions add up, so it's stored, and the block is several times larger and slower.
 
-A block holds at most 65,536 expressions, and is under 4 GiB.
+Set a weight to exactly 0 once it has faded. Any other weight costs a full pass over its expression, and one below about 1e-35 makes subnormal floats, which can be 20 times as slow. Smoothing such as `weight *= 0.9` ends up there.
+
+A block holds at most 65,536 expressions, and is under 4 GiB. Packing is meant for hundreds: its time grows with the square of how many move the same vertices.
