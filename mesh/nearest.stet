@@ -16,7 +16,7 @@ pub type Tree { entries: List<Entry>, nodes: List<Node> }
 
 type Best { index: Int, squared: F64 }
 
-// The points have to be finite.
+// The points have to be finite F32s, widened.
 pub fn Tree.new(points: [Point]) -> Tree {
   require not points.is_empty()
 
@@ -48,6 +48,7 @@ fn Tree.add_node(edit self, start: Int, end: Int) -> Int {
     cut = start + node.cut_in_two(edit @entries[start..end])
 
     // One half is empty if the points are all the same.
+    // allow(deep-input): Each cut halves a side, and an F32 can be halved under 300 times.
     if start < cut < end { node.halves = (@add_node(start, cut), @add_node(cut, end)) }
   }
 
@@ -87,6 +88,7 @@ fn Tree.search(self, node: Node, point: Point, edit best: Best) {
   var far = (second, @nodes[second].squared_gap(point))
   if far.1 < near.1 { swap(edit near, edit far) }
   for (half, squared) in [near, far] {
+    // allow(may-not-terminate): This only goes down the tree that `add_node` built.
     if squared < best.squared { @search(@nodes[half], point, edit best) }
   }
 }

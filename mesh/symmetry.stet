@@ -1,7 +1,6 @@
 // Finds each vertex's twin, which is its counterpart on the other side of the face. A wrong twin
 // can only make a block larger, since a mirrored patch is tested against the true movements.
 
-import arrays
 import parallel
 import ./nearest as search { Point, Tree, squared_distance }
 import ./vector { Axis, Vector }
@@ -14,8 +13,7 @@ pub fn find_twins(positions: [Vector], mirror_axis: Axis) -> List<Int> {
 
   if positions.is_empty() { return [] }
   places = vertices_by_place(positions)
-  points: List<Point> =
-    places.map(vertices => arrays.map(positions[vertices[0]], part => F64(part)))
+  points = places.map(vertices => point_of(positions[vertices[0]]))
   nearest = best_reflection(points, Int(mirror_axis)).nearest
 
   var twins = List.filled_by(positions.size, vertex => vertex)
@@ -27,13 +25,17 @@ pub fn find_twins(positions: [Vector], mirror_axis: Axis) -> List<Int> {
   twins
 }
 
-// Groups the vertices that have the same position, as those along a seam do. Adding 0 turns -0
-// to 0.
+fn point_of(position: Vector) -> Point { [position[0], position[1], position[2]] }
+
+// Groups the vertices that have the same position, as those along a seam do.
 fn vertices_by_place(positions: [Vector]) -> List<List<Int>> {
-  List
-    .filled_by(positions.size, vertex => vertex)
-    .group_by(vertex => arrays.map(positions[vertex], part => (part + 0.0).bits()))
-    .values()
+  vertices = List.filled_by(positions.size, vertex => vertex)
+  vertices.group_by(vertex => key_of(positions[vertex])).values()
+}
+
+// Adding 0 turns -0 into 0.
+fn key_of(position: Vector) -> [u32; 3] {
+  [(position[0] + 0.0).bits(), (position[1] + 0.0).bits(), (position[2] + 0.0).bits()]
 }
 
 // For each point, the point that's nearest to its mirror image, and the gap between the two.

@@ -1,4 +1,3 @@
-import arrays
 import random { Rng }
 import ../demo/athlete
 
@@ -29,6 +28,16 @@ test "an earring has no twin, and doesn't disturb the rest" {
 // A vertex, and where its twin has to be, unless it's an ornament.
 type Planted { position: Vector, image: Vector? }
 
+// Adds between `low` and `high` to each part.
+fn scattered(point: Point, low: F64, high: F64, edit rng: Rng) -> Vector {
+  var position = vector.zero
+  for axis, part in point {
+    position[axis] = F32(part + low + (high - low) * rng.float())
+  }
+
+  position
+}
+
 // Returns a symmetric face around the center, whose rows are flat or curved, and which may have
 // no vertex on the center line. Each vertex is then moved by up to `roughness`.
 fn any_symmetric_face(center: F64, roughness: F64, edit rng: Rng) -> List<Planted> {
@@ -39,9 +48,7 @@ fn any_symmetric_face(center: F64, roughness: F64, edit rng: Rng) -> List<Plante
     for column in 0..columns {
       across = inset + F64(column)
       sides = [center - across, center + across].map(x => {
-        arrays.map([x, F64(row), curve * across * across], part => {
-          F32(part + roughness * (2.0 * rng.float() - 1.0))
-        })
+        scattered([x, F64(row), curve * across * across], -roughness, roughness, edit rng)
       })
 
       if across == 0.0 {
@@ -60,7 +67,7 @@ fn any_symmetric_face(center: F64, roughness: F64, edit rng: Rng) -> List<Plante
 fn any_ornament(count: Size, center: F64, edit rng: Rng) -> List<Planted> {
   (across, size) = (center + 30.0 * rng.normal(), 10.0 * rng.float())
   List.filled_by(count, _ => Planted {
-    position: arrays.map([across, 0.0, -12.0], part => F32(part + size * rng.float())),
+    position: scattered([across, 0.0, -12.0], 0.0, size, edit rng),
     image: none,
   })
 }
