@@ -12,6 +12,7 @@ import ./packer/plan
 pub type Vector = vector.Vector
 pub type Axis = vector.Axis
 pub type Face = input.Face
+pub type Region = input.Region
 pub type Combination = input.Combination
 pub type Miss = input.Miss
 pub type PackError = input.PackError
@@ -20,22 +21,29 @@ pub type OpenError = block.OpenError
 pub type Storage = block.Storage
 
 // Packs a face for `Block.open`. In each of the combinations, `Block.blend` will put every vertex
-// within `tolerance` of its original blended position, as a straight-line distance.
+// within its own tolerance of its original blended position, as a straight-line distance. That's
+// the smallest among the regions that list the vertex, or `tolerance` if none does.
 pub fn pack(face: Face, combinations: [Combination], tolerance: F64) -> List<u8> fails PackError {
   claim if succeeds { audit.is_faithful(Block.open(result), face) }
   claim if succeeds {
     every weights in combinations {
-      audit.is_within_tolerance(Block.open(result), face, weights, tolerance)
+      audit.is_within_tolerance(
+        Block.open(result),
+        face,
+        weights,
+        input.own_tolerances(face, tolerance),
+      )
     }
   }
 
   footprints = input.validate(face, combinations, tolerance)
   if face.expressions.size > block.max_expressions { fail :too_many_expressions }
-  bytes = plan.block_of(face, footprints, combinations, tolerance) else fail :too_large
+  tolerances = input.own_tolerances(face, tolerance)
+  bytes = plan.block_of(face, footprints, combinations, tolerances) else fail :too_large
 
   packed = Block.open(bytes) catch _ { panic("a block that was just written has to open") }
   if not audit.check_faithful(packed, face) { panic("the block lost the neutral face or a pin") }
-  if audit.first_miss(packed, face, footprints, combinations, tolerance) is some(miss) {
+  if audit.first_miss(packed, face, footprints, combinations, tolerances) is some(miss) {
     if face.pinned.has(miss.vertex) { fail :pinned_vertex_moves(miss) }
     fail :tolerance_missed(miss)
   }

@@ -17,6 +17,24 @@ pub data Face {
   // from `neutral`. For a lopsided face, call `find_twins` on the symmetric mesh that it was
   // sculpted from.
   twins: List<Int>? = none,
+  // The parts of the face that have tolerances of their own. They may overlap.
+  regions: List<Region> = [],
+}
+
+// Some vertices, in any order, and a tolerance that may be tighter or looser than the face's.
+pub data Region { vertices: List<Int>, tolerance: F64 }
+
+// Returns each vertex's own tolerance, which is the smallest among the regions that list it, or the
+// face's if none does.
+pub fn own_tolerances(face: Face, tolerance: F64) -> List<F64> {
+  var smallest: List<F64?> = List.filled(face.neutral.size, none)
+  for region in face.regions {
+    for vertex in region.vertices {
+      smallest[vertex] = min(smallest[vertex] else region.tolerance, region.tolerance)
+    }
+  }
+
+  smallest.map(own => own else tolerance)
 }
 
 // Takes the pinned vertices out of every expression, for a face whose pins should overrule them.
@@ -67,6 +85,7 @@ pub type PackError =
   | bad_combination(Int)
   | bad_pin(Int)
   | bad_twins
+  | bad_region(Int)
   | too_many_expressions
   | too_large
   | pinned_vertex_moves(Miss)
@@ -81,6 +100,8 @@ pub PackError is Shown {
       :bad_combination(index) => "combination {index} needs one finite weight for each expression"
       :bad_pin(vertex) => "vertex {vertex} is pinned, but the face has no such vertex"
       :bad_twins => "each vertex needs one twin, and has to be that twin's twin"
+      :bad_region(index) =>
+        "region {index} needs a finite tolerance that isn't negative, and vertices of the face"
       :too_many_expressions => "a block can hold at most 65,536 expressions"
       :too_large => "a block has to be smaller than 4 GiB"
       :pinned_vertex_moves(Miss { combination, vertex, distance }) =>
@@ -97,7 +118,7 @@ pub fn validate(face: Face, combinations: [Combination], tolerance: F64) -> List
     face.has_footprints(result) and every weights in combinations { face.accepts(weights) }
   }
 
-  if not tolerance.is_finite() or tolerance < 0.0 { fail :bad_tolerance }
+  if not is_tolerance(tolerance) { fail :bad_tolerance }
   footprints = validate_face(face)
   for index, weights in combinations {
     if weights.size != face.expressions.size or not weights.all(weight => weight.is_finite()) {
@@ -107,6 +128,8 @@ pub fn validate(face: Face, combinations: [Combination], tolerance: F64) -> List
 
   footprints
 }
+
+fn is_tolerance(distance: F64) -> Bool { distance.is_finite() and distance >= 0.0 }
 
 // Whether each expression has a finite movement for each vertex, and a footprint that covers them.
 pub spec fn Face.has_footprints(self, footprints: [Footprint]) -> Bool {
@@ -142,6 +165,11 @@ fn validate_face(face: Face) -> List<Footprint> fails PackError {
     for vertex, twin in twins {
       if twins.get(twin) != vertex { fail :bad_twins }
     }
+  }
+
+  for index, region in face.regions {
+    is_on_face = region.vertices.all(vertex => 0 <= vertex < face.neutral.size)
+    if not is_on_face or not is_tolerance(region.tolerance) { fail :bad_region(index) }
   }
 
   footprints

@@ -31,6 +31,15 @@ type Term { start: Int, movements: [Vector], weight: F64 }
 // How far the original expressions move a vertex.
 type Travel = [F64; 3]
 
+// A vertex's tolerance. A smaller square than `safe_square` has a root that's within it, so roots
+// are seldom needed.
+type Limit { tolerance: F64, safe_square: F64 }
+
+fn Limit.new(tolerance: F64) -> Limit {
+  square = tolerance * tolerance
+  Limit { tolerance, safe_square: if square.sqrt() <= tolerance { square } else { 0.0 } }
+}
+
 // Whether a block has a face's own neutral positions, and none of its pinned vertices in a tile.
 pub spec fn is_faithful(packed: Block, original: Face) -> Bool {
   packed.vertex_count() == original.neutral.size
@@ -70,11 +79,13 @@ pub spec fn is_within_tolerance(
   packed: Block,
   original: Face,
   weights: [F32],
-  tolerance: F64,
+  tolerances: [F64],
 ) -> Bool {
-  packed.vertex_count() == original.neutral.size and every vertex in 0..original.neutral.size {
-    truth.distance(original, weights, vertex, packed.position(weights, vertex)) <= tolerance
-  }
+  packed.vertex_count() == original.neutral.size == tolerances.size
+    and every vertex in 0..original.neutral.size {
+      truth.distance(original, weights, vertex, packed.position(weights, vertex))
+        <= tolerances[vertex]
+    }
 }
 
 // Plays every combination through the routine that the game will use.
@@ -83,17 +94,18 @@ pub fn first_miss(
   original: Face,
   footprints: [Footprint],
   combinations: [Combination],
-  tolerance: F64,
+  tolerances: [F64],
 ) -> Miss? {
   proved require original.has_footprints(footprints),
     every weights in combinations { original.accepts(weights) }
-  proved require packed.vertex_count() == original.neutral.size,
+  proved require packed.vertex_count() == original.neutral.size == tolerances.size,
     packed.expression_count() == original.expressions.size
 
   claim if result is none {
-    every weights in combinations { is_within_tolerance(packed, original, weights, tolerance) }
+    every weights in combinations { is_within_tolerance(packed, original, weights, tolerances) }
   }
 
+  limits = tolerances.map(tolerance => Limit(tolerance))
   batch_size = batch_size_for(original)
   var poses = List.filled_by(min(combinations.size, batch_size), _ => {
     Pose { positions: List.filled(original.neutral.size, vector.zero) }
@@ -112,21 +124,21 @@ pub fn first_miss(
     })
 
     misses = parallel.filled_by(original.neutral.size.ceil_div(strip_size), strip => {
-      first_miss_in(strip, poses, original, footprints, tolerance)
+      first_miss_in(strip, poses, original, footprints, limits)
     })
 
     found = misses.filter_map(miss => miss)
     if found.min_by(miss => (miss.combination, miss.vertex)) is some(miss) { return miss }
     prove every pose in poses {
       every vertex in 0..original.neutral.size {
-        truth.distance(original, pose.weights, vertex, pose.positions[vertex]) <= tolerance
+        truth.distance(original, pose.weights, vertex, pose.positions[vertex]) <= tolerances[vertex]
       }
     } by {
       prove misses[vertex / strip_size] is none
     }
 
     prove every done in first..first + poses.size {
-      is_within_tolerance(packed, original, combinations[done], tolerance)
+      is_within_tolerance(packed, original, combinations[done], tolerances)
     } by {
       prove poses[done - first].shows(packed, original, combinations[done])
     }
@@ -145,24 +157,27 @@ fn first_miss_in(
   poses: [Pose],
   original: Face,
   footprints: [Footprint],
-  tolerance: F64,
+  limits: [Limit],
 ) -> Miss? {
   spec vertices_end = min((strip + 1) * strip_size, original.neutral.size)
 
   proved require strip * strip_size < original.neutral.size, original.has_footprints(footprints)
-  proved require original.expressions.size <= block.max_expressions
+  proved require original.expressions.size <= block.max_expressions,
+    limits.size == original.neutral.size
   proved require every pose in poses { pose.is_of(original) }
 
   claim if result is none {
     every pose in poses {
       every vertex in strip * strip_size..vertices_end {
-        truth.distance(original, pose.weights, vertex, pose.positions[vertex]) <= tolerance
+        truth.distance(original, pose.weights, vertex, pose.positions[vertex])
+          <= limits[vertex].tolerance
       }
     }
   }
 
   first = strip * strip_size
   neutral = original.neutral.chunk_up_to(strip, strip_size)
+  own_limits = limits.chunk_up_to(strip, strip_size)
   var travels = List.filled(neutral.size, [0.0; 3]), terms = List<Term>()
   for pose in poses {
     list_terms(edit terms, pose, strip, original, footprints)
@@ -177,7 +192,7 @@ fn first_miss_in(
       )
     }
 
-    if first_too_far(positions, neutral, travels, tolerance) is some((offset, distance)) {
+    if first_too_far(positions, neutral, travels, own_limits) is some((offset, distance)) {
       return Miss { combination: pose.combination, vertex: first + offset, distance }
     }
   }
@@ -311,39 +326,40 @@ inline fn add_weighted(edit travels: [Travel], movements: [Vector], weight: F64)
   }
 }
 
-// Returns the first vertex that's beyond the tolerance, and its distance. A blend that overflows
+// Returns the first vertex that's beyond its tolerance, and its distance. A blend that overflows
 // gives NaN, which has to count as a miss.
 simd fn first_too_far(
   positions: [Vector],
   neutral: [Vector],
   travels: [Travel],
-  tolerance: F64,
+  limits: [Limit],
 ) -> (Int, F64)? {
-  require neutral.size == positions.size, travels.size == positions.size
+  require neutral.size == positions.size,
+    travels.size == positions.size,
+    limits.size == positions.size
 
   claim (result is none) == every vertex in 0..positions.size {
-    squared_error(positions[vertex], neutral[vertex], travels[vertex]).sqrt() <= tolerance
+    squared_error(positions[vertex], neutral[vertex], travels[vertex]).sqrt()
+      <= limits[vertex].tolerance
   }
 
-  // A smaller square than this has a root that's within the tolerance, so roots are seldom needed.
-  square = tolerance * tolerance
-  safe_square = if square.sqrt() <= tolerance { square } else { 0.0 }
   var doubts = 0
   for vertex in 0..positions.size {
     invariant if doubts == 0 {
       every done in 0..vertex {
-        squared_error(positions[done], neutral[done], travels[done]).sqrt() <= tolerance
+        squared_error(positions[done], neutral[done], travels[done]).sqrt()
+          <= limits[done].tolerance
       }
     }
 
     squared = squared_error(positions[vertex], neutral[vertex], travels[vertex])
-    doubts |= if squared < safe_square { 0 } else { 1 }
+    doubts |= if squared < limits[vertex].safe_square { 0 } else { 1 }
   }
 
   if doubts == 0 { return none }
   for vertex in 0..positions.size {
     distance = squared_error(positions[vertex], neutral[vertex], travels[vertex]).sqrt()
-    if not (distance <= tolerance) { return (vertex, distance) }
+    if not (distance <= limits[vertex].tolerance) { return (vertex, distance) }
   }
 
   none

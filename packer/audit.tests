@@ -29,8 +29,8 @@ test "a miss is a straight-line distance, and one right at the tolerance is allo
   original.expressions[2][2] = [1.0, 5.0, 9.0]  // This is off by (2, 3, 6), whose length is 7.
   combinations: List<Combination> = [[1.0, 0.0, 0.5], [0.0, 0.0, -1.0]]
   footprints = original.expressions.map(movements => footprint.of(movements))
-  expect first_miss(packed, original, footprints, combinations, 7.0) is none
-  expect first_miss(packed, original, footprints, combinations, 6.99)
+  expect first_miss(packed, original, footprints, combinations, [0.0, 0.0, 7.0]) is none
+  expect first_miss(packed, original, footprints, combinations, [7.0, 7.0, 6.99])
     == Miss { combination: 1, vertex: 2, distance: 7.0 }
 }
 
@@ -38,7 +38,7 @@ fn plain_first_miss(
   packed: Block,
   original: Face,
   combinations: [Combination],
-  tolerance: F64,
+  tolerances: [F64],
 ) -> Miss? {
   for combination, weights in combinations {
     for vertex, position in packed.blended(weights) {
@@ -54,7 +54,7 @@ fn plain_first_miss(
       }
 
       distance = squared.sqrt()
-      if not (distance <= tolerance) { return Miss { combination, vertex, distance } }
+      if not (distance <= tolerances[vertex]) { return Miss { combination, vertex, distance } }
     }
   }
 
@@ -81,7 +81,9 @@ test "the audit finds the same miss as a plain one" (seed: Int) {
 
   packed = Block.open(bytes)
   footprints = original.expressions.map(movements => footprint.of(movements))
-  tolerance = try rng.choice([0.0, 0.005, 0.1, 1.0, 1e200])
-  expect first_miss(packed, original, footprints, combinations, tolerance)
-    == plain_first_miss(packed, original, combinations, tolerance)
+  choices = [0.0, 0.005, 0.1, 1.0, 1e200]
+  (usual, odd_share) = (choices[rng.below(5)], try rng.choice([0.0, 0.5]))
+  tolerances = neutral.map(_ => if rng.chance(odd_share) { choices[rng.below(5)] } else { usual })
+  expect first_miss(packed, original, footprints, combinations, tolerances)
+    == plain_first_miss(packed, original, combinations, tolerances)
 }

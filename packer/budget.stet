@@ -1,4 +1,4 @@
-// Shares the tolerance out among the expressions that move one tile.
+// Shares a tile's tolerance out among the expressions that move it.
 //
 // Each expression gets an allowance, which is how far its patch may be from its true movements. In
 // every combination, the allowances times the sizes of the weights add up to at most the tolerance.
@@ -30,12 +30,12 @@ type Trials = [F64; trial_count]
 type Use { combination: u32, weight: F32 }
 
 // `plays` has a list for each combination, and `uses` has one for each expression.
-pub type Budget { tolerance: F64, plays: List<List<Play>>, uses: List<List<Use>> }
+pub type Budget { plays: List<List<Play>>, uses: List<List<Use>> }
 
 // `reach` is the length of the longest of the movements.
 pub data Demand { expression: Int, movements: Movements, reach: F64 }
 
-pub fn Budget.new(expression_count: Size, combinations: [Combination], tolerance: F64) -> Budget {
+pub fn Budget.new(expression_count: Size, combinations: [Combination]) -> Budget {
   var plays = combinations.map(weights => face.plays_of(weights))
 
   // Each expression alone at weight 1 counts as one more combination, so that an expression which
@@ -51,17 +51,17 @@ pub fn Budget.new(expression_count: Size, combinations: [Combination], tolerance
     }
   }
 
-  Budget { tolerance, plays, uses }
+  Budget { plays, uses }
 }
 
 // Returns an allowance for each demand. It's at most the reach, which means that the patch is to be
 // dropped. `extent` is how far the tile's neutral positions are from the origin.
-pub fn Budget.allowances(self, demands: [Demand], extent: F64) -> List<F64> {
-  available = @left_after_rounding(demands, extent)
+pub fn Budget.allowances(self, demands: [Demand], tolerance: F64, extent: F64) -> List<F64> {
+  available = @left_after_rounding(demands, tolerance, extent)
   var unspent: List<Trials> = available.map(amount => [amount; trial_count])
   var noise_limits = [0.0; trial_count], left = copy available, last_limit = -1.0
   for step, level in noise_levels {
-    limit = level * @tolerance
+    limit = level * tolerance
     affected = @combinations_using(demands, reach => last_limit < reach <= limit)
     if affected.is_empty() { continue }
     if not @drop_noise(demands, limit, affected, available, edit left) { break }
@@ -265,8 +265,8 @@ inline fn Budget.charge(
 
 // Returns each combination's tolerance, less the most that blending in F32s can round away. That
 // rounds twice to weigh a movement, once for each that it adds, and once to add the neutral face.
-fn Budget.left_after_rounding(self, demands: [Demand], extent: F64) -> List<F64> {
-  var travels = List.filled(@plays.size, @tolerance)
+fn Budget.left_after_rounding(self, demands: [Demand], tolerance: F64, extent: F64) -> List<F64> {
+  var travels = List.filled(@plays.size, tolerance)
   var roundings = List.filled(@plays.size, 3.0)
   for demand in demands {
     for use in @uses[demand.expression] {
@@ -277,7 +277,7 @@ fn Budget.left_after_rounding(self, demands: [Demand], extent: F64) -> List<F64>
 
   epsilon = F64(F32.epsilon())
   List.filled_by(@plays.size, index => {
-    left = @tolerance - epsilon * extent - epsilon * roundings[index] * travels[index]
+    left = tolerance - epsilon * extent - epsilon * roundings[index] * travels[index]
     left - max_underflow * roundings[index]
   })
 }

@@ -11,7 +11,7 @@ fn demand_of(expression: Int, movement: Vector) -> Demand {
 // Returns the allowances, in hundredths, of expressions that move this far, at a tolerance of 1.
 fn shares(reaches: [F64], combinations: [Combination], extent: F64 = 0.0) -> List<F64> {
   demands = List.filled_by(reaches.size, index => demand_of(index, [F32(reaches[index]), 0.0, 0.0]))
-  Budget(reaches.size, combinations, 1.0).allowances(demands, extent).map(x => (100.0 * x).round())
+  Budget(reaches.size, combinations).allowances(demands, 1.0, extent).map(x => (100.0 * x).round())
 }
 
 test "expressions share the tolerance only if they're played together" {
@@ -62,7 +62,7 @@ test "no combination is overspent, whichever of its weights have faded" (seed: I
     ])
   })
 
-  allowances = Budget(count, combinations, 0.5).allowances(demands, 100.0)
+  allowances = Budget(count, combinations).allowances(demands, 0.5, 100.0)
   for index, allowance in allowances { expect 0.0 <= allowance <= demands[index].reach }
   for weights in combinations {
     for still_playing in 0..1 << count {
@@ -102,16 +102,18 @@ test "the allowances are exactly those of the plain version" (seed: Int) {
     demands.push(Demand { expression, movements, reach: gaps.reach(movements) })
   }
 
-  budget = Budget(count, combinations, try rng.choice([0.0, 1e-5, 0.5, 1.0, 1.0, 1e300]))
-  expect budget.allowances(demands, 100.0) == budget.plain_allowances(demands, 100.0)
+  budget = Budget(count, combinations)
+  tolerance = try rng.choice([0.0, 1e-5, 0.5, 1.0, 1.0, 1e300])
+  expect budget.allowances(demands, tolerance, 100.0)
+    == budget.plain_allowances(demands, tolerance, 100.0)
 }
 
 // The plain version runs one trial after another, each from the start.
-fn Budget.plain_allowances(self, demands: [Demand], extent: F64) -> List<F64> {
-  available = @plain_left_after_rounding(demands, extent)
+fn Budget.plain_allowances(self, demands: [Demand], tolerance: F64, extent: F64) -> List<F64> {
+  available = @plain_left_after_rounding(demands, tolerance, extent)
   var best = @plain_share_out(available, demands, 0.0), faint_count = 0
   for level in noise_levels {
-    noise_limit = level * @tolerance
+    noise_limit = level * tolerance
     faint = demands.filter(demand => demand.reach <= noise_limit)
     if faint.size == faint_count { continue }
     faint_count = faint.size
@@ -211,8 +213,13 @@ fn Budget.plain_share_out(
   allowances
 }
 
-fn Budget.plain_left_after_rounding(self, demands: [Demand], extent: F64) -> List<F64> {
-  var travels = List.filled(@plays.size, @tolerance)
+fn Budget.plain_left_after_rounding(
+  self,
+  demands: [Demand],
+  tolerance: F64,
+  extent: F64,
+) -> List<F64> {
+  var travels = List.filled(@plays.size, tolerance)
   var roundings = List.filled(@plays.size, 3.0)
   for demand in demands {
     for use in @uses[demand.expression] {
@@ -223,7 +230,7 @@ fn Budget.plain_left_after_rounding(self, demands: [Demand], extent: F64) -> Lis
 
   epsilon = F64(F32.epsilon())
   List.filled_by(@plays.size, index => {
-    left = @tolerance - epsilon * extent - epsilon * roundings[index] * travels[index]
+    left = tolerance - epsilon * extent - epsilon * roundings[index] * travels[index]
     left - 32_768.0 * F64(2).powi(-149) * roundings[index]
   })
 }

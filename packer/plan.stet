@@ -17,20 +17,20 @@ import ./tiling
 // and the rounded movements have to stay well short of overflowing an F32.
 const max_planned_error = 1e30
 
-// The input has to have passed `validate`, which gives the footprints. Returns none if the block
-// would be too large.
+// The input has to have passed `validate`, which gives the footprints. There's a tolerance for each
+// vertex. Returns none if the block would be too large.
 pub fn block_of(
   face: Face,
   footprints: [Footprint],
   combinations: [Combination],
-  tolerance: F64,
+  tolerances: [F64],
 ) -> List<u8>? {
   require face.expressions.size <= block.max_expressions
 
-  budget = Budget(face.expressions.size, combinations, min(tolerance, max_planned_error))
+  budget = Budget(face.expressions.size, combinations)
   sections = parallel.map(tiling.groups_of(face), group => match group {
-    :pair(left, right) => pair_section(left, right, face, footprints, budget)
-    :single(vertices) => single_section(vertices, face, footprints, budget)
+    :pair(left, right) => pair_section(left, right, face, footprints, tolerances, budget)
+    :single(vertices) => single_section(vertices, face, footprints, tolerances, budget)
   })
 
   writer.write(face.neutral, face.expressions.size, face.mirror_axis, sections)
@@ -41,12 +41,13 @@ fn pair_section(
   right: [Int],
   face: Face,
   footprints: [Footprint],
+  tolerances: [F64],
   budget: Budget,
 ) -> Section {
   var section = Section()
   var left_references = List<Reference>(), right_references = List<Reference>()
-  var waiting = targets_of(right, face, footprints, budget)
-  for target in targets_of(left, face, footprints, budget) {
+  var waiting = targets_of(right, face, footprints, tolerances, budget)
+  for target in targets_of(left, face, footprints, tolerances, budget) {
     (own, mirrored) = add_patch(edit section, target, edit waiting, face.mirror_axis)
     left_references.push(own)
     if mirrored is some(reference) { right_references.push(reference) }
@@ -61,9 +62,15 @@ fn pair_section(
   section
 }
 
-fn single_section(vertices: [Int], face: Face, footprints: [Footprint], budget: Budget) -> Section {
+fn single_section(
+  vertices: [Int],
+  face: Face,
+  footprints: [Footprint],
+  tolerances: [F64],
+  budget: Budget,
+) -> Section {
   var section = Section(), references = List<Reference>()
-  var waiting = targets_of(vertices, face, footprints, budget)
+  var waiting = targets_of(vertices, face, footprints, tolerances, budget)
   while waiting.pop() is some(target) {
     (own, mirrored) = add_patch(edit section, target, edit waiting, face.mirror_axis)
     references.push(own)
@@ -99,6 +106,7 @@ fn targets_of(
   vertices: [Int],
   face: Face,
   footprints: [Footprint],
+  tolerances: [F64],
   budget: Budget,
 ) -> List<Target> {
   nearby = footprint.expressions_near(vertices, footprints)
@@ -114,7 +122,10 @@ fn targets_of(
     if reach > 0.0 { demands.push(Demand { expression, movements, reach }) }
   }
 
-  allowances = budget.allowances(demands, gaps.reach(gather(face.neutral, vertices)))
+  // A patch has one step for all its slots, so a tile goes by its strictest vertex.
+  var tolerance = max_planned_error
+  for vertex in vertices { tolerance = min(tolerance, tolerances[vertex]) }
+  allowances = budget.allowances(demands, tolerance, gaps.reach(gather(face.neutral, vertices)))
   var targets = List<Target>()
   for index, allowance in allowances {
     Demand { expression, movements, reach } = demands[index]

@@ -1,10 +1,10 @@
 // The three promises, on random faces of every scale.
 
 import crc
-import facepack { Axis, Block, Combination, Face, Vector, pack }
+import facepack { Axis, Block, Combination, Face, Region, Vector, pack }
 import random { Rng }
 import ../demo/athlete
-import ./model { gives_neutral_back, keeps_pins_still, worst_error }
+import ./model { gives_neutral_back, keeps_pins_still, meets_own_tolerances, worst_error }
 
 fn any_vector(scale: F64, edit rng: Rng) -> Vector {
   [F32(scale * rng.normal()), F32(scale * rng.normal()), F32(scale * rng.normal())]
@@ -107,6 +107,44 @@ test "the tolerance holds while weights fade, and between two combinations" (see
   between =
     List.filled_by(start.size, index => start[index] * (1.0 - progress) + end[index] * progress)
   expect worst_error(bytes, face, between) <= 0.1
+}
+
+// The regions overlap, repeat vertices and hold pins. Some faces get a painted map too.
+fn any_regions(face: Face, tolerance: F64, edit rng: Rng) -> List<Region> {
+  count = face.neutral.size
+  var lists = List.filled_by(rng.below(5), _ => {
+    List.filled_by(rng.below(count + 1), _ => rng.below(count))
+  })
+
+  if rng.chance(0.3) {
+    for vertex in 0..count { lists.push([vertex]) }
+  }
+
+  lists.map(vertices => Region { vertices, tolerance: tolerance * any_scale(-1.0, 2.0, edit rng) })
+}
+
+test "each vertex meets its own tolerance in combinations, in fades and played alone" (seed: Int) {
+  var rng = random.new(seed)
+  var face = any_face(0.1, edit rng)
+  face.regions = any_regions(face, 0.1, edit rng)
+  start = any_combination(face, edit rng)
+  end = any_combination(face, edit rng)
+  bytes = pack(face, [start, end], 0.1)
+
+  count = start.size
+  progress = F32(rng.float())
+  var mixes: List<Combination> = [
+    start,
+    end,
+    start.map(weight => weight * F32(rng.float())),
+    List.filled_by(count, index => start[index] * (1.0 - progress) + end[index] * progress),
+  ]
+
+  for alone in 0..count {
+    mixes.push(List.filled_by(count, index => F32(Int(index == alone))))
+  }
+
+  for weights in mixes { expect meets_own_tolerances(bytes, face, weights, 0.1) }
 }
 
 // How far off a blend of the unpacked movements is, if it's done in F32s.

@@ -1,11 +1,11 @@
-// The spec's three promises, written from its words and using only the package's public names.
+// The promises, written from the owner's words and using only the package's public names.
 
 import facepack { Block, Face, Vector }
 
-// Returns the greatest distance of any vertex from its original blended position.
-pub fn worst_error(bytes: [u8], face: Face, weights: [F32]) -> F64 {
+// Returns each vertex's distance from its original blended position.
+pub fn errors(bytes: [u8], face: Face, weights: [F32]) -> List<F64> {
   positions = Block.open(bytes).blended(weights)
-  var worst = 0.0
+  var distances = List<F64>()
   for vertex, rest in face.neutral {
     var squared = 0.0
     for axis in 0..3 {
@@ -17,11 +17,27 @@ pub fn worst_error(bytes: [u8], face: Face, weights: [F32]) -> F64 {
       squared += (F64(positions[vertex][axis]) - wanted).powi(2)
     }
 
-    if squared.is_nan() { return F64.infinity() }
-    worst = max(worst, squared.sqrt())
+    distances.push(if squared.is_nan() { F64.infinity() } else { squared.sqrt() })
   }
 
-  worst
+  distances
+}
+
+pub fn worst_error(bytes: [u8], face: Face, weights: [F32]) -> F64 {
+  errors(bytes, face, weights).max_by(error => error) else 0.0
+}
+
+pub fn own_tolerance(face: Face, tolerance: F64, vertex: Int) -> F64 {
+  listing = face.regions.filter(region => region.vertices.has(vertex))
+  listing.min_by(region => region.tolerance)?.tolerance else tolerance
+}
+
+pub fn meets_own_tolerances(bytes: [u8], face: Face, weights: [F32], tolerance: F64) -> Bool {
+  for vertex, error in errors(bytes, face, weights) {
+    if error > own_tolerance(face, tolerance, vertex) { return false }
+  }
+
+  true
 }
 
 pub fn gives_neutral_back(bytes: [u8], face: Face) -> Bool {

@@ -1,0 +1,72 @@
+import facepack { Block, Face, Miss, Region, Vector, pack }
+import ./model { errors, keeps_pins_still, meets_own_tolerances }
+
+const still: Vector = [0.0; 3]
+const corners: List<Vector> = [[-20.0, 0.0, 0.0], [20.0, 0.0, 0.0], [0.0, -50.0, 0.0]]
+
+fn region(take vertices: List<Int>, tolerance: F64) -> Region { Region { vertices, tolerance } }
+
+fn tugged_pin(take regions: List<Region>) -> Face {
+  Face { neutral: corners, expressions: [[still, still, [0.0, 0.25, 0.0]]], pinned: [2], regions }
+}
+
+test "a pin goes by its own tolerance" {
+  (loose, tight) = (region([2], 0.5), region([2, 2], 0.125))
+  expect keeps_pins_still(pack(tugged_pin([loose]), [[1.0]], 0.125), tugged_pin([]), [1.0])
+
+  refused: List<List<Region>> = [[], [loose, tight], [tight, loose]]
+  _ = pack(tugged_pin(each(refused)), [[1.0]], 0.125) catch :pinned_vertex_moves(miss) {
+    expect miss == Miss { combination: 0, vertex: 2, distance: 0.25 }
+    return
+  }
+
+  panic("it should have been refused")
+}
+
+fn pack_three_regions(vertex: Int, tolerance: F64) -> List<u8> {
+  face = tugged_pin([region([], 0.1), region([vertex], 0.1), region([0], tolerance)])
+  pack(face, [[1.0]], 0.5)
+}
+
+test "the first bad region is named" {
+  expect pack_three_regions(each(3, -1), -1.0) fails :bad_region(1)
+  expect pack_three_regions(1, each(-1.0, F64.nan(), F64.infinity())) fails :bad_region(2)
+  expect pack(tugged_pin([region([], -1.0)]), [], 0.5) fails :bad_region(0)
+  _ = pack_three_regions(1, each(0.0, -0.0))
+}
+
+test "what's negligible depends on the vertex" {
+  nudge: Vector = [0.0, 0.01, 0.0]
+  var face = Face { neutral: corners[..2], expressions: [[nudge, still], [still, nudge]] }
+  without = pack(face, [[1.0, 1.0]], 0.5)
+  expect Block.open(without).storage().map(storage => storage.patch_count) == [0, 0]
+
+  face.regions = [region([1], 0.001)]
+  bytes = pack(face, [[1.0, 1.0]], 0.5)
+  expect Block.open(bytes).storage().map(storage => storage.patch_count) == [0, 1]
+  expect errors(bytes, face, each([F32(1), 1.0], [0.0, 1.0], [0.5, 0.5]))[1] <= 0.001
+}
+
+fn two_smiles(take regions: List<Region>) -> Face {
+  Face {
+    neutral: corners,
+    expressions: [[[-3.0, 4.0, 0.0], still, still], [still, [3.0, 4.0, 0.0], still]],
+    pinned: [2],
+    regions,
+  }
+}
+
+test "a region on one side keeps the mirror pair" {
+  face = two_smiles([region([each(0, 1)], 0.001)])
+  bytes = pack(face, [[1.0, 1.0], [1.0, 0.25]], 0.5)
+  expect meets_own_tolerances(bytes, face, [1.0, 0.25], 0.5)
+  expect Block.open(bytes).storage().map(storage => storage.mirror) == [1, 0]
+}
+
+test "rounding is held against each vertex's own tolerance" {
+  var face = two_smiles([region([1], 0.0)])
+  expect pack(face, [[0.1, 0.1]], 0.5) fails :tolerance_missed(Miss { vertex: 1, .. })
+
+  face.regions = [region([0, 1], 0.5)]
+  expect meets_own_tolerances(pack(face, [[0.1, 0.1]], 0.0), face, [0.1, 0.1], 0.0)
+}
