@@ -28,12 +28,16 @@ pub fn block_of(
   require face.expressions.size <= block.max_expressions
 
   budget = Budget(face.expressions.size, combinations)
-  sections = parallel.map(tiling.groups_of(face), group => match group {
-    :pair(left, right) => pair_section(left, right, face, footprints, tolerances, budget)
-    :single(vertices) => single_section(vertices, face, footprints, tolerances, budget)
+  blocks = tiling.tilings_of(face, tolerances).filter_map(groups => {
+    sections = parallel.map(groups, group => match group {
+      :pair(left, right) => pair_section(left, right, face, footprints, tolerances, budget)
+      :single(vertices) => single_section(vertices, face, footprints, tolerances, budget)
+    })
+
+    writer.write(face.neutral, face.expressions.size, face.mirror_axis, sections)
   })
 
-  writer.write(face.neutral, face.expressions.size, face.mirror_axis, sections)
+  blocks.min_by(bytes => bytes.size)
 }
 
 fn pair_section(

@@ -1,17 +1,23 @@
 // Groups vertices into tiles of close neighbors. An expression then touches few tiles, and moves
-// each tile's vertices alike, whatever order the mesh lists them in.
+// each tile's vertices alike, whatever order the mesh lists them in. A tile is stored as precisely
+// as its strictest vertex needs, so vertices are first sorted into grades of similar tolerances.
 
 import ../format/patch { tile_size }
 import ../mesh/face as input { Face }
 import ../mesh/symmetry
 import ../mesh/vector { Vector }
 
+// How many times the least of a grade's tolerances the others may be. Narrow grades spare the loose
+// vertices near a tight region, but on a mottled map they scatter each tile across the face.
+const grade_ratios = [2.0, 8.0, F64.infinity()]
+
 // A pair's two tiles have twins in the same slots. In a single tile, each vertex stands in for its
 // own twin, as those on the center line do.
 pub type Group = pair(List<Int>, List<Int>) | single(List<Int>)
 
-// Tiles a face. A pinned vertex is in no tile, so no patch can reach it.
-pub fn groups_of(face: Face) -> List<Group> {
+// Returns the ways to tile a face that are worth trying, of which a face without regions has one. A
+// pinned vertex is in no tile, so no patch can reach it.
+pub fn tilings_of(face: Face, tolerances: [F64]) -> List<List<Group>> {
   twins = face.twins else symmetry.find_twins(face.neutral, face.mirror_axis)
   pinned = Set.of(face.pinned)
   axis = Int(face.mirror_axis)
@@ -25,13 +31,61 @@ pub fn groups_of(face: Face) -> List<Group> {
     }
   }
 
-  var groups = List<Group>()
-  for tile in into_tiles(one_side, face.neutral) {
-    groups.push(:pair(tile, tile.map(vertex => twins[vertex])))
+  var tilings = List<List<Group>>()
+  for ratio in grade_ratios {
+    grading = Grading { tolerances, ratio }
+    tilings.push_unique(groups_of(one_side, singles, twins, face.neutral, grading))
+    if grading.has_one_grade() { break }
   }
 
-  for tile in into_tiles(singles, face.neutral) { groups.push(:single(tile)) }
+  tilings
+}
+
+fn groups_of(
+  one_side: [Int],
+  singles: [Int],
+  twins: [Int],
+  positions: [Vector],
+  grading: Grading,
+) -> List<Group> {
+  var groups = List<Group>()
+  for alike in grading.grades(one_side, vertex => vertex) {
+    // Twins stay paired even if their tolerances differ, so that they can still share patches.
+    for vertices in grading.grades(alike, vertex => twins[vertex]) {
+      for tile in into_tiles(vertices, positions) {
+        groups.push(:pair(tile, tile.map(vertex => twins[vertex])))
+      }
+    }
+  }
+
+  for vertices in grading.grades(singles, vertex => vertex) {
+    for tile in into_tiles(vertices, positions) { groups.push(:single(tile)) }
+  }
+
   groups
+}
+
+type Grading { tolerances: [F64], ratio: F64 }
+
+fn Grading.has_one_grade(self) -> Bool {
+  least = @tolerances.min_by(tolerance => tolerance) else return true
+  @tolerances.all(tolerance => tolerance <= @ratio * least)
+}
+
+// Each vertex is graded by the tolerance of `judge(vertex)`, which is itself or its twin.
+fn Grading.grades(self, vertices: [Int], judge: fn(Int) -> Int) -> List<List<Int>> {
+  var grades = List<List<Int>>(), least = 0.0
+  for vertex in vertices.sorted_by(vertex => @tolerances[judge(vertex)]) {
+    tolerance = @tolerances[judge(vertex)]
+    if grades.is_empty() or tolerance > @ratio * least {
+      grades.push([])
+      least = tolerance
+    }
+
+    grades[grades.size - 1].push(vertex)
+  }
+
+  grades
 }
 
 // Puts each of the vertices in one tile. All the tiles but the last are full.
