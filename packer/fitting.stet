@@ -9,8 +9,9 @@ import ./gaps
 const step_ratio = 0.93
 const max_tries = 32
 
-// What one expression does to one tile, and how far off the stored movements may be.
-pub data Target { expression: Int, movements: Movements, allowance: F64 }
+// What one expression does to one tile, and how far off the stored movements may be. `tolerance` is
+// the tile's, of which the allowance is a share.
+pub data Target { expression: Int, movements: Movements, allowance: F64, tolerance: F64 }
 
 // Whether some movements are close enough, once they're rounded to a step.
 inline fn Target.accepts(self, movements: Movements, step: F32) -> Bool {
@@ -26,7 +27,7 @@ pub simd fn fit(target: Target) -> Patch {
 
 // Returns one patch that serves both targets, if it can find one.
 pub simd fn fit_both(a: Target, b: Target) -> Patch? {
-  if a.movements == b.movements {
+  if a.movements == b.movements or is_covered(a, b) {
     return fit(if a.allowance < b.allowance { a } else { b })
   }
 
@@ -47,6 +48,14 @@ pub simd fn fit_both(a: Target, b: Target) -> Patch? {
     min(a.allowance, b.allowance),
     step => a.accepts(between, step) and b.accepts(between, step),
   )
+}
+
+// Whether a region leaves one side so much looser that any patch for the other serves it too. A
+// compromise would only cost the tight side more bits, and can't be made for an exact patch. Faces
+// without regions always compromise, so that their blocks stay as they were.
+fn is_covered(a: Target, b: Target) -> Bool {
+  a.tolerance != b.tolerance
+    and gaps.between(a.movements, b.movements) <= (a.allowance - b.allowance).abs()
 }
 
 inline fn coarsest(movements: Movements, allowance: F64, accepts: fn(F32) -> Bool) -> Patch? {

@@ -22,7 +22,7 @@ fn Target.is_served_by(self, movements: Movements) -> Bool {
 fn ramp(reach: F32, allowance: F64) -> Target {
   var parts = [F32(0); tile_size]
   for slot in 0..tile_size { parts[slot] = reach * F32(slot) / 31.0 }
-  Target { expression: 0, movements: [parts; 3], allowance }
+  Target { expression: 0, movements: [parts; 3], allowance, tolerance: 1.0 }
 }
 
 test "a patch's width follows its range and its allowance" {
@@ -56,6 +56,15 @@ test "one patch serves two targets only if their allowances cover the gap" {
 test "equal targets are served at the stricter allowance" {
   expect fit_both(ramp(1.0, 0.3), ramp(1.0, 0.0)) == :exact(ramp(1.0, 0.0).movements)
   expect fit_both(ramp(1.0, 0.01), ramp(1.0, 0.3)) == fit(ramp(1.0, 0.01))
+}
+
+test "a tight tile's own patch serves a loose one only if that has room for its error too" {
+  (tight, loose) = (Target { ..ramp(1.0, 0.01), tolerance: 0.02 }, ramp(1.2, 0.36))
+  expect fit_both(tight, loose) == fit(tight) and fit_both(loose, tight) == fit(tight)
+
+  // The gap is 0.346.
+  barely = ramp(1.2, each(0.34, 0.347, 0.35))
+  if fit_both(tight, barely) is some(common) { expect barely.is_served_by(movements_of(common)) }
 }
 
 fn plain_quantize(movements: Movements, wanted_step: F64) -> Patch? {

@@ -134,7 +134,7 @@ fn targets_of(
   for index, allowance in allowances {
     Demand { expression, movements, reach } = demands[index]
     if reach <= allowance { continue }
-    targets.push(Target { expression, movements, allowance })
+    targets.push(Target { expression, movements, allowance, tolerance })
   }
 
   targets

@@ -63,6 +63,15 @@ test "a region on one side keeps the mirror pair" {
   expect Block.open(bytes).storage().map(storage => storage.mirror) == [1, 0]
 }
 
+test "the tight side's movement serves a loose side that differs, even if it's stored exactly" {
+  tight = each(0, 1)
+  var face = two_smiles([region([tight], each(0.0, 1e-5, 0.001))])
+  face.expressions[1 - tight][1 - tight][2] += each(F32(0.1), 0.49)
+  bytes = pack(face, [[1.0, 1.0]], 0.5)
+  expect meets_own_tolerances(bytes, face, [1.0, 1.0], 0.5)
+  expect Block.open(bytes).storage().map(storage => storage.mirror) == [1, 0]
+}
+
 test "rounding is held against each vertex's own tolerance" {
   var face = two_smiles([region([1], 0.0)])
   expect pack(face, [[0.1, 0.1]], 0.5) fails :tolerance_missed(Miss { vertex: 1, .. })
