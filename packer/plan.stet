@@ -48,21 +48,26 @@ fn pair_section(
   tolerances: [F64],
   budget: Budget,
 ) -> Section {
+  // The looser tile picks the partners. A faint movement that only the tighter one keeps has no
+  // true partner, and would take another's.
+  is_left_tighter = tile_tolerance(left, tolerances) < tile_tolerance(right, tolerances)
+  (first, second) = if is_left_tighter { (right, left) } else { (left, right) }
+
   var section = Section()
-  var left_references = List<Reference>(), right_references = List<Reference>()
-  var waiting = targets_of(right, face, footprints, tolerances, budget)
-  for target in targets_of(left, face, footprints, tolerances, budget) {
+  var first_references = List<Reference>(), second_references = List<Reference>()
+  var waiting = targets_of(second, face, footprints, tolerances, budget)
+  for target in targets_of(first, face, footprints, tolerances, budget) {
     (own, mirrored) = add_patch(edit section, target, edit waiting, face.mirror_axis)
-    left_references.push(own)
-    if mirrored is some(reference) { right_references.push(reference) }
+    first_references.push(own)
+    if mirrored is some(reference) { second_references.push(reference) }
   }
 
   for target in waiting {
-    right_references.push(store(edit section, fitting.fit(target), target))
+    second_references.push(store(edit section, fitting.fit(target), target))
   }
 
-  section.add_tile(Tile { vertices: left, references: left_references })
-  section.add_tile(Tile { vertices: right, references: right_references })
+  section.add_tile(Tile { vertices: first, references: first_references })
+  section.add_tile(Tile { vertices: second, references: second_references })
   section
 }
 
@@ -126,9 +131,7 @@ fn targets_of(
     if reach > 0.0 { demands.push(Demand { expression, movements, reach }) }
   }
 
-  // A patch has one step for all its slots, so a tile goes by its strictest vertex.
-  var tolerance = max_planned_error
-  for vertex in vertices { tolerance = min(tolerance, tolerances[vertex]) }
+  tolerance = tile_tolerance(vertices, tolerances)
   allowances = budget.allowances(demands, tolerance, gaps.reach(gather(face.neutral, vertices)))
   var targets = List<Target>()
   for index, allowance in allowances {
@@ -138,6 +141,13 @@ fn targets_of(
   }
 
   targets
+}
+
+// A patch has one step for all its slots, so a tile goes by its strictest vertex.
+fn tile_tolerance(vertices: [Int], tolerances: [F64]) -> F64 {
+  var tolerance = max_planned_error
+  for vertex in vertices { tolerance = min(tolerance, tolerances[vertex]) }
+  tolerance
 }
 
 // Spare slots repeat the first vertex, so that they don't widen a patch's range.

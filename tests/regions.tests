@@ -72,6 +72,18 @@ test "the tight side's movement serves a loose side that differs, even if it's s
   expect Block.open(bytes).storage().map(storage => storage.mirror) == [1, 0]
 }
 
+test "a faint movement that only the tight side keeps doesn't take another's mirror" {
+  (faint, clear): (Vector, Vector) = ([0.0, 0.4, 0.0], [0.0, 0.6, 0.0])
+  face = Face {
+    neutral: corners[..2],
+    expressions: [[faint, still], [still, faint], [clear, still], [still, clear]],
+    regions: [region([each(0, 1)], 0.001)],
+  }
+
+  bytes = pack(face, [], 0.5)
+  expect Block.open(bytes).storage().map(storage => storage.mirror) == [none, none, 3, 2]
+}
+
 test "rounding is held against each vertex's own tolerance" {
   var face = two_smiles([region([1], 0.0)])
   expect pack(face, [[0.1, 0.1]], 0.5) fails :tolerance_missed(Miss { vertex: 1, .. })
