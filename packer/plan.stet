@@ -17,6 +17,10 @@ import ./tiling
 // and the rounded movements have to stay well short of overflowing an F32.
 const max_planned_error = 1e30
 
+// Narrow grades drop and share what each vertex's own tolerance allows, as an artist expects to see
+// in `storage`. So a tiling with wider ones has to save more than this many bytes.
+const trifling_size = 4096
+
 // The input has to have passed `validate`, which gives the footprints. There's a tolerance for each
 // vertex. Returns none if the block would be too large.
 pub fn block_of(
@@ -37,7 +41,8 @@ pub fn block_of(
     writer.write(face.neutral, face.expressions.size, face.mirror_axis, sections)
   })
 
-  blocks.min_by(bytes => bytes.size)
+  smallest = try blocks.map(bytes => bytes.size).min()
+  blocks.first_where(bytes => bytes.size - smallest <= trifling_size)
 }
 
 fn pair_section(

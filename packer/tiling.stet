@@ -15,8 +15,8 @@ const grade_ratios = [2.0, 8.0, F64.infinity()]
 // own twin, as those on the center line do.
 pub type Group = pair(List<Int>, List<Int>) | single(List<Int>)
 
-// Returns the ways to tile a face that are worth trying, of which a face without regions has one. A
-// pinned vertex is in no tile, so no patch can reach it.
+// Returns the ways to tile a face that are worth trying, narrowest grades first. A face without
+// regions has just one. A pinned vertex is in no tile, so no patch can reach it.
 pub fn tilings_of(face: Face, tolerances: [F64]) -> List<List<Group>> {
   twins = face.twins else symmetry.find_twins(face.neutral, face.mirror_axis)
   pinned = Set.of(face.pinned)

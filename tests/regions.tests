@@ -84,6 +84,22 @@ test "a faint movement that only the tight side keeps doesn't take another's mir
   expect Block.open(bytes).storage().map(storage => storage.mirror) == [none, none, 3, 2]
 }
 
+test "beside a tight region, a rough pair is still shared and a faint movement still dropped" {
+  face = Face {
+    neutral: corners[..2] + [[-30.0, 0.0, 0.0], [30.0, 0.0, 0.0]],
+    expressions: [
+      [[-3.0, 4.0, 0.0], still, [-3.0, 4.1, 0.0], still],
+      [still, [3.0, 4.0, 0.0], still, [3.0, 3.9, 0.0]],
+      [still, still, [0.0, 0.1, 0.0], still],
+    ],
+    regions: [region([0, 1], 0.01)],
+  }
+
+  bytes = pack(face, [], 0.5)
+  storage = Block.open(bytes).storage()
+  expect storage.map(entry => entry.mirror) == [1, 0, none] and storage[2].patch_count == 0
+}
+
 test "rounding is held against each vertex's own tolerance" {
   var face = two_smiles([region([1], 0.0)])
   expect pack(face, [[0.1, 0.1]], 0.5) fails :tolerance_missed(Miss { vertex: 1, .. })
