@@ -8,26 +8,29 @@ part of block
 pub fn Block.blend(self, weights: [F32], edit positions: [Vector]) {
   require weights.size == @expression_count(), positions.size == @vertex_count()
 
-  // Zero weights give the neutral face, and no weights can move a vertex that's in no tile.
+  // Zero weights give the neutral face, and no weights can move a vertex whose source is in no
+  // tile.
   claim if weights.all(weight => weight == 0.0) {
     every vertex in 0..positions.size { identical(positions[vertex], @neutral(vertex)) }
   }
 
   claim every vertex in 0..positions.size {
-    if @is_in_no_tile(vertex) { identical(positions[vertex], @neutral(vertex)) }
+    if @is_in_no_tile(@source(weights, vertex)) {
+      identical(positions[vertex], @neutral(@source(weights, vertex)))
+    }
   } by {
-    unlisted_vertex_rests(self, weights, vertex)
+    unlisted_vertex_rests(self, weights, @source(weights, vertex))
   }
 
-  // Any other vertex goes where a plain blend puts it, bit for bit.
+  // Any other vertex goes where a plain blend puts its source, bit for bit.
   claim every vertex in 0..positions.size {
     every slot in 0..@slot_count() {
-      if @is_only_in(vertex, slot) {
-        identical(positions[vertex], @plain_position(weights, vertex, slot))
+      if @is_only_in(@source(weights, vertex), slot) {
+        identical(positions[vertex], @plain_position(weights, @source(weights, vertex), slot))
       }
     }
   } by {
-    listed_vertex_moves_plainly(self, weights, vertex, slot)
+    listed_vertex_moves_plainly(self, weights, @source(weights, vertex), slot)
   }
 
   // What was in `positions` makes no difference, even for a forged block.
@@ -44,10 +47,25 @@ pub fn Block.blend(self, weights: [F32], edit positions: [Vector]) {
   ready = if is_at_rest { 0 } else { @blend_bands(weights, neutral, edit positions) }
   route.copy_neutral(neutral, edit positions, ready, positions.size)
   prove every vertex in 0..positions.size {
-    identical(positions[vertex], @position(weights, vertex))
+    identical(positions[vertex], @tiled_position(weights, vertex))
   } by {
     if is_at_rest { rests_without_weights(self, weights, vertex) }
   }
+
+  if not is_at_rest { links.follow(@links, edit positions) }
+}
+
+// The vertex whose position a blend gives to a vertex. That's its original, except at rest, when a
+// copy keeps its own bits: it may have -0 where its original has 0.
+pub spec fn Block.source(self, weights: [F32], vertex: Int) -> Int {
+  if weights.all(weight => weight == 0.0) { vertex } else { @original_of(vertex) }
+}
+
+// Where a blend puts a vertex.
+pub spec fn Block.position(self, weights: [F32], vertex: Int) -> Vector {
+  require 0 <= vertex < @vertex_count()
+
+  @tiled_position(weights, @source(weights, vertex))
 }
 
 // A vertex's neutral position, plus the movement that plain.stet works out for its slot.
@@ -58,7 +76,7 @@ pub spec fn Block.plain_position(self, weights: [F32], vertex: Int, slot: Int) -
 }
 
 // A vertex's neutral position, plus the movement of each slot that it's in.
-pub spec fn Block.position(self, weights: [F32], vertex: Int) -> Vector {
+pub spec fn Block.tiled_position(self, weights: [F32], vertex: Int) -> Vector {
   require 0 <= vertex < @vertex_count()
 
   @position_after(weights, @index.tiles.size, vertex)
@@ -73,7 +91,7 @@ fn Block.blend_bands(self, weights: [F32], neutral: [u8], edit positions: [Vecto
   claim never panics
   claim result <= positions.size
   claim every vertex in 0..positions.size {
-    identical(route.so_far(positions, neutral, result, vertex), @position(weights, vertex))
+    identical(route.so_far(positions, neutral, result, vertex), @tiled_position(weights, vertex))
   }
 
   var band_sums = route.new_sums(), waiting = Queue()
@@ -163,7 +181,9 @@ pub fn Block.blended(self, weights: [F32]) -> List<Vector> {
   }
 
   claim every vertex in 0..result.size {
-    if @is_in_no_tile(vertex) { identical(result[vertex], @neutral(vertex)) }
+    if @is_in_no_tile(@source(weights, vertex)) {
+      identical(result[vertex], @neutral(@source(weights, vertex)))
+    }
   }
 
   claim every vertex in 0..result.size { identical(result[vertex], @position(weights, vertex)) }

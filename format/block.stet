@@ -1,13 +1,15 @@
 // A block is a whole packed face. The vertices that can move are grouped into tiles, and a tile has
 // a reference to a patch for each expression that moves it. Its bytes are:
 //
-//   header      "FPK1", and then as u32s the mirror's axis, and the numbers of vertices,
-//               expressions, tiles and references
+//   header      "FPK1", or "FPK2" if it has links. Then as u32s the mirror's axis, and the numbers
+//               of vertices, expressions, tiles and references
 //   neutral     x, y and z as F32s, for each vertex
 //   slots       32 u32s for each tile, which are its vertices. A spare slot has every bit set
 //   masks       for each tile, a bit for each expression that moves it, in whole u64s
 //   references  a u32 for each set bit of the masks, in order. It's the offset of a patch in the
 //               block, which is even, plus 1 if the patch is to be negated along the mirror's axis
+//   links       only in "FPK2". A u32 for their number, which isn't 0, and then two for each: a
+//               vertex that's a copy, and its original
 //   patches     as patch.stet describes
 //   padding     36 zeros, so that blending can load whole vectors from the last patch
 //   checksum    the CRC-32 of all the above
@@ -19,6 +21,7 @@ part blend, storage, proofs/summing, proofs/placing
 import crc
 import ../mesh/vector { Axis, Vector }
 import ./bands { Index, Run, band_size }
+import ./links { Link }
 import ./patch { tile_size }
 import ./plain { Frame }
 import ./queue { Job, Mix, Queue }
@@ -27,6 +30,7 @@ import ./sums { per_tile }
 import ./tiles
 
 pub const magic = "FPK1"
+pub const magic_with_links = "FPK2"
 pub const header_size = 24
 pub const padding_size = 36
 pub const checksum_size = 4
@@ -42,26 +46,32 @@ pub const max_size = 0xffff_ffff
 pub type Count = Int where 0 <= it <= max_size
 pub type ExpressionCount = Int where 0 <= it <= max_expressions
 
-// A header's counts, from which the place of everything but the patches follows.
+// A block's counts, from which the place of everything but the patches follows.
 pub data Layout {
   vertex_count: Count,
   expression_count: ExpressionCount,
   tile_count: Count,
   reference_count: Count,
+  link_count: Count = 0,
 }
 
 pub fn Layout.mask_words(self) -> Size { (@expression_count + 63) / 64 }
 pub fn Layout.slots_at(self) -> Size { header_size + 12 * @vertex_count }
 pub fn Layout.masks_at(self) -> Size { @slots_at() + 4 * tile_size * @tile_count }
 pub fn Layout.references_at(self) -> Size { @masks_at() + 8 * @mask_words() * @tile_count }
-pub fn Layout.patches_at(self) -> Size { @references_at() + 4 * @reference_count }
+pub fn Layout.links_at(self) -> Size { @references_at() + 4 * @reference_count }
+
+pub fn Layout.patches_at(self) -> Size {
+  if @link_count == 0 { @links_at() } else { @links_at() + 4 + 8 * @link_count }
+}
 
 // A packed face that's ready to blend. It borrows its bytes and owns an index into them. No patch
 // is unpacked.
-pub type Block { bytes: [u8], layout: Layout, mirror_axis: Axis, index: Index }
+pub type Block { bytes: [u8], layout: Layout, mirror_axis: Axis, index: Index, links: List<Link> }
   claim @layout.patches_at() <= @bytes.size
   claim @index.is_right(@bytes, @layout)
   claim tiles.are_all_of(@index.tiles, @bytes, @layout)
+  claim links.stay_below(@links, @layout.vertex_count)
 
 pub type OpenError = not_a_block | bad_checksum | malformed
 
@@ -81,7 +91,8 @@ pub fn Block.open(bytes: [u8]) -> Block fails OpenError {
 
   (layout, mirror_axis) = read_header(bytes)
   found = tiles.read_all(bytes, layout) else fail :malformed
-  Block { bytes, layout, mirror_axis, index: Index(bytes, layout, found) }
+  linked = links.read_all(bytes, layout) else fail :malformed
+  Block { bytes, layout, mirror_axis, index: Index(bytes, layout, found), links: linked }
 }
 
 // Returns what the header says, if the checksum is right and the block has room for all that.
@@ -89,17 +100,23 @@ fn read_header(bytes: [u8]) -> (Layout, Axis) fails OpenError {
   claim never panics
   claim if succeeds { result.0.patches_at() <= bytes.size - trailer_size }
 
-  if not bytes.starts_with(magic) { fail :not_a_block }
+  has_links = bytes.starts_with(magic_with_links)
+  if not has_links and not bytes.starts_with(magic) { fail :not_a_block }
   if bytes.size < header_size + trailer_size { fail :bad_checksum }
   checksum_at = bytes.size - checksum_size
   if crc.crc32(0, bytes[..checksum_at]) != bytes.load_le32(checksum_at) { fail :bad_checksum }
 
   mirror_axis = Axis.all.get(bytes.load_le32(4)) else fail :malformed
-  layout = Layout {
+  var layout = Layout {
     vertex_count: bytes.load_le32(8),
     expression_count: ExpressionCount.of(bytes.load_le32(12)) else fail :malformed,
     tile_count: bytes.load_le32(16),
     reference_count: bytes.load_le32(20),
+  }
+
+  if has_links {
+    layout.link_count = bytes.le32(layout.links_at()) else fail :malformed
+    if layout.link_count == 0 { fail :malformed }
   }
 
   if layout.patches_at() > bytes.size - trailer_size { fail :malformed }
@@ -114,6 +131,23 @@ pub fn Block.neutral(self, vertex: Int) -> Vector {
   require 0 <= vertex < @vertex_count()
 
   patch.load_vector(@bytes, header_size + 12 * vertex)
+}
+
+// The vertex that a vertex is linked to, or itself if it isn't a copy.
+pub spec fn Block.original_of(self, vertex: Int) -> Int {
+  claim if 0 <= vertex < @vertex_count() { 0 <= result < @vertex_count() }
+
+  links.original_of(@links, vertex)
+}
+
+// Returns each vertex's original, which is itself unless it's stored as a copy.
+pub fn Block.originals(self) -> List<Int> {
+  claim result.size == @vertex_count()
+  claim every vertex, original in result { original == @original_of(vertex) }
+
+  var originals = List.filled_by(@layout.vertex_count, vertex => vertex)
+  links.follow(@links, edit originals)
+  originals
 }
 
 pub fn Block.slot_count(self) -> Int { tile_size * @layout.tile_count }

@@ -4,6 +4,7 @@
 import crc
 import ../mesh/vector { Axis, Vector }
 import ./block { Count, ExpressionCount, Layout }
+import ./links { Link }
 import ./patch { Patch, tile_size }
 
 // `patch` is an index into the contents' patches.
@@ -18,6 +19,7 @@ pub data Contents {
   mirror_axis: Axis = :x,
   tiles: List<Tile> = [],
   patches: List<Patch> = [],
+  links: List<Link> = [],
 }
 
 // Returns none if the block would be larger than the format allows.
@@ -27,6 +29,7 @@ pub fn write(contents: Contents) -> List<u8>? {
     expression_count: contents.expression_count,
     tile_count: try Count.of(contents.tiles.size),
     reference_count: try Count.of(contents.tiles.sum(tile => tile.references.size)),
+    link_count: try Count.of(contents.links.size),
   }
 
   order = patch_order(contents)
@@ -38,7 +41,7 @@ pub fn write(contents: Contents) -> List<u8>? {
 
   if size + block.padding_size + block.checksum_size > block.max_size { return none }
 
-  var bytes = copy block.magic.bytes
+  var bytes = copy (if contents.links.is_empty() { "FPK1" } else { "FPK2" }).bytes
   bytes.put_le32(u32(Int(contents.mirror_axis)))
   bytes.put_le32(u32(layout.vertex_count))
   bytes.put_le32(u32(layout.expression_count))
@@ -48,6 +51,11 @@ pub fn write(contents: Contents) -> List<u8>? {
   for tile in contents.tiles { put_slots(tile, edit bytes) }
   for tile in contents.tiles { put_mask(tile, layout.mask_words(), edit bytes) }
   for tile in contents.tiles { put_references(tile, offsets, edit bytes) }
+  if not contents.links.is_empty() { bytes.put_le32(u32(contents.links.size)) }
+  for link in contents.links {
+    bytes.extend(concat([link.vertex.le_bytes(), link.original.le_bytes()]))
+  }
+
   for index in order { contents.patches[index].write(edit bytes) }
   bytes.grow_by(block.padding_size, 0)
   bytes.put_le32(crc.crc32(0, bytes))

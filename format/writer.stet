@@ -3,6 +3,7 @@
 import crc
 import ../mesh/vector { Axis, Vector }
 import ./block { Count, ExpressionCount, Layout }
+import ./links { Link }
 import ./patch { Patch, tile_size }
 
 // `patch` is the number that its section's `add_patch` returned.
@@ -40,12 +41,14 @@ pub fn write(
   expression_count: ExpressionCount,
   mirror_axis: Axis,
   sections: [Section],
+  links: [Link] = [],
 ) -> List<u8>? {
   layout = Layout {
     vertex_count: try Count.of(neutral.size),
     expression_count,
     tile_count: try Count.of(sections.sum(section => section.tiles.size)),
     reference_count: try Count.of(sections.sum(section => section.reference_count())),
+    link_count: try Count.of(links.size),
   }
 
   patches_end = layout.patches_at() + sections.sum(section => section.encoded.size)
@@ -54,7 +57,7 @@ pub fn write(
 
   var bytes = List<u8>()
   bytes.reserve_exact(size)
-  bytes.extend(block.magic)
+  bytes.extend(if links.is_empty() { block.magic } else { block.magic_with_links })
   bytes.put_le32(u32(Int(mirror_axis)))
   bytes.put_le32(u32(layout.vertex_count))
   bytes.put_le32(u32(layout.expression_count))
@@ -69,6 +72,8 @@ pub fn write(
     for tile in section.tiles { put_mask(tile, layout.mask_words(), edit bytes) }
   }
 
+  bytes.grow_to(layout.links_at(), 0)
+  put_links(links, edit bytes)
   bytes.grow_to(patches_end + block.padding_size, 0)
   place_patches(sections, layout, edit bytes)
   bytes.put_le32(crc.crc32(0, bytes))
@@ -113,6 +118,15 @@ fn owner_starts(sections: [Section], layout: Layout) -> List<Int> {
   }
 
   starts
+}
+
+fn put_links(links: [Link], edit bytes: List<u8>) {
+  if links.is_empty() { return }
+  bytes.put_le32(u32(links.size))
+  for link in links {
+    bytes.put_le32(link.vertex)
+    bytes.put_le32(link.original)
+  }
 }
 
 fn put_slots(tile: Tile, edit bytes: List<u8>) {

@@ -117,7 +117,7 @@ proof fn slot_gets_its_sums(
 
 proof fn rests_without_weights(packed: Block, weights: [F32], vertex: Int) {
   require 0 <= vertex < packed.vertex_count(), weights.all(weight => weight == 0.0)
-  claim identical(packed.position(weights, vertex), packed.neutral(vertex))
+  claim identical(packed.tiled_position(weights, vertex), packed.neutral(vertex))
 
   prove every tile in packed.index.tiles {
     not packed.frame(weights).moves(tile.number, packed.layout.expression_count)
@@ -135,7 +135,7 @@ proof fn nothing_moves(frame: Frame, tile: Int, count: Int) {
 
 proof fn unlisted_vertex_rests(packed: Block, weights: [F32], vertex: Int) {
   require 0 <= vertex < packed.vertex_count(), packed.is_in_no_tile(vertex)
-  claim identical(packed.position(weights, vertex), packed.neutral(vertex))
+  claim identical(packed.tiled_position(weights, vertex), packed.neutral(vertex))
 
   moves = packed.moves(weights, packed.index.tiles.size)
 
@@ -153,7 +153,10 @@ proof fn move_is_of_slot(packed: Block, weights: [F32], at: Int) {
 
 proof fn listed_vertex_moves_plainly(packed: Block, weights: [F32], vertex: Int, slot: Int) {
   require 0 <= vertex < packed.vertex_count(), packed.is_only_in(vertex, slot)
-  claim identical(packed.position(weights, vertex), packed.plain_position(weights, vertex, slot))
+  claim identical(
+    packed.tiled_position(weights, vertex),
+    packed.plain_position(weights, vertex, slot),
+  )
 
   moves = packed.moves(weights, packed.index.tiles.size)
   if packed.index.tiles.find_where(tile => tile.number == slot / tile_size) is some(rank) {
