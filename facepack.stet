@@ -3,6 +3,7 @@
 pub module
 
 import ./format/block
+import ./mesh/copies
 import ./mesh/face as input
 import ./mesh/symmetry
 import ./mesh/vector
@@ -39,10 +40,12 @@ pub fn pack(face: Face, combinations: [Combination], tolerance: F64) -> List<u8>
   footprints = input.validate(face, combinations, tolerance)
   if face.expressions.size > block.max_expressions { fail :too_many_expressions }
   tolerances = input.own_tolerances(face, tolerance)
-  bytes = plan.block_of(face, footprints, combinations, tolerances) else fail :too_large
+  originals = copies.originals_of(face)
+  bytes = plan.block_of(face, footprints, combinations, originals, tolerances) else fail :too_large
 
   packed = Block.open(bytes) catch _ { panic("a block that was just written has to open") }
   if not audit.check_faithful(packed, face) { panic("the block lost the neutral face or a pin") }
+  if packed.originals() != originals { panic("the block lost a link between copies") }
   if audit.first_miss(packed, face, footprints, combinations, tolerances) is some(miss) {
     if face.pinned.has(miss.vertex) { fail :pinned_vertex_moves(miss) }
     fail :tolerance_missed(miss)

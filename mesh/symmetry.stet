@@ -30,12 +30,7 @@ fn point_of(position: Vector) -> Point { [position[0], position[1], position[2]]
 // Groups the vertices that have the same position, as those along a seam do.
 fn vertices_by_place(positions: [Vector]) -> List<List<Int>> {
   vertices = List.filled_by(positions.size, vertex => vertex)
-  vertices.group_by(vertex => key_of(positions[vertex])).values()
-}
-
-// Adding 0 turns -0 into 0.
-fn key_of(position: Vector) -> [u32; 3] {
-  [(position[0] + 0.0).bits(), (position[1] + 0.0).bits(), (position[2] + 0.0).bits()]
+  vertices.group_by(vertex => vector.key_of(positions[vertex])).values()
 }
 
 // For each point, the point that's nearest to its mirror image, and the gap between the two.

@@ -11,6 +11,11 @@ pub spec fn is_zero(vector: Vector) -> Bool {
   vector[0] == 0.0 and vector[1] == 0.0 and vector[2] == 0.0
 }
 
+// Equal vectors have the same key, since adding 0 turns -0 into 0.
+pub fn key_of(vector: Vector) -> [u32; 3] {
+  [(vector[0] + 0.0).bits(), (vector[1] + 0.0).bits(), (vector[2] + 0.0).bits()]
+}
+
 pub simd fn are_finite(vectors: [Vector]) -> Bool {
   claim result == every vector in vectors { is_finite(vector) }
 

@@ -40,7 +40,8 @@ fn Limit.new(tolerance: F64) -> Limit {
   Limit { tolerance, safe_square: if square.sqrt() <= tolerance { square } else { 0.0 } }
 }
 
-// Whether a block has a face's own neutral positions, and none of its pinned vertices in a tile.
+// Whether a block has a face's own neutral positions, and none of its pinned vertices in a tile or
+// linked to another.
 pub spec fn is_faithful(packed: Block, original: Face) -> Bool {
   packed.vertex_count() == original.neutral.size
     and packed.expression_count() == original.expressions.size
@@ -48,7 +49,9 @@ pub spec fn is_faithful(packed: Block, original: Face) -> Bool {
       is_same(packed.neutral(vertex), original.neutral[vertex])
     })
     and (every vertex in original.pinned {
-      0 <= vertex < original.neutral.size and packed.is_in_no_tile(vertex)
+      0 <= vertex < original.neutral.size
+        and packed.is_in_no_tile(vertex)
+        and packed.original_of(vertex) == vertex
     })
 }
 
@@ -66,7 +69,8 @@ pub fn check_faithful(packed: Block, original: Face) -> Bool {
     if pinned.has(packed.vertex_in(slot)) { return false }
   }
 
-  original.pinned.all(vertex => 0 <= vertex < original.neutral.size)
+  originals = packed.originals()
+  original.pinned.all(vertex => originals.get(vertex) == vertex)
 }
 
 // Unlike ==, this tells 0 from -0.

@@ -1,5 +1,7 @@
 import random
 import ../facepack
+import ../format/links { Link }
+import ../format/plain_writer
 import ../format/samples { small_block, small_contents }
 
 // The face that the small block holds exactly.
@@ -20,6 +22,13 @@ test "a changed neutral position, a wrong count or a pin in a tile is noticed" {
   expect not check_faithful(packed, Face { ..original, expressions: [] })
   original.neutral[1][0] = 0.0  // The block has -0.
   expect not check_faithful(packed, original)
+}
+
+test "a pin that's linked to another vertex is noticed" {
+  var contents = small_contents()
+  contents.links = [Link { vertex: 1, original: 0 }]
+  bytes = try plain_writer.write(contents)
+  expect not check_faithful(Block.open(bytes), small_face())
 }
 
 test "a miss is a straight-line distance, and one right at the tolerance is allowed" {

@@ -2,6 +2,7 @@
 
 import parallel
 import ../format/block
+import ../format/links { Link }
 import ../format/patch { Movements, Patch, tile_size }
 import ../format/writer { Reference, Section, Tile }
 import ../mesh/face as input { Combination, Face }
@@ -21,24 +22,33 @@ const max_planned_error = 1e30
 // in `storage`. So a tiling with wider ones has to save more than this many bytes.
 const trifling_size = 4096
 
-// The input has to have passed `validate`, which gives the footprints. There's a tolerance for each
-// vertex. Returns none if the block would be too large.
+// The input has to have passed `validate`, which gives the footprints. Each vertex has an
+// original and a tolerance. Returns none if the block would be too large.
 pub fn block_of(
   face: Face,
   footprints: [Footprint],
   combinations: [Combination],
-  tolerances: [F64],
+  originals: [Int],
+  own_tolerances: [F64],
 ) -> List<u8>? {
   require face.expressions.size <= block.max_expressions
 
+  // An original stands for all its copies, so it has to meet the smallest of their tolerances.
+  var links = List<Link>(), tolerances = copy own_tolerances
+  for vertex, original in originals {
+    if original == vertex { continue }
+    links.push(Link { vertex: try u32.of(vertex), original: u32(original) })
+    tolerances[original] = min(tolerances[original], tolerances[vertex])
+  }
+
   budget = Budget(face.expressions.size, combinations)
-  blocks = tiling.tilings_of(face, tolerances).filter_map(groups => {
+  blocks = tiling.tilings_of(face, originals, tolerances).filter_map(groups => {
     sections = parallel.map(groups, group => match group {
       :pair(left, right) => pair_section(left, right, face, footprints, tolerances, budget)
       :single(vertices) => single_section(vertices, face, footprints, tolerances, budget)
     })
 
-    writer.write(face.neutral, face.expressions.size, face.mirror_axis, sections)
+    writer.write(face.neutral, face.expressions.size, face.mirror_axis, sections, links)
   })
 
   smallest = try blocks.map(bytes => bytes.size).min()

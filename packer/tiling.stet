@@ -16,15 +16,16 @@ const grade_ratios = [2.0, 8.0, F64.infinity()]
 pub type Group = pair(List<Int>, List<Int>) | single(List<Int>)
 
 // Returns the ways to tile a face that are worth trying, narrowest grades first. A face without
-// regions has just one. A pinned vertex is in no tile, so no patch can reach it.
-pub fn tilings_of(face: Face, tolerances: [F64]) -> List<List<Group>> {
-  twins = face.twins else symmetry.find_twins(face.neutral, face.mirror_axis)
+// regions has just one. A pinned vertex is in no tile, so no patch can reach it. Nor is a copy, for
+// which its original stands.
+pub fn tilings_of(face: Face, originals: [Int], tolerances: [F64]) -> List<List<Group>> {
   pinned = Set.of(face.pinned)
+  twins = twins_of_originals(face, originals, pinned)
   axis = Int(face.mirror_axis)
   var one_side = List<Int>(), singles = List<Int>()
   for vertex, twin in twins {
-    if pinned.has(vertex) { continue }
-    if twin == vertex or pinned.has(twin) {
+    if pinned.has(vertex) or originals[vertex] != vertex { continue }
+    if twin == vertex {
       singles.push(vertex)
     } else if (face.neutral[vertex][axis], vertex) < (face.neutral[twin][axis], twin) {
       one_side.push(vertex)
@@ -39,6 +40,19 @@ pub fn tilings_of(face: Face, tolerances: [F64]) -> List<List<Group>> {
   }
 
   tilings
+}
+
+// Pairs two unpinned originals if they or any of their copies are twins, and neither is paired yet.
+fn twins_of_originals(face: Face, originals: [Int], pinned: Set<Int>) -> List<Int> {
+  twins = face.twins else symmetry.find_twins(face.neutral, face.mirror_axis)
+  var paired = List.filled_by(twins.size, vertex => vertex)
+  for vertex, twin in twins {
+    (own, other) = (originals[vertex], originals[twin])
+    if pinned.has(own) or pinned.has(other) { continue }
+    if paired[own] == own and paired[other] == other { paired.swap(own, other) }
+  }
+
+  paired
 }
 
 fn groups_of(

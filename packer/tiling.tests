@@ -20,13 +20,19 @@ test "neighbors share a tile, even if the mesh lists them far apart" {
 test "a pair has one side in each tile, and a pinned vertex leaves its twin single" {
   across: [F32; 7] = [-1.0, 1.0, 2.0, -2.0, 0.0, 3.0, -3.0]
   face = Face { neutral: across.map(x => [x, 0.0, 0.0]), expressions: [], pinned: [5] }
-  expect tilings_of(face, List.filled(7, each(0.0, 0.1)))
+  expect tilings_of(face, [0, 1, 2, 3, 4, 5, 6], List.filled(7, each(0.0, 0.1)))
     == [[:pair([0, 3], [1, 2]), :single([4, 6])]]
 }
 
 test "a tight vertex is tried apart from loose ones, and keeps its twin" {
   across: [F32; 6] = [-1.0, 1.0, -2.0, 2.0, -3.0, 3.0]
   face = Face { neutral: across.map(x => [x, 0.0, 0.0]), expressions: [] }
-  expect tilings_of(face, [0.5, 0.5, 0.5, each(0.0, -0.0, 0.02), 0.5, 0.5])
+  expect tilings_of(face, [0, 1, 2, 3, 4, 5], [0.5, 0.5, 0.5, each(0.0, -0.0, 0.02), 0.5, 0.5])
     == [[:pair([2], [3]), :pair([0, 4], [1, 5])], [:pair([2, 0, 4], [3, 1, 5])]]
+}
+
+test "a copy is in no tile, and lends its twin to its original" {
+  across: [F32; 5] = [-1.0, -1.0, 1.0, 0.0, 0.0]
+  face = Face { neutral: across.map(x => [x, 0.0, 0.0]), expressions: [], twins: [0, 2, 1, 4, 3] }
+  expect tilings_of(face, [0, 0, 2, 3, 3], [0.1; 5]) == [[:pair([0], [2]), :single([3])]]
 }

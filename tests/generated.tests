@@ -4,7 +4,9 @@ import crc
 import facepack { Axis, Block, Combination, Face, Region, Vector, pack }
 import random { Rng }
 import ../demo/athlete
-import ./model { gives_neutral_back, keeps_pins_still, meets_own_tolerances, worst_error }
+import ./model {
+  append_copy, bits_of, gives_neutral_back, keeps_pins_still, meets_own_tolerances, worst_error,
+}
 
 fn any_vector(scale: F64, edit rng: Rng) -> Vector {
   [F32(scale * rng.normal()), F32(scale * rng.normal()), F32(scale * rng.normal())]
@@ -145,6 +147,42 @@ test "each vertex meets its own tolerance in combinations, in fades and played a
   }
 
   for weights in mixes { expect meets_own_tolerances(bytes, face, weights, 0.1) }
+}
+
+// Pairs the vertices up at random, leaving some as their own twins.
+fn any_twins(count: Size, edit rng: Rng) -> List<Int> {
+  var twins = List.filled_by(count, vertex => vertex), order = copy twins
+  rng.shuffle(edit order)
+  for pair in order.chunks(2) {
+    if pair.size == 2 and rng.chance(0.8) { twins.swap(pair[0], pair[1]) }
+  }
+
+  twins
+}
+
+test "copies stay together and meet their tolerances, whatever the twins and weights" (seed: Int) {
+  var rng = random.new(seed)
+  var face = any_face(0.1, edit rng), pairs = List<(Int, Int)>()
+  for vertex in 0..face.neutral.size {
+    if face.pinned.has(vertex) or rng.chance(0.7) { continue }
+    for _ in 0..if rng.chance(0.05) { 70 } else { 1 } {
+      pairs.push((vertex, face.neutral.size))
+      append_copy(edit face, vertex)
+    }
+  }
+
+  if rng.chance(0.5) { face.twins = any_twins(face.neutral.size, edit rng) }
+  if rng.chance(0.5) { face.regions = any_regions(face, 0.1, edit rng) }
+  supplied = any_combination(face, edit rng)
+  bytes = pack(face, [supplied], 0.1)
+
+  expect meets_own_tolerances(bytes, face, supplied, 0.1) and gives_neutral_back(bytes, face)
+  wild = face.expressions.map(_ => [F32(-7), 1e30, F32.infinity(), F32.nan()][rng.below(4)])
+  for weights in [supplied, any_combination(face, edit rng), wild] {
+    expect keeps_pins_still(bytes, face, weights)
+    positions = Block.open(bytes).blended(weights)
+    for (a, b) in pairs { expect bits_of(positions[a]) == bits_of(positions[b]) }
+  }
 }
 
 // How far off a blend of the unpacked movements is, if it's done in F32s.

@@ -2,25 +2,24 @@
 
 import facepack { Block, Face, Vector }
 
-// Returns each vertex's distance from its original blended position.
-pub fn errors(bytes: [u8], face: Face, weights: [F32]) -> List<F64> {
-  positions = Block.open(bytes).blended(weights)
-  var distances = List<F64>()
-  for vertex, rest in face.neutral {
-    var squared = 0.0
-    for axis in 0..3 {
-      var wanted = F64(rest[axis])
-      for expression, weight in weights {
-        wanted += F64(weight) * F64(face.expressions[expression][vertex][axis])
-      }
-
-      squared += (F64(positions[vertex][axis]) - wanted).powi(2)
+// Returns the distance from a position to a vertex's original blended position.
+pub fn error_of(face: Face, weights: [F32], vertex: Int, position: Vector) -> F64 {
+  var squared = 0.0
+  for axis in 0..3 {
+    var wanted = F64(face.neutral[vertex][axis])
+    for expression, weight in weights {
+      wanted += F64(weight) * F64(face.expressions[expression][vertex][axis])
     }
 
-    distances.push(if squared.is_nan() { F64.infinity() } else { squared.sqrt() })
+    squared += (F64(position[axis]) - wanted).powi(2)
   }
 
-  distances
+  if squared.is_nan() { F64.infinity() } else { squared.sqrt() }
+}
+
+pub fn errors(bytes: [u8], face: Face, weights: [F32]) -> List<F64> {
+  positions = Block.open(bytes).blended(weights)
+  List.filled_by(face.neutral.size, vertex => error_of(face, weights, vertex, positions[vertex]))
 }
 
 pub fn worst_error(bytes: [u8], face: Face, weights: [F32]) -> F64 {
@@ -50,4 +49,9 @@ pub fn keeps_pins_still(bytes: [u8], face: Face, weights: [F32]) -> Bool {
   face.pinned.all(vertex => bits_of(positions[vertex]) == bits_of(face.neutral[vertex]))
 }
 
-fn bits_of(position: Vector) -> List<u32> { position.map(part => part.bits()) }
+pub fn append_copy(edit face: Face, vertex: Int) {
+  face.neutral.push(face.neutral[vertex])
+  for edit movements in face.expressions { movements.push(movements[vertex]) }
+}
+
+pub fn bits_of(position: Vector) -> List<u32> { position.map(part => part.bits()) }

@@ -1,0 +1,78 @@
+import facepack { Block, Face, Miss, Region, Vector, pack }
+import random
+import ../demo/athlete
+import ./model {
+  error_of, append_copy, bits_of, errors, gives_neutral_back, keeps_pins_still, worst_error,
+}
+
+test "a seam down a cheek stays closed, and meets the smallest of its copies' tolerances" {
+  set_time_limit(120s)
+  var rng = random.new(1), face = athlete.any_face(71, 150, edit rng)
+  combinations = List.filled_by(300, _ => athlete.any_combination(150, 20, edit rng))
+  seam = List.filled_by(70, row => 71 * (row + 1) + 25) + List.filled(40, 71 * 30 + 25)
+  for vertex in seam { append_copy(edit face, vertex) }
+  appended = List.filled_by(seam.size, index => 71 * 71 + index)
+  has_region = each(false, true)
+  if has_region {
+    face.regions = [Region { vertices: appended, tolerance: 0.02 }]
+  }
+
+  bytes = pack(face, combinations, 0.5)
+  block = Block.open(bytes)
+  for weights in combinations + [List.filled(150, F32(3)), List.filled(150, F32(-1))] {
+    positions = block.blended(weights)
+    for index, vertex in seam { expect positions[appended[index]] == positions[vertex] }
+  }
+
+  if not has_region { return }
+  for weights in combinations {
+    positions = block.blended(weights)
+    for vertex in seam {
+      expect error_of(face, weights, vertex, positions[vertex]) <= 0.02
+    }
+  }
+}
+
+const lips: Vector = [0.0, -40.0, 80.0]
+
+test "closed lips part" {
+  face = Face { neutral: [lips, lips], expressions: [[[0.0, 2.0, 0.0], [0.0, -2.0, 0.0]]] }
+  expect worst_error(pack(face, [[1.0]], 0.5), face, [1.0]) <= 0.5
+}
+
+test "a pinned vertex is nobody's copy" {
+  pin = each(0..3)
+  face = Face {
+    neutral: [lips, lips, lips],
+    expressions: [List.filled(3, [0.0, 0.25, 0.0])],
+    pinned: [pin],
+    regions: [Region { vertices: [(pin + 1) % 3], tolerance: 0.01 }],
+  }
+
+  bytes = pack(face, [[1.0]], 0.5)
+  expect keeps_pins_still(bytes, face, [1.0])
+  expect errors(bytes, face, [1.0]).count(error => error <= 0.01) == 2
+}
+
+test "0 equals -0, and yet each copy gets its own neutral position back" {
+  face = Face {
+    neutral: [[0.0, 1.0, 2.0], [-0.0, 1.0, 2.0]],
+    expressions: [[[-0.0, 3.3, 0.0], [0.0, 3.3, -0.0]]],
+    regions: [Region { vertices: [1], tolerance: 0.001 }],
+  }
+
+  bytes = pack(face, [[1.0]], 0.5)
+  positions = Block.open(bytes).blended([7.0])
+  expect bits_of(positions[0]) == bits_of(positions[1])
+  expect gives_neutral_back(bytes, face)
+}
+
+test "a miss names the copy whose own tolerance is out of reach" {
+  face = Face {
+    neutral: [lips, lips],
+    expressions: [List.filled(2, [0.0, 0.1, 0.0])],
+    regions: [Region { vertices: [1], tolerance: 0.0 }],
+  }
+
+  expect pack(face, [[0.1]], 0.5) fails :tolerance_missed(Miss { vertex: 1, .. })
+}
