@@ -20,6 +20,8 @@ pub type PackError = input.PackError
 pub type Block = block.Block
 pub type OpenError = block.OpenError
 pub type Storage = block.Storage
+pub type Report = audit.Report
+pub type Worst = audit.Worst
 
 // Packs a face for `Block.open`. In each of the combinations, `Block.blend` will put every vertex
 // within its own tolerance of its original blended position, as a straight-line distance. That's
@@ -52,6 +54,15 @@ pub fn pack(face: Face, combinations: [Combination], tolerance: F64) -> List<u8>
   }
 
   bytes
+}
+
+// Plays any mixes, supplied or not, as the game would, and reports the largest error in each of the
+// face's regions and in the rest of it. An error above a tolerance isn't a failure.
+pub fn measure(packed: Block, face: Face, mixes: [Combination]) -> Report fails PackError {
+  footprints = input.validate_mixes(face, mixes)
+  if packed.vertex_count() != face.neutral.size { fail :wrong_block }
+  if packed.expression_count() != face.expressions.size { fail :wrong_block }
+  audit.report(packed, face, footprints, mixes)
 }
 
 // Returns each vertex's counterpart on the other side of a symmetric mesh, for `Face.twins`.

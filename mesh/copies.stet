@@ -26,6 +26,7 @@ fn split(edit originals: [Int], candidates: [Int], vectors: [Vector]) {
   for vertex in candidates {
     original = originals[vertex]
     if vectors[vertex] == vectors[original] { continue }
+    if founders.is_empty() { founders.reserve(candidates.size) }
     originals[vertex] = founders.get_or_insert((original, vector.key_of(vectors[vertex])), vertex)
   }
 }

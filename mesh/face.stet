@@ -37,6 +37,16 @@ pub fn own_tolerances(face: Face, tolerance: F64) -> List<F64> {
   smallest.map(own => own else tolerance)
 }
 
+// Returns the vertices that no region lists.
+pub fn outside_regions(face: Face) -> List<Int> {
+  var is_listed = List.filled(face.neutral.size, false)
+  for region in face.regions {
+    for vertex in region.vertices { is_listed[vertex] = true }
+  }
+
+  List.filled_by(face.neutral.size, vertex => vertex).filter(vertex => not is_listed[vertex])
+}
+
 // Takes the pinned vertices out of every expression, for a face whose pins should overrule them.
 pub fn Face.clear_pinned_movements(edit self) fails PackError {
   _ = validate_face(self)
@@ -90,6 +100,7 @@ pub type PackError =
   | too_large
   | pinned_vertex_moves(Miss)
   | tolerance_missed(Miss)
+  | wrong_block
 
 pub PackError is Shown {
   fn text(self) -> Text {
@@ -107,6 +118,7 @@ pub PackError is Shown {
       :pinned_vertex_moves(Miss { combination, vertex, distance }) =>
         "vertex {vertex} is pinned, but combination {combination} moves it by {distance}"
       :tolerance_missed(Miss { combination, vertex, distance }) => "combination {combination}, blended in 32-bit floats, puts vertex {vertex} off by {distance}"
+      :wrong_block => "the block's numbers of vertices and expressions have to be the face's"
     }
   }
 }
@@ -119,6 +131,15 @@ pub fn validate(face: Face, combinations: [Combination], tolerance: F64) -> List
   }
 
   if not is_tolerance(tolerance) { fail :bad_tolerance }
+  validate_mixes(face, combinations)
+}
+
+// Does the same where there's no tolerance to check.
+pub fn validate_mixes(face: Face, combinations: [Combination]) -> List<Footprint> fails PackError {
+  claim if succeeds {
+    face.has_footprints(result) and every weights in combinations { face.accepts(weights) }
+  }
+
   footprints = validate_face(face)
   for index, weights in combinations {
     if weights.size != face.expressions.size or not weights.all(weight => weight.is_finite()) {

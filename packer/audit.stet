@@ -1,7 +1,7 @@
 // Compares a finished block with the original face, so that the package's promises don't depend on
 // the packer's reasoning being right.
 
-part proofs/skipping
+part report, proofs/skipping
 
 import parallel
 import ../format/block { Block }
@@ -111,22 +111,12 @@ pub fn first_miss(
 
   limits = tolerances.map(tolerance => Limit(tolerance))
   batch_size = batch_size_for(original)
-  var poses = List.filled_by(min(combinations.size, batch_size), _ => {
-    Pose { positions: List.filled(original.neutral.size, vector.zero) }
-  })
-
+  var poses = blank_poses(min(combinations.size, batch_size), original)
   for first in 0..combinations.size by batch_size {
     invariant min(combinations.size - first, batch_size) <= poses.size <= batch_size
 
     poses.truncate(combinations.size - first)
-    poses.parallel_each((offset, edit pose) => {
-      invariant every done in 0..offset {
-        poses[done].shows(packed, original, combinations[first + done])
-      }
-
-      pose.play(packed, first + offset, combinations[first + offset])
-    })
-
+    play_all(edit poses, packed, original, combinations, first)
     misses = parallel.filled_by(original.neutral.size.ceil_div(strip_size), strip => {
       first_miss_in(strip, poses, original, footprints, limits)
     })
@@ -149,6 +139,27 @@ pub fn first_miss(
   }
 
   none
+}
+
+fn blank_poses(count: Size, original: Face) -> List<Pose> {
+  List.filled_by(count, _ => Pose { positions: List.filled(original.neutral.size, vector.zero) })
+}
+
+// Plays a combination in each pose, starting from the one at `first`.
+fn play_all(
+  edit poses: [Pose],
+  packed: Block,
+  original: Face,
+  combinations: [Combination],
+  first: Size,
+) {
+  poses.parallel_each((offset, edit pose) => {
+    invariant every done in 0..offset {
+      poses[done].shows(packed, original, combinations[first + done])
+    }
+
+    pose.play(packed, first + offset, combinations[first + offset])
+  })
 }
 
 // Combinations are checked several at a time, so that they share their reads of the original face.

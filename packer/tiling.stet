@@ -36,7 +36,7 @@ pub fn tilings_of(face: Face, originals: [Int], tolerances: [F64]) -> List<List<
   for ratio in grade_ratios {
     grading = Grading { tolerances, ratio }
     tilings.push_unique(groups_of(one_side, singles, twins, face.neutral, grading))
-    if grading.has_one_grade() { break }
+    if is_one_grade(tolerances, ratio) { break }
   }
 
   tilings
@@ -81,13 +81,17 @@ fn groups_of(
 
 type Grading { tolerances: [F64], ratio: F64 }
 
-fn Grading.has_one_grade(self) -> Bool {
-  least = @tolerances.min_by(tolerance => tolerance) else return true
-  @tolerances.all(tolerance => tolerance <= @ratio * least)
+fn is_one_grade(tolerances: [F64], ratio: F64) -> Bool {
+  least = tolerances.min_by(tolerance => tolerance) else return true
+  not tolerances.any(tolerance => tolerance > ratio * least)
 }
 
 // Each vertex is graded by the tolerance of `judge(vertex)`, which is itself or its twin.
 fn Grading.grades(self, vertices: [Int], judge: fn(Int) -> Int) -> List<List<Int>> {
+  if is_one_grade(vertices.map(vertex => @tolerances[judge(vertex)]), @ratio) {
+    return [copy vertices]
+  }
+
   var grades = List<List<Int>>(), least = 0.0
   for vertex in vertices.sorted_by(vertex => @tolerances[judge(vertex)]) {
     tolerance = @tolerances[judge(vertex)]

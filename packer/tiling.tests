@@ -28,7 +28,7 @@ test "a tight vertex is tried apart from loose ones, and keeps its twin" {
   across: [F32; 6] = [-1.0, 1.0, -2.0, 2.0, -3.0, 3.0]
   face = Face { neutral: across.map(x => [x, 0.0, 0.0]), expressions: [] }
   expect tilings_of(face, [0, 1, 2, 3, 4, 5], [0.5, 0.5, 0.5, each(0.0, -0.0, 0.02), 0.5, 0.5])
-    == [[:pair([2], [3]), :pair([0, 4], [1, 5])], [:pair([2, 0, 4], [3, 1, 5])]]
+    == [[:pair([2], [3]), :pair([0, 4], [1, 5])], [:pair([0, 2, 4], [1, 3, 5])]]
 }
 
 test "a copy is in no tile, and lends its twin to its original" {
