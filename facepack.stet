@@ -39,6 +39,10 @@ pub fn pack(face: Face, combinations: [Combination], tolerance: F64) -> List<u8>
     }
   }
 
+  claim if succeeds {
+    face.has_sound_regions() and audit.links_all_copies(Block.open(result), face)
+  }
+
   footprints = input.validate(face, combinations, tolerance)
   if face.expressions.size > block.max_expressions { fail :too_many_expressions }
   tolerances = input.own_tolerances(face, tolerance)
@@ -59,6 +63,16 @@ pub fn pack(face: Face, combinations: [Combination], tolerance: F64) -> List<u8>
 // Plays any mixes, supplied or not, as the game would, and reports the largest error in each of the
 // face's regions and in the rest of it. An error above a tolerance isn't a failure.
 pub fn measure(packed: Block, face: Face, mixes: [Combination]) -> Report fails PackError {
+  claim if succeeds {
+    packed.vertex_count() == face.neutral.size
+      and face.has_sound_regions()
+      and result.regions.size == face.regions.size
+      and audit.is_worst(result.rest, input.outside_regions(face), packed, face, mixes)
+      and every index, region in face.regions {
+        audit.is_worst(result.regions[index], region.vertices, packed, face, mixes)
+      }
+  }
+
   footprints = input.validate_mixes(face, mixes)
   if packed.vertex_count() != face.neutral.size { fail :wrong_block }
   if packed.expression_count() != face.expressions.size { fail :wrong_block }

@@ -27,9 +27,35 @@ pub data Region { vertices: List<Int>, tolerance: F64 }
 // Returns each vertex's own tolerance, which is the smallest among the regions that list it, or the
 // face's if none does.
 pub fn own_tolerances(face: Face, tolerance: F64) -> List<F64> {
+  proved require face.has_sound_regions()
+
+  claim result.size == face.neutral.size
+  claim every region in face.regions {
+    every vertex in region.vertices { result[vertex] <= region.tolerance }
+  }
+
+  claim every vertex, own in result {
+    if face.is_in_no_region(vertex) {
+      identical(own, tolerance)
+    } else {
+      any region in face.regions { region.vertices.has(vertex) and own == region.tolerance }
+    }
+  }
+
   var smallest: List<F64?> = List.filled(face.neutral.size, none)
-  for region in face.regions {
-    for vertex in region.vertices {
+  for done, region in face.regions {
+    invariant every vertex, own in smallest { is_smallest(own, face.regions[..done], vertex) }
+
+    spec before = smallest
+    for listed, vertex in region.vertices {
+      invariant every each, own in smallest {
+        if region.vertices[..listed].has(each) {
+          own == min(before[each] else region.tolerance, region.tolerance)
+        } else {
+          identical(own, before[each])
+        }
+      }
+
       smallest[vertex] = min(smallest[vertex] else region.tolerance, region.tolerance)
     }
   }
@@ -37,11 +63,43 @@ pub fn own_tolerances(face: Face, tolerance: F64) -> List<F64> {
   smallest.map(own => own else tolerance)
 }
 
+// Whether a tolerance is the smallest among the regions that list a vertex, or is none if none
+// does.
+spec fn is_smallest(tolerance: F64?, regions: [Region], vertex: Int) -> Bool {
+  least = tolerance else return every region in regions { not region.vertices.has(vertex) }
+  (every region in regions {
+    if region.vertices.has(vertex) { least <= region.tolerance }
+  }) and any region in regions { region.vertices.has(vertex) and least == region.tolerance }
+}
+
+pub spec fn Face.is_in_no_region(self, vertex: Int) -> Bool {
+  every region in @regions { not region.vertices.has(vertex) }
+}
+
 // Returns the vertices that no region lists.
 pub fn outside_regions(face: Face) -> List<Int> {
+  claim every vertex in result {
+    0 <= vertex < face.neutral.size and face.is_in_no_region(vertex)
+  }
+
+  claim every vertex in 0..face.neutral.size {
+    if face.is_in_no_region(vertex) { result.has(vertex) }
+  }
+
   var is_listed = List.filled(face.neutral.size, false)
-  for region in face.regions {
-    for vertex in region.vertices { is_listed[vertex] = true }
+  for done, region in face.regions {
+    invariant every vertex, listed in is_listed {
+      listed == any earlier in face.regions[..done] { earlier.vertices.has(vertex) }
+    }
+
+    spec before = is_listed
+    for count, vertex in region.vertices {
+      invariant every each, listed in is_listed {
+        listed == (before[each] or region.vertices[..count].has(each))
+      }
+
+      is_listed[vertex] = true
+    }
   }
 
   List.filled_by(face.neutral.size, vertex => vertex).filter(vertex => not is_listed[vertex])
@@ -127,7 +185,9 @@ pub PackError is Shown {
 pub fn validate(face: Face, combinations: [Combination], tolerance: F64) -> List<Footprint>
     fails PackError {
   claim if succeeds {
-    face.has_footprints(result) and every weights in combinations { face.accepts(weights) }
+    face.has_footprints(result)
+      and face.has_sound_regions()
+      and every weights in combinations { face.accepts(weights) }
   }
 
   if not is_tolerance(tolerance) { fail :bad_tolerance }
@@ -137,7 +197,9 @@ pub fn validate(face: Face, combinations: [Combination], tolerance: F64) -> List
 // Does the same where there's no tolerance to check.
 pub fn validate_mixes(face: Face, combinations: [Combination]) -> List<Footprint> fails PackError {
   claim if succeeds {
-    face.has_footprints(result) and every weights in combinations { face.accepts(weights) }
+    face.has_footprints(result)
+      and face.has_sound_regions()
+      and every weights in combinations { face.accepts(weights) }
   }
 
   footprints = validate_face(face)
@@ -161,6 +223,12 @@ pub spec fn Face.has_footprints(self, footprints: [Footprint]) -> Bool {
   }
 }
 
+pub spec fn Face.has_sound_regions(self) -> Bool {
+  every region in @regions {
+    region.tolerance >= 0.0 and every vertex in region.vertices { 0 <= vertex < @neutral.size }
+  }
+}
+
 pub spec fn Face.accepts(self, weights: [F32]) -> Bool {
   weights.size == @expressions.size and every weight in weights { weight.is_finite() }
 }
@@ -172,7 +240,7 @@ pub fn validate_positions(positions: [Vector]) fails PackError {
 }
 
 fn validate_face(face: Face) -> List<Footprint> fails PackError {
-  claim if succeeds { face.has_footprints(result) }
+  claim if succeeds { face.has_footprints(result) and face.has_sound_regions() }
 
   validate_positions(face.neutral)
   footprints = parallel.filled_by(face.expressions.size, index => validate_expression(face, index))

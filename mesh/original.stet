@@ -1,5 +1,6 @@
-// What "within tolerance of its original blended position" means. This is only for claims. It reads
-// every expression's movement, whatever its weight, and knows nothing of footprints or blocks.
+// What "within tolerance of its original blended position" means, and what copies are. This is only
+// for claims. It reads every expression's movement, whatever its weight, and knows nothing of
+// footprints or blocks.
 
 import ./face { Face }
 import ./vector { Vector }
@@ -27,4 +28,24 @@ pub spec fn distance(face: Face, weights: [F32], vertex: Int, position: Vector) 
   y = F64(position[1]) - F64(rest[1]) - travel(face, weights, vertex, 1, count)
   z = F64(position[2]) - F64(rest[2]) - travel(face, weights, vertex, 2, count)
   (x * x + y * y + z * z).sqrt()
+}
+
+// A distance that isn't a number counts as infinite.
+pub spec fn error(face: Face, weights: [F32], vertex: Int, position: Vector) -> F64 {
+  require 0 <= vertex < face.neutral.size
+
+  found = distance(face, weights, vertex, position)
+  if found.is_nan() { F64.infinity() } else { found }
+}
+
+// Whether two vertices are copies. Here 0 equals -0.
+pub spec fn are_copies(face: Face, a: Int, b: Int) -> Bool {
+  not face.pinned.has(a)
+    and not face.pinned.has(b)
+    and are_alike(face.neutral, a, b)
+    and every movements in face.expressions { are_alike(movements, a, b) }
+}
+
+pub spec fn are_alike(vectors: [Vector], a: Int, b: Int) -> Bool {
+  0 <= a < vectors.size and 0 <= b < vectors.size and vectors[a] == vectors[b]
 }

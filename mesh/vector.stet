@@ -16,6 +16,20 @@ pub fn key_of(vector: Vector) -> [u32; 3] {
   [(vector[0] + 0.0).bits(), (vector[1] + 0.0).bits(), (vector[2] + 0.0).bits()]
 }
 
+pub proof fn equal_keys(a: Vector, b: Vector) {
+  require a == b
+  claim key_of(a) == key_of(b)
+
+  equal_bits(a[0], b[0])
+  equal_bits(a[1], b[1])
+  equal_bits(a[2], b[2])
+}
+
+proof fn equal_bits(a: F32, b: F32) {
+  require a == b
+  claim (a + 0.0).bits() == (b + 0.0).bits()
+}
+
 pub simd fn are_finite(vectors: [Vector]) -> Bool {
   claim result == every vector in vectors { is_finite(vector) }
 

@@ -1,7 +1,7 @@
 // Compares a finished block with the original face, so that the package's promises don't depend on
 // the packer's reasoning being right.
 
-part report, proofs/skipping
+part report, proofs/ranking, proofs/skipping
 
 import parallel
 import ../format/block { Block }
@@ -34,6 +34,7 @@ type Travel = [F64; 3]
 // A vertex's tolerance. A smaller square than `safe_square` has a root that's within it, so roots
 // are seldom needed.
 type Limit { tolerance: F64, safe_square: F64 }
+  claim @safe_square == 0.0 or @safe_square.sqrt() <= @tolerance
 
 fn Limit.new(tolerance: F64) -> Limit {
   square = tolerance * tolerance
@@ -71,6 +72,14 @@ pub fn check_faithful(packed: Block, original: Face) -> Bool {
 
   originals = packed.originals()
   original.pinned.all(vertex => originals.get(vertex) == vertex)
+}
+
+pub spec fn links_all_copies(packed: Block, original: Face) -> Bool {
+  every a in 0..original.neutral.size {
+    every b in 0..original.neutral.size {
+      if truth.are_copies(original, a, b) { packed.original_of(a) == packed.original_of(b) }
+    }
+  }
 }
 
 // Unlike ==, this tells 0 from -0.
@@ -153,9 +162,20 @@ fn play_all(
   combinations: [Combination],
   first: Size,
 ) {
+  proved require first + poses.size <= combinations.size
+  proved require every weights in combinations { original.accepts(weights) }
+  proved require packed.vertex_count() == original.neutral.size,
+    packed.expression_count() == original.expressions.size
+
+  claim every offset, pose in poses {
+    pose.combination == first + offset
+      and pose.shows(packed, original, combinations[first + offset])
+  }
+
   poses.parallel_each((offset, edit pose) => {
     invariant every done in 0..offset {
-      poses[done].shows(packed, original, combinations[first + done])
+      poses[done].combination == first + done
+        and poses[done].shows(packed, original, combinations[first + done])
     }
 
     pose.play(packed, first + offset, combinations[first + offset])

@@ -20,6 +20,15 @@ pub fn report(
   footprints: [Footprint],
   mixes: [Combination],
 ) -> Report {
+  proved require can_measure(packed, original, footprints, mixes), original.has_sound_regions()
+
+  claim result.regions.size == original.regions.size
+  claim every index, region in original.regions {
+    is_worst(result.regions[index], region.vertices, packed, original, mixes)
+  }
+
+  claim is_worst(result.rest, face.outside_regions(original), packed, original, mixes)
+
   if mixes.is_empty() {
     return Report { regions: original.regions.map(_ => none), rest: none }
   }
@@ -42,6 +51,22 @@ fn Strip.peak(self, offset: Int) -> Peak {
 }
 
 fn worst_among(vertices: [Int], peaks: [Peak]) -> Worst? {
+  proved require every peak in peaks { not peak.distance.is_nan() }
+
+  claim match result {
+    none => vertices.is_empty()
+    some(worst) => vertices.has(worst.vertex)
+      and 0 <= worst.vertex < peaks.size
+      and identical(peaks[worst.vertex], Peak { distance: worst.distance, mix: worst.mix })
+      and every vertex in vertices {
+        0 <= vertex < peaks.size and worst.outranks(Worst {
+          distance: peaks[vertex].distance,
+          mix: peaks[vertex].mix,
+          vertex,
+        })
+      }
+  }
+
   var worst: Worst? = none
   for vertex in vertices {
     found = Worst { distance: peaks[vertex].distance, mix: peaks[vertex].mix, vertex }
@@ -65,6 +90,11 @@ fn peaks_of(
   footprints: [Footprint],
   mixes: [Combination],
 ) -> List<Peak> {
+  proved require can_measure(packed, original, footprints, mixes)
+
+  claim result.size == original.neutral.size
+  claim every vertex, peak in result { peak.is_of(vertex, packed, original, mixes, mixes.size) }
+
   var strips = List.filled_by(original.neutral.size.ceil_div(strip_size), strip => {
     size = original.neutral.chunk_up_to(strip, strip_size).size
     Strip { distances: List.filled(size, 0.0), mixes: List.filled(size, 0) }
@@ -72,12 +102,29 @@ fn peaks_of(
 
   batch_size = batch_size_for(original)
   var poses = blank_poses(min(mixes.size, batch_size), original)
+  spec var done = 0
   for first in 0..mixes.size by batch_size {
+    invariant min(mixes.size - first, batch_size) <= poses.size <= batch_size
+    invariant every strip, peaks in strips { peaks.is_of(strip, packed, original, mixes, done) }
+    invariant done == min(first, mixes.size)
+
     poses.truncate(mixes.size - first)
     play_all(edit poses, packed, original, mixes, first)
     strips.parallel_each((strip, edit peaks) => {
-      measure_strip(edit peaks, strip, poses, original, footprints)
+      invariant every each, other in strips {
+        other.is_of(
+          each,
+          packed,
+          original,
+          mixes,
+          if each < strip { first + poses.size } else { first },
+        )
+      }
+
+      measure_strip(edit peaks, strip, poses, packed, original, footprints, mixes, first)
     })
+
+    spec done += poses.size
   }
 
   List.filled_by(
@@ -86,24 +133,48 @@ fn peaks_of(
   )
 }
 
+// Raises a strip's peaks by the poses. Only the claims read `packed`, `mixes` and `first`.
 fn measure_strip(
   edit peaks: Strip,
   strip: Size,
   poses: [Pose],
+  packed: Block,
   original: Face,
   footprints: [Footprint],
+  mixes: [Combination],
+  first: Size,
 ) {
+  proved require can_measure(packed, original, footprints, mixes),
+    strip * strip_size < original.neutral.size
+  proved require first + poses.size <= mixes.size,
+    peaks.is_of(strip, packed, original, mixes, first)
+  proved require every offset, pose in poses {
+    pose.combination == first + offset and pose.shows(packed, original, mixes[first + offset])
+  }
+
+  claim peaks.is_of(strip, packed, original, mixes, first + poses.size)
+
   neutral = original.neutral.chunk_up_to(strip, strip_size)
   var travels = List.filled(neutral.size, [0.0; 3]), terms = List<Term>()
-  for pose in poses {
+  for done, pose in poses {
+    invariant peaks.is_of(strip, packed, original, mixes, first + done)
+
     list_terms(edit terms, pose, strip, original, footprints)
     positions = pose.positions.chunk_up_to(strip, strip_size)
     vector.fetch(positions)
     add_up(terms, edit travels)
+    prove every offset in 0..neutral.size {
+      identical(
+        error_of(packed, original, mixes[first + done], strip * strip_size + offset),
+        distance_of(positions[offset], neutral[offset], travels[offset]),
+      )
+    }
+
     raise(edit peaks.distances, edit peaks.mixes, pose.combination, positions, neutral, travels)
   }
 }
 
+// A tie keeps the earlier mix.
 simd fn raise(
   edit distances: [F64],
   edit mixes: [Int],
@@ -114,11 +185,24 @@ simd fn raise(
 ) {
   require distances.size == mixes.size == positions.size == neutral.size == travels.size
 
+  claim every vertex in 0..positions.size {
+    distance = distance_of(positions[vertex], neutral[vertex], travels[vertex])
+    if distance > (old distances)[vertex] {
+      identical(distances[vertex], distance) and mixes[vertex] == mix
+    } else {
+      identical(distances[vertex], (old distances)[vertex]) and mixes[vertex] == (old mixes)[vertex]
+    }
+  }
+
   for vertex in 0..positions.size {
-    root = squared_error(positions[vertex], neutral[vertex], travels[vertex]).sqrt()
-    distance = if root.is_nan() { F64.infinity() } else { root }
+    distance = distance_of(positions[vertex], neutral[vertex], travels[vertex])
     is_higher = distance > distances[vertex]
     mixes[vertex] = if is_higher { mix } else { mixes[vertex] }
     distances[vertex] = if is_higher { distance } else { distances[vertex] }
   }
+}
+
+inline fn distance_of(position: Vector, rest: Vector, travel: Travel) -> F64 {
+  root = squared_error(position, rest, travel).sqrt()
+  if root.is_nan() { F64.infinity() } else { root }
 }
