@@ -33,6 +33,13 @@ pub fn originals_of(face: Face) -> List<Int> {
       }
     }
 
+    // Copies move alike in this expression, so they leave their group together or not at all.
+    prove every a in 0..originals.size {
+      every b in 0..originals.size {
+        if truth.are_copies(face, a, b) { truth.are_alike(movements, a, b) }
+      }
+    }
+
     split(edit originals, candidates, movements)
   }
 

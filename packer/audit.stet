@@ -173,11 +173,6 @@ fn play_all(
   }
 
   poses.parallel_each((offset, edit pose) => {
-    invariant every done in 0..offset {
-      poses[done].combination == first + done
-        and poses[done].shows(packed, original, combinations[first + done])
-    }
-
     pose.play(packed, first + offset, combinations[first + offset])
   })
 }

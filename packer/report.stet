@@ -105,6 +105,8 @@ fn peaks_of(
   spec var done = 0
   for first in 0..mixes.size by batch_size {
     invariant min(mixes.size - first, batch_size) <= poses.size <= batch_size
+
+    // Each strip has the peaks of the mixes that have been played so far.
     invariant every strip, peaks in strips { peaks.is_of(strip, packed, original, mixes, done) }
     invariant done == min(first, mixes.size)
 

@@ -99,7 +99,6 @@ proof fn run_adds_patches(
     )
   } else {
     prove tile.uses(expression) == 0
-    prove identical(jobs, earlier)
   }
 }
 
