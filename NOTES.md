@@ -1,6 +1,6 @@
 # Notes
 ## Open questions about the spec
-None.
+- **Must a game that's already shipped open new blocks?** We assume not. A face with copies gets a block in a second version of the format, which the earlier code refuses. Every other face gets the first version, with or without regions.
 
 ## Rules that must always hold
 1. In every combination that I supplied, each vertex lands within its own tolerance of where the original movements put it.
@@ -17,14 +17,12 @@ None.
 - A face may have no vertices, no expressions or no combinations, and may list a pin twice.
 - A tolerance of zero is accepted. It's met only where blending in 32-bit floats is exact.
 - An expression that's dropped keeps its number, and its weight then has no effect.
-- Vertices that share a position, as along a seam, are paired with those on the other side in the order of their numbers.
+- Vertices that share a position, as along a seam, are paired with those on the other side in the order of their numbers. Copies have one twin between them, which is the first free one that any of them has.
 - If a face has the same expression twice, its opposite may share some patches with each copy, and `storage` may then name no mirror for it.
-- A vertex's own tolerance is the smallest among the regions that list it, or the face's if none does. Every rule about the tolerance means that one.
 - A region may be empty, overlap others, list a vertex twice, hold pins, or lie on one side only. One whose tolerance is negative or not finite, or that lists a vertex that the face lacks, is refused, and the failure names the first.
-- Mirror pairs are shared wherever one stored movement can serve both sides, and a tight region doesn't make the rest of the face pay for its precision.
-- Unpinned vertices are copies if their neutral positions are equal, and so are their movements in every expression. Here 0 equals -0. Copies all meet the smallest of their tolerances.
-- The report gives the largest distance in each region, and then among the vertices in none. Ties go to the lowest mix, and then the lowest vertex. A distance that isn't a number counts as infinite.
-- The report refuses a malformed face or mix, and a block whose numbers of vertices or expressions aren't the face's. A distance above the tolerance isn't a failure.
+- Mirror pairs are shared wherever one stored movement can serve both sides. Neighbors whose tolerances are within a factor of two may be stored at the tighter one, and so may others where that makes the block over 4 KB smaller.
+- A vertex counts in the report of every region that lists it, and a distance above its tolerance isn't a failure.
+- A miss among copies names the one whose own tolerance was missed.
 
 ### Settled by the owner
 - If a supplied combination moves a pinned vertex by more than its own tolerance, packing is refused, and the failure names the vertex. A caller who wants the pin to win calls `clear_pinned_movements` first.

@@ -1,7 +1,7 @@
 # facepack
 A Stet package that packs a face's expressions (blend shapes) into a small block of bytes, and blends them straight from it.
 
-Give it the neutral face, each expression's movements, the combinations that your animators use, and a tolerance. It drops negligible movements, stores left and right mirror pairs once, and chooses bit widths for each patch of 32 vertices.
+Give it the neutral face, each expression's movements, the combinations that your animators use, and a tolerance, for the whole face or region by region. It drops negligible movements, stores left and right mirror pairs once, and chooses bit widths for each patch of 32 vertices.
 
 ## Using it
 Add it to your program with `stet add PATH_TO_THIS_FOLDER studio/facepack`.
@@ -33,7 +33,8 @@ fn main() {
 | Call | What it does |
 |-|-|
 | `pack(face, combinations, tolerance)` | Returns the block, or fails with a `PackError` that says what's wrong. The tolerance is a straight-line distance, in the mesh's units. |
-| `face.clear_pinned_movements()` | Lets the pins overrule the expressions. Without it, `pack` refuses a combination that moves a pinned vertex by more than the tolerance. |
+| `measure(block, face, mixes)` | Returns a `Report` of the largest error in each region and in the rest, over any mixes. It fails with a `PackError` for a malformed face or mix, or for a block with other numbers of vertices or expressions. |
+| `face.clear_pinned_movements()` | Lets the pins overrule the expressions. Without it, `pack` refuses a combination that moves a pinned vertex by more than its own tolerance. |
 | `find_twins(positions, axis)` | Pairs left and right vertices. `pack` does this itself, across `face.mirror_axis`, which is x by default. It allows for split vertices, and for an ornament on one side. For a lopsided face, call it on your symmetric template and set `face.twins`. |
 | `Block.open(bytes)` | Checks the bytes, borrows them and builds a small index into them, or fails with an `OpenError`. |
 | `block.blend(weights, edit positions)` | Writes every vertex's position. It panics unless there's a weight for each expression and a position for each vertex. `block.blended(weights)` returns a new list. |
@@ -45,25 +46,49 @@ fn main() {
     stet build demo/bench.stet -o tmp/bench && tmp/bench
     stet build demo/match.stet -o tmp/match && tmp/match
 
+### Regions
+A vertex's own tolerance is the smallest among the regions that list it, or the face's if none does. A region may be tighter or looser than the face, and a painted map is one region for each vertex.
+
+```stet
+// `face` is the one above, declared with `var`, and `Region` is imported too.
+face.regions = [Region { vertices: [0], tolerance: 0.001 }]
+bytes = facepack.pack(face, combinations: [[1.0, 1.0]], tolerance: 0.5)
+
+// Check any mixes, supplied or not. `report.rest` is for the vertices in no region.
+report = facepack.measure(Block.open(bytes), face, mixes: [[1.0, 1.0], [2.0, -1.0]])
+if report.regions[0] is some(worst) {  // It's none if there's nothing to measure.
+  Console.print("off by {worst.distance} at vertex {worst.vertex}, in mix {worst.mix}")
+}
+```
+
+### Seams
+Unpinned vertices are copies if their neutral positions are equal, and so are their movements in every expression. Here 0 equals -0. `pack` finds them and stores their movements once, so they land on the same spot and all meet the smallest of their tolerances. Vertices that only touch at rest, like closed lips, still part.
+
+A block with copies is in a second version of the format, which earlier releases of this package refuse as `not_a_block`. So update the game along with the asset tool. Blocks that you've already shipped open and blend as before.
+
 ## What you can rely on
-[proved.stet](proved.stet) states the three promises, from the face that you pack to the positions that your game gets. They're proved for every block that `pack` returns. That rests on the checks below, and not on the packer being right.
+[proved.stet](proved.stet) states the promises, from the face that you pack to the positions that your game gets. Those about packing are proved for every block that `pack` returns. That rests on the checks below, and not on the packer being right.
 
 **Proved**
 - With all weights at zero, `blend` gives the block's neutral face bit for bit.
-- `blend` moves only the vertices that the block lists, under any weights, even infinite or NaN ones. So a pinned vertex keeps its neutral position bit for bit.
-- `blend` puts each other vertex where the plain blend in [format/plain.stet](format/plain.stet) does, bit for bit, whatever was in `positions`. The proof stops at two places. Both blends unpack a patch's codes in the same way, which is only tested, and a vertex that's listed twice isn't compared.
+- `blend` moves only the vertices that the block lists and their copies, under any weights, even infinite or NaN ones. So a pinned vertex keeps its neutral position bit for bit.
+- Copies land on the same spot under any weights. Their bits are the same too, except at rest, when each keeps the sign of its own zeros. `pack` is proved to find every copy.
+- `blend` puts each listed vertex, and its copies, where the plain blend in [format/plain.stet](format/plain.stet) does, bit for bit, whatever was in `positions`. The proof stops at two places. Both blends unpack a patch's codes in the same way, which is only tested, and a vertex that's listed twice isn't compared.
 - No bytes can make `Block.open` panic. No block that opens can make `blend` or `blended` panic, given lists of the right sizes. `open` and `blend` always finish.
 - `blend` allocates no memory.
+- A report never understates an error. Each entry is exactly the largest distance that `blend` gives among its vertices, at the lowest mix and then the lowest vertex, and one that isn't a number counts as infinite. An entry is none only if it has no vertices or no mixes. Distances are worked out in 64-bit floats, as for the check below.
 
 **Checked on every call of `pack`,** by checks that are proved to miss nothing
-- In each supplied combination, every vertex lands within the tolerance. `pack` plays them all through `blend`, and fails if one is off. The distance is from the sum of all the original movements, and both are worked out in 64-bit floats, as [mesh/original.stet](mesh/original.stet) defines.
-- The block opens, has your neutral face, and lists no pinned vertex among those that can move. `pack` panics otherwise.
+- In each supplied combination, every vertex lands within its own tolerance. `pack` plays them all through `blend`, and fails if one is off. The distance is from the sum of all the original movements, and both are worked out in 64-bit floats, as [mesh/original.stet](mesh/original.stet) defines.
+- The block opens, has your neutral face, lists no pinned vertex among those that can move, and links all the copies that were found. `pack` panics otherwise.
 
 **Only tested**
-- `pack` succeeds on a sound face, unless its pins or the rounding of 32-bit floats put the tolerance out of reach. A refusal names the first vertex that's off.
-- Unpinned vertices also stay within the tolerance while any of a combination's weights fade to zero, during a cross-fade between two combinations, and for an expression that's played alone at weight 1. This assumes a tolerance well above the rounding of 32-bit floats. Other mixes have no bound.
-- Negligible movements are dropped, and `pack` lists no vertex twice.
-- Mirror pairs are found, even if vertices are split or up to a third of them belong to an ornament. A wrong twin costs only size.
+- `pack` succeeds on a sound face, unless its pins or the rounding of 32-bit floats put a vertex's own tolerance out of reach. A refusal names the first vertex that's off, or the first bad region.
+- `measure` succeeds on a sound face, sound mixes and a block of the right size.
+- Unpinned vertices also stay within their own tolerances while any of a combination's weights fade to zero, during a cross-fade between two combinations, and for an expression that's played alone at weight 1. This assumes a tolerance well above the rounding of 32-bit floats. Other mixes have no bound.
+- Negligible movements are dropped, and `pack` lists no vertex twice. Vertices that aren't copies are never taken for them.
+- A tight region doesn't make the rest of the face pay for its precision.
+- Mirror pairs are found, even if vertices are split or up to a third of them belong to an ornament, or a region is on one side only. A wrong twin costs only size.
 - A patch's codes are unpacked exactly. The tests try every base, and every value of each byte of a code, in every slot and at every width.
 - The packer's budget, fitting and writer agree exactly with plain versions.
 - A block that's cut short or has a flipped bit is refused.
@@ -82,7 +107,9 @@ fn main() {
 
 A blend takes about a fifth longer with only AVX2. It uses about 35 KB of stack, and stays on the calling thread, since starting threads would allocate. If your game has cores to spare, blend the faces side by side, as in `meshes.parallel_each(…)`, which is two to three times as fast on four cores. [demo/bench.stet](demo/bench.stet) compares a blend with one from sparse floats, which take 16 MB a face.
 
-Noise above a few percent of the tolerance isn't negligible once dozens of expressions add up, so it's stored, and the block is several times larger and slower.
+Regions pay most on a scan. One of 5,041 vertices and 150 expressions takes 1,423 KB at 0.02 mm. It takes 220 KB with only its lips at 0.02 and the rest at 0.5, and 215 KB with a painted map that loosens away from the lips. With regions, `pack` tries up to three ways of grouping the vertices, and can take three times as long, or more if a map's tolerances span many powers of ten. `measure` takes about as long as `pack` with the same mixes, or less.
+
+Noise above a few percent of the tolerance isn't negligible once dozens of expressions add up, so it's stored, and the block is several times larger and slower. Stored noise isn't mirrored either, so on a scan with a tight region, `storage` may name no mirror for a small expression whose real movements are shared.
 
 Set a weight to exactly 0 once it has faded. Any other weight costs a full pass over its expression, and one below about 1e-35 makes subnormal floats, which can be 20 times as slow. Smoothing such as `weight *= 0.9` ends up there.
 
