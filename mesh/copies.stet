@@ -23,6 +23,18 @@ pub fn originals_of(face: Face) -> List<Int> {
 
   // They start as one group. In most faces, the neutral positions leave few to be told apart.
   for vertex in candidates { originals[vertex] = candidates[0] }
+
+  // Copies are unpinned and alike at rest, so the first split doesn't part them.
+  prove every a in 0..originals.size {
+    every b in 0..originals.size {
+      if truth.are_copies(face, a, b) {
+        originals[a] == originals[b] and truth.are_alike(face.neutral, a, b)
+      }
+    }
+  } by {
+    prove candidates.has(a) and candidates.has(b)
+  }
+
   split(edit originals, candidates, face.neutral)
   candidates.retain(vertex => originals[vertex] != vertex)
   for movements in face.expressions {
