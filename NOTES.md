@@ -1,6 +1,7 @@
 # Notes
 ## Open questions about the spec
-- **Must a game that's already shipped open new blocks?** We assume not. A face with copies gets a block in a second version of the format, which the earlier code refuses. Every other face gets the first version, with or without regions.
+- **What if a supplied combination needs a weight that's below the cutoff?** Skipping it would break rule 1, and refusing the face would break rule 4. So we assume that the block gets a lower cutoff than the one given, which `block.cutoff()` tells. That happens only where they clash, as "Other rules" says.
+- **Should fades lower the cutoff too?** We assume not. A fade that passes below the cutoff, or an expression played alone under a cutoff above 1, can be off by its tolerance plus the movement that's skipped.
 
 ## Rules that must always hold
 1. In every combination that I supplied, each vertex lands within its own tolerance of where the original movements put it.
@@ -11,6 +12,8 @@
 6. Blending allocates no memory.
 7. Copies of a vertex never come apart, whatever the weights are.
 8. The report never understates an error.
+9. A skipped weight gives exactly the positions that a weight of zero gives, bit for bit.
+10. A weight whose size is at or above the cutoff that I gave is never skipped.
 
 ## Other rules
 - Weights may be negative or above 1, in a supplied combination and in a blend.
@@ -23,10 +26,14 @@
 - Mirror pairs are shared wherever one stored movement can serve both sides. Neighbors whose tolerances are within a factor of two may be stored at the tighter one, and so may others where that makes the block over 4 KB smaller.
 - A vertex counts in the report of every region that lists it, and a distance above its tolerance isn't a failure.
 - A miss among copies names the one whose own tolerance was missed.
+- A cutoff is a 32-bit float, as weights are. One of -0 counts as 0, and one above 1 is accepted.
+- A block's cutoff is the largest, up to the one given, at which the weights that a supplied combination skips move no unpinned vertex by more than its own tolerance. The rest is stored more precisely to make up for them. If that leaves too little for the rounding of floats, they may use only half of the tolerance, and failing that none.
+- The report measures a blend that skips weights against the original movements at their full weights.
 
 ### Settled by the owner
 - If a supplied combination moves a pinned vertex by more than its own tolerance, packing is refused, and the failure names the vertex. A caller who wants the pin to win calls `clear_pinned_movements` first.
 - An expression isn't negligible just because no combination uses it. Every expression is stored precisely enough to be played alone at weight 1.
 - A mix that wasn't supplied has no bound, beyond the fades that README.md lists. The report is how to check one.
-- `blend` doesn't treat a vanishing weight as zero, though such weights can make it 20 times as slow.
+- In a block whose cutoff is 0, `blend` doesn't treat a vanishing weight as zero, though such weights can make it over 60 times as slow.
+- A game that's already shipped needn't open new blocks, whether they have copies or a cutoff, so long as it refuses them.
 - A face doesn't have thousands of expressions that move the same vertices, so the search for mirror pairs compares every two.
