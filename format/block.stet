@@ -1,15 +1,17 @@
 // A block is a whole packed face. The vertices that can move are grouped into tiles, and a tile has
 // a reference to a patch for each expression that moves it. Its bytes are:
 //
-//   header      "FPK1", or "FPK2" if it has links. Then as u32s the mirror's axis, and the numbers
-//               of vertices, expressions, tiles and references
+//   header      "FPK4" if it has a cutoff, or else "FPK2" if it has links, or else "FPK1". Then as
+//               u32s the mirror's axis, and the numbers of vertices, expressions, tiles and
+//               references
 //   neutral     x, y and z as F32s, for each vertex
 //   slots       32 u32s for each tile, which are its vertices. A spare slot has every bit set
 //   masks       for each tile, a bit for each expression that moves it, in whole u64s
 //   references  a u32 for each set bit of the masks, in order. It's the offset of a patch in the
 //               block, which is even, plus 1 if the patch is to be negated along the mirror's axis
-//   links       only in "FPK2". A u32 for their number, which isn't 0, and then two for each: a
-//               vertex that's a copy, and its original
+//   links       not in "FPK1". A u32 for their number, which isn't 0 in "FPK2", and then two for
+//               each: a vertex that's a copy, and its original
+//   cutoff      only in "FPK4". An F32 that's finite and above 0
 //   patches     as patch.stet describes
 //   padding     36 zeros, so that blending can load whole vectors from the last patch
 //   checksum    the CRC-32 of all the above
@@ -31,6 +33,10 @@ import ./tiles
 
 pub const magic = "FPK1"
 pub const magic_with_links = "FPK2"
+
+// There's no "FPK3", which one flipped bit would make of either of the others.
+pub const magic_with_cutoff = "FPK4"
+
 pub const header_size = 24
 pub const padding_size = 36
 pub const checksum_size = 4
@@ -53,6 +59,7 @@ pub data Layout {
   tile_count: Count,
   reference_count: Count,
   link_count: Count = 0,
+  has_cutoff: Bool = false,
 }
 
 pub fn Layout.mask_words(self) -> Size { (@expression_count + 63) / 64 }
@@ -60,14 +67,23 @@ pub fn Layout.slots_at(self) -> Size { header_size + 12 * @vertex_count }
 pub fn Layout.masks_at(self) -> Size { @slots_at() + 4 * tile_size * @tile_count }
 pub fn Layout.references_at(self) -> Size { @masks_at() + 8 * @mask_words() * @tile_count }
 pub fn Layout.links_at(self) -> Size { @references_at() + 4 * @reference_count }
+pub fn Layout.cutoff_at(self) -> Size { @links_at() + 4 + 8 * @link_count }
 
 pub fn Layout.patches_at(self) -> Size {
+  if @has_cutoff { return @cutoff_at() + 4 }
   if @link_count == 0 { @links_at() } else { @links_at() + 4 + 8 * @link_count }
 }
 
 // A packed face that's ready to blend. It borrows its bytes and owns an index into them. No patch
 // is unpacked.
-pub type Block { bytes: [u8], layout: Layout, mirror_axis: Axis, index: Index, links: List<Link> }
+pub type Block {
+  bytes: [u8],
+  layout: Layout,
+  mirror_axis: Axis,
+  index: Index,
+  links: List<Link>,
+  weight_cutoff: F32,
+}
   claim @layout.patches_at() <= @bytes.size
   claim @index.is_right(@bytes, @layout)
   claim tiles.are_all_of(@index.tiles, @bytes, @layout)
@@ -92,7 +108,9 @@ pub fn Block.open(bytes: [u8]) -> Block fails OpenError {
   (layout, mirror_axis) = read_header(bytes)
   found = tiles.read_all(bytes, layout) else fail :malformed
   linked = links.read_all(bytes, layout) else fail :malformed
-  Block { bytes, layout, mirror_axis, index: Index(bytes, layout, found), links: linked }
+  weight_cutoff = read_cutoff(bytes, layout) else fail :malformed
+  index = Index(bytes, layout, found)
+  Block { bytes, layout, mirror_axis, index, links: linked, weight_cutoff }
 }
 
 // Returns what the header says, if the checksum is right and the block has room for all that.
@@ -100,8 +118,9 @@ fn read_header(bytes: [u8]) -> (Layout, Axis) fails OpenError {
   claim never panics
   claim if succeeds { result.0.patches_at() <= bytes.size - trailer_size }
 
-  has_links = bytes.starts_with(magic_with_links)
-  if not has_links and not bytes.starts_with(magic) { fail :not_a_block }
+  has_cutoff = bytes.starts_with(magic_with_cutoff)
+  counts_links = has_cutoff or bytes.starts_with(magic_with_links)
+  if not counts_links and not bytes.starts_with(magic) { fail :not_a_block }
   if bytes.size < header_size + trailer_size { fail :bad_checksum }
   checksum_at = bytes.size - checksum_size
   if crc.crc32(0, bytes[..checksum_at]) != bytes.load_le32(checksum_at) { fail :bad_checksum }
@@ -112,19 +131,33 @@ fn read_header(bytes: [u8]) -> (Layout, Axis) fails OpenError {
     expression_count: ExpressionCount.of(bytes.load_le32(12)) else fail :malformed,
     tile_count: bytes.load_le32(16),
     reference_count: bytes.load_le32(20),
+    has_cutoff,
   }
 
-  if has_links {
+  if counts_links {
     layout.link_count = bytes.le32(layout.links_at()) else fail :malformed
-    if layout.link_count == 0 { fail :malformed }
+    if layout.link_count == 0 and not has_cutoff { fail :malformed }
   }
 
   if layout.patches_at() > bytes.size - trailer_size { fail :malformed }
   (layout, mirror_axis)
 }
 
+// Returns none for a cutoff that the writer wouldn't have stored.
+fn read_cutoff(bytes: [u8], layout: Layout) -> F32? {
+  require layout.patches_at() <= bytes.size
+
+  if not layout.has_cutoff { return 0.0 }
+  cutoff = F32.from_bits(bytes.load_le32(layout.cutoff_at()))
+  if cutoff.is_finite() and cutoff > 0.0 { cutoff } else { none }
+}
+
 pub fn Block.vertex_count(self) -> Int { @layout.vertex_count }
 pub fn Block.expression_count(self) -> Int { @layout.expression_count }
+
+// A blend skips each weight whose size is below this. It's 0 for a block that was packed without
+// one.
+pub fn Block.cutoff(self) -> F32 { @weight_cutoff }
 
 // Returns a vertex's position in the neutral face.
 pub fn Block.neutral(self, vertex: Int) -> Vector {

@@ -15,21 +15,29 @@ test "the layout, worked by hand" {
   expect bytes[references..patches].load_le32s(n => Int(n)) == [patches, patches + 1]
 }
 
+test "the layout with a cutoff, worked by hand" {
+  bytes = small_block(cutoff: 0.25)
+  expect bytes.starts_with("FPK4") and bytes.size == patches + 8 + 10 + 36 + 4
+  expect bytes[references..patches].load_le32s(n => Int(n)) == [patches + 8, patches + 9]
+  expect bytes[patches..patches + 8].load_le32s(n => n) == [0, 0x3e80_0000]
+  expect Block.open(bytes).cutoff() == 0.25
+}
+
 test "an opened block has the face that was written" {
   bytes = small_block()
   opened = Block.open(bytes)
   expect opened.vertex_count() == 3 and opened.expression_count() == 3
-  expect opened.neutral(2) == [-1.0, 0.0, 0.0]
+  expect opened.neutral(2) == [-1.0, 0.0, 0.0] and opened.cutoff() == 0.0
 }
 
 test "a block that's cut short anywhere is refused" {
-  bytes = small_block()
+  bytes = small_block(cutoff: each(F32(0), 0.25))
   for size in 0..4 { expect Block.open(bytes[..size]) fails :not_a_block }
   for size in 4..bytes.size { expect Block.open(bytes[..size]) fails :bad_checksum }
 }
 
 test "a block with any one bit flipped is refused" {
-  var bytes = small_block()
+  var bytes = small_block(cutoff: each(F32(0), 0.25))
   for bit in 0..8 * bytes.size {
     bytes[bit / 8] ^= u8(1) << (bit % 8)
     if bit < 32 {
@@ -59,6 +67,22 @@ test "a forged block is refused" {
 
   var bytes = small_block()
   bytes.store_le32(at, u32(number))
+  reseal(edit bytes)
+  expect Block.open(bytes) fails :malformed
+}
+
+test "a forged cutoff is refused" {
+  (at, number) = each(
+    (patches, u32(0xffff_ffff)),  // So many links would put it past the end.
+    (patches + 4, F32(0).bits()),
+    (patches + 4, F32(-0.25).bits()),
+    (patches + 4, F32.infinity().bits()),
+    (patches + 4, F32.nan().bits()),
+    (references, u32(patches + 4)),  // A patch would overlap it.
+  )
+
+  var bytes = small_block(cutoff: 0.25)
+  bytes.store_le32(at, number)
   reseal(edit bytes)
   expect Block.open(bytes) fails :malformed
 }

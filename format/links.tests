@@ -3,10 +3,11 @@ import ./plain_writer
 import ./samples { reseal, small_contents }
 
 // The small block, with a fourth vertex that's a copy of vertex 0, and has -0 where that has 0.
-fn linked_block() -> List<u8> {
+fn linked_block(cutoff: F32 = 0.0) -> List<u8> {
   var contents = small_contents()
   contents.neutral.push([1.0, -0.0, 0.0])
   contents.links = [Link { vertex: 3, original: 0 }]
+  contents.cutoff = cutoff
   plain_writer.write(contents) else panic("it's small")
 }
 
@@ -18,6 +19,14 @@ test "the layout with links, worked by hand" {
   expect bytes.starts_with("FPK2") and bytes.size == links_at + 12 + 10 + 36 + 4
   expect bytes[links_at..links_at + 12].load_le32s(n => n) == [1, 3, 0]
   expect Block.open(bytes).originals() == [0, 1, 2, 0]
+}
+
+test "a block may have both links and a cutoff" {
+  bytes = linked_block(cutoff: 0.25)
+  expect bytes.starts_with("FPK4")
+  expect bytes[links_at..links_at + 16].load_le32s(n => n) == [1, 3, 0, 0x3e80_0000]
+  opened = Block.open(bytes)
+  expect opened.originals() == [0, 1, 2, 0] and opened.cutoff() == 0.25
 }
 
 test "a copy goes where its original does, and keeps its own bits at rest" {

@@ -20,6 +20,7 @@ pub data Contents {
   tiles: List<Tile> = [],
   patches: List<Patch> = [],
   links: List<Link> = [],
+  cutoff: F32 = 0.0,
 }
 
 // Returns none if the block would be larger than the format allows.
@@ -30,6 +31,7 @@ pub fn write(contents: Contents) -> List<u8>? {
     tile_count: try Count.of(contents.tiles.size),
     reference_count: try Count.of(contents.tiles.sum(tile => tile.references.size)),
     link_count: try Count.of(contents.links.size),
+    has_cutoff: contents.cutoff != 0.0,
   }
 
   order = patch_order(contents)
@@ -41,7 +43,8 @@ pub fn write(contents: Contents) -> List<u8>? {
 
   if size + block.padding_size + block.checksum_size > block.max_size { return none }
 
-  var bytes = copy (if contents.links.is_empty() { "FPK1" } else { "FPK2" }).bytes
+  version = if contents.cutoff != 0.0 { 4 } else if contents.links.is_empty() { 1 } else { 2 }
+  var bytes = concat(["FPK{version}"])
   bytes.put_le32(u32(Int(contents.mirror_axis)))
   bytes.put_le32(u32(layout.vertex_count))
   bytes.put_le32(u32(layout.expression_count))
@@ -51,11 +54,12 @@ pub fn write(contents: Contents) -> List<u8>? {
   for tile in contents.tiles { put_slots(tile, edit bytes) }
   for tile in contents.tiles { put_mask(tile, layout.mask_words(), edit bytes) }
   for tile in contents.tiles { put_references(tile, offsets, edit bytes) }
-  if not contents.links.is_empty() { bytes.put_le32(u32(contents.links.size)) }
+  if version != 1 { bytes.put_le32(u32(contents.links.size)) }
   for link in contents.links {
     bytes.extend(concat([link.vertex.le_bytes(), link.original.le_bytes()]))
   }
 
+  if version == 4 { bytes.put_le32(contents.cutoff.bits()) }
   for index in order { contents.patches[index].write(edit bytes) }
   bytes.grow_by(block.padding_size, 0)
   bytes.put_le32(crc.crc32(0, bytes))

@@ -23,8 +23,8 @@ pub fn small_contents() -> Contents {
   }
 }
 
-pub fn small_block() -> List<u8> {
-  plain_writer.write(small_contents()) else panic("it's small")
+pub fn small_block(cutoff: F32 = 0.0) -> List<u8> {
+  plain_writer.write(Contents { ..small_contents(), cutoff }) else panic("it's small")
 }
 
 // Corrects the checksum after an edit, as someone who forged a block would.

@@ -42,6 +42,7 @@ pub fn write(
   mirror_axis: Axis,
   sections: [Section],
   links: [Link] = [],
+  cutoff: F32 = 0.0,
 ) -> List<u8>? {
   layout = Layout {
     vertex_count: try Count.of(neutral.size),
@@ -49,6 +50,7 @@ pub fn write(
     tile_count: try Count.of(sections.sum(section => section.tiles.size)),
     reference_count: try Count.of(sections.sum(section => section.reference_count())),
     link_count: try Count.of(links.size),
+    has_cutoff: cutoff > 0.0,
   }
 
   patches_end = layout.patches_at() + sections.sum(section => section.encoded.size)
@@ -57,7 +59,7 @@ pub fn write(
 
   var bytes = List<u8>()
   bytes.reserve_exact(size)
-  bytes.extend(if links.is_empty() { block.magic } else { block.magic_with_links })
+  bytes.extend(magic_of(layout))
   bytes.put_le32(u32(Int(mirror_axis)))
   bytes.put_le32(u32(layout.vertex_count))
   bytes.put_le32(u32(layout.expression_count))
@@ -73,11 +75,18 @@ pub fn write(
   }
 
   bytes.grow_to(layout.links_at(), 0)
-  put_links(links, edit bytes)
+  if layout.has_cutoff or not links.is_empty() { put_links(links, edit bytes) }
+  if layout.has_cutoff { bytes.put_le32(cutoff.bits()) }
   bytes.grow_to(patches_end + block.padding_size, 0)
   place_patches(sections, layout, edit bytes)
   bytes.put_le32(crc.crc32(0, bytes))
   bytes
+}
+
+// A block is in the earliest version that can hold it.
+fn magic_of(layout: Layout) -> Str {
+  if layout.has_cutoff { return block.magic_with_cutoff }
+  if layout.link_count == 0 { block.magic } else { block.magic_with_links }
 }
 
 fn Section.reference_count(self) -> Int { @tiles.sum(tile => tile.references.size) }
@@ -121,7 +130,6 @@ fn owner_starts(sections: [Section], layout: Layout) -> List<Int> {
 }
 
 fn put_links(links: [Link], edit bytes: List<u8>) {
-  if links.is_empty() { return }
   bytes.put_le32(u32(links.size))
   for link in links {
     bytes.put_le32(link.vertex)

@@ -32,5 +32,7 @@ test "sections make the same block as the plain writer" (groups: List<[Patch; 2]
 
   contents.links =
     List.filled_by(rng.below(3), index => Link { vertex: u32(index + 1), original: 0 })
-  expect write(contents.neutral, 70, :y, sections, contents.links) == plain_writer.write(contents)
+  contents.cutoff = each(F32(0), 0.25)
+  expect write(contents.neutral, 70, :y, sections, contents.links, contents.cutoff)
+    == plain_writer.write(contents)
 }
