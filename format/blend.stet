@@ -1,10 +1,11 @@
 // Blends expressions straight from a block's bytes. It goes a band of tiles at a time, and it never
-// looks at a patch whose weight is zero.
+// looks at a patch whose weight is zero or is skipped.
 
 part of block
 
 // Sets `positions` to the neutral face plus each expression's movements times its weight. A weight
 // that isn't finite spoils the vertices near those that its expression moves, but no pinned one.
+// One whose size is below the block's cutoff is skipped, and counts as zero.
 pub fn Block.blend(self, weights: [F32], edit positions: [Vector]) {
   require weights.size == @expression_count(), positions.size == @vertex_count()
 
@@ -43,7 +44,7 @@ pub fn Block.blend(self, weights: [F32], edit positions: [Vector]) {
   claim never allocates
 
   neutral = @bytes[header_size..@layout.slots_at()]
-  is_at_rest = weights.all(weight => weight == 0.0)
+  is_at_rest = weights.all(weight => not queue.is_playing(weight, @weight_cutoff))
   ready = if is_at_rest { 0 } else { @blend_bands(weights, neutral, edit positions) }
   route.copy_neutral(neutral, edit positions, ready, positions.size)
   prove every vertex in 0..positions.size {
@@ -152,7 +153,7 @@ inline fn Block.sum_band(
       has_bit(moved, place) == queue.moves(mix.jobs(runs[..next_run]), place)
     }
 
-    taken = waiting.refill(runs[next_run..], @index, weights, @mirror_axis)
+    taken = waiting.refill(runs[next_run..], @index, weights, @weight_cutoff, @mirror_axis)
     proof queue.jobs_can_be_added(mix, runs[next_run..][..taken], @bytes)
     proof runs_join(mix, runs, next_run, taken)
     moved |= waiting.add_to(edit band_sums, @bytes, neutral[12 * fetched..], positions[fetched..])

@@ -7,7 +7,11 @@ import ./plain_writer { Contents, Reference, Tile }
 fn plain_blend(contents: Contents, weights: [F32]) -> List<Vector> {
   var positions = contents.neutral
   for tile in contents.tiles {
-    playing = tile.references.filter(reference => weights[reference.expression] != 0.0)
+    playing = tile.references.filter(reference => {
+      weight = weights[reference.expression]
+      weight != 0.0 and not (-contents.cutoff < weight < contents.cutoff)
+    })
+
     if playing.is_empty() { continue }
     for slot, vertex in tile.vertices {
       for axis in 0..3 {
@@ -166,6 +170,28 @@ test "a long block matches the plain version bit for bit, in any order of vertic
   expect bits_of(positions) == bits_of(plain_blend(contents, weights))
 }
 
+test "a long block with a cutoff matches the plain version, and skipping is like zero" (seed: Int) {
+  var rng = random.new(seed), contents = long_contents(50.0, edit rng)
+  cutoff = try rng.choice([F32.from_bits(1), 1e-40, 0.001, 2.0, F32.max_value()])
+  contents.cutoff = cutoff
+  faint = [F32(0), F32.from_bits(cutoff.bits() - 1), cutoff / 4.0]
+  loud = [cutoff, F32.from_bits(cutoff.bits() + 1), F32.infinity(), F32.nan()]
+  share = try rng.choice([0.0, 0.1, 0.5])
+  var weights = List<F32>(), zeroed = List<F32>()
+  for _ in 0..24 {
+    (plays, sign) = (rng.chance(share), F32(if rng.chance(0.5) { 1 } else { -1 }))
+    weight = sign * if plays { loud[rng.below(4)] } else { faint[rng.below(3)] }
+    weights.push(weight)
+    zeroed.push(if plays { weight } else { 0.0 })
+  }
+
+  bytes = try plain_writer.write(contents)
+  without_cutoff = try plain_writer.write(Contents { ..contents, cutoff: 0.0 })
+  bits = bits_of(Block.open(bytes).blended(weights))
+  expect bits == bits_of(plain_blend(contents, weights))
+  expect bits == bits_of(Block.open(without_cutoff).blended(zeroed))
+}
+
 test "a vertex that a forged block puts in two tiles gets both movements" {
   var contents = samples.small_contents()
   contents.tiles[1].vertices = [0]
@@ -174,7 +200,7 @@ test "a vertex that a forged block puts in two tiles gets both movements" {
 }
 
 test "a forged block that opens can be blended" {
-  original = small_block()
+  original = small_block(cutoff: each(F32(0), 0.25))
   var opened_count = 0
   for at in 4..original.size - 4 {
     for change in [1, 2, 16, 128, 255] {

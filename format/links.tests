@@ -36,6 +36,11 @@ test "a copy goes where its original does, and keeps its own bits at rest" {
   expect opened.blended([0.0, -0.0, 0.0])[3][1].bits() == F32(-0.0).bits()
 }
 
+test "a copy is at rest if every weight is skipped" {
+  bytes = linked_block(cutoff: 0.25)
+  expect Block.open(bytes).blended([0.125, -0.125, 0.0])[3][1].bits() == F32(-0.0).bits()
+}
+
 test "forged links are refused" {
   (at, number) = each(
     (links_at, 0),

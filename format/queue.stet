@@ -27,13 +27,19 @@ pub inline fn Queue.new() -> Queue {
   Queue { weights: [[0.0; capacity]; 3], offsets: [0; capacity], places: [0; capacity], size: 0 }
 }
 
-// Replaces what's queued with the patches of the runs whose weights aren't zero. Returns how many
+// Whether a weight is neither zero nor skipped. One that isn't a number plays.
+pub inline fn is_playing(weight: F32, cutoff: F32) -> Bool {
+  weight != 0.0 and not (weight.abs() < cutoff)
+}
+
+// Replaces what's queued with the patches of the runs whose weights are playing. Returns how many
 // runs it got through before it was full.
 pub simd fn Queue.refill(
   edit self,
   runs: [Run],
   index: Index,
   weights: [F32],
+  cutoff: F32,
   mirror_axis: Axis,
 ) -> Size {
   proved require every run in runs { index.has_room_for(run) and run.expression < weights.size }
@@ -62,7 +68,7 @@ pub simd fn Queue.refill(
       }
 
       playing[playing_count] = u8(number)
-      playing_count += Int(weights[run.expression] != 0.0)
+      playing_count += Int(is_playing(weights[run.expression], cutoff))
     }
 
     // What follows a run is the same expression's run in a later band.
