@@ -26,7 +26,10 @@ pub type Worst = audit.Worst
 // Packs a face for `Block.open`. In each of the combinations, `Block.blend` will put every vertex
 // within its own tolerance of its original blended position, as a straight-line distance. That's
 // the smallest among the regions that list the vertex, or `tolerance` if none does.
-pub fn pack(face: Face, combinations: [Combination], tolerance: F64) -> List<u8> fails PackError {
+//
+// A blend will skip each weight whose size is below the block's cutoff.
+pub fn pack(face: Face, combinations: [Combination], tolerance: F64, cutoff: F32 = 0.0) -> List<u8>
+    fails PackError {
   claim if succeeds { audit.is_faithful(Block.open(result), face) }
   claim if succeeds {
     every weights in combinations {
@@ -43,11 +46,13 @@ pub fn pack(face: Face, combinations: [Combination], tolerance: F64) -> List<u8>
     face.has_sound_regions() and audit.links_all_copies(Block.open(result), face)
   }
 
+  if not (cutoff.is_finite() and cutoff >= 0.0) { fail :bad_cutoff }
   footprints = input.validate(face, combinations, tolerance)
   if face.expressions.size > block.max_expressions { fail :too_many_expressions }
   tolerances = input.own_tolerances(face, tolerance)
   originals = copies.originals_of(face)
-  bytes = plan.block_of(face, footprints, combinations, originals, tolerances) else fail :too_large
+  bytes = plan.block_of(face, footprints, combinations, originals, tolerances, cutoff)
+    else fail :too_large
 
   packed = Block.open(bytes) catch _ { panic("a block that was just written has to open") }
   if not audit.check_faithful(packed, face) { panic("the block lost the neutral face or a pin") }

@@ -80,9 +80,20 @@ pub fn add_noise(edit face: Face, size: F64, edit rng: Rng) {
   }
 }
 
-pub fn any_combination(expression_count: Size, playing_count: Size, edit rng: Rng) -> Combination {
+// The weights that play are between `least` and 1.
+pub fn any_combination(
+  expression_count: Size,
+  playing_count: Size,
+  edit rng: Rng,
+  least: F64 = 0.0,
+) -> Combination {
   var weights = List.filled(expression_count, F32(0))
-  for edit weight in weights[..playing_count] { weight = F32(rng.float()) }
+  for edit weight in weights[..playing_count] { weight = F32(least + (1.0 - least) * rng.float()) }
   rng.shuffle(edit weights)
   weights
+}
+
+// Gives a faint weight to each expression that isn't playing, as smoothing would.
+pub fn lingering(weights: [F32], faint: F32) -> Combination {
+  weights.map(weight => if weight == 0.0 { faint } else { weight })
 }

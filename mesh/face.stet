@@ -159,6 +159,7 @@ pub type PackError =
   | pinned_vertex_moves(Miss)
   | tolerance_missed(Miss)
   | wrong_block
+  | bad_cutoff
 
 pub PackError is Shown {
   fn text(self) -> Text {
@@ -177,6 +178,7 @@ pub PackError is Shown {
         "vertex {vertex} is pinned, but combination {combination} moves it by {distance}"
       :tolerance_missed(Miss { combination, vertex, distance }) => "combination {combination}, blended in 32-bit floats, puts vertex {vertex} off by {distance}"
       :wrong_block => "the block's numbers of vertices and expressions have to be the face's"
+      :bad_cutoff => "the cutoff has to be finite, and can't be negative"
     }
   }
 }

@@ -30,6 +30,7 @@ pub fn block_of(
   combinations: [Combination],
   originals: [Int],
   own_tolerances: [F64],
+  cutoff: F32,
 ) -> List<u8>? {
   require face.expressions.size <= block.max_expressions
 
@@ -48,7 +49,7 @@ pub fn block_of(
       :single(vertices) => single_section(vertices, face, footprints, tolerances, budget)
     })
 
-    writer.write(face.neutral, face.expressions.size, face.mirror_axis, sections, links)
+    writer.write(face.neutral, face.expressions.size, face.mirror_axis, sections, links, cutoff)
   })
 
   smallest = try blocks.map(bytes => bytes.size).min()

@@ -1,0 +1,88 @@
+import facepack { Block, Combination, Face, PackError, measure, pack }
+import random
+import ../demo/athlete
+import ./model { append_copy, bits_of }
+
+const smiles = Face {
+  neutral: [[-20.0, 0.0, 0.0], [20.0, 0.0, 0.0], [0.0, -50.0, 0.0]],
+  expressions: [
+    [[-3.0, 4.0, 0.0], [0.0, 0.0, 0.0], [0.0, 0.0, 0.0]],
+    [[0.0, 0.0, 0.0], [3.0, 4.0, 0.0], [0.0, 0.0, 0.0]],
+  ],
+  pinned: [2],
+}
+
+const supplied: List<Combination> = [[1.0, 1.0], [1.0, 0.25]]
+const cutoff: F32 = 1.0 / 1024.0
+
+fn blended_bits(block: Block, weights: [F32]) -> List<u32> {
+  block.blended(weights).flat_map(position => bits_of(position))
+}
+
+test "faint weights are skipped" {
+  bytes = pack(smiles, supplied, 0.5, cutoff)
+  block = Block.open(bytes)
+  expect block.cutoff() == cutoff
+  faint = each(cutoff / 2.0, -cutoff / 2.0, 1e-40)
+  expect blended_bits(block, [1.0, faint]) == blended_bits(block, [1.0, 0.0])
+}
+
+test "a weight at the cutoff plays, and so does one that isn't a number" {
+  bytes = pack(smiles, supplied, 0.5, cutoff)
+  block = Block.open(bytes)
+  expect 3.5 / 1024.0 <= block.blended([1.0, cutoff])[1][1] <= 4.5 / 1024.0
+  expect -4.5 / 1024.0 <= block.blended([1.0, -cutoff])[1][1] <= -3.5 / 1024.0
+  spoiled = block.blended([1.0, F32.nan()])
+  expect spoiled[1][1].is_nan() and bits_of(spoiled[2]) == bits_of([0.0, -50.0, 0.0])
+}
+
+test "once everything has faded, the neutral face is back, with a copy's -0" {
+  var face = smiles
+  append_copy(edit face, 1)
+  face.neutral[3] = [20.0, -0.0, 0.0]
+  bytes = pack(face, supplied, 0.5, cutoff)
+  block = Block.open(bytes)
+  expect block.blended([cutoff / 2.0, -cutoff / 2.0]).map(bits_of) == face.neutral.map(bits_of)
+  expect blended_bits(block, [cutoff / 2.0, 1.0]) == blended_bits(block, [0.0, 1.0])
+  positions = block.blended([cutoff / 2.0, 1.0])
+  expect bits_of(positions[1]) == bits_of(positions[3])
+}
+
+test "a cutoff that's negative or not finite is refused" {
+  bad = each(-cutoff, F32.nan(), F32.infinity(), -F32.infinity())
+  expect pack(smiles, supplied, 0.5, bad) fails :bad_cutoff
+  expect "{PackError.bad_cutoff}".contains("cutoff")
+}
+
+// The size and the checksum are from the release before cutoffs.
+test "with no cutoff, or one of 0, the block is as it was and skips nothing" {
+  bytes = pack(smiles, supplied, 0.5)
+  expect bytes.size == 390 and bytes.load_le32(386) == 0x0613_bb0f
+  expect pack(smiles, supplied, 0.5, each(F32(0), -0.0)) == bytes
+  block = Block.open(bytes)
+  expect block.cutoff().bits() == 0
+  expect 3.5 / 2048.0 <= block.blended([1.0, 1.0 / 2048.0])[1][1] <= 4.5 / 2048.0
+}
+
+test "the report counts the movement that's skipped" {
+  bytes = pack(smiles, supplied, 0.5, cutoff)
+  worst = try measure(Block.open(bytes), smiles, [[0.0, 1.0 / 2048.0]]).rest
+  expect worst.vertex == 1 and worst.distance == 5.0 / 2048.0
+}
+
+// test/lingering.sh times these blends.
+test "an athlete's lingering weights are skipped, in a block of about the same size" {
+  set_time_limit(120s)
+  var rng = random.new(1), face = athlete.any_face(71, 150, edit rng)
+  combinations = List.filled_by(300, _ => athlete.any_combination(150, 20, edit rng, least: 0.1))
+  bytes = pack(face, combinations, 0.1, cutoff: 1.0 / 65_536.0)
+  block = Block.open(bytes)
+  expect block.cutoff() == 1.0 / 65_536.0
+  expect 100 * bytes.size <= 102 * pack(face, combinations, 0.1).size
+  for weights in combinations {
+    clean = blended_bits(block, weights)
+    for faint in [F32(0.000001), 1e-40] {
+      expect blended_bits(block, athlete.lingering(weights, faint)) == clean
+    }
+  }
+}
