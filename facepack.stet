@@ -8,6 +8,7 @@ import ./mesh/face as input
 import ./mesh/symmetry
 import ./mesh/vector
 import ./packer/audit
+import ./packer/cutoffs
 import ./packer/plan
 
 pub type Vector = vector.Vector
@@ -27,7 +28,8 @@ pub type Worst = audit.Worst
 // within its own tolerance of its original blended position, as a straight-line distance. That's
 // the smallest among the regions that list the vertex, or `tolerance` if none does.
 //
-// A blend will skip each weight whose size is below the block's cutoff.
+// A blend will skip each weight whose size is below the block's cutoff. That's `cutoff`, or less if
+// one of the combinations needs a fainter weight to stay within its tolerances.
 pub fn pack(face: Face, combinations: [Combination], tolerance: F64, cutoff: F32 = 0.0) -> List<u8>
     fails PackError {
   claim if succeeds { audit.is_faithful(Block.open(result), face) }
@@ -51,18 +53,24 @@ pub fn pack(face: Face, combinations: [Combination], tolerance: F64, cutoff: F32
   if face.expressions.size > block.max_expressions { fail :too_many_expressions }
   tolerances = input.own_tolerances(face, tolerance)
   originals = copies.originals_of(face)
-  bytes = plan.block_of(face, footprints, combinations, originals, tolerances, cutoff)
-    else fail :too_large
+  for share in cutoffs.shares {
+    choice = cutoffs.choose(face, footprints, combinations, tolerances, cutoff, share)
+    bytes = plan.block_of(
+      face, footprints, combinations, originals, choice.tolerances, choice.cutoff,
+    ) else fail :too_large
 
-  packed = Block.open(bytes) catch _ { panic("a block that was just written has to open") }
-  if not audit.check_faithful(packed, face) { panic("the block lost the neutral face or a pin") }
-  if packed.originals() != originals { panic("the block lost a link between copies") }
-  if audit.first_miss(packed, face, footprints, combinations, tolerances) is some(miss) {
+    packed = Block.open(bytes) catch _ { panic("a block that was just written has to open") }
+    if not audit.check_faithful(packed, face) { panic("the block lost the neutral face or a pin") }
+    if packed.originals() != originals { panic("the block lost a link between copies") }
+    if not (packed.cutoff() <= cutoff) { panic("the block would skip more than was asked") }
+    miss = audit.first_miss(packed, face, footprints, combinations, tolerances) else return bytes
     if face.pinned.has(miss.vertex) { fail :pinned_vertex_moves(miss) }
-    fail :tolerance_missed(miss)
+
+    // If skipping took nothing from the tolerances, a smaller share won't help.
+    if choice.tolerances == tolerances { fail :tolerance_missed(miss) }
   }
 
-  bytes
+  panic("the last share takes nothing from the tolerances")
 }
 
 // Plays any mixes, supplied or not, as the game would, and reports the largest error in each of the

@@ -29,7 +29,7 @@ fn Pose.play(edit self, packed: Block, combination: Int, weights: [F32]) {
 type Term { start: Int, movements: [Vector], weight: F64 }
 
 // How far the original expressions move a vertex.
-type Travel = [F64; 3]
+pub type Travel = [F64; 3]
 
 // A vertex's tolerance. A smaller square than `safe_square` has a root that's within it, so roots
 // are seldom needed.
@@ -340,7 +340,7 @@ simd fn add_up(terms: [Term], edit travels: [Travel]) {
   }
 }
 
-inline fn add_weighted(edit travels: [Travel], movements: [Vector], weight: F64) {
+pub inline fn add_weighted(edit travels: [Travel], movements: [Vector], weight: F64) {
   require travels.size == movements.size
 
   claim every vertex, travel in travels {

@@ -1,7 +1,7 @@
-import facepack { Block, Combination, Face, PackError, measure, pack }
+import facepack { Block, Combination, Face, PackError, Region, measure, pack }
 import random
 import ../demo/athlete
-import ./model { append_copy, bits_of }
+import ./model { append_copy, bits_of, meets_own_tolerances }
 
 const smiles = Face {
   neutral: [[-20.0, 0.0, 0.0], [20.0, 0.0, 0.0], [0.0, -50.0, 0.0]],
@@ -68,6 +68,73 @@ test "the report counts the movement that's skipped" {
   bytes = pack(smiles, supplied, 0.5, cutoff)
   worst = try measure(Block.open(bytes), smiles, [[0.0, 1.0 / 2048.0]]).rest
   expect worst.vertex == 1 and worst.distance == 5.0 / 2048.0
+}
+
+// Packs a face, checks its combinations, and returns the block's cutoff.
+fn cutoff_used(face: Face, combinations: [Combination], tolerance: F64, wanted: F32) -> F32 {
+  bytes = pack(face, combinations, tolerance, wanted)
+  for weights in combinations { expect meets_own_tolerances(bytes, face, weights, tolerance) }
+  Block.open(bytes).cutoff()
+}
+
+// A vertex at the origin, and an expression for each height that lifts it by that much.
+fn lifted(heights: [F32]) -> Face {
+  Face { neutral: [[0.0; 3]], expressions: heights.map(height => [[0.0, height, 0.0]]) }
+}
+
+test "a supplied combination that can do without its faint weights leaves the cutoff alone" {
+  faint = each(cutoff / 2.0, -0.000001, 1e-40)
+  expect cutoff_used(smiles, [[1.0, faint]], 0.5, cutoff) == cutoff
+  expect cutoff_used(smiles, [], 0.5, F32.max_value()) == F32.max_value()
+}
+
+test "a supplied combination that needs a faint weight lowers the cutoff, just far enough" {
+  expect cutoff_used(smiles, supplied + [[0.2, 1e-40], [0.05, 0.0]], 0.5, 0.5) == 0.2
+  expect cutoff_used(smiles, [[1.0, -0.25]], 0.5, 2.0) == 0.25
+  expect cutoff_used(smiles, [[1.0, 0.5]], 0.0, 0.75) == 0.5
+}
+
+test "faint weights that are harmless alone lower the cutoff if they add up" {
+  expect cutoff_used(lifted([4.0, 4.0, 4.0]), [[0.05, 0.06, 0.07]], 0.5, 0.1) == 0.07
+}
+
+test "skipped movements that cancel are checked again once another combination parts them" {
+  face = lifted([10.0, -12.5, 100.0])
+  expect cutoff_used(face, [[0.1, 0.08, 0.0]], 0.5, 0.2) == 0.2
+  expect cutoff_used(face, [[0.1, 0.08, 0.0], [0.0, 0.0, 0.09]], 0.5, 0.2) == 0.08
+}
+
+test "what's skipped is measured against each vertex's own tolerance, and never against a pin's" {
+  faint: Combination = [1.0, cutoff / 2.0]
+  face = Face { ..smiles, regions: [Region { vertices: [each(0, 1)], tolerance: 0.001 }] }
+  is_tight = face.regions[0].vertices == [1]
+  expect cutoff_used(face, [faint], 0.5, cutoff) == if is_tight { cutoff / 2.0 } else { cutoff }
+
+  pinned = Face { ..lifted([1.0, -100.0]), pinned: [0] }
+  expect cutoff_used(pinned, [[1.0, 0.01]], 0.5, 0.1) == 0.1
+}
+
+// With no cutoff, the first expression would be dropped as negligible.
+test "the rest is stored more precisely to make up for what's skipped, up to the whole tolerance" {
+  faint = each(F32(0.1), 0.125)
+  expect cutoff_used(lifted([0.3, 4.0]), [[1.0, faint]], 0.5, 0.25) == 0.25
+}
+
+// Skipping the second weight takes all the tolerance, and 100.1 rounds down.
+test "the cutoff gives way if skipping leaves too little for rounding" {
+  face = Face { ..lifted([0.1, 4.0, 1.0]), neutral: [[0.0, 100.0, 0.0]] }
+  expect cutoff_used(face, [[1.0, 0.125, 1e-40]], 0.5, 0.25) == 0.125
+}
+
+test "a face that can't be packed is refused as it is with no cutoff" {
+  face = lifted([0.1, 1000.0, 1.0])
+  expect pack(face, [[1.0, 1.0, 1e-10]], 1e-9, cutoff) fails :tolerance_missed(_)
+  expect pack(
+    Face { ..face, pinned: [0] },
+    [[0.0, cutoff, 0.0]],
+    0.5,
+    0.1,
+  ) fails :pinned_vertex_moves(_)
 }
 
 // test/lingering.sh times these blends.

@@ -6,6 +6,7 @@ import random { Rng }
 import ../demo/athlete
 import ./model {
   append_copy, bits_of, gives_neutral_back, keeps_pins_still, meets_own_tolerances, worst_error,
+  error_of, own_tolerance, without_faint,
 }
 
 fn any_vector(scale: F64, edit rng: Rng) -> Vector {
@@ -149,6 +150,48 @@ test "each vertex meets its own tolerance in combinations, in fades and played a
   for weights in mixes { expect meets_own_tolerances(bytes, face, weights, 0.1) }
 }
 
+// Whether skipping moves no unpinned vertex by more than a share of its own tolerance.
+fn can_skip(face: Face, combinations: [Combination], cutoff: F32, share: F64) -> Bool {
+  for weights in combinations {
+    skipped = weights.map(weight => if weight.abs() < cutoff { weight } else { 0.0 })
+    for vertex, rest in face.neutral {
+      if face.pinned.has(vertex) { continue }
+      if error_of(face, skipped, vertex, rest) > share * own_tolerance(face, 0.1, vertex) {
+        return false
+      }
+    }
+  }
+
+  true
+}
+
+test "any cutoff keeps the tolerances, and is lowered only as far as they need" (seed: Int) {
+  var rng = random.new(seed)
+  var face = any_face(0.1, edit rng)
+  if rng.chance(0.5) { face.regions = any_regions(face, 0.1, edit rng) }
+  combinations = List.filled_by(1 + rng.below(4), _ => {
+    any_combination(face, edit rng).map(weight => weight * F32(any_scale(-4.0, 0.0, edit rng)))
+  })
+
+  wanted = F32(any_scale(-4.0, 1.0, edit rng))
+  bytes = pack(face, combinations, 0.1, wanted)
+  cutoff = Block.open(bytes).cutoff()
+  expect 0.0 < cutoff <= wanted and gives_neutral_back(bytes, face)
+  for weights in combinations {
+    expect meets_own_tolerances(bytes, face, weights, 0.1)
+    fading = weights.map(weight => weight * F32(rng.float()))
+    expect meets_own_tolerances(bytes, face, without_faint(fading, cutoff), 0.1)
+  }
+
+  // Rounding takes well under a hundredth of these tolerances. Only if a higher cutoff would leave
+  // less than that may the shares that are tried next have lowered it further.
+  higher = combinations.flat_map(weights => weights.map(weight => weight.abs())) + [wanted]
+  affordable =
+    higher.filter(size => cutoff < size <= wanted and can_skip(face, combinations, size, 1.0))
+  best = affordable.max_by(size => size) else cutoff
+  expect best == cutoff or not can_skip(face, combinations, best, 0.99)
+}
+
 // Pairs the vertices up at random, leaving some as their own twins.
 fn any_twins(count: Size, edit rng: Rng) -> List<Int> {
   var twins = List.filled_by(count, vertex => vertex), order = copy twins
@@ -212,6 +255,17 @@ test "a tolerance close to the rounding of floats is still met" (seed: Int) {
   weights = any_combination(face, edit rng)
   tolerance = error_without_packing(face, weights) * any_scale(0.001, 3.0, edit rng)
   expect worst_error(pack(face, [weights], tolerance), face, weights) <= tolerance
+}
+
+test "a cutoff doesn't put a tolerance close to the rounding of floats out of reach" (seed: Int) {
+  var rng = random.new(seed)
+  face = any_face(0.1, edit rng)
+  weights = any_combination(face, edit rng).map(weight => {
+    if rng.chance(0.5) { weight } else { F32(any_scale(-9.0, -4.0, edit rng)) }
+  })
+
+  tolerance = error_without_packing(face, weights) * any_scale(0.001, 1.0, edit rng)
+  expect worst_error(pack(face, [weights], tolerance, 0.001), face, weights) <= tolerance
 }
 
 // Sums up all that a caller sees of one random face: its block or its failure, and its blends.

@@ -39,6 +39,11 @@ pub fn meets_own_tolerances(bytes: [u8], face: Face, weights: [F32], tolerance: 
   true
 }
 
+// The weights that a blend is to play, with zero for each one that it skips.
+pub fn without_faint(weights: [F32], cutoff: F32) -> List<F32> {
+  weights.map(weight => if -cutoff < weight < cutoff { 0.0 } else { weight })
+}
+
 pub fn gives_neutral_back(bytes: [u8], face: Face) -> Bool {
   positions = Block.open(bytes).blended(List.filled(face.expressions.size, F32(0)))
   positions.map(bits_of) == face.neutral.map(bits_of)
