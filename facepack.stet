@@ -33,6 +33,8 @@ pub type Worst = audit.Worst
 pub fn pack(face: Face, combinations: [Combination], tolerance: F64, cutoff: F32 = 0.0) -> List<u8>
     fails PackError {
   claim if succeeds { audit.is_faithful(Block.open(result), face) }
+  claim if succeeds { Block.open(result).cutoff() <= cutoff }
+  claim if succeeds { cutoff.is_finite() and cutoff >= 0.0 }
   claim if succeeds {
     every weights in combinations {
       audit.is_within_tolerance(

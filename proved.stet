@@ -2,6 +2,8 @@
 // file is only here for its claims.
 
 import ./facepack { Block, Combination, Face, Report, Vector, Worst, measure, pack }
+import ./format/block as blocks
+import ./format/plain
 import ./mesh/original
 
 spec fn has_same_bits(a: Vector, b: Vector) -> Bool {
@@ -12,6 +14,7 @@ pub fn pack_and_blend(
   face: Face,
   combinations: [Combination],
   tolerance: F64,
+  cutoff: F32,
   weights: [F32],
 ) -> List<Vector> {
   require weights.size == face.expressions.size
@@ -43,7 +46,8 @@ pub fn pack_and_blend(
     every vertex in face.pinned { has_same_bits(result[vertex], face.neutral[vertex]) }
   }
 
-  // Copies never come apart. At rest, one may have -0 where another has 0.
+  // Copies never come apart. At rest, one may have -0 where another has 0. The face may be at rest
+  // under faint weights too.
   claim if succeeds {
     every a in 0..result.size {
       every b in 0..result.size {
@@ -52,14 +56,54 @@ pub fn pack_and_blend(
             result[a] == result[b]
           } else {
             has_same_bits(result[a], result[b])
+              or (result[a] == result[b] and weights.all(weight => weight.abs() < cutoff))
           }
         }
       }
     }
   }
 
-  bytes = pack(face, combinations, tolerance)
+  bytes = pack(face, combinations, tolerance, cutoff)
   Block.open(bytes).blended(weights)
+}
+
+// `zeroed` has a zero of either sign in place of any of the weights that are below the cutoff.
+pub fn blend_both(block: Block, weights: [F32], zeroed: [F32]) -> (List<Vector>, List<Vector>) {
+  require weights.size == zeroed.size == block.expression_count()
+  proved require every index, weight in weights {
+    identical(zeroed[index], weight) or (weight.abs() < block.cutoff() and zeroed[index] == 0.0)
+  }
+
+  // A skipped weight gives exactly the positions that a weight of zero gives.
+  claim result.0.size == result.1.size == block.vertex_count()
+  claim every vertex in 0..block.vertex_count() {
+    has_same_bits(result.0[vertex], result.1[vertex])
+  } by {
+    blocks.counts_alike(block, weights, zeroed, vertex)
+  }
+
+  (block.blended(weights), block.blended(zeroed))
+}
+
+// Returns the cutoff that the game's blends will use. `blend` claims to agree with a plain blend of
+// what the weights count as under it.
+pub fn pack_and_read_cutoff(
+  face: Face,
+  combinations: [Combination],
+  tolerance: F64,
+  cutoff: F32,
+) -> F32 {
+  // A weight that's at or above the given cutoff, or isn't a number, counts at its full value.
+  claim if succeeds {
+    every weight: F32 {
+      if weight != 0.0 and (weight.abs() >= cutoff or weight.is_nan()) {
+        identical(plain.counted([weight], result)[0], weight)
+      }
+    }
+  }
+
+  bytes = pack(face, combinations, tolerance, cutoff)
+  Block.open(bytes).cutoff()
 }
 
 // Whether an entry admits to an error at least as large as a distance.

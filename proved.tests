@@ -6,5 +6,5 @@ test "a pin among moving vertices stays put, whatever the weight" (weight: F32) 
   }
 
   face.clear_pinned_movements()
-  expect pack_and_blend(face, [[1.0]], 0.01, [weight])[17] == [0.0, 17.0, 0.0]
+  expect pack_and_blend(face, [[1.0]], 0.01, each(F32(0), 0.5), [weight])[17] == [0.0, 17.0, 0.0]
 }

@@ -9,9 +9,9 @@ part of block
 pub fn Block.blend(self, weights: [F32], edit positions: [Vector]) {
   require weights.size == @expression_count(), positions.size == @vertex_count()
 
-  // Zero weights give the neutral face, and no weights can move a vertex whose source is in no
-  // tile.
-  claim if weights.all(weight => weight == 0.0) {
+  // Weights that are all zero or skipped give the neutral face, and no weights can move a vertex
+  // whose source is in no tile.
+  claim if @is_at_rest(weights) {
     every vertex in 0..positions.size { identical(positions[vertex], @neutral(vertex)) }
   }
 
@@ -56,10 +56,15 @@ pub fn Block.blend(self, weights: [F32], edit positions: [Vector]) {
   if not is_at_rest { links.follow(@links, edit positions) }
 }
 
+// Whether every weight counts as zero.
+pub spec fn Block.is_at_rest(self, weights: [F32]) -> Bool {
+  every weight in weights { weight == 0.0 or weight.abs() < @cutoff() }
+}
+
 // The vertex whose position a blend gives to a vertex. That's its original, except at rest, when a
 // copy keeps its own bits: it may have -0 where its original has 0.
 pub spec fn Block.source(self, weights: [F32], vertex: Int) -> Int {
-  if weights.all(weight => weight == 0.0) { vertex } else { @original_of(vertex) }
+  if @is_at_rest(weights) { vertex } else { @original_of(vertex) }
 }
 
 // Where a blend puts a vertex.
@@ -177,7 +182,7 @@ pub fn Block.blended(self, weights: [F32]) -> List<Vector> {
 
   claim never panics
   claim result.size == @vertex_count()
-  claim if weights.all(weight => weight == 0.0) {
+  claim if @is_at_rest(weights) {
     every vertex in 0..result.size { identical(result[vertex], @neutral(vertex)) }
   }
 

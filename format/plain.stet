@@ -29,7 +29,13 @@ pub spec fn reference_of(bytes: [u8], layout: Layout, tile: Int, expression: Int
   if 0 <= at <= bytes.size - 4 { bytes.load_le32(at) } else { none }
 }
 
-// A block, and the weights to blend it with.
+// What some weights count as. One whose size is below the cutoff counts as zero, and any other
+// keeps its full value, even if it isn't a number. Both zeros count as the same one.
+pub spec fn counted(weights: [F32], cutoff: F32) -> [F32] {
+  weights.map(weight => if weight == 0.0 or -cutoff < weight < cutoff { 0.0 } else { weight })
+}
+
+// A block, and what the weights to blend it with count as.
 pub spec data Frame { bytes: List<u8>, layout: Layout, mirror_axis: Axis, weights: List<F32> }
 
 // Whether an expression has a weight, and a patch for a tile.

@@ -5,6 +5,7 @@ part proofs/queued
 
 import ../mesh/vector { Axis, Vector }
 import ./bands { Index, Run, band_size }
+import ./plain
 import ./sums
 import ./unpacking { lanes }
 
@@ -44,7 +45,7 @@ pub simd fn Queue.refill(
 ) -> Size {
   proved require every run in runs { index.has_room_for(run) and run.expression < weights.size }
 
-  spec mix = Mix { index, weights, mirror_axis }
+  spec mix = Mix { index, weights: plain.counted(weights, cutoff), mirror_axis }
 
   claim never panics
   claim min(runs.size, 1) <= result <= runs.size

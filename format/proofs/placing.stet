@@ -116,7 +116,7 @@ proof fn slot_gets_its_sums(
 }
 
 proof fn rests_without_weights(packed: Block, weights: [F32], vertex: Int) {
-  require 0 <= vertex < packed.vertex_count(), weights.all(weight => weight == 0.0)
+  require 0 <= vertex < packed.vertex_count(), packed.is_at_rest(weights)
   claim identical(packed.tiled_position(weights, vertex), packed.neutral(vertex))
 
   prove every tile in packed.index.tiles {
@@ -167,4 +167,18 @@ proof fn listed_vertex_moves_plainly(packed: Block, weights: [F32], vertex: Int,
 
     moves_once(packed.neutral(vertex), moves, vertex, only)
   }
+}
+
+// A blend depends only on what its weights count as.
+pub proof fn counts_alike(packed: Block, a: [F32], b: [F32], vertex: Int) {
+  require 0 <= vertex < packed.vertex_count()
+  require identical(plain.counted(a, packed.cutoff()), plain.counted(b, packed.cutoff()))
+  claim identical(packed.position(a, vertex), packed.position(b, vertex))
+
+  prove packed.is_at_rest(a) == packed.is_at_rest(b)
+  prove identical(packed.frame(a), packed.frame(b))
+  prove identical(
+    packed.moves(a, packed.index.tiles.size),
+    packed.moves(b, packed.index.tiles.size),
+  )
 }

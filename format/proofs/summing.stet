@@ -2,12 +2,14 @@
 
 part of block
 
+spec fn Block.counted(self, weights: [F32]) -> [F32] { plain.counted(weights, @weight_cutoff) }
+
 spec fn Block.frame(self, weights: [F32]) -> Frame {
-  Frame { bytes: @bytes, layout: @layout, mirror_axis: @mirror_axis, weights }
+  Frame { bytes: @bytes, layout: @layout, mirror_axis: @mirror_axis, weights: @counted(weights) }
 }
 
 spec fn Block.mix(self, weights: [F32]) -> Mix {
-  Mix { index: @index, weights, mirror_axis: @mirror_axis }
+  Mix { index: @index, weights: @counted(weights), mirror_axis: @mirror_axis }
 }
 
 // Whether a band's sums are what the plain blend has, with 0 for those that it has no tile for.
@@ -59,7 +61,7 @@ proof fn run_adds_patches(
 
   require first % band_size == 0, 0 <= first <= end <= min(first + band_size, index.tiles.size)
   require 0 <= at < band_size * per_tile, weights.size == packed.layout.expression_count
-  require 0 <= expression < weights.size, weights[expression] != 0.0
+  require 0 <= expression < weights.size, packed.counted(weights)[expression] != 0.0
 
   spec jobs = range_list(
     bands.position(index.tiles, first, expression),
@@ -146,7 +148,7 @@ proof fn runs_add_patches(
   earlier_done = if has_run { done - 1 } else { done }
   runs_add_patches(packed, weights, band, earlier_done, count - 1, at)
   earlier = packed.mix(weights).jobs(runs[..earlier_done])
-  if weights[count - 1] != 0.0 {
+  if packed.counted(weights)[count - 1] != 0.0 {
     added = range_list(
       bands.position(index.tiles, first, count - 1),
       bands.position(index.tiles, end, count - 1),
