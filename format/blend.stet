@@ -105,7 +105,6 @@ fn Block.blend_bands(self, weights: [F32], neutral: [u8], edit positions: [Vecto
   // How many of the first positions have been written, and how many have been fetched.
   var ready = 0, fetched = 0
   for number, band in @index.bands {
-    invariant 0 <= ready <= positions.size, 0 <= fetched <= positions.size
     invariant every vertex in 0..positions.size {
       identical(
         route.so_far(positions, neutral, ready, vertex),

@@ -32,6 +32,7 @@ pub fn originals_of(face: Face) -> List<Int> {
       }
     }
   } by {
+    // Neither is pinned, so both are in the first group.
     prove candidates.has(a) and candidates.has(b)
   }
 
@@ -39,6 +40,8 @@ pub fn originals_of(face: Face) -> List<Int> {
   candidates.retain(vertex => originals[vertex] != vertex)
   for movements in face.expressions {
     invariant every vertex, original in originals { original == vertex or candidates.has(vertex) }
+
+    // No expression parts two copies.
     invariant every a in 0..originals.size {
       every b in 0..originals.size {
         if truth.are_copies(face, a, b) { originals[a] == originals[b] }

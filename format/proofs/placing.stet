@@ -121,16 +121,9 @@ proof fn rests_without_weights(packed: Block, weights: [F32], vertex: Int) {
 
   prove every tile in packed.index.tiles {
     not packed.frame(weights).moves(tile.number, packed.layout.expression_count)
-  } by {
-    nothing_moves(packed.frame(weights), tile.number, packed.layout.expression_count)
   }
 
   stays_put(packed.neutral(vertex), packed.moves(weights, packed.index.tiles.size), vertex)
-}
-
-proof fn nothing_moves(frame: Frame, tile: Int, count: Int) {
-  require frame.weights.all(weight => weight == 0.0)
-  claim not frame.moves(tile, count)
 }
 
 proof fn unlisted_vertex_rests(packed: Block, weights: [F32], vertex: Int) {
@@ -176,7 +169,6 @@ pub proof fn counts_alike(packed: Block, a: [F32], b: [F32], vertex: Int) {
   claim identical(packed.position(a, vertex), packed.position(b, vertex))
 
   prove packed.is_at_rest(a) == packed.is_at_rest(b)
-  prove identical(packed.frame(a), packed.frame(b))
   prove identical(
     packed.moves(a, packed.index.tiles.size),
     packed.moves(b, packed.index.tiles.size),

@@ -90,7 +90,6 @@ proof fn run_adds_patches(
   prove bands.position(index.tiles, first, expression) <= entry
   prove bands.position(index.tiles, end, expression) == entry + tile.uses(expression)
   if tile.expressions.find_where(each => each == expression) is some(rank) {
-    prove tile.uses(expression) == 1
     prove index.references.get(entry) == tile.references[rank],
       (index.places.get(entry) else 0) % band_size == end - 1 - first
     prove plain.reference_of(packed.bytes, packed.layout, tile.number, expression)
