@@ -32,12 +32,13 @@ fn main() {
 
 | Call | What it does |
 |-|-|
-| `pack(face, combinations, tolerance)` | Returns the block, or fails with a `PackError` that says what's wrong. The tolerance is a straight-line distance, in the mesh's units. |
+| `pack(face, combinations, tolerance, cutoff = 0)` | Returns the block, or fails with a `PackError` that says what's wrong. The tolerance is a straight-line distance, in the mesh's units. The cutoff is how faint a weight is too faint to play. |
 | `measure(block, face, mixes)` | Returns a `Report` of the largest error in each region and in the rest, over any mixes. It fails with a `PackError` for a malformed face or mix, or for a block with other numbers of vertices or expressions. |
 | `face.clear_pinned_movements()` | Lets the pins overrule the expressions. Without it, `pack` refuses a combination that moves a pinned vertex by more than its own tolerance. |
 | `find_twins(positions, axis)` | Pairs left and right vertices. `pack` does this itself, across `face.mirror_axis`, which is x by default. It allows for split vertices, and for an ornament on one side. For a lopsided face, call it on your symmetric template and set `face.twins`. |
 | `Block.open(bytes)` | Checks the bytes, borrows them and builds a small index into them, or fails with an `OpenError`. |
 | `block.blend(weights, edit positions)` | Writes every vertex's position. It panics unless there's a weight for each expression and a position for each vertex. `block.blended(weights)` returns a new list. |
+| `block.cutoff()` | Returns the size below which `blend` skips a weight, so that your game can end its fades there. |
 | `block.storage()` | Says which expressions were dropped, and which are mirror pairs. |
 
 [demo/main.stet](demo/main.stet) is a fuller program to start from, and [format/block.stet](format/block.stet) describes the bytes.
@@ -45,6 +46,7 @@ fn main() {
     stet build demo/main.stet -o tmp/demo && tmp/demo
     stet build demo/bench.stet -o tmp/bench && tmp/bench
     stet build demo/match.stet -o tmp/match && tmp/match
+    stet build demo/lingering.stet -o tmp/lingering && tmp/lingering
 
 ### Regions
 A vertex's own tolerance is the smallest among the regions that list it, or the face's if none does. A region may be tighter or looser than the face, and a painted map is one region for each vertex.
@@ -66,26 +68,42 @@ Unpinned vertices are copies if their neutral positions are equal, and so are th
 
 A block with copies is in a second version of the format, which earlier releases of this package refuse as `not_a_block`. So update the game along with the asset tool. Blocks that you've already shipped open and blend as before.
 
+### Weights that have faded
+Smoothing such as `weight *= 0.9` leaves a weight lingering above zero. Pack with a cutoff, and `blend` skips each weight whose size, ignoring its sign, is below it. A skipped weight counts as exactly zero and costs as little. Any other plays at its full value, and so does a NaN.
+
+```stet
+bytes = facepack.pack(face, combinations: [[1.0, 1.0]], tolerance: 0.5, cutoff: 1.0 / 1024.0)
+block = Block.open(bytes)  // block.cutoff() is 1/1024, so [1.0, 1e-40] blends as [1.0, 0.0] does.
+```
+
+Your supplied combinations still meet their tolerances. If they have weights below the cutoff, the rest is stored more precisely to make up for what's skipped. If that can't be enough, **the block gets a lower cutoff than you gave,** so read it from `block.cutoff()`.
+
+Any other mix is off by the movement that it skips, as well as by its usual error. So keep the cutoff times your longest movement well under the tolerance, and check with `measure`.
+
+Earlier releases refuse a block with a cutoff as `not_a_block`. With no cutoff, or one of 0, a face gets the same bytes as before. Those blocks, and all that you've shipped, have a cutoff of 0 and skip nothing.
+
 ## What you can rely on
 [proved.stet](proved.stet) states the promises, from the face that you pack to the positions that your game gets. Those about packing are proved for every block that `pack` returns. That rests on the checks below, and not on the packer being right.
 
 **Proved**
-- With all weights at zero, `blend` gives the block's neutral face bit for bit.
+- With all weights at zero or skipped, `blend` gives the block's neutral face bit for bit.
+- A weight below the block's cutoff gives exactly the positions that a zero gives, bit for bit. Any other, even a NaN, plays at its full value in the plain blend below.
 - `blend` moves only the vertices that the block lists and their copies, under any weights, even infinite or NaN ones. So a pinned vertex keeps its neutral position bit for bit.
-- Copies land on the same spot under any weights. Their bits are the same too, except at rest, when each keeps the sign of its own zeros. `pack` is proved to find every copy.
+- Copies land on the same spot under any weights. Their bits are the same too, except when every weight is zero or skipped, and each keeps the sign of its own zeros. `pack` is proved to find every copy.
 - `blend` puts each listed vertex, and its copies, where the plain blend in [format/plain.stet](format/plain.stet) does, bit for bit, whatever was in `positions`. The proof stops at two places. Both blends unpack a patch's codes in the same way, which is only tested, and a vertex that's listed twice isn't compared.
 - No bytes can make `Block.open` panic. No block that opens can make `blend` or `blended` panic, given lists of the right sizes. `open` and `blend` always finish.
 - `blend` allocates no memory.
 - A report never understates an error. Each entry is exactly the largest distance that `blend` gives among its vertices, at the lowest mix and then the lowest vertex, and one that isn't a number counts as infinite. An entry is none only if it has no vertices or no mixes. Distances are worked out in 64-bit floats, as for the check below.
 
 **Checked on every call of `pack`,** by checks that are proved to miss nothing
-- In each supplied combination, every vertex lands within its own tolerance. `pack` plays them all through `blend`, and fails if one is off. The distance is from the sum of all the original movements, and both are worked out in 64-bit floats, as [mesh/original.stet](mesh/original.stet) defines.
-- The block opens, has your neutral face, lists no pinned vertex among those that can move, and links all the copies that were found. `pack` panics otherwise.
+- In each supplied combination, every vertex lands within its own tolerance. `pack` plays them all through `blend`, and fails if one is off. The distance is from the sum of all the original movements, skipped ones included, and both are worked out in 64-bit floats, as [mesh/original.stet](mesh/original.stet) defines.
+- The block opens, has your neutral face, lists no pinned vertex among those that can move, links all the copies that were found, and has a cutoff no higher than yours. `pack` panics otherwise.
 
 **Only tested**
 - `pack` succeeds on a sound face, unless its pins or the rounding of 32-bit floats put a vertex's own tolerance out of reach. A refusal names the first vertex that's off, or the first bad region.
+- A block has the cutoff that you gave, unless a supplied combination needs a lower one. A skipped weight takes about as little time as a zero.
 - `measure` succeeds on a sound face, sound mixes and a block of the right size.
-- Unpinned vertices also stay within their own tolerances while any of a combination's weights fade to zero, during a cross-fade between two combinations, and for an expression that's played alone at weight 1. This assumes a tolerance well above the rounding of 32-bit floats. Other mixes have no bound.
+- Unpinned vertices also stay within their own tolerances while any of a combination's weights fade to zero, during a cross-fade between two combinations, and for an expression that's played alone at weight 1. This assumes a tolerance well above the rounding of 32-bit floats. With a cutoff, the movement that's skipped comes on top. Other mixes have no bound.
 - Negligible movements are dropped, and `pack` lists no vertex twice. Vertices that aren't copies are never taken for them.
 - A tight region doesn't make the rest of the face pay for its precision.
 - Mirror pairs are found, even if vertices are split or up to a third of them belong to an ornament, or a region is on one side only. A wrong twin costs only size.
@@ -111,6 +129,8 @@ Regions pay most on a scan. One of 5,041 vertices and 150 expressions takes 1,42
 
 Noise above a few percent of the tolerance isn't negligible once dozens of expressions add up, so it's stored, and the block is several times larger and slower. Stored noise isn't mirrored either, so on a scan with a tight region, `storage` may name no mirror for a small expression whose real movements are shared.
 
-Set a weight to exactly 0 once it has faded. Any other weight costs a full pass over its expression, and one below about 1e-35 makes subnormal floats, which can be 20 times as slow. Smoothing such as `weight *= 0.9` ends up there.
+Without a cutoff, set a weight to exactly 0 once it has faded. Any weight that plays costs a full pass over its expression, and one below about 1e-35 makes subnormal floats, which can be over 60 times as slow.
+
+A cutoff adds at most 8 bytes to a block if no supplied weight is below it. Otherwise the cost goes by how much of the tolerance is skipped. On a face like the match's, 1/65536 added at most about 1%. A cutoff so high that it had to be lowered added up to 25%, or 140% on a scan, and packing took up to three times as long.
 
 A block holds at most 65,536 expressions, and is under 4 GiB. Packing is meant for hundreds: its time grows with the square of how many move the same vertices.
