@@ -83,28 +83,30 @@ Any other mix is off by the movement that it skips, as well as by its usual erro
 Earlier releases refuse a block with a cutoff as `not_a_block`. With no cutoff, or one of 0, a face gets the same bytes as before. Those blocks, and all that you've shipped, have a cutoff of 0 and skip nothing.
 
 ## What you can rely on
-[proved.stet](proved.stet) states the promises, from the face that you pack to the positions that your game gets. Those about packing are proved for every block that `pack` returns. That rests on the checks below, and not on the packer being right.
+[proved.stet](proved.stet) states the promises, from the face that you pack to the positions that your game gets. Distances are from the sum of all your original movements, skipped ones included, and are worked out in 64-bit floats, as [mesh/original.stet](mesh/original.stet) defines.
+
+The packer itself isn't proved right. Instead, `pack` checks each block before it returns it. The promises about your neutral face, pins, copies and cutoff rest on those checks too.
 
 **Proved**
-- With all weights at zero or skipped, `blend` gives the block's neutral face bit for bit.
-- A weight below the block's cutoff gives exactly the positions that a zero gives, bit for bit. Any other, even a NaN, plays at its full value in the plain blend below.
-- `blend` moves only the vertices that the block lists and their copies, under any weights, even infinite or NaN ones. So a pinned vertex keeps its neutral position bit for bit.
-- Copies land on the same spot under any weights. Their bits are the same too, except when every weight is zero or skipped, and each keeps the sign of its own zeros. `pack` is proved to find every copy.
-- `blend` puts each listed vertex, and its copies, where the plain blend in [format/plain.stet](format/plain.stet) does, bit for bit, whatever was in `positions`. The proof stops at two places. Both blends unpack a patch's codes in the same way, which is only tested, and a vertex that's listed twice isn't compared.
+- When every weight is zero or skipped, you get your neutral face back, bit for bit.
+- A pinned vertex keeps its neutral position bit for bit, under any weights, even infinite or NaN ones.
+- Copies land on the same spot under any weights, and `pack` finds every copy. Their bits are the same too, except in the neutral face, where one may have -0 and another 0.
+- A weight whose size is below the block's cutoff gives exactly the positions that a zero gives, bit for bit. No other weight is skipped, not even a NaN.
+- `blend` gives the same bits as the simple blend in [format/plain.stet](format/plain.stet), which adds each stored movement times its full weight. What was in `positions` makes no difference. This assumes that the block stores no vertex twice, and that its header, its links between copies and its packed numbers are read correctly. Those are only tested.
 - No bytes can make `Block.open` panic. No block that opens can make `blend` or `blended` panic, given lists of the right sizes. `open` and `blend` always finish.
 - `blend` allocates no memory.
-- A report never understates an error. Each entry is exactly the largest distance that `blend` gives among its vertices, at the lowest mix and then the lowest vertex, and one that isn't a number counts as infinite. An entry is none only if it has no vertices or no mixes. Distances are worked out in 64-bit floats, as for the check below.
+- A report never understates an error. Each entry is exactly the largest distance among its vertices, in the mixes that you gave. Ties go to the lowest mix and then the lowest vertex, and a distance that isn't a number counts as infinite. An entry is none only if it has no vertices or no mixes.
 
 **Checked on every call of `pack`,** by checks that are proved to miss nothing
-- In each supplied combination, every vertex lands within its own tolerance. `pack` plays them all through `blend`, and fails if one is off. The distance is from the sum of all the original movements, skipped ones included, and both are worked out in 64-bit floats, as [mesh/original.stet](mesh/original.stet) defines.
-- The block opens, has your neutral face, lists no pinned vertex among those that can move, links all the copies that were found, and has a cutoff no higher than yours. `pack` panics otherwise.
+- In each supplied combination, every vertex lands within its own tolerance. `pack` plays them all through `blend`, and fails if one is off.
+- The block opens, has your neutral face, stores no movement for a pinned vertex, links all the copies, and has a cutoff no higher than yours. `pack` panics otherwise.
 
 **Only tested**
 - `pack` succeeds on a sound face, unless its pins or the rounding of 32-bit floats put a vertex's own tolerance out of reach. A refusal names the first vertex that's off, or the first bad region.
 - A block has the cutoff that you gave, unless a supplied combination needs a lower one. A skipped weight takes about as little time as a zero.
 - `measure` succeeds on a sound face, sound mixes and a block of the right size.
 - Unpinned vertices also stay within their own tolerances while any of a combination's weights fade to zero, during a cross-fade between two combinations, and for an expression that's played alone at weight 1. This assumes a tolerance well above the rounding of 32-bit floats. With a cutoff, the movement that's skipped comes on top. Other mixes have no bound.
-- Negligible movements are dropped, and `pack` lists no vertex twice. Vertices that aren't copies are never taken for them.
+- Negligible movements are dropped, and `pack` stores no vertex twice. Vertices that aren't copies are never taken for them.
 - A tight region doesn't make the rest of the face pay for its precision.
 - Mirror pairs are found, even if vertices are split or up to a third of them belong to an ornament, or a region is on one side only. A wrong twin costs only size.
 - A patch's codes are unpacked exactly. The tests try every base, and every value of each byte of a code, in every slot and at every width.
