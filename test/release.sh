@@ -2,17 +2,7 @@
 # Programs that add the package can be released. A caller's release proves the package's claims
 # again, and can refuse one that `stet prove` accepts here, so only a separate project shows this.
 set -e
-package=$PWD
-work=$(mktemp -d)
-trap 'rm -rf "$work"' EXIT
-
-# Releases the program on standard input, in a new project with the given name.
-release() {
-  echo "releasing $1"
-  stet new "$work/$1" tool empty > /dev/null < /dev/null
-  cat > "$work/$1/src/main.stet"
-  (cd "$work/$1" && stet add "$package" studio/facepack > /dev/null && stet release)
-}
+. test/support/caller.sh
 
 awk '/^```/ { fences += 1; next } fences == 1' README.md | release readme
 test "$("$work/readme/out/main")" = "-23.0 4.0 0.0"
