@@ -99,9 +99,10 @@ pub spec fn Index.is_safe_at(self, at: Int, bytes: [u8]) -> Bool {
     and can_add(bytes, block.patch_offset(@references[at]), @places[at])
 }
 
-// Whether the patch at an offset can be added in the way that its place says.
+// Whether the patch at an offset can be added in the way that its place says. Any real list is
+// within the limit on size, but a proof's needn't be, and `is_narrow` takes only real ones.
 pub spec fn can_add(bytes: [u8], offset: Int, place: Int) -> Bool {
-  0 <= offset <= bytes.size
+  0 <= offset <= bytes.size <= Size.max_items()
     and place < 2 * band_size
     and sums.is_whole(bytes[offset..])
     and (place < band_size) == sums.is_narrow(bytes[offset..])
