@@ -114,6 +114,16 @@ test "what's skipped is measured against each vertex's own tolerance, and never 
   expect cutoff_used(pinned, [[1.0, 0.01]], 0.5, 0.1) == 0.1
 }
 
+// The weight 1/32 moves vertex 1 by 5/32, which is exactly a quarter of 0.625.
+test "the skipped weights may use a quarter of a vertex's own tolerance, and no more" {
+  fading: List<Combination> = [[1.0, 1.0], [1.0, 1.0 / 32.0], [1.0, 1.0 / 64.0]]
+  expect cutoff_used(smiles, fading, 0.5, 1.0 / 16.0) == 1.0 / 32.0
+  expect cutoff_used(smiles, fading, 0.625, 1.0 / 16.0) == 1.0 / 16.0
+  (tight, lowered) = each((1, F32(1.0 / 64.0)), (0, F32(1.0 / 32.0)))
+  face = Face { ..smiles, regions: [Region { vertices: [tight], tolerance: 0.25 }] }
+  expect cutoff_used(face, fading, 0.5, 1.0 / 16.0) == lowered
+}
+
 // With no cutoff, the first expression would be dropped as negligible.
 test "the rest is stored more precisely to make up for what's skipped, up to the whole tolerance" {
   faint = each(F32(0.1), 0.125)
@@ -124,6 +134,13 @@ test "the rest is stored more precisely to make up for what's skipped, up to the
 test "the cutoff gives way if skipping leaves too little for rounding" {
   face = Face { ..lifted([0.1, 4.0, 1.0]), neutral: [[0.0, 100.0, 0.0]] }
   expect cutoff_used(face, [[1.0, 0.125, 1e-40]], 0.5, 0.25) == 0.125
+}
+
+// The faint movements cancel exactly, so skipping them takes nothing from the tolerance. But
+// played, they round the first movement away, just as adding up the original movements does.
+test "a face that only packs if its faint weights play isn't refused" {
+  face = lifted([1e-20, 4.0, -4.0])
+  expect cutoff_used(face, [[1.0, 0.25, 0.25]], 0.0, each(F32(0), 0.5)) == 0.0
 }
 
 test "a face that can't be packed is refused as it is with no cutoff" {
@@ -152,4 +169,40 @@ test "an athlete's lingering weights are skipped, in a block of about the same s
       expect blended_bits(block, athlete.lingering(weights, faint)) == clean
     }
   }
+}
+
+fn mirror_count(block: Block) -> Int {
+  block.storage().count(storage => storage.mirror is not none)
+}
+
+test "a scan whose jaw fades out keeps its size and its mirror pairs" {
+  set_time_limit(120s)
+  var rng = random.new(1), face = athlete.any_face(71, 150, edit rng)
+  var combinations =
+    List.filled_by(300, _ => athlete.any_combination(150, 20, edit rng, least: 0.1))
+  for vertex, edit movement in face.expressions[0] {
+    movement = [0.0, if 1 <= vertex / 71 <= 29 { -10.0 } else { 0.0 }, 0.0]
+  }
+
+  athlete.add_noise(edit face, 0.005, edit rng)
+  face.clear_pinned_movements()
+  var frame = List.filled(150, F32(0))
+  frame[0] = 1.0
+  for _ in 0..100 {
+    combinations.push(frame)
+    frame[0] *= 0.9
+  }
+
+  whole = pack(face, combinations, 0.1)
+  expect whole.size == 211_046 and mirror_count(Block.open(whole)) == 123
+  needed = combinations[300 + 56][0]
+  expect 0.002738 < needed < 0.002740
+  for wanted in [F32(1.0 / 64.0), 1.0 / 128.0] {
+    bytes = pack(face, combinations, 0.1, wanted)
+    block = Block.open(bytes)
+    expect block.cutoff() == needed
+    expect 100 * bytes.size <= 106 * whole.size and mirror_count(block) == 123
+  }
+
+  expect Block.open(pack(face, combinations, 0.1, cutoff)).cutoff() == cutoff
 }
