@@ -4,6 +4,7 @@
 import ./facepack { Block, Combination, Face, Report, Vector, Worst, measure, pack }
 import ./format/block as blocks
 import ./format/plain
+import ./mesh/face as input
 import ./mesh/original
 
 spec fn has_same_bits(a: Vector, b: Vector) -> Bool {
@@ -98,6 +99,16 @@ pub fn pack_and_read_cutoff(
     every weight: F32 {
       if weight != 0.0 and (weight.abs() >= cutoff or weight.is_nan()) {
         identical(plain.counted([weight], result)[0], weight)
+      }
+    }
+  }
+
+  // In a supplied combination, the skipped weights move no unpinned vertex by more than a quarter of
+  // its own tolerance.
+  claim if succeeds {
+    every weights in combinations {
+      every vertex, own in input.own_tolerances(face, tolerance) {
+        face.pinned.has(vertex) or original.loss(face, weights, result, vertex) <= 0.25 * own
       }
     }
   }

@@ -38,6 +38,30 @@ pub spec fn error(face: Face, weights: [F32], vertex: Int, position: Vector) -> 
   if found.is_nan() { F64.infinity() } else { found }
 }
 
+// How far those of the first `count` weights that a cutoff skips would move a vertex along an axis.
+pub spec fn skipped_travel(
+  face: Face,
+  weights: [F32],
+  cutoff: F32,
+  vertex: Int,
+  axis: Int,
+  count: Int,
+) -> F64 {
+  if count <= 0 { return 0.0 }
+  weight = weights.get(count - 1) else 0.0
+  earlier = skipped_travel(face, weights, cutoff, vertex, axis, count - 1)
+  if weight == 0.0 or not (weight.abs() < cutoff) { return earlier }
+  earlier + F64(weight) * part_of(face, count - 1, vertex, axis)
+}
+
+// How far the weights that a cutoff skips would together have moved a vertex.
+pub spec fn loss(face: Face, weights: [F32], cutoff: F32, vertex: Int) -> F64 {
+  x = skipped_travel(face, weights, cutoff, vertex, 0, face.expressions.size)
+  y = skipped_travel(face, weights, cutoff, vertex, 1, face.expressions.size)
+  z = skipped_travel(face, weights, cutoff, vertex, 2, face.expressions.size)
+  (x * x + y * y + z * z).sqrt()
+}
+
 // Whether two vertices are copies. Here 0 equals -0.
 pub spec fn are_copies(face: Face, a: Int, b: Int) -> Bool {
   not face.pinned.has(a)

@@ -150,13 +150,13 @@ test "each vertex meets its own tolerance in combinations, in fades and played a
   for weights in mixes { expect meets_own_tolerances(bytes, face, weights, 0.1) }
 }
 
-// Whether skipping moves no unpinned vertex by more than a share of its own tolerance.
-fn can_skip(face: Face, combinations: [Combination], cutoff: F32, share: F64) -> Bool {
+// Whether skipping moves no unpinned vertex by more than a quarter of its own tolerance.
+fn can_skip(face: Face, combinations: [Combination], cutoff: F32) -> Bool {
   for weights in combinations {
     skipped = weights.map(weight => if weight.abs() < cutoff { weight } else { 0.0 })
     for vertex, rest in face.neutral {
       if face.pinned.has(vertex) { continue }
-      if error_of(face, skipped, vertex, rest) > share * own_tolerance(face, 0.1, vertex) {
+      if error_of(face, skipped, vertex, rest) > own_tolerance(face, 0.1, vertex) / 4.0 {
         return false
       }
     }
@@ -165,7 +165,9 @@ fn can_skip(face: Face, combinations: [Combination], cutoff: F32, share: F64) ->
   true
 }
 
-test "any cutoff keeps the tolerances, and is lowered only as far as they need" (seed: Int) {
+test "any cutoff keeps the tolerances, and is the largest that skips at most a quarter" (
+  seed: Int,
+) {
   var rng = random.new(seed)
   var face = any_face(0.1, edit rng)
   if rng.chance(0.5) { face.regions = any_regions(face, 0.1, edit rng) }
@@ -183,13 +185,23 @@ test "any cutoff keeps the tolerances, and is lowered only as far as they need" 
     expect meets_own_tolerances(bytes, face, without_faint(fading, cutoff), 0.1)
   }
 
-  // Rounding takes well under a hundredth of these tolerances. Only if a higher cutoff would leave
-  // less than that may the shares that are tried next have lowered it further.
-  higher = combinations.flat_map(weights => weights.map(weight => weight.abs())) + [wanted]
-  affordable =
-    higher.filter(size => cutoff < size <= wanted and can_skip(face, combinations, size, 1.0))
-  best = affordable.max_by(size => size) else cutoff
-  expect best == cutoff or not can_skip(face, combinations, best, 0.99)
+  // Rounding takes well under a hundredth of these tolerances, so a quarter can always be spared.
+  sizes = combinations.flat_map(weights => weights.map(weight => weight.abs())) + [wanted]
+  affordable = sizes.filter(size => size <= wanted and can_skip(face, combinations, size))
+  expect affordable.max_by(size => size) == cutoff
+}
+
+test "a cutoff costs a scan less than giving up a third of its tolerance would" (seed: Int) {
+  var rng = random.new(seed), face = athlete.any_face(12, 12, edit rng)
+  face.expressions.push(List.filled(face.neutral.size, [0.0, -10.0, 0.0]))
+  athlete.add_noise(edit face, any_scale(-3.0, -2.0, edit rng), edit rng)
+  face.clear_pinned_movements()
+  combinations = List.filled_by(4, _ => {
+    athlete.any_combination(12, 6, edit rng, least: 0.1) + [F32(0.012 * rng.float())]
+  })
+
+  bytes = pack(face, combinations, 0.09, F32(any_scale(-3.0, 0.0, edit rng)))
+  expect bytes.size <= pack(face, combinations, 0.06).size + 8
 }
 
 // Pairs the vertices up at random, leaving some as their own twins.
@@ -266,6 +278,21 @@ test "a cutoff doesn't put a tolerance close to the rounding of floats out of re
 
   tolerance = error_without_packing(face, weights) * any_scale(0.001, 1.0, edit rng)
   expect worst_error(pack(face, [weights], tolerance, 0.001), face, weights) <= tolerance
+}
+
+// Skipping opposite movements takes nothing from a tolerance, but changes how a blend rounds.
+test "a face that packs with no cutoff packs with any, even if faint movements cancel" (seed: Int) {
+  var rng = random.new(seed)
+  pull = any_vector(any_scale(0.0, 1.0, edit rng), edit rng)
+  movements =
+    List.filled_by(4, _ => any_vector(1.0, edit rng)) + [pull, [-pull[0], -pull[1], -pull[2]]]
+  face = Face { neutral: [[0.0; 3]], expressions: movements.map(movement => [movement]) }
+  faint = F32(0.5 * rng.float())
+  weights = List.filled_by(4, _ => F32(0.5 + rng.float())) + [faint, faint]
+  tolerance = error_without_packing(face, weights) * any_scale(0.001, 0.1, edit rng)
+  for cutoff in [F32(0), F32(rng.float()), 1.0] {
+    expect worst_error(pack(face, [weights], tolerance, cutoff), face, weights) <= tolerance
+  }
 }
 
 // Sums up all that a caller sees of one random face: its block or its failure, and its blends.
