@@ -1,19 +1,21 @@
 # Notes
 ## Open questions about the spec
-- **What if a supplied combination needs a weight that's below the cutoff?** Skipping it would break rule 1, and refusing the face would break rule 4. So we assume that the block gets a lower cutoff than the one given, which `block.cutoff()` tells. That happens only where they clash, as "Other rules" says.
-- **Should fades lower the cutoff too?** We assume not. A fade that passes below the cutoff, or an expression played alone under a cutoff above 1, can be off by its tolerance plus the movement that's skipped.
+None.
 
 ## Rules that must always hold
 1. In every combination that I supplied, each vertex lands within its own tolerance of where the original movements put it.
 2. With every weight at zero, I get my neutral face back, bit for bit.
 3. A pinned vertex never moves, whatever the weights are.
-4. A sound face is always packed, unless its pins or the rounding of 32-bit floats put a vertex's own tolerance out of reach.
+4. A sound face is always packed, unless its pins or the rounding of 32-bit floats put a vertex's own tolerance out of reach. No face is refused because it has a cutoff from 0 to 1.
 5. A damaged block is refused when it's opened, and a block that opens never crashes my game.
 6. Blending allocates no memory.
 7. Copies of a vertex never come apart, whatever the weights are.
 8. The report never understates an error.
 9. A skipped weight gives exactly the positions that a weight of zero gives, bit for bit.
 10. A weight whose size is at or above the cutoff that I gave is never skipped.
+11. In a combination that I supplied, the skipped weights move no unpinned vertex by more than a quarter of its own tolerance.
+12. Every block that's already shipped opens and blends as before, even one whose cutoff is above 1.
+13. A program that adds the package can be released, whichever of its calls it uses.
 
 ## Other rules
 - Weights may be negative or above 1, in a supplied combination and in a blend.
@@ -27,7 +29,7 @@
 - A vertex counts in the report of every region that lists it, and a distance above its tolerance isn't a failure.
 - A miss among copies names the one whose own tolerance was missed.
 - A cutoff is a 32-bit float, as weights are. One of -0 counts as 0, and one above 1 is accepted.
-- A block's cutoff is the largest, up to the one given, at which the weights that a supplied combination skips move no unpinned vertex by more than its own tolerance. The rest is stored more precisely to make up for them. If that leaves too little for the rounding of floats, they may use only half of the tolerance, and failing that none.
+- A block's cutoff is the largest, up to the one given, that keeps rule 11. If that leaves too little for the rounding of floats, or makes the block too large, the skipped weights may use none of the tolerance. If even that fails, as it can where skipped movements cancel exactly, the block has no cutoff.
 - The report measures a blend that skips weights against the original movements at their full weights.
 
 ### Settled by the owner
@@ -37,3 +39,6 @@
 - In a block whose cutoff is 0, `blend` doesn't treat a vanishing weight as zero, though such weights can make it over 60 times as slow.
 - A game that's already shipped needn't open new blocks, whether they have copies or a cutoff, so long as it refuses them.
 - A face doesn't have thousands of expressions that move the same vertices, so the search for mirror pairs compares every two.
+- A supplied combination that needs a faint weight lowers the block's cutoff.
+- A fade that wasn't supplied never lowers the cutoff, so it can be off by its tolerance plus the movement that's skipped.
+- Packing may be slow if supplied combinations have lingering weights, or come in an order that lowers the cutoff many times.

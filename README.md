@@ -76,7 +76,7 @@ bytes = facepack.pack(face, combinations: [[1.0, 1.0]], tolerance: 0.5, cutoff: 
 block = Block.open(bytes)  // block.cutoff() is 1/1024, so [1.0, 1e-40] blends as [1.0, 0.0] does.
 ```
 
-Your supplied combinations still meet their tolerances. If they have weights below the cutoff, the rest is stored more precisely to make up for what's skipped. If that can't be enough, **the block gets a lower cutoff than you gave,** so read it from `block.cutoff()`.
+Your supplied combinations still meet their tolerances. If they have weights below the cutoff, the rest is stored more precisely to make up for what's skipped. Those weights may move a vertex by at most a quarter of its own tolerance. If they'd move it further, **the block gets a lower cutoff than you gave,** so read it from `block.cutoff()`.
 
 Any other mix is off by the movement that it skips, as well as by its usual error. So keep the cutoff times your longest movement well under the tolerance, and check with `measure`.
 

@@ -29,7 +29,7 @@ pub type Worst = audit.Worst
 // the smallest among the regions that list the vertex, or `tolerance` if none does.
 //
 // A blend will skip each weight whose size is below the block's cutoff. That's `cutoff`, or less if
-// one of the combinations needs a fainter weight to stay within its tolerances.
+// skipping would cost one of the combinations more than a quarter of a vertex's own tolerance.
 pub fn pack(face: Face, combinations: [Combination], tolerance: F64, cutoff: F32 = 0.0) -> List<u8>
     fails PackError {
   claim if succeeds { audit.is_faithful(Block.open(result), face) }
@@ -55,11 +55,14 @@ pub fn pack(face: Face, combinations: [Combination], tolerance: F64, cutoff: F32
   if face.expressions.size > block.max_expressions { fail :too_many_expressions }
   tolerances = input.own_tolerances(face, tolerance)
   originals = copies.originals_of(face)
-  for share in cutoffs.shares {
-    choice = cutoffs.choose(face, footprints, combinations, tolerances, cutoff, share)
+  for (wanted, share) in cutoffs.attempts(cutoff) {
+    choice = cutoffs.choose(face, footprints, combinations, tolerances, wanted, share)
     bytes = plan.block_of(
       face, footprints, combinations, originals, choice.tolerances, choice.cutoff,
-    ) else fail :too_large
+    ) else {
+      if wanted == 0.0 { fail :too_large }
+      continue
+    }
 
     packed = Block.open(bytes) catch _ { panic("a block that was just written has to open") }
     if not audit.check_faithful(packed, face) { panic("the block lost the neutral face or a pin") }
@@ -68,11 +71,11 @@ pub fn pack(face: Face, combinations: [Combination], tolerance: F64, cutoff: F32
     miss = audit.first_miss(packed, face, footprints, combinations, tolerances) else return bytes
     if face.pinned.has(miss.vertex) { fail :pinned_vertex_moves(miss) }
 
-    // If skipping took nothing from the tolerances, a smaller share won't help.
-    if choice.tolerances == tolerances { fail :tolerance_missed(miss) }
+    // If nothing was skipped, a lower cutoff won't help.
+    if not cutoffs.skips_any(combinations, choice.cutoff) { fail :tolerance_missed(miss) }
   }
 
-  panic("the last share takes nothing from the tolerances")
+  panic("the last attempt has no cutoff")
 }
 
 // Plays any mixes, supplied or not, as the game would, and reports the largest error in each of the

@@ -103,8 +103,8 @@ pub fn pack_and_read_cutoff(
     }
   }
 
-  // In a supplied combination, the skipped weights move no unpinned vertex by more than a quarter of
-  // its own tolerance.
+  // In a supplied combination, the skipped weights move no unpinned vertex by more than a quarter
+  // of its own tolerance.
   claim if succeeds {
     every weights in combinations {
       every vertex, own in input.own_tolerances(face, tolerance) {

@@ -1,15 +1,24 @@
 // A supplied combination may have weights below the cutoff, and still has to meet its tolerances.
 // The movement that it loses by skipping them comes out of each vertex's tolerance, so the rest is
-// stored more precisely. Only where that can't pay for it is the cutoff lowered.
+// stored more precisely. That soon gets costly, above all on a scan, whose noise then has to be
+// stored. So the cutoff is lowered until no more than a quarter is lost.
 
 import parallel
 import ../mesh/face as input { Combination, Face, Play }
 import ../mesh/footprint { Footprint, strip_size }
 import ./audit
 
-// How much of a tolerance may be lost to skipping, in the order that they're tried. The later ones
-// are for when the first leaves too little for the rounding of floats.
-pub const shares = [1.0, 0.5, 0.0]
+// How much of a tolerance may be lost to skipping.
+pub const max_share = 0.25
+
+// The cutoffs to want and the shares to allow, in the order that they're tried. The second is for
+// when the first leaves too little for the rounding of floats. Even skipping movements that cancel
+// changes that rounding, so the last is no cutoff at all.
+pub fn attempts(wanted: F32) -> [(F32, F64); 3] { [(wanted, max_share), (wanted, 0.0), (0.0, 0.0)] }
+
+pub fn skips_any(combinations: [Combination], cutoff: F32) -> Bool {
+  combinations.any(weights => weights.any(weight => 0.0 < weight.abs() < cutoff))
+}
 
 // A cutoff, and what it leaves of each vertex's tolerance for the weights that play.
 pub data Choice { cutoff: F32, tolerances: List<F64> }

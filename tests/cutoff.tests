@@ -89,13 +89,13 @@ test "a supplied combination that can do without its faint weights leaves the cu
 }
 
 test "a supplied combination that needs a faint weight lowers the cutoff, just far enough" {
-  expect cutoff_used(smiles, supplied + [[0.2, 1e-40], [0.05, 0.0]], 0.5, 0.5) == 0.2
+  expect cutoff_used(smiles, supplied + [[0.2, 1e-40], [0.05, 0.0]], 2.0, 0.5) == 0.2
   expect cutoff_used(smiles, [[1.0, -0.25]], 0.5, 2.0) == 0.25
   expect cutoff_used(smiles, [[1.0, 0.5]], 0.0, 0.75) == 0.5
 }
 
 test "faint weights that are harmless alone lower the cutoff if they add up" {
-  expect cutoff_used(lifted([4.0, 4.0, 4.0]), [[0.05, 0.06, 0.07]], 0.5, 0.1) == 0.07
+  expect cutoff_used(lifted([4.0, 4.0, 4.0]), [[0.05, 0.06, 0.07]], 2.0, 0.1) == 0.07
 }
 
 test "skipped movements that cancel are checked again once another combination parts them" {
@@ -125,15 +125,17 @@ test "the skipped weights may use a quarter of a vertex's own tolerance, and no 
 }
 
 // With no cutoff, the first expression would be dropped as negligible.
-test "the rest is stored more precisely to make up for what's skipped, up to the whole tolerance" {
+test "the rest is stored more precisely to make up for what's skipped, up to a whole quarter" {
   faint = each(F32(0.1), 0.125)
-  expect cutoff_used(lifted([0.3, 4.0]), [[1.0, faint]], 0.5, 0.25) == 0.25
+  expect cutoff_used(lifted([1.8, 4.0]), [[1.0, faint]], 2.0, 0.25) == 0.25
 }
 
-// Skipping the second weight takes all the tolerance, and 100.1 rounds down.
+// Floats near 100 are 7.6e-6 apart. The second weight takes only a fifth of the tolerance, but
+// without it the sum rounds down and misses. The third moves nothing, and is still skipped.
 test "the cutoff gives way if skipping leaves too little for rounding" {
-  face = Face { ..lifted([0.1, 4.0, 1.0]), neutral: [[0.0, 100.0, 0.0]] }
-  expect cutoff_used(face, [[1.0, 0.125, 1e-40]], 0.5, 0.25) == 0.125
+  face = Face { ..lifted([3.5e-6, 4.0, 0.0]), neutral: [[0.0, 100.0, 0.0]] }
+  expect cutoff_used(face, [[1.0, 2e-7, 1e-40]], 4e-6, 0.25) == 2e-7
+  expect cutoff_used(face, [[1.0, 2e-7, 1e-40]], 5e-6, 0.25) == 0.25
 }
 
 // The faint movements cancel exactly, so skipping them takes nothing from the tolerance. But
