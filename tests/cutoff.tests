@@ -1,3 +1,4 @@
+import codec
 import facepack { Block, Combination, Face, PackError, Region, measure, pack }
 import random
 import ../demo/athlete
@@ -52,6 +53,36 @@ test "a cutoff that's negative or not finite is refused" {
   bad = each(-cutoff, F32.nan(), F32.infinity(), -F32.infinity())
   expect pack(smiles, supplied, 0.5, bad) fails :bad_cutoff
   expect "{PackError.bad_cutoff}".contains("cutoff")
+}
+
+test "a cutoff above 1 is refused, whatever the combinations" {
+  expect pack(smiles, each([], supplied), 0.01, each(F32(1024), 1.0000001)) fails :bad_cutoff
+}
+
+test "under a cutoff of exactly 1, expressions still play at weight 1" {
+  bytes = pack(smiles, [], 0.01, 1.0)
+  expect Block.open(bytes).cutoff() == 1.0
+  expect meets_own_tolerances(bytes, smiles, [1.0, 1.0], 0.01)
+}
+
+// An earlier release made these bytes from the smiles at 0.01, with no combinations.
+test "a shipped block whose cutoff is above 1 opens and blends as before" {
+  pieces = [
+    "46504b340000000003000000020000000200000002000000"
+      + "0000a0c100000000000000000000a041000000000000000000000000000048c20000000000000000",
+    "01000000",
+    "010000000000000002000000000000005c0100005d0100000000000000008044"
+      + "a33c000069ffc9000000"
+      + "00".repeat(36)
+      + "26dd6be2",
+  ]
+
+  bytes = try codec.from_hex(pieces.join("ff".repeat(124)))
+  block = Block.open(bytes)
+  expect block.cutoff() == 1024.0
+  expect block.blended([1.0, 1.0]) == smiles.neutral
+  expect block.blended([1024.0, 1023.0])
+    == [[-3096.625, 4095.375, 0.0], smiles.neutral[1], smiles.neutral[2]]
 }
 
 // The size and the checksum are from the release before cutoffs.
