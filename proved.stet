@@ -103,6 +103,9 @@ pub fn pack_and_read_cutoff(
     }
   }
 
+  // No block skips a weight of 1, so every expression can be played alone.
+  claim if succeeds { plain.counted([1.0], result)[0] == 1.0 }
+
   // In a supplied combination, the skipped weights move no unpinned vertex by more than a quarter
   // of its own tolerance.
   claim if succeeds {

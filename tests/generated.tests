@@ -191,6 +191,24 @@ test "any cutoff keeps the tolerances, and is the largest that skips at most a q
   expect affordable.max_by(size => size) == cutoff
 }
 
+test "any cutoff is either refused as wrong, or lets each expression play alone" (
+  seed: Int,
+  cutoff: F32,
+) {
+  var rng = random.new(seed)
+  face = any_face(0.1, edit rng)
+  combinations = List.filled_by(rng.below(3), _ => any_combination(face, edit rng))
+  bytes = pack(face, combinations, 0.1, cutoff) catch :bad_cutoff {
+    expect not (0.0 <= cutoff <= 1.0)
+    return
+  }
+
+  count = face.expressions.size
+  for alone in 0..count {
+    expect worst_error(bytes, face, List.filled_by(count, index => F32(Int(index == alone)))) <= 0.1
+  }
+}
+
 test "a cutoff costs a scan less than giving up a third of its tolerance would" (seed: Int) {
   var rng = random.new(seed), face = athlete.any_face(12, 12, edit rng)
   face.expressions.push(List.filled(face.neutral.size, [0.0, -10.0, 0.0]))
