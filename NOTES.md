@@ -28,7 +28,7 @@ None.
 - Mirror pairs are shared wherever one stored movement can serve both sides. Neighbors whose tolerances are within a factor of two may be stored at the tighter one, and so may others where that makes the block over 4 KB smaller.
 - A vertex counts in the report of every region that lists it, and a distance above its tolerance isn't a failure.
 - A miss among copies names the one whose own tolerance was missed.
-- A cutoff is a 32-bit float, as weights are. One of -0 counts as 0, and one above 1 is accepted.
+- A cutoff is a 32-bit float, as weights are. One of -0 counts as 0.
 - A block's cutoff is the largest, up to the one given, that keeps rule 11. If that leaves too little for the rounding of floats, or makes the block too large, the skipped weights may use none of the tolerance. If even that fails, as it can where skipped movements cancel exactly, the block has no cutoff.
 - The report measures a blend that skips weights against the original movements at their full weights.
 
@@ -39,6 +39,7 @@ None.
 - In a block whose cutoff is 0, `blend` doesn't treat a vanishing weight as zero, though such weights can make it over 60 times as slow.
 - A game that's already shipped needn't open new blocks, whether they have copies or a cutoff, so long as it refuses them.
 - A face doesn't have thousands of expressions that move the same vertices, so the search for mirror pairs compares every two.
+- Packing refuses a cutoff above 1, whatever the combinations, so that every expression plays alone at weight 1.
 - A supplied combination that needs a faint weight lowers the block's cutoff.
 - A fade that wasn't supplied never lowers the cutoff, so it can be off by its tolerance plus the movement that's skipped.
 - Packing may be slow if supplied combinations have lingering weights, or come in an order that lowers the cutoff many times.

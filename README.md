@@ -32,7 +32,7 @@ fn main() {
 
 | Call | What it does |
 |-|-|
-| `pack(face, combinations, tolerance, cutoff = 0)` | Returns the block, or fails with a `PackError` that says what's wrong. The tolerance is a straight-line distance, in the mesh's units. The cutoff is how faint a weight is too faint to play. |
+| `pack(face, combinations, tolerance, cutoff = 0)` | Returns the block, or fails with a `PackError` that says what's wrong. The tolerance is a straight-line distance, in the mesh's units. The cutoff is how faint a weight is too faint to play, and has to be from 0 to 1. |
 | `measure(block, face, mixes)` | Returns a `Report` of the largest error in each region and in the rest, over any mixes. It fails with a `PackError` for a malformed face or mix, or for a block with other numbers of vertices or expressions. |
 | `face.clear_pinned_movements()` | Lets the pins overrule the expressions. Without it, `pack` refuses a combination that moves a pinned vertex by more than its own tolerance. |
 | `find_twins(positions, axis)` | Pairs left and right vertices. `pack` does this itself, across `face.mirror_axis`, which is x by default. It allows for split vertices, and for an ornament on one side. For a lopsided face, call it on your symmetric template and set `face.twins`. |
@@ -80,7 +80,7 @@ Your supplied combinations still meet their tolerances. If they have weights bel
 
 Any other mix is off by the movement that it skips, as well as by its usual error. So keep the cutoff times your longest movement well under the tolerance, and check with `measure`.
 
-Earlier releases refuse a block with a cutoff as `not_a_block`. With no cutoff, or one of 0, a face gets the same bytes as before. Those blocks, and all that you've shipped, have a cutoff of 0 and skip nothing.
+Earlier releases refuse a block with a cutoff as `not_a_block`. With no cutoff, or one of 0, a face gets the same bytes as before. Those blocks have a cutoff of 0 and skip nothing. A block that you've shipped keeps its cutoff, even one above 1.
 
 ## What you can rely on
 [proved.stet](proved.stet) states the promises, from the face that you pack to the positions that your game gets. Distances are from the sum of all your original movements, skipped ones included, and are worked out in 64-bit floats, as [mesh/original.stet](mesh/original.stet) defines.

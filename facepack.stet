@@ -28,13 +28,14 @@ pub type Worst = audit.Worst
 // within its own tolerance of its original blended position, as a straight-line distance. That's
 // the smallest among the regions that list the vertex, or `tolerance` if none does.
 //
-// A blend will skip each weight whose size is below the block's cutoff. That's `cutoff`, or less if
-// skipping would cost one of the combinations more than a quarter of a vertex's own tolerance.
+// A blend will skip each weight whose size is below the block's cutoff. That's `cutoff`, which has
+// to be from 0 to 1, or less if skipping would cost one of the combinations more than a quarter of
+// a vertex's own tolerance.
 pub fn pack(face: Face, combinations: [Combination], tolerance: F64, cutoff: F32 = 0.0) -> List<u8>
     fails PackError {
   claim if succeeds { audit.is_faithful(Block.open(result), face) }
   claim if succeeds { Block.open(result).cutoff() <= cutoff }
-  claim if succeeds { cutoff.is_finite() and cutoff >= 0.0 }
+  claim if succeeds { 0.0 <= cutoff <= 1.0 }
   claim if succeeds {
     every weights in combinations {
       audit.is_within_tolerance(
@@ -50,7 +51,7 @@ pub fn pack(face: Face, combinations: [Combination], tolerance: F64, cutoff: F32
     face.has_sound_regions() and audit.links_all_copies(Block.open(result), face)
   }
 
-  if not (cutoff.is_finite() and cutoff >= 0.0) { fail :bad_cutoff }
+  if not (0.0 <= cutoff <= 1.0) { fail :bad_cutoff }
   footprints = input.validate(face, combinations, tolerance)
   if face.expressions.size > block.max_expressions { fail :too_many_expressions }
   tolerances = input.own_tolerances(face, tolerance)

@@ -178,7 +178,7 @@ pub PackError is Shown {
         "vertex {vertex} is pinned, but combination {combination} moves it by {distance}"
       :tolerance_missed(Miss { combination, vertex, distance }) => "combination {combination}, blended in 32-bit floats, puts vertex {vertex} off by {distance}"
       :wrong_block => "the block's numbers of vertices and expressions have to be the face's"
-      :bad_cutoff => "the cutoff has to be finite, and can't be negative"
+      :bad_cutoff => "the cutoff has to be a number from 0 to 1"
     }
   }
 }

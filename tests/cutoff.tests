@@ -116,12 +116,12 @@ fn lifted(heights: [F32]) -> Face {
 test "a supplied combination that can do without its faint weights leaves the cutoff alone" {
   faint = each(cutoff / 2.0, -0.000001, 1e-40)
   expect cutoff_used(smiles, [[1.0, faint]], 0.5, cutoff) == cutoff
-  expect cutoff_used(smiles, [], 0.5, F32.max_value()) == F32.max_value()
+  expect cutoff_used(smiles, [], 0.5, 1.0) == 1.0
 }
 
 test "a supplied combination that needs a faint weight lowers the cutoff, just far enough" {
   expect cutoff_used(smiles, supplied + [[0.2, 1e-40], [0.05, 0.0]], 2.0, 0.5) == 0.2
-  expect cutoff_used(smiles, [[1.0, -0.25]], 0.5, 2.0) == 0.25
+  expect cutoff_used(smiles, [[1.0, -0.25]], 0.5, 1.0) == 0.25
   expect cutoff_used(smiles, [[1.0, 0.5]], 0.0, 0.75) == 0.5
 }
 

@@ -175,7 +175,7 @@ test "any cutoff keeps the tolerances, and is the largest that skips at most a q
     any_combination(face, edit rng).map(weight => weight * F32(any_scale(-4.0, 0.0, edit rng)))
   })
 
-  wanted = F32(any_scale(-4.0, 1.0, edit rng))
+  wanted = F32(any_scale(-4.0, 0.0, edit rng))
   bytes = pack(face, combinations, 0.1, wanted)
   cutoff = Block.open(bytes).cutoff()
   expect 0.0 < cutoff <= wanted and gives_neutral_back(bytes, face)
