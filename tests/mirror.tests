@@ -112,23 +112,42 @@ fn mirrors_of(face: Face) -> List<Int?> {
   Block.open(bytes).storage().map(storage => storage.mirror)
 }
 
-test "an earring on one side doesn't hide a pair of smiles" {
-  var face = smiling(each(30, 31))
-  for link in 0..100 {
-    face.neutral.push([80.0, -20.0 + 5.0 * F32(link).sin(), 5.0 * F32(link).cos()])
-    for edit movements in face.expressions { movements.push([0.0; 3]) }
-  }
+// An earring on one side, which the smiles never move.
+fn earring(link_count: Size) -> Face {
+  neutral: List<Vector> = List.filled_by(link_count, link => {
+    [80.0, -20.0 + 5.0 * F32(link).sin(), 5.0 * F32(link).cos()]
+  })
 
-  expect mirrors_of(face) == [1, 0]
+  Face { neutral, expressions: List.filled(2, List.filled(link_count, [0.0; 3])) }
+}
+
+fn wearing(take face: Face, ornament: Face) -> Face {
+  face.neutral.extend(ornament.neutral)
+  for index, edit movements in face.expressions { movements.extend(ornament.expressions[index]) }
+  face
 }
 
 // An exporter gives each triangle its own corners where normals or textures differ.
-test "vertices that are split in three don't hide a pair of smiles" {
-  var face = smiling(30)
-  face.neutral = face.neutral.flat_map(position => List.filled(3, position))
-  for edit movements in face.expressions {
-    movements = movements.flat_map(movement => List.filled(3, movement))
+fn split(face: Face, ways: Size) -> Face {
+  Face {
+    neutral: face.neutral.flat_map(position => List.filled(ways, position)),
+    expressions: face.expressions.map(
+      movements => movements.flat_map(movement => List.filled(ways, movement))
+    ),
   }
+}
 
+test "an earring on one side doesn't hide a pair of smiles" {
+  expect mirrors_of(wearing(smiling(each(30, 31)), earring(100))) == [1, 0]
+}
+
+test "vertices that are split in three don't hide a pair of smiles" {
+  expect mirrors_of(split(smiling(30), 3)) == [1, 0]
+}
+
+test "nor do split vertices and an earring together, if it has up to a third of the vertices" {
+  (mask_ways, link_count, earring_ways) =
+    each((6, 1000, 1), (6, 2699, 1), (6, 2700, 1), (3, 1349, 1), (1, 60, 6))
+  face = wearing(split(smiling(30), mask_ways), split(earring(link_count), earring_ways))
   expect mirrors_of(face) == [1, 0]
 }
