@@ -99,21 +99,24 @@ test "a face that's only roughly symmetric has its twins too" (seed: Int) {
   expect_twins(any_symmetric_face(100.0 * rng.normal(), 0.1 * rng.float(), edit rng), edit rng)
 }
 
-test "split vertices all have twins, as far as the other side has as many" (seed: Int) {
-  var rng = random.new(seed)
-  face = any_symmetric_face(try rng.choice([0.0, 100.0 * rng.normal()]), 0.0, edit rng)
-  (most_left, most_right) = (1 + rng.below(6), 1 + rng.below(6))
-  var planted = face.flat_map(vertex => {
+// Splits each vertex up to six ways, either evenly or with a limit for each side.
+fn any_splitting(whole: [Planted], edit rng: Rng) -> List<Planted> {
+  (most_left, most_right, is_even) = (1 + rng.below(6), 1 + rng.below(6), rng.chance(0.5))
+  whole.flat_map(vertex => {
     is_left = vertex.image is some(image) and vertex.position[0] < image[0]
-    List.filled(1 + rng.below(if is_left { most_left } else { most_right }), vertex)
+    most = if is_left { most_left } else { most_right }
+    List.filled(if is_even { most_left } else { 1 + rng.below(most) }, vertex)
   })
+}
 
+// Expects each of the face's vertices to have a twin, as far as the other side has as many.
+fn expect_split_twins(take planted: List<Planted>, edit rng: Rng) {
   rng.shuffle(edit planted)
   positions = planted.map(vertex => vertex.position)
   twins = find_twins(positions, :x)
   for vertex, twin in twins {
-    image = try planted[vertex].image
     expect twins[twin] == vertex
+    image = planted[vertex].image else continue
     if twin != vertex {
       expect positions[twin] == image and image != positions[vertex]
     } else if image != positions[vertex] {
@@ -122,6 +125,28 @@ test "split vertices all have twins, as far as the other side has as many" (seed
       }
     }
   }
+}
+
+test "split vertices all have twins, as far as the other side has as many" (seed: Int) {
+  var rng = random.new(seed)
+  face = any_symmetric_face(try rng.choice([0.0, 100.0 * rng.normal()]), 0.0, edit rng)
+  expect_split_twins(any_splitting(face, edit rng), edit rng)
+}
+
+test "so do those of a rough face, however unevenly it's split" (seed: Int) {
+  var rng = random.new(seed)
+  face = any_symmetric_face(100.0 * rng.normal(), 0.1 * rng.float(), edit rng)
+  expect_split_twins(any_splitting(face, edit rng), edit rng)
+}
+
+test "an ornament may have a third of the vertices, however it and the face are split" (seed: Int) {
+  var rng = random.new(seed)
+  center = try rng.choice([0.0, 100.0 * rng.normal()])
+  face = any_splitting(any_symmetric_face(center, 0.0, edit rng), edit rng)
+  count = try rng.choice([face.size / 2, rng.below(face.size / 2)])
+  var ornament = any_splitting(any_ornament(count, center, edit rng), edit rng)
+  ornament.truncate(count)
+  expect_split_twins(face + ornament, edit rng)
 }
 
 test "vertices at one position are paired in order, and -0 is the same place as 0" {
