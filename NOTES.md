@@ -42,4 +42,5 @@ None.
 - Packing refuses a cutoff above 1, whatever the combinations, so that every expression plays alone at weight 1.
 - A supplied combination that needs a faint weight lowers the block's cutoff.
 - A fade that wasn't supplied never lowers the cutoff, so it can be off by its tolerance plus the movement that's skipped.
+- An ornament may have up to a third of the vertices, counted as they're supplied, split or not. Past that, the caller supplies the twins.
 - Packing may be slow if supplied combinations have lingering weights, or come in an order that lowers the cutoff many times.

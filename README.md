@@ -35,7 +35,7 @@ fn main() {
 | `pack(face, combinations, tolerance, cutoff = 0)` | Returns the block, or fails with a `PackError` that says what's wrong. The tolerance is a straight-line distance, in the mesh's units. The cutoff is how faint a weight is too faint to play, and has to be from 0 to 1. |
 | `measure(block, face, mixes)` | Returns a `Report` of the largest error in each region and in the rest, over any mixes. It fails with a `PackError` for a malformed face or mix, or for a block with other numbers of vertices or expressions. |
 | `face.clear_pinned_movements()` | Lets the pins overrule the expressions. Without it, `pack` refuses a combination that moves a pinned vertex by more than its own tolerance. |
-| `find_twins(positions, axis)` | Pairs left and right vertices. `pack` does this itself, across `face.mirror_axis`, which is x by default. It allows for split vertices, and for an ornament on one side. For a lopsided face, call it on your symmetric template and set `face.twins`. |
+| `find_twins(positions, axis)` | Pairs left and right vertices. `pack` does this itself, across `face.mirror_axis`, which is x by default. It allows for split vertices, and for an ornament with up to a third of the vertices, counted as you supply them, split or not. Past that, set `face.twins` yourself. For a lopsided face, call it on your symmetric template and set `face.twins`. |
 | `Block.open(bytes)` | Checks the bytes, borrows them and builds a small index into them, or fails with an `OpenError`. |
 | `block.blend(weights, edit positions)` | Writes every vertex's position. It panics unless there's a weight for each expression and a position for each vertex. `block.blended(weights)` returns a new list. |
 | `block.cutoff()` | Returns the size below which `blend` skips a weight, so that your game can end its fades there. |
@@ -108,7 +108,7 @@ The packer itself isn't proved right. Instead, `pack` checks each block before i
 - Unpinned vertices also stay within their own tolerances while any of a combination's weights fade to zero, during a cross-fade between two combinations, and for an expression that's played alone at weight 1. This assumes a tolerance well above the rounding of 32-bit floats. With a cutoff, the movement that's skipped comes on top. Other mixes have no bound.
 - Negligible movements are dropped, and `pack` stores no vertex twice. Vertices that aren't copies are never taken for them.
 - A tight region doesn't make the rest of the face pay for its precision.
-- Mirror pairs are found, even if vertices are split or up to a third of them belong to an ornament, or a region is on one side only. A wrong twin costs only size.
+- Mirror pairs are found, even if vertices are split, up to a third of those that you supply belong to an ornament, and a region is on one side only. A wrong twin costs only size.
 - A patch's codes are unpacked exactly. The tests try every base, and every value of each byte of a code, in every slot and at every width.
 - The packer's budget, fitting and writer agree exactly with plain versions.
 - A block that's cut short or has a flipped bit is refused.

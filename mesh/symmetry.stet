@@ -14,7 +14,8 @@ pub fn find_twins(positions: [Vector], mirror_axis: Axis) -> List<Int> {
   if positions.is_empty() { return [] }
   places = vertices_by_place(positions)
   points = places.map(vertices => point_of(positions[vertices[0]]))
-  nearest = best_reflection(points, Int(mirror_axis)).nearest
+  counts = places.map(vertices => vertices.size)
+  nearest = best_reflection(points, counts, Int(mirror_axis)).nearest
 
   var twins = List.filled_by(positions.size, vertex => vertex)
   for place, opposite in nearest {
@@ -33,34 +34,49 @@ fn vertices_by_place(positions: [Vector]) -> List<List<Int>> {
   vertices.group_by(vertex => vector.key_of(positions[vertex])).values()
 }
 
-// For each point, the point that's nearest to its mirror image, and the gap between the two.
+// The point that's nearest to each point's mirror image, and for each vertex, the gap between the
+// two.
 type Reflection { nearest: List<Int>, gaps: List<F64> }
 
-fn Reflection.new(points: [Point], tree: Tree, axis: Int, center: F64) -> Reflection {
+fn Reflection.new(
+  points: [Point],
+  counts: [Int],
+  tree: Tree,
+  axis: Int,
+  center: F64,
+) -> Reflection {
   images = points.map(point => mirrored(point, axis, center))
   nearest = parallel.map(images, image => tree.nearest(image))
-  gaps = List.filled_by(points.size, at => squared_distance(images[at], points[nearest[at]]).sqrt())
+  gaps = per_vertex(counts, at => squared_distance(images[at], points[nearest[at]]).sqrt())
   Reflection { nearest, gaps }
 }
 
 // There are two guesses at the center line. The median point is on it if both sides have equally
-// many points, however rough they are. A vote finds it in spite of something like an earring, as
-// long as most points are level with their twins. The guess that lands more images on a point wins.
-fn best_reflection(points: [Point], axis: Int) -> Reflection {
+// many points, however rough they are and however they're split. A vote finds it in spite of
+// something like an earring, as long as most vertices are level with their twins. The guess that
+// lands more vertices' images on a point wins. `counts` has the number of vertices at each point.
+fn best_reflection(points: [Point], counts: [Int], axis: Int) -> Reflection {
   tree = Tree(points)
-  in_order = points.sorted_by(point => point[axis])
-  middle = median(in_order.map(point => point[axis]))
-  elected = elected_center(in_order, axis)
-  by_middle = Reflection(points, tree, axis, middle)
+  middle = median(points.map(point => point[axis]))
+  elected = elected_center(points, counts, axis)
+  by_middle = Reflection(points, counts, tree, axis, middle)
   if elected == middle { return by_middle }
-  by_vote = Reflection(points, tree, axis, elected)
+  by_vote = Reflection(points, counts, tree, axis, elected)
 
   // An image may be off by a few times the face's roughness, or the rounding of its positions.
   roughness = min(median(by_middle.gaps), median(by_vote.gaps))
-  rounding = F64(F32.epsilon()) * median(points.map(point => point[axis].abs()))
+  rounding = F64(F32.epsilon()) * median(per_vertex(counts, at => points[at][axis].abs()))
   slack = 3.0 * (roughness + rounding)
   lands_more = by_vote.gaps.count(gap => gap <= slack) > by_middle.gaps.count(gap => gap <= slack)
   if lands_more { by_vote } else { by_middle }
+}
+
+// Repeats each point's value for each of its vertices. An ornament may have most of the points,
+// though it has few of the vertices.
+fn per_vertex<T: Plain>(counts: [Int], value_at: fn(Int) -> T) -> List<T> {
+  var values = List<T>()
+  for at, count in counts { values.grow_by(count, value_at(at)) }
+  values
 }
 
 fn median(numbers: [F64]) -> F64 {
@@ -76,10 +92,12 @@ fn mirrored(point: Point, axis: Int, center: F64) -> Point {
 
 const voter_count = 63
 
-// The voters are spread evenly from ear to ear, so an ornament gets only its share of the votes.
-fn elected_center(in_order: [Point], axis: Int) -> F64 {
+// The voters are vertices, spread evenly from ear to ear, so an ornament gets only its share of the
+// votes.
+fn elected_center(points: [Point], counts: [Int], axis: Int) -> F64 {
+  in_order = per_vertex(counts, at => points[at]).sorted_by(point => point[axis])
   median(parallel.filled_by(voter_count, voter => {
-    vote_of(in_order[(2 * voter + 1) * in_order.size / (2 * voter_count)], in_order, axis)
+    vote_of(in_order[(2 * voter + 1) * in_order.size / (2 * voter_count)], points, axis)
   }))
 }
 
