@@ -1,7 +1,7 @@
-import facepack { Axis, Block, Face, Storage, Vector, pack }
+import facepack { Axis, Block, Face, Region, Storage, Vector, pack }
 import random
 import ../demo/athlete { Muscle }
-import ./model { worst_error }
+import ./model { meets_own_tolerances, worst_error }
 
 const side = 64
 const tolerance = 0.01
@@ -97,6 +97,36 @@ test "a pair is recognized on the center line too" {
   face = Face { neutral: [[0.0, 1.0, 2.0]], expressions: [[[3.0, 1.0, 0.0]], [[-3.0, 1.0, 0.0]]] }
   bytes = pack(face, [[1.0, 0.0], [0.0, 1.0]], tolerance)
   expect Block.open(bytes).storage().map(storage => storage.mirror) == [1, 0]
+}
+
+// Packs README.md's smiles at 0.00005, with another x for the right one, and checks the tolerances.
+fn tight_smiles(right_x: F32) -> List<u8> {
+  (loosest, tight_vertices) = each((0.00005, List<Int>()), (0.5, [0, 1]))
+  face = Face {
+    neutral: [[-20.0, 0.0, 0.0], [20.0, 0.0, 0.0], [0.0, -50.0, 0.0]],
+    expressions: [
+      [[-3.0, 4.0, 0.0], [0.0; 3], [0.0; 3]],
+      [[0.0; 3], [right_x, 4.0, 0.0], [0.0; 3]],
+    ],
+    pinned: [2],
+    regions: [Region { vertices: tight_vertices, tolerance: 0.00005 }],
+  }
+
+  supplied: List<List<F32>> = [[1.0, 1.0], [1.0, 0.25]]
+  bytes = pack(face, supplied, loosest)
+  for weights in supplied { expect meets_own_tolerances(bytes, face, weights, loosest) }
+  bytes
+}
+
+test "a float's last bit doesn't split a pair, at a very tight tolerance" {
+  bytes = tight_smiles(each(F32(3), 3.0000002))
+  expect Block.open(bytes).storage().map(storage => storage.mirror) == [1, 0]
+  expect bytes.size <= 766
+}
+
+test "a difference well above a very tight tolerance splits a pair" {
+  bytes = tight_smiles(3.001)
+  expect Block.open(bytes).storage().all(storage => storage.mirror is none)
 }
 
 // A symmetric mask with a smile on each side.
