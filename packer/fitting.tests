@@ -103,3 +103,26 @@ test "fitting matches a plain version, from the smallest floats to the largest" 
 
   expect fit(target) == plain_fit(target)
 }
+
+// Gives one side the gap as its allowance and the other nothing, or shares it out with room for
+// rounding a compromise. The gaps range from under a float's last bit to the movements' own size.
+test "a patch is found for two targets whenever their allowances leave room for one" (seed: Int) {
+  var rng = random.new(seed)
+  scale = try rng.choice([1e-20, 1.0, 1e20])
+  spread = scale * F64(10).pow(-8.0 * rng.float())
+  var a = ramp(0.0, 0.0), b = ramp(0.0, 0.0)
+  for axis in 0..3 {
+    for slot in 0..tile_size {
+      part = scale * (2.0 * rng.float() - 1.0)
+      a.movements[axis][slot] = F32(part)
+      b.movements[axis][slot] = F32(part + spread * rng.float())
+    }
+  }
+
+  share = try rng.choice([0.0, 1.0, rng.float()])
+  gap = gaps.between(a.movements, b.movements) * (1.0 + F64(10).pow(-6.0 * rng.float()))
+  rounding = if 0.0 < share < 1.0 { 4.0 * F64(F32.epsilon()) * scale } else { 0.0 }
+  (a.allowance, b.allowance) = (share * gap + rounding, (1.0 - share) * gap + rounding)
+  common = movements_of(try fit_both(a, b))
+  expect a.is_served_by(common) and b.is_served_by(common)
+}

@@ -129,6 +129,19 @@ test "a difference well above a very tight tolerance splits a pair" {
   expect Block.open(bytes).storage().all(storage => storage.mirror is none)
 }
 
+test "a pair stays shared at any tolerance, whichever of one side's last bits change" (seed: Int) {
+  var rng = random.new(seed), face = winking(Axis.all[rng.below(3)])
+  for edit movement in face.expressions[1][side..] {
+    for edit part in movement { part = F32.from_bits(part.bits() ^ u32(rng.below(2))) }
+  }
+
+  // Blending these winks in F32s may round away up to 1.1e-6.
+  tight = F64(10).pow(-5.8 + 4.0 * rng.float())
+  bytes = pack(face, [[1.0, 1.0]], tight)
+  expect worst_error(bytes, face, [1.0, 1.0]) <= tight
+  expect Block.open(bytes).storage().all(storage => storage.shared_count == 2)
+}
+
 // A symmetric mask with a smile on each side.
 fn smiling(columns: Size) -> Face {
   smile = Muscle { x: 25.0, y: -45.0, radius: 35.0, pull: [7.0, 9.0, -3.0] }
