@@ -1,6 +1,6 @@
 # Notes
 ## Open questions about the spec
-None.
+- **Should a pair be shared where rounding could use up the whole tolerance?** We assume not, unless its sides are exactly equal, since even a last bit's difference could then break rule 1 or 4. For README.md's smiles that's below about 0.000005, and with 500 expressions playing at once, it begins near 0.005.
 
 ## Rules that must always hold
 1. In every combination that I supplied, each vertex lands within its own tolerance of where the original movements put it.
@@ -25,7 +25,7 @@ None.
 - Vertices that share a position, as along a seam, are paired with those on the other side in the order of their numbers. Copies have one twin between them, which is the first free one that any of them has.
 - If a face has the same expression twice, its opposite may share some patches with each copy, and `storage` may then name no mirror for it.
 - A region may be empty, overlap others, list a vertex twice, hold pins, or lie on one side only. One whose tolerance is negative or not finite, or that lists a vertex that the face lacks, is refused, and the failure names the first.
-- Mirror pairs are shared wherever one stored movement can serve both sides. Neighbors whose tolerances are within a factor of two may be stored at the tighter one, and so may others where that makes the block over 4 KB smaller.
+- Mirror pairs are shared wherever one stored movement can serve both sides, with room for the worst rounding of floats. The exception is a close call, where that movement would take more bytes as exact floats than the two do apart. Neighbors whose tolerances are within a factor of two may be stored at the tighter one, and so may others where that makes the block over 4 KB smaller.
 - A vertex counts in the report of every region that lists it, and a distance above its tolerance isn't a failure.
 - A miss among copies names the one whose own tolerance was missed.
 - A cutoff is a 32-bit float, as weights are. One of -0 counts as 0.

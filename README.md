@@ -80,7 +80,7 @@ Your supplied combinations still meet their tolerances. If they have weights bel
 
 Any other mix is off by the movement that it skips, as well as by its usual error. So keep the cutoff times your longest movement well under the tolerance, and check with `measure`.
 
-Earlier releases refuse a block with a cutoff as `not_a_block`. With no cutoff, or one of 0, a face gets the same bytes as before. Those blocks have a cutoff of 0 and skip nothing. A block that you've shipped keeps its cutoff, even one above 1.
+Earlier releases refuse a block with a cutoff as `not_a_block`. With no cutoff, or one of 0, a face gets a block in an earlier version of the format, which has a cutoff of 0 and skips nothing. A block that you've shipped keeps its cutoff, even one above 1.
 
 ## What you can rely on
 [proved.stet](proved.stet) states the promises, from the face that you pack to the positions that your game gets. Distances are from the sum of all your original movements, skipped ones included, and are worked out in 64-bit floats, as [mesh/original.stet](mesh/original.stet) defines.
@@ -108,7 +108,7 @@ The packer itself isn't proved right. Instead, `pack` checks each block before i
 - Unpinned vertices also stay within their own tolerances while any of a combination's weights fade to zero, during a cross-fade between two combinations, and for an expression that's played alone at weight 1. This assumes a tolerance well above the rounding of 32-bit floats. With a cutoff, the movement that's skipped comes on top. Other mixes have no bound.
 - Negligible movements are dropped, and `pack` stores no vertex twice. Vertices that aren't copies are never taken for them.
 - A tight region doesn't make the rest of the face pay for its precision.
-- Mirror pairs are found, even if vertices are split, up to a third of those that you supply belong to an ornament, and a region is on one side only. A wrong twin costs only size.
+- Mirror pairs are found, even if vertices are split, up to a third of those that you supply belong to an ornament, and a region is on one side only. A wrong twin costs only size. Sides that differ in a float's last bit are shared too, unless the tolerance is so tight that rounding could use it all.
 - A patch's codes are unpacked exactly. The tests try every base, and every value of each byte of a code, in every slot and at every width.
 - The packer's budget, fitting and writer agree exactly with plain versions.
 - A block that's cut short or has a flipped bit is refused.

@@ -35,24 +35,40 @@ pub simd fn fit_both(a: Target, b: Target) -> Patch? {
   if total == 0.0 { return none }
 
   // The compromise uses up the same fraction of each allowance.
-  var between = a.movements
-  fraction = F32(a.allowance / total)
-  for axis in 0..3 {
-    for slot in 0..tile_size {
-      between[axis][slot] += (b.movements[axis][slot] - a.movements[axis][slot]) * fraction
-    }
-  }
-
+  between = partway(a.movements, b.movements, F32(a.allowance / total))
   coarsest(
     between,
     min(a.allowance, b.allowance),
     step => a.accepts(between, step) and b.accepts(between, step),
-  )
+  ) else exact_for_both(a, b)
+}
+
+// An exact patch needs no room for a step, but a compromise is still rounded to F32s. So this takes
+// one side's movements if they'll do, and otherwise leaves both sides equally much to spare.
+fn exact_for_both(a: Target, b: Target) -> Patch? {
+  gap = gaps.between(a.movements, b.movements)
+  if gap <= b.allowance { return :exact(a.movements) }
+  if gap <= a.allowance { return :exact(b.movements) }
+  between = partway(a.movements, b.movements, F32((gap + a.allowance - b.allowance) / (2.0 * gap)))
+  serves_both = gaps.between(between, a.movements) <= a.allowance
+    and gaps.between(between, b.movements) <= b.allowance
+  if serves_both { :exact(between) } else { none }
+}
+
+inline fn partway(start: Movements, end: Movements, fraction: F32) -> Movements {
+  var between = start
+  for axis in 0..3 {
+    for slot in 0..tile_size {
+      between[axis][slot] += (end[axis][slot] - start[axis][slot]) * fraction
+    }
+  }
+
+  between
 }
 
 // Whether a region leaves one side so much looser that any patch for the other serves it too. A
-// compromise would only cost the tight side more bits, and can't be made for an exact patch. Faces
-// without regions always compromise, so that their blocks stay as they were.
+// compromise would only cost the tight side more bits. Faces without regions always compromise, so
+// that their blocks stay as they were.
 fn is_covered(a: Target, b: Target) -> Bool {
   a.tolerance != b.tolerance
     and gaps.between(a.movements, b.movements) <= (a.allowance - b.allowance).abs()
