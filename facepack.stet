@@ -48,6 +48,17 @@ pub fn pack(face: Face, combinations: [Combination], tolerance: F64, cutoff: F32
   }
 
   claim if succeeds {
+    every weights in combinations {
+      cutoffs.loses_little(
+        face,
+        weights,
+        Block.open(result).cutoff(),
+        input.own_tolerances(face, tolerance),
+      )
+    }
+  }
+
+  claim if succeeds {
     face.has_sound_regions() and audit.links_all_copies(Block.open(result), face)
   }
 
@@ -68,7 +79,7 @@ pub fn pack(face: Face, combinations: [Combination], tolerance: F64, cutoff: F32
     packed = Block.open(bytes) catch _ { panic("a block that was just written has to open") }
     if not audit.check_faithful(packed, face) { panic("the block lost the neutral face or a pin") }
     if packed.originals() != originals { panic("the block lost a link between copies") }
-    if not (packed.cutoff() <= cutoff) { panic("the block would skip more than was asked") }
+    if packed.cutoff().bits() != choice.cutoff.bits() { panic("the block lost its cutoff") }
     miss = audit.first_miss(packed, face, footprints, combinations, tolerances) else return bytes
     if face.pinned.has(miss.vertex) { fail :pinned_vertex_moves(miss) }
 

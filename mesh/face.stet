@@ -187,7 +187,8 @@ pub PackError is Shown {
 pub fn validate(face: Face, combinations: [Combination], tolerance: F64) -> List<Footprint>
     fails PackError {
   claim if succeeds {
-    face.has_footprints(result)
+    is_tolerance(tolerance)
+      and face.has_footprints(result)
       and face.has_sound_regions()
       and every weights in combinations { face.accepts(weights) }
   }
@@ -227,7 +228,8 @@ pub spec fn Face.has_footprints(self, footprints: [Footprint]) -> Bool {
 
 pub spec fn Face.has_sound_regions(self) -> Bool {
   every region in @regions {
-    region.tolerance >= 0.0 and every vertex in region.vertices { 0 <= vertex < @neutral.size }
+    is_tolerance(region.tolerance)
+      and every vertex in region.vertices { 0 <= vertex < @neutral.size }
   }
 }
 

@@ -3,13 +3,16 @@
 // stored more precisely. That soon gets costly, above all on a scan, whose noise then has to be
 // stored. So the cutoff is lowered until no more than a quarter is lost.
 
+part proofs/losing
+
 import parallel
 import ../mesh/face as input { Combination, Face, Play }
 import ../mesh/footprint { Footprint, strip_size }
+import ../mesh/original as truth
 import ./audit
 
 // How much of a tolerance may be lost to skipping.
-pub const max_share = 0.25
+const max_share = 0.25
 
 // The cutoffs to want and the shares to allow, in the order that they're tried. The second is for
 // when the first leaves too little for the rounding of floats. Even skipping movements that cancel
@@ -23,6 +26,13 @@ pub fn skips_any(combinations: [Combination], cutoff: F32) -> Bool {
 // A cutoff, and what it leaves of each vertex's tolerance for the weights that play.
 pub data Choice { cutoff: F32, tolerances: List<F64> }
 
+// Whether a cutoff costs a combination no more than a quarter of any unpinned vertex's tolerance.
+pub spec fn loses_little(face: Face, weights: [F32], cutoff: F32, tolerances: [F64]) -> Bool {
+  every vertex, tolerance in tolerances {
+    face.pinned.has(vertex) or truth.loss(face, weights, cutoff, vertex) <= 0.25 * tolerance
+  }
+}
+
 // Chooses the largest cutoff, up to the wanted one, at which no combination loses more than a share
 // of any unpinned vertex's tolerance. The input has to have passed `validate`.
 pub fn choose(
@@ -33,30 +43,72 @@ pub fn choose(
   wanted: F32,
   share: F64,
 ) -> Choice {
-  if wanted == 0.0 { return Choice { cutoff: wanted, tolerances } }
+  proved require face.has_footprints(footprints), face.expressions.size <= u32.max_value()
+  proved require every weights in combinations { face.accepts(weights) }
+  proved require tolerances.size == face.neutral.size,
+    wanted >= 0.0,
+    share == max_share or share == 0.0
+  proved require every tolerance in tolerances { tolerance.is_finite() and tolerance >= 0.0 }
+
+  claim result.cutoff <= wanted
+  claim every weights in combinations { loses_little(face, weights, result.cutoff, tolerances) }
+
+  if wanted == 0.0 {
+    prove every weights in combinations {
+      every vertex in 0..tolerances.size { truth.loss(face, weights, 0.0, vertex) == 0.0 }
+    } by {
+      nothing_is_skipped(face, weights, vertex, face.expressions.size)
+    }
+
+    return Choice { cutoff: 0.0, tolerances }
+  }
+
   faint = combinations.map(weights => {
     input.plays_of(weights).filter(play => play.weight.abs() < wanted)
   })
 
   // Skipping makes no difference to a pin.
   var limits = tolerances.map(tolerance => share * tolerance)
-  for vertex in face.pinned { limits[vertex] = F64.infinity() }
+  for vertex in face.pinned {
+    invariant every each, limit in limits {
+      limit >= 0.0 and (face.pinned.has(each) or limit <= 0.25 * tolerances[each])
+    }
+
+    limits[vertex] = F64.infinity()
+  }
 
   // Skipped movements may cancel, so a lower cutoff can lose more, and has to be tried afresh.
   var cutoff = wanted
   loop {
+    invariant cutoff <= wanted
+
     strips = parallel.filled_by(face.neutral.size.ceil_div(strip_size), strip => {
       losses_in(strip, face, footprints, faint, limits.chunk_up_to(strip, strip_size), cutoff)
     })
 
     if strips.all(strip => strip.cutoff == cutoff) {
+      prove every index in 0..combinations.size {
+        every vertex in 0..tolerances.size {
+          truth.loss(face, combinations[index], cutoff, vertex) <= limits[vertex]
+        }
+      } by {
+        prove strips[vertex / strip_size].cutoff == cutoff
+        prove moved(face, skipped_in(vertex / strip_size, footprints, faint[index], cutoff), vertex)
+          <= limits[vertex]
+        is_the_loss(face, footprints, combinations[index], wanted, cutoff, vertex)
+      }
+
       var losses = strips.flat_map(strip => strip.distances)
       for vertex in face.pinned { losses[vertex] = 0.0 }
       left = List.filled_by(losses.size, vertex => tolerances[vertex] - losses[vertex])
       return Choice { cutoff, tolerances: left }
     }
 
-    for strip in strips { cutoff = min(cutoff, strip.cutoff) }
+    for strip in strips {
+      invariant cutoff <= wanted
+
+      cutoff = min(cutoff, strip.cutoff)
+    }
   }
 }
 
@@ -72,13 +124,37 @@ fn losses_in(
   limits: [F64],
   cutoff: F32,
 ) -> Losses {
+  proved require limits.size == min(strip_size, face.neutral.size - strip * strip_size)
+  proved require face.has_footprints(footprints), not cutoff.is_nan()
+  proved require every limit in limits { limit >= 0.0 }
+
+  claim result.cutoff <= cutoff
+  claim if result.cutoff == cutoff {
+    every plays in faint {
+      is_affordable(strip, face, skipped_in(strip, footprints, plays, cutoff), limits)
+    }
+  }
+
   var losses = Losses { cutoff, distances: List.filled(limits.size, 0.0) }
-  for plays in faint {
+  for done, plays in faint {
+    invariant losses.cutoff <= cutoff
+    invariant if losses.cutoff == cutoff {
+      every earlier in faint[..done] {
+        is_affordable(strip, face, skipped_in(strip, footprints, earlier, cutoff), limits)
+      }
+    }
+
+    spec before = losses.cutoff
     var skipped = plays.filter(play => {
       play.weight.abs() < losses.cutoff and footprints[play.expression][strip] != 0
     })
 
     while skipped.map(play => play.weight.abs()).max_by(size => size) is some(largest) {
+      invariant losses.cutoff <= before, every play in skipped { play.weight.abs() < losses.cutoff }
+      invariant if losses.cutoff == cutoff {
+        identical(skipped, skipped_in(strip, footprints, plays, cutoff))
+      }
+
       distances = distances_moved(strip, face, skipped)
       if are_within(distances, limits) {
         for offset, edit most in losses.distances { most = max(most, distances[offset]) }
@@ -94,8 +170,12 @@ fn losses_in(
 }
 
 fn are_within(distances: [F64], limits: [F64]) -> Bool {
+  require distances.size == limits.size
+
+  claim result == every offset, distance in distances { distance <= limits[offset] }
+
   for offset, distance in distances {
-    if distance > limits[offset] { return false }
+    if not (distance <= limits[offset]) { return false }
   }
 
   true
@@ -103,8 +183,24 @@ fn are_within(distances: [F64], limits: [F64]) -> Bool {
 
 // Returns how far some plays together move each of a strip's vertices.
 simd fn distances_moved(strip: Size, face: Face, plays: [Play]) -> List<F64> {
+  proved require every movements in face.expressions { movements.size == face.neutral.size }
+
+  claim result.size == min(strip_size, face.neutral.size - strip * strip_size)
+  claim every offset, distance in result {
+    identical(distance, moved(face, plays, strip * strip_size + offset))
+  }
+
   var travels = List.filled(face.neutral.chunk_up_to(strip, strip_size).size, [0.0; 3])
-  for play in plays {
+  for done, play in plays {
+    invariant every offset, travel in travels {
+      every axis in 0..3 {
+        identical(
+          travel[axis],
+          audit.played_travel(face, plays[..done], strip * strip_size + offset, axis),
+        )
+      }
+    }
+
     movements = face.expressions[play.expression].chunk_up_to(strip, strip_size)
     audit.add_weighted(edit travels, movements, play.weight)
   }

@@ -17,7 +17,7 @@ spec fn all_fit(terms: [Term], size: Int) -> Bool {
   every term in terms { 0 <= term.start <= size - term.movements.size }
 }
 
-spec fn played_travel(original: Face, plays: [Play], vertex: Int, axis: Int) -> F64 {
+pub spec fn played_travel(original: Face, plays: [Play], vertex: Int, axis: Int) -> F64 {
   claim not identical(result, -0.0)
 
   play = plays.last() else return 0.0
