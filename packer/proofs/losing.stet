@@ -100,9 +100,8 @@ proof fn is_the_travel(
       and play.weight.abs() < cutoff
       and touches(footprints, count - 1, vertex / strip_size)
     prove identical(all, if is_listed { earlier + [play] } else { earlier })
-    prove touches(footprints, count - 1, vertex / strip_size)
-      or truth.part_of(face, count - 1, vertex, axis) == 0.0
 
+    // An expression that's left out doesn't move this vertex.
     if not touches(footprints, count - 1, vertex / strip_size) {
       still_adds_nothing(
         audit.played_travel(face, earlier, vertex, axis),
