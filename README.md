@@ -92,6 +92,8 @@ The packer itself isn't proved right. Instead, `pack` checks each block before i
 - A pinned vertex keeps its neutral position bit for bit, under any weights, even infinite or NaN ones.
 - Copies land on the same spot under any weights, and `pack` finds every copy. Their bits are the same too, except in the neutral face, where one may have -0 and another 0.
 - A weight whose size is below the block's cutoff gives exactly the positions that a zero gives, bit for bit. No other weight is skipped, not even a NaN.
+- In a supplied combination, the weights that are skipped move no unpinned vertex by more than a quarter of its own tolerance.
+- A block that `pack` returns has a cutoff no higher than yours, and never skips a weight of 1.
 - `blend` gives the same bits as the simple blend in [format/plain.stet](format/plain.stet), which adds each stored movement times its full weight. What was in `positions` makes no difference. This assumes that the block stores no vertex twice, and that its header, its links between copies and its packed numbers are read correctly. Those are only tested.
 - No bytes can make `Block.open` panic. No block that opens can make `blend` or `blended` panic, given lists of the right sizes. `open` and `blend` always finish.
 - `blend` allocates no memory.
@@ -99,11 +101,11 @@ The packer itself isn't proved right. Instead, `pack` checks each block before i
 
 **Checked on every call of `pack`,** by checks that are proved to miss nothing
 - In each supplied combination, every vertex lands within its own tolerance. `pack` plays them all through `blend`, and fails if one is off.
-- The block opens, has your neutral face, stores no movement for a pinned vertex, links all the copies, and has a cutoff no higher than yours. `pack` panics otherwise.
+- The block opens, has your neutral face, stores no movement for a pinned vertex, links all the copies, and has the cutoff that was chosen for it. `pack` panics otherwise.
 
 **Only tested**
 - `pack` succeeds on a sound face, unless its pins or the rounding of 32-bit floats put a vertex's own tolerance out of reach. A refusal names the first vertex that's off, or the first bad region.
-- A block has the cutoff that you gave, unless a supplied combination needs a lower one. A skipped weight takes about as little time as a zero.
+- A block's cutoff is the largest, up to yours, that skips at most that quarter, unless that leaves too little for the rounding of floats. No face is refused for a cutoff from 0 to 1. A skipped weight takes about as little time as a zero.
 - `measure` succeeds on a sound face, sound mixes and a block of the right size.
 - Unpinned vertices also stay within their own tolerances while any of a combination's weights fade to zero, during a cross-fade between two combinations, and for an expression that's played alone at weight 1. This assumes a tolerance well above the rounding of 32-bit floats. With a cutoff, the movement that's skipped comes on top. Other mixes have no bound.
 - Negligible movements are dropped, and `pack` stores no vertex twice. Vertices that aren't copies are never taken for them.
@@ -113,6 +115,7 @@ The packer itself isn't proved right. Instead, `pack` checks each block before i
 - The packer's budget, fitting and writer agree exactly with plain versions.
 - A block that's cut short or has a flipped bit is refused.
 - `storage` reports correctly, and doesn't panic on a forged block.
+- A program that adds the package can be released. Its release proves the package's claims again, so after changing one, run [slow/release_each_call.sh](slow/release_each_call.sh), which releases each call from a separate project.
 
 ## Size and speed
 [demo/match.stet](demo/match.stet) invents ten faces with 24,025 vertices and 500 expressions, and packs each with 1,000 combinations of 10 to 60 expressions, at a tolerance of 0.1 mm. One has a scan's noise of up to 0.005 mm on every vertex. It then cross-fades all ten for 18,000 frames. These times are from a shared x86-64 server with AVX-512, whose speed varies with its load:
@@ -133,6 +136,6 @@ Noise above a few percent of the tolerance isn't negligible once dozens of expre
 
 Without a cutoff, set a weight to exactly 0 once it has faded. Any weight that plays costs a full pass over its expression, and one below about 1e-35 makes subnormal floats, which can be over 60 times as slow.
 
-A cutoff adds at most 8 bytes to a block if no supplied weight is below it. Otherwise the cost goes by how much of the tolerance is skipped. On a face like the match's, 1/65536 added at most about 1%. A cutoff so high that it had to be lowered added up to 25%, or 140% on a scan, and packing took up to three times as long.
+A cutoff adds at most 8 bytes to a block if no supplied weight is below it. Otherwise the cost goes by how much of the tolerance is skipped. On a face like the match's, 1/65536 added at most about 1%. A cutoff so high that it had to be lowered added 2%. On a scan, whose noise already needs most of the tolerance, 1/1024 added 18%, and one that had to be lowered doubled the block. Packing can be ten times as slow if the supplied combinations have lingering weights, and slower still if their order lowers the cutoff thousands of times.
 
 A block holds at most 65,536 expressions, and is under 4 GiB. Packing is meant for hundreds: its time grows with the square of how many move the same vertices.
