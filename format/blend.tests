@@ -154,7 +154,7 @@ fn long_contents(disorder: F64, edit rng: random.Rng) -> Contents {
   contents
 }
 
-fn bits_of(positions: [Vector]) -> List<u32> {
+fn all_bits(positions: [Vector]) -> List<u32> {
   positions.flat_map(position => position.map(part => part.bits()))
 }
 
@@ -167,7 +167,7 @@ test "a long block matches the plain version bit for bit, in any order of vertic
   bytes = try plain_writer.write(contents)
   var positions = List.filled(contents.neutral.size, [F32.nan(); 3])
   Block.open(bytes).blend(weights, edit positions)
-  expect bits_of(positions) == bits_of(plain_blend(contents, weights))
+  expect all_bits(positions) == all_bits(plain_blend(contents, weights))
 }
 
 test "a long block with a cutoff matches the plain version, and skipping is like zero" (seed: Int) {
@@ -187,9 +187,9 @@ test "a long block with a cutoff matches the plain version, and skipping is like
 
   bytes = try plain_writer.write(contents)
   without_cutoff = try plain_writer.write(Contents { ..contents, cutoff: 0.0 })
-  bits = bits_of(Block.open(bytes).blended(weights))
-  expect bits == bits_of(plain_blend(contents, weights))
-  expect bits == bits_of(Block.open(without_cutoff).blended(zeroed))
+  bits = all_bits(Block.open(bytes).blended(weights))
+  expect bits == all_bits(plain_blend(contents, weights))
+  expect bits == all_bits(Block.open(without_cutoff).blended(zeroed))
 }
 
 test "a vertex that a forged block puts in two tiles gets both movements" {
@@ -249,7 +249,7 @@ test "a band that fills the queue, or has several batches of runs, matches the p
   spacing = each(1, 37, 259)
   weights = List.filled_by(260, index => F32(if index % spacing == 0 { rng.normal() } else { 0.0 }))
   bytes = try plain_writer.write(contents)
-  expect bits_of(Block.open(bytes).blended(weights)) == bits_of(plain_blend(contents, weights))
+  expect all_bits(Block.open(bytes).blended(weights)) == all_bits(plain_blend(contents, weights))
 }
 
 // Unlike a flipped bit, most of these edits leave a block that opens.
@@ -282,7 +282,7 @@ test "a forged block with two crowded bands can be blended, and moves only what 
     listed = Set.of(List.filled_by(opened.slot_count(), slot => Int(opened.vertex_in(slot))))
     for vertex, position in opened.blended(List.filled(9, F32.infinity())) {
       if not listed.has(vertex) {
-        expect bits_of([position]) == bits_of([opened.neutral(vertex)])
+        expect all_bits([position]) == all_bits([opened.neutral(vertex)])
       }
     }
 

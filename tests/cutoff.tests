@@ -2,18 +2,9 @@ import codec
 import facepack { Block, Combination, Face, PackError, Region, measure, pack }
 import random
 import ../demo/athlete
-import ./model { append_copy, bits_of, meets_own_tolerances }
+import ./faces { append_copy, athlete_with_combinations, lifted, smile_combinations, smiles }
+import ./model { mirrors_in, bits_of, meets_own_tolerances }
 
-const smiles = Face {
-  neutral: [[-20.0, 0.0, 0.0], [20.0, 0.0, 0.0], [0.0, -50.0, 0.0]],
-  expressions: [
-    [[-3.0, 4.0, 0.0], [0.0, 0.0, 0.0], [0.0, 0.0, 0.0]],
-    [[0.0, 0.0, 0.0], [3.0, 4.0, 0.0], [0.0, 0.0, 0.0]],
-  ],
-  pinned: [2],
-}
-
-const supplied: List<Combination> = [[1.0, 1.0], [1.0, 0.25]]
 const cutoff: F32 = 1.0 / 1024.0
 
 fn blended_bits(block: Block, weights: [F32]) -> List<u32> {
@@ -21,7 +12,7 @@ fn blended_bits(block: Block, weights: [F32]) -> List<u32> {
 }
 
 test "faint weights are skipped" {
-  bytes = pack(smiles, supplied, 0.5, cutoff)
+  bytes = pack(smiles, smile_combinations, 0.5, cutoff)
   block = Block.open(bytes)
   expect block.cutoff() == cutoff
   faint = each(cutoff / 2.0, -cutoff / 2.0, 1e-40)
@@ -29,7 +20,7 @@ test "faint weights are skipped" {
 }
 
 test "a weight at the cutoff plays, and so does one that isn't a number" {
-  bytes = pack(smiles, supplied, 0.5, cutoff)
+  bytes = pack(smiles, smile_combinations, 0.5, cutoff)
   block = Block.open(bytes)
   expect 3.5 / 1024.0 <= block.blended([1.0, cutoff])[1][1] <= 4.5 / 1024.0
   expect -4.5 / 1024.0 <= block.blended([1.0, -cutoff])[1][1] <= -3.5 / 1024.0
@@ -41,7 +32,7 @@ test "once everything has faded, the neutral face is back, with a copy's -0" {
   var face = smiles
   append_copy(edit face, 1)
   face.neutral[3] = [20.0, -0.0, 0.0]
-  bytes = pack(face, supplied, 0.5, cutoff)
+  bytes = pack(face, smile_combinations, 0.5, cutoff)
   block = Block.open(bytes)
   expect block.blended([cutoff / 2.0, -cutoff / 2.0]).map(bits_of) == face.neutral.map(bits_of)
   expect blended_bits(block, [cutoff / 2.0, 1.0]) == blended_bits(block, [0.0, 1.0])
@@ -51,12 +42,17 @@ test "once everything has faded, the neutral face is back, with a copy's -0" {
 
 test "a cutoff that's negative or not finite is refused" {
   bad = each(-cutoff, F32.nan(), F32.infinity(), -F32.infinity())
-  expect pack(smiles, supplied, 0.5, bad) fails :bad_cutoff
+  expect pack(smiles, smile_combinations, 0.5, bad) fails :bad_cutoff
   expect "{PackError.bad_cutoff}".contains("cutoff")
 }
 
 test "a cutoff above 1 is refused, whatever the combinations" {
-  expect pack(smiles, each([], supplied), 0.01, each(F32(1024), 1.0000001)) fails :bad_cutoff
+  expect pack(
+    smiles,
+    each([], smile_combinations),
+    0.01,
+    each(F32(1024), 1.0000001),
+  ) fails :bad_cutoff
 }
 
 test "under a cutoff of exactly 1, expressions still play at weight 1" {
@@ -87,16 +83,16 @@ test "a shipped block whose cutoff is above 1 opens and blends as before" {
 
 // The size and the checksum are from the release before cutoffs.
 test "with no cutoff, or one of 0, the block is as it was and skips nothing" {
-  bytes = pack(smiles, supplied, 0.5)
+  bytes = pack(smiles, smile_combinations, 0.5)
   expect bytes.size == 390 and bytes.load_le32(386) == 0x0613_bb0f
-  expect pack(smiles, supplied, 0.5, each(F32(0), -0.0)) == bytes
+  expect pack(smiles, smile_combinations, 0.5, each(F32(0), -0.0)) == bytes
   block = Block.open(bytes)
   expect block.cutoff().bits() == 0
   expect 3.5 / 2048.0 <= block.blended([1.0, 1.0 / 2048.0])[1][1] <= 4.5 / 2048.0
 }
 
 test "the report counts the movement that's skipped" {
-  bytes = pack(smiles, supplied, 0.5, cutoff)
+  bytes = pack(smiles, smile_combinations, 0.5, cutoff)
   worst = try measure(Block.open(bytes), smiles, [[0.0, 1.0 / 2048.0]]).rest
   expect worst.vertex == 1 and worst.distance == 5.0 / 2048.0
 }
@@ -108,11 +104,6 @@ fn cutoff_used(face: Face, combinations: [Combination], tolerance: F64, wanted: 
   Block.open(bytes).cutoff()
 }
 
-// A vertex at the origin, and an expression for each height that lifts it by that much.
-fn lifted(heights: [F32]) -> Face {
-  Face { neutral: [[0.0; 3]], expressions: heights.map(height => [[0.0, height, 0.0]]) }
-}
-
 test "a supplied combination that can do without its faint weights leaves the cutoff alone" {
   faint = each(cutoff / 2.0, -0.000001, 1e-40)
   expect cutoff_used(smiles, [[1.0, faint]], 0.5, cutoff) == cutoff
@@ -120,7 +111,7 @@ test "a supplied combination that can do without its faint weights leaves the cu
 }
 
 test "a supplied combination that needs a faint weight lowers the cutoff, just far enough" {
-  expect cutoff_used(smiles, supplied + [[0.2, 1e-40], [0.05, 0.0]], 2.0, 0.5) == 0.2
+  expect cutoff_used(smiles, smile_combinations + [[0.2, 1e-40], [0.05, 0.0]], 2.0, 0.5) == 0.2
   expect cutoff_used(smiles, [[1.0, -0.25]], 0.5, 1.0) == 0.25
   expect cutoff_used(smiles, [[1.0, 0.5]], 0.0, 0.75) == 0.5
 }
@@ -190,8 +181,8 @@ test "a face that can't be packed is refused as it is with no cutoff" {
 // test/lingering.sh times these blends.
 test "an athlete's lingering weights are skipped, in a block of about the same size" {
   set_time_limit(120s)
-  var rng = random.new(1), face = athlete.any_face(71, 150, edit rng)
-  combinations = List.filled_by(300, _ => athlete.any_combination(150, 20, edit rng, least: 0.1))
+  var rng = random.new(1)
+  (face, combinations) = athlete_with_combinations(edit rng, least: 0.1)
   bytes = pack(face, combinations, 0.1, cutoff: 1.0 / 65_536.0)
   block = Block.open(bytes)
   expect block.cutoff() == 1.0 / 65_536.0
@@ -204,15 +195,12 @@ test "an athlete's lingering weights are skipped, in a block of about the same s
   }
 }
 
-fn mirror_count(block: Block) -> Int {
-  block.storage().count(storage => storage.mirror is not none)
-}
+fn mirror_count(bytes: [u8]) -> Int { mirrors_in(bytes).count(mirror => mirror is not none) }
 
 test "a scan whose jaw fades out keeps its size and its mirror pairs" {
   set_time_limit(120s)
-  var rng = random.new(1), face = athlete.any_face(71, 150, edit rng)
-  var combinations =
-    List.filled_by(300, _ => athlete.any_combination(150, 20, edit rng, least: 0.1))
+  var rng = random.new(1)
+  var (face, combinations) = athlete_with_combinations(edit rng, least: 0.1)
   for vertex, edit movement in face.expressions[0] {
     movement = [0.0, if 1 <= vertex / 71 <= 29 { -10.0 } else { 0.0 }, 0.0]
   }
@@ -227,14 +215,13 @@ test "a scan whose jaw fades out keeps its size and its mirror pairs" {
   }
 
   whole = pack(face, combinations, 0.1)
-  expect whole.size == 211_046 and mirror_count(Block.open(whole)) == 123
+  expect whole.size == 211_046 and mirror_count(whole) == 123
   needed = combinations[300 + 56][0]
   expect 0.002738 < needed < 0.002740
   for wanted in [F32(1.0 / 64.0), 1.0 / 128.0] {
     bytes = pack(face, combinations, 0.1, wanted)
-    block = Block.open(bytes)
-    expect block.cutoff() == needed
-    expect 100 * bytes.size <= 106 * whole.size and mirror_count(block) == 123
+    expect Block.open(bytes).cutoff() == needed
+    expect 100 * bytes.size <= 106 * whole.size and mirror_count(bytes) == 123
   }
 
   expect Block.open(pack(face, combinations, 0.1, cutoff)).cutoff() == cutoff

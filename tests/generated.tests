@@ -4,9 +4,10 @@ import crc
 import facepack { Axis, Block, Combination, Face, Region, Vector, pack }
 import random { Rng }
 import ../demo/athlete
+import ./faces { append_copy }
 import ./model {
-  append_copy, bits_of, gives_neutral_back, keeps_pins_still, meets_own_tolerances, worst_error,
-  error_of, own_tolerance, without_faint,
+  bits_of, gives_neutral_back, keeps_pins_still, meets_own_tolerances, worst_error, error_of,
+  own_tolerance, without_faint,
 }
 
 fn any_vector(scale: F64, edit rng: Rng) -> Vector {

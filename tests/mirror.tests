@@ -1,7 +1,8 @@
 import facepack { Axis, Block, Face, Region, Storage, Vector, pack }
 import random
 import ../demo/athlete { Muscle }
-import ./model { meets_own_tolerances, worst_error }
+import ./faces { smile_combinations, smiles }
+import ./model { meets_own_tolerances, mirrors_in, worst_error }
 
 const side = 64
 const tolerance = 0.01
@@ -96,36 +97,27 @@ test "the report tells apart a pair, and symmetric, one-sided and negligible exp
 test "a pair is recognized on the center line too" {
   face = Face { neutral: [[0.0, 1.0, 2.0]], expressions: [[[3.0, 1.0, 0.0]], [[-3.0, 1.0, 0.0]]] }
   bytes = pack(face, [[1.0, 0.0], [0.0, 1.0]], tolerance)
-  expect Block.open(bytes).storage().map(storage => storage.mirror) == [1, 0]
+  expect mirrors_in(bytes) == [1, 0]
 }
 
-// Packs README.md's smiles at 0.00005, with another x for the right one, and checks the tolerances.
-fn tight_smiles(right_x: F32) -> List<u8> {
+// Packs the smiles at 0.00005, with another x for the right one, and checks the tolerances.
+fn pack_tightly(right_x: F32) -> List<u8> {
   (loosest, tight_vertices) = each((0.00005, List<Int>()), (0.5, [0, 1]))
-  face = Face {
-    neutral: [[-20.0, 0.0, 0.0], [20.0, 0.0, 0.0], [0.0, -50.0, 0.0]],
-    expressions: [
-      [[-3.0, 4.0, 0.0], [0.0; 3], [0.0; 3]],
-      [[0.0; 3], [right_x, 4.0, 0.0], [0.0; 3]],
-    ],
-    pinned: [2],
-    regions: [Region { vertices: tight_vertices, tolerance: 0.00005 }],
-  }
-
-  supplied: List<List<F32>> = [[1.0, 1.0], [1.0, 0.25]]
-  bytes = pack(face, supplied, loosest)
-  for weights in supplied { expect meets_own_tolerances(bytes, face, weights, loosest) }
+  var face = Face { ..smiles, regions: [Region { vertices: tight_vertices, tolerance: 0.00005 }] }
+  face.expressions[1][1][0] = right_x
+  bytes = pack(face, smile_combinations, loosest)
+  for weights in smile_combinations { expect meets_own_tolerances(bytes, face, weights, loosest) }
   bytes
 }
 
 test "a float's last bit doesn't split a pair, at a very tight tolerance" {
-  bytes = tight_smiles(each(F32(3), 3.0000002))
-  expect Block.open(bytes).storage().map(storage => storage.mirror) == [1, 0]
+  bytes = pack_tightly(each(F32(3), 3.0000002))
+  expect mirrors_in(bytes) == [1, 0]
   expect bytes.size <= 766
 }
 
 test "a difference well above a very tight tolerance splits a pair" {
-  bytes = tight_smiles(3.001)
+  bytes = pack_tightly(3.001)
   expect Block.open(bytes).storage().all(storage => storage.mirror is none)
 }
 
@@ -150,10 +142,7 @@ fn smiling(columns: Size) -> Face {
   Face { neutral, expressions }
 }
 
-fn mirrors_of(face: Face) -> List<Int?> {
-  bytes = pack(face, [[1.0, 1.0]], tolerance)
-  Block.open(bytes).storage().map(storage => storage.mirror)
-}
+fn mirrors_of(face: Face) -> List<Int?> { mirrors_in(pack(face, [[1.0, 1.0]], tolerance)) }
 
 // An earring on one side, which the smiles never move.
 fn earring(link_count: Size) -> Face {

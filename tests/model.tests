@@ -1,4 +1,5 @@
-// The promises, written from the owner's words and using only the package's public names.
+// The promises, written from the owner's words and using only the package's public names. This
+// file has no tests of its own.
 
 import facepack { Block, Face, Vector }
 
@@ -54,9 +55,9 @@ pub fn keeps_pins_still(bytes: [u8], face: Face, weights: [F32]) -> Bool {
   face.pinned.all(vertex => bits_of(positions[vertex]) == bits_of(face.neutral[vertex]))
 }
 
-pub fn append_copy(edit face: Face, vertex: Int) {
-  face.neutral.push(face.neutral[vertex])
-  for edit movements in face.expressions { movements.push(movements[vertex]) }
+// The mirror that `storage` names for each expression.
+pub fn mirrors_in(bytes: [u8]) -> List<Int?> {
+  Block.open(bytes).storage().map(storage => storage.mirror)
 }
 
 pub fn bits_of(position: Vector) -> List<u32> { position.map(part => part.bits()) }

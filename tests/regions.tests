@@ -1,13 +1,11 @@
 import facepack { Block, Face, Miss, Region, Vector, pack }
-import ./model { errors, keeps_pins_still, meets_own_tolerances }
-
-const still: Vector = [0.0; 3]
-const corners: List<Vector> = [[-20.0, 0.0, 0.0], [20.0, 0.0, 0.0], [0.0, -50.0, 0.0]]
+import ./faces { smile_combinations, smiles, still }
+import ./model { errors, keeps_pins_still, meets_own_tolerances, mirrors_in }
 
 fn region(take vertices: List<Int>, tolerance: F64) -> Region { Region { vertices, tolerance } }
 
 fn tugged_pin(take regions: List<Region>) -> Face {
-  Face { neutral: corners, expressions: [[still, still, [0.0, 0.25, 0.0]]], pinned: [2], regions }
+  Face { ..smiles, expressions: [[still, still, [0.0, 0.25, 0.0]]], regions }
 }
 
 test "a pin goes by its own tolerance" {
@@ -37,7 +35,7 @@ test "the first bad region is named" {
 
 test "what's negligible depends on the vertex" {
   nudge: Vector = [0.0, 0.01, 0.0]
-  var face = Face { neutral: corners[..2], expressions: [[nudge, still], [still, nudge]] }
+  var face = Face { neutral: smiles.neutral[..2], expressions: [[nudge, still], [still, nudge]] }
   without = pack(face, [[1.0, 1.0]], 0.5)
   expect Block.open(without).storage().map(storage => storage.patch_count) == [0, 0]
 
@@ -47,46 +45,37 @@ test "what's negligible depends on the vertex" {
   expect errors(bytes, face, each([F32(1), 1.0], [0.0, 1.0], [0.5, 0.5]))[1] <= 0.001
 }
 
-fn two_smiles(take regions: List<Region>) -> Face {
-  Face {
-    neutral: corners,
-    expressions: [[[-3.0, 4.0, 0.0], still, still], [still, [3.0, 4.0, 0.0], still]],
-    pinned: [2],
-    regions,
-  }
-}
-
 test "a region on one side keeps the mirror pair" {
-  face = two_smiles([region([each(0, 1)], 0.001)])
-  bytes = pack(face, [[1.0, 1.0], [1.0, 0.25]], 0.5)
+  face = Face { ..smiles, regions: [region([each(0, 1)], 0.001)] }
+  bytes = pack(face, smile_combinations, 0.5)
   expect meets_own_tolerances(bytes, face, [1.0, 0.25], 0.5)
-  expect Block.open(bytes).storage().map(storage => storage.mirror) == [1, 0]
+  expect mirrors_in(bytes) == [1, 0]
 }
 
 test "the tight side's movement serves a loose side that differs, even if it's stored exactly" {
   tight = each(0, 1)
-  var face = two_smiles([region([tight], each(0.0, 1e-5, 0.001))])
+  var face = Face { ..smiles, regions: [region([tight], each(0.0, 1e-5, 0.001))] }
   face.expressions[1 - tight][1 - tight][2] += each(F32(0.1), 0.49)
   bytes = pack(face, [[1.0, 1.0]], 0.5)
   expect meets_own_tolerances(bytes, face, [1.0, 1.0], 0.5)
-  expect Block.open(bytes).storage().map(storage => storage.mirror) == [1, 0]
+  expect mirrors_in(bytes) == [1, 0]
 }
 
 test "a faint movement that only the tight side keeps doesn't take another's mirror" {
   (faint, clear): (Vector, Vector) = ([0.0, 0.4, 0.0], [0.0, 0.6, 0.0])
   face = Face {
-    neutral: corners[..2],
+    neutral: smiles.neutral[..2],
     expressions: [[faint, still], [still, faint], [clear, still], [still, clear]],
     regions: [region([each(0, 1)], 0.001)],
   }
 
   bytes = pack(face, [], 0.5)
-  expect Block.open(bytes).storage().map(storage => storage.mirror) == [none, none, 3, 2]
+  expect mirrors_in(bytes) == [none, none, 3, 2]
 }
 
 test "beside a tight region, a rough pair is still shared and a faint movement still dropped" {
   face = Face {
-    neutral: corners[..2] + [[-30.0, 0.0, 0.0], [30.0, 0.0, 0.0]],
+    neutral: smiles.neutral[..2] + [[-30.0, 0.0, 0.0], [30.0, 0.0, 0.0]],
     expressions: [
       [[-3.0, 4.0, 0.0], still, [-3.0, 4.1, 0.0], still],
       [still, [3.0, 4.0, 0.0], still, [3.0, 3.9, 0.0]],
@@ -101,7 +90,7 @@ test "beside a tight region, a rough pair is still shared and a faint movement s
 }
 
 test "rounding is held against each vertex's own tolerance" {
-  var face = two_smiles([region([1], 0.0)])
+  var face = Face { ..smiles, regions: [region([1], 0.0)] }
   expect pack(face, [[0.1, 0.1]], 0.5) fails :tolerance_missed(Miss { vertex: 1, .. })
 
   face.regions = [region([0, 1], 0.5)]

@@ -3,15 +3,14 @@
 import facepack { Combination, Face, Region, Vector, pack }
 import random
 import ../demo/athlete
+import ./faces { athlete_with_combinations }
 
 type Scan { face: Face, combinations: List<Combination> }
 
 fn Scan.new(side: Size, expression_count: Size, combination_count: Size) -> Scan {
-  var rng = random.new(1), face = athlete.any_face(side, expression_count, edit rng)
-  combinations = List.filled_by(combination_count, _ => {
-    athlete.any_combination(expression_count, 20, edit rng)
-  })
-
+  var rng = random.new(1)
+  var (face, combinations) =
+    athlete_with_combinations(edit rng, side, expression_count, combination_count)
   athlete.add_noise(edit face, 0.005, edit rng)
   face.clear_pinned_movements()
   Scan { face, combinations }

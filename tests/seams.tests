@@ -1,14 +1,12 @@
 import facepack { Block, Face, Miss, Region, Vector, pack }
 import random
-import ../demo/athlete
-import ./model {
-  error_of, append_copy, bits_of, errors, gives_neutral_back, keeps_pins_still, worst_error,
-}
+import ./faces { append_copy, athlete_with_combinations }
+import ./model { error_of, bits_of, errors, gives_neutral_back, keeps_pins_still, worst_error }
 
 test "a seam down a cheek stays closed, and meets the smallest of its copies' tolerances" {
   set_time_limit(120s)
-  var rng = random.new(1), face = athlete.any_face(71, 150, edit rng)
-  combinations = List.filled_by(300, _ => athlete.any_combination(150, 20, edit rng))
+  var rng = random.new(1)
+  var (face, combinations) = athlete_with_combinations(edit rng)
   seam = List.filled_by(70, row => 71 * (row + 1) + 25) + List.filled(40, 71 * 30 + 25)
   for vertex in seam { append_copy(edit face, vertex) }
   appended = List.filled_by(seam.size, index => 71 * 71 + index)
