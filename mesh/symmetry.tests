@@ -94,7 +94,7 @@ test "a symmetric face keeps its twins, whatever ornament it wears" (seed: Int) 
   expect_twins(face + any_ornament(rng.below(face.size / 2), center, edit rng), edit rng)
 }
 
-test "a face that's only roughly symmetric has its twins too" (seed: Int) {
+test "a face that's only roughly symmetric has its twins" (seed: Int) {
   var rng = random.new(seed)
   expect_twins(any_symmetric_face(100.0 * rng.normal(), 0.1 * rng.float(), edit rng), edit rng)
 }
@@ -133,7 +133,7 @@ test "split vertices all have twins, as far as the other side has as many" (seed
   expect_split_twins(any_splitting(face, edit rng), edit rng)
 }
 
-test "so do those of a rough face, however unevenly it's split" (seed: Int) {
+test "a rough face's split vertices have twins, however unevenly it's split" (seed: Int) {
   var rng = random.new(seed)
   face = any_symmetric_face(100.0 * rng.normal(), 0.1 * rng.float(), edit rng)
   expect_split_twins(any_splitting(face, edit rng), edit rng)
@@ -187,7 +187,7 @@ fn Awkward.reshape(self, position: Vector, vertex: Int) -> Vector {
   }
 }
 
-// This fails by running out of time too. Few of these meshes' mirror images are near a vertex.
+// This fails by running out of time. Few of these meshes' mirror images are near a vertex.
 test "no shape of mesh makes the search compare most pairs of vertices" {
   shape = each(Awkward.all)
   neutral = athlete.blank_face(300).neutral

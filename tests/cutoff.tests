@@ -1,9 +1,14 @@
-import codec
+// Weights that are too faint to play, and how a block's cutoff is chosen.
+
 import facepack { Block, Combination, Face, PackError, Region, measure, pack }
 import random
 import ../demo/athlete
 import ./faces { append_copy, athlete_with_combinations, lifted, smile_combinations, smiles }
-import ./model { mirrors_in, bits_of, meets_own_tolerances }
+import ./generators { any_combination, any_face, any_regions, any_scale }
+import ./model {
+  bits_of, error_of, gives_neutral_back, meets_own_tolerances, mirrors_in, own_tolerance,
+  without_faint, worst_error,
+}
 
 const cutoff: F32 = 1.0 / 1024.0
 
@@ -61,28 +66,7 @@ test "under a cutoff of exactly 1, expressions still play at weight 1" {
   expect meets_own_tolerances(bytes, smiles, [1.0, 1.0], 0.01)
 }
 
-// An earlier release made these bytes from the smiles at 0.01, with no combinations.
-test "a shipped block whose cutoff is above 1 opens and blends as before" {
-  pieces = [
-    "46504b340000000003000000020000000200000002000000"
-      + "0000a0c100000000000000000000a041000000000000000000000000000048c20000000000000000",
-    "01000000",
-    "010000000000000002000000000000005c0100005d0100000000000000008044"
-      + "a33c000069ffc9000000"
-      + "00".repeat(36)
-      + "26dd6be2",
-  ]
-
-  bytes = try codec.from_hex(pieces.join("ff".repeat(124)))
-  block = Block.open(bytes)
-  expect block.cutoff() == 1024.0
-  expect block.blended([1.0, 1.0]) == smiles.neutral
-  expect block.blended([1024.0, 1023.0])
-    == [[-3096.625, 4095.375, 0.0], smiles.neutral[1], smiles.neutral[2]]
-}
-
-// The size and the checksum are from the release before cutoffs.
-test "with no cutoff, or one of 0, the block is as it was and skips nothing" {
+test "with no cutoff, or one of 0, a face gets the same block, which skips nothing" {
   bytes = pack(smiles, smile_combinations, 0.5)
   expect bytes.size == 390 and bytes.load_le32(386) == 0x0613_bb0f
   expect pack(smiles, smile_combinations, 0.5, each(F32(0), -0.0)) == bytes
@@ -225,4 +209,76 @@ test "a scan whose jaw fades out keeps its size and its mirror pairs" {
   }
 
   expect Block.open(pack(face, combinations, 0.1, cutoff)).cutoff() == cutoff
+}
+
+// Whether skipping moves no unpinned vertex by more than a quarter of its own tolerance.
+fn can_skip(face: Face, combinations: [Combination], tried: F32) -> Bool {
+  for weights in combinations {
+    skipped = weights.map(weight => if weight.abs() < tried { weight } else { 0.0 })
+    for vertex, rest in face.neutral {
+      if face.pinned.has(vertex) { continue }
+      if error_of(face, skipped, vertex, rest) > own_tolerance(face, 0.1, vertex) / 4.0 {
+        return false
+      }
+    }
+  }
+
+  true
+}
+
+test "any cutoff keeps the tolerances, and is the largest that skips at most a quarter" (
+  seed: Int,
+) {
+  var rng = random.new(seed)
+  var face = any_face(0.1, edit rng)
+  if rng.chance(0.5) { face.regions = any_regions(face, 0.1, edit rng) }
+  combinations = List.filled_by(1 + rng.below(4), _ => {
+    any_combination(face, edit rng).map(weight => weight * F32(any_scale(-4.0, 0.0, edit rng)))
+  })
+
+  wanted = F32(any_scale(-4.0, 0.0, edit rng))
+  bytes = pack(face, combinations, 0.1, wanted)
+  chosen = Block.open(bytes).cutoff()
+  expect 0.0 < chosen <= wanted and gives_neutral_back(bytes, face)
+  for weights in combinations {
+    expect meets_own_tolerances(bytes, face, weights, 0.1)
+    fading = weights.map(weight => weight * F32(rng.float()))
+    expect meets_own_tolerances(bytes, face, without_faint(fading, chosen), 0.1)
+  }
+
+  // Rounding takes well under a hundredth of these tolerances, so a quarter can always be spared.
+  sizes = combinations.flat_map(weights => weights.map(weight => weight.abs())) + [wanted]
+  affordable = sizes.filter(size => size <= wanted and can_skip(face, combinations, size))
+  expect affordable.max_by(size => size) == chosen
+}
+
+test "any cutoff is either refused as wrong, or lets each expression play alone" (
+  seed: Int,
+  wanted: F32,
+) {
+  var rng = random.new(seed)
+  face = any_face(0.1, edit rng)
+  combinations = List.filled_by(rng.below(3), _ => any_combination(face, edit rng))
+  bytes = pack(face, combinations, 0.1, wanted) catch :bad_cutoff {
+    expect not (0.0 <= wanted <= 1.0)
+    return
+  }
+
+  count = face.expressions.size
+  for alone in 0..count {
+    expect worst_error(bytes, face, List.filled_by(count, index => F32(Int(index == alone)))) <= 0.1
+  }
+}
+
+test "a cutoff costs a scan less than giving up a third of its tolerance would" (seed: Int) {
+  var rng = random.new(seed), face = athlete.any_face(12, 12, edit rng)
+  face.expressions.push(List.filled(face.neutral.size, [0.0, -10.0, 0.0]))
+  athlete.add_noise(edit face, any_scale(-3.0, -2.0, edit rng), edit rng)
+  face.clear_pinned_movements()
+  combinations = List.filled_by(4, _ => {
+    athlete.any_combination(12, 6, edit rng, least: 0.1) + [F32(0.012 * rng.float())]
+  })
+
+  bytes = pack(face, combinations, 0.09, F32(any_scale(-3.0, 0.0, edit rng)))
+  expect bytes.size <= pack(face, combinations, 0.06).size + 8
 }

@@ -1,3 +1,5 @@
+// Left and right mirror pairs, which are stored once.
+
 import facepack { Axis, Block, Face, Region, Storage, Vector, pack }
 import random
 import ../demo/athlete { Muscle }
@@ -78,7 +80,7 @@ test "a template has to be finite" {
   expect facepack.find_twins([[0.0, F32.nan(), 0.0]]) fails :bad_position(0)
 }
 
-test "the report tells apart a pair, and symmetric, one-sided and negligible expressions" {
+test "storage tells apart a pair, and symmetric, one-sided and negligible expressions" {
   (left, right) = two_sides(:x, 3)
   var face = winking(:x)
   face.expressions.push(left + right)
@@ -94,7 +96,7 @@ test "the report tells apart a pair, and symmetric, one-sided and negligible exp
   ]
 }
 
-test "a pair is recognized on the center line too" {
+test "a pair is recognized on the center line" {
   face = Face { neutral: [[0.0, 1.0, 2.0]], expressions: [[[3.0, 1.0, 0.0]], [[-3.0, 1.0, 0.0]]] }
   bytes = pack(face, [[1.0, 0.0], [0.0, 1.0]], tolerance)
   expect mirrors_in(bytes) == [1, 0]
@@ -177,7 +179,7 @@ test "vertices that are split in three don't hide a pair of smiles" {
   expect mirrors_of(split(smiling(30), 3)) == [1, 0]
 }
 
-test "nor do split vertices and an earring together, if it has up to a third of the vertices" {
+test "split vertices and an earring of up to a third of the vertices don't hide a pair of smiles" {
   (mask_ways, link_count, earring_ways) =
     each((6, 1000, 1), (6, 2699, 1), (6, 2700, 1), (3, 1349, 1), (1, 60, 6))
   face = wearing(split(smiling(30), mask_ways), split(earring(link_count), earring_ways))

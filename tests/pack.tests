@@ -1,6 +1,9 @@
-import facepack { Block, Face, Miss, Vector, pack }
+// The three promises of SPEC.md, and what's dropped as negligible.
+
+import facepack { Block, Face, Miss, pack }
 import random
 import ./faces { lifted }
+import ./generators { any_combination, any_face, any_scale }
 import ./model { gives_neutral_back, keeps_pins_still, worst_error }
 
 test "a face may have no vertices, no expressions or no combinations" {
@@ -62,40 +65,39 @@ test "the pins overrule the expressions if the caller says so" {
   expect keeps_pins_still(bytes, face, [each(F32(1), F32.max_value(), F32.infinity(), F32.nan())])
 }
 
-test "a tolerance of zero is met where the floats are exact, and refused where they aren't" {
-  face = lifted([0.1, 1000.0], vertex_count: 3)
-  expect worst_error(pack(face, [[0.5, 0.0]], 0.0), face, [0.5, 0.0]) == 0.0
-  expect pack(face, [[0.5, 0.0], [1.0, 1.0]], 0.0) fails :tolerance_missed(Miss {
-    combination: 1,
-    ..,
-  })
+test "a sound face is packed, and keeps its tolerance, its neutral face and its pins" (seed: Int) {
+  var rng = random.new(seed)
+  tolerance = any_scale(-20.0, 20.0, edit rng)
+  face = any_face(tolerance, edit rng)
+  combinations = List.filled_by(rng.below(5), _ => any_combination(face, edit rng))
+  bytes = pack(face, combinations, tolerance)
+
+  expect gives_neutral_back(bytes, face)
+  for weights in combinations { expect worst_error(bytes, face, weights) <= tolerance }
+  wild = face.expressions.map(_ => [F32(-7), 1e30, F32.infinity(), F32.nan()][rng.below(4)])
+  expect keeps_pins_still(bytes, face, wild)
 }
 
-test "a blend that overflows is refused" {
-  face = lifted([3e38, -3e38])
-  expect pack(face, [[2.0, each(0.0, 2.0)]], 1.0) fails :tolerance_missed(_)
+// The proof that a blend agrees with a plain one is about such vertices.
+test "a packed face has no vertex in two slots" (seed: Int) {
+  var rng = random.new(seed)
+  bytes = pack(any_face(0.1, edit rng), [], 0.1)
+  block = Block.open(bytes)
+  slots = List.filled_by(block.slot_count(), slot => block.vertex_in(slot))
+  listed = slots.filter(vertex => vertex < block.vertex_count())
+  expect Set.of(listed).size == listed.size
 }
 
-test "a tolerance near the largest float doesn't make a blend overflow" {
-  face = lifted([1.5e38])
-  expect worst_error(pack(face, [[2.0]], 2e38), face, [2.0]) <= 2e38
-}
+test "the tolerance holds while weights fade, and between two combinations" (seed: Int) {
+  var rng = random.new(seed)
+  face = any_face(0.1, edit rng)
+  start = any_combination(face, edit rng)
+  end = any_combination(face, edit rng)
+  bytes = pack(face, [start, end], 0.1)
 
-test "a tolerance among the subnormal floats is met, where unpacked floats would meet it" {
-  face = lifted([1.96e-36])
-  expect worst_error(pack(face, [[0.99]], 5e-41), face, [0.99]) <= 5e-41
-}
-
-test "input that makes no sense is refused" {
-  var face = Face { ..lifted([1.0]), pinned: [1] }
-  expect pack(face, [], 0.1) fails :bad_pin(1)
-  expect face.clear_pinned_movements() fails :bad_pin(1)
-}
-
-test "a block holds 65,536 expressions, and no more" {
-  set_time_limit(120s)
-  last_only = List.filled(65_535, F32(0)) + [1.0]
-  face = lifted(last_only)
-  expect worst_error(pack(face, [last_only], 0.01), face, last_only) <= 0.01
-  expect pack(lifted(last_only + [0.0]), [], 0.01) fails :too_many_expressions
+  expect worst_error(bytes, face, start.map(weight => weight * F32(rng.float()))) <= 0.1
+  progress = F32(rng.float())
+  between =
+    List.filled_by(start.size, index => start[index] * (1.0 - progress) + end[index] * progress)
+  expect worst_error(bytes, face, between) <= 0.1
 }

@@ -1,5 +1,9 @@
-import facepack { Block, Face, Miss, Region, Vector, pack }
+// Vertices that have tolerances of their own.
+
+import facepack { Block, Combination, Face, Miss, Region, Vector, pack }
+import random
 import ./faces { smile_combinations, smiles, still }
+import ./generators { any_combination, any_face, any_regions }
 import ./model { errors, keeps_pins_still, meets_own_tolerances, mirrors_in }
 
 fn region(take vertices: List<Int>, tolerance: F64) -> Region { Region { vertices, tolerance } }
@@ -95,4 +99,28 @@ test "rounding is held against each vertex's own tolerance" {
 
   face.regions = [region([0, 1], 0.5)]
   expect meets_own_tolerances(pack(face, [[0.1, 0.1]], 0.0), face, [0.1, 0.1], 0.0)
+}
+
+test "each vertex meets its own tolerance in combinations, in fades and played alone" (seed: Int) {
+  var rng = random.new(seed)
+  var face = any_face(0.1, edit rng)
+  face.regions = any_regions(face, 0.1, edit rng)
+  start = any_combination(face, edit rng)
+  end = any_combination(face, edit rng)
+  bytes = pack(face, [start, end], 0.1)
+
+  count = start.size
+  progress = F32(rng.float())
+  var mixes: List<Combination> = [
+    start,
+    end,
+    start.map(weight => weight * F32(rng.float())),
+    List.filled_by(count, index => start[index] * (1.0 - progress) + end[index] * progress),
+  ]
+
+  for alone in 0..count {
+    mixes.push(List.filled_by(count, index => F32(Int(index == alone))))
+  }
+
+  for weights in mixes { expect meets_own_tolerances(bytes, face, weights, 0.1) }
 }

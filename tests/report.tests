@@ -1,3 +1,5 @@
+// What `measure` reports.
+
 import facepack { Block, Combination, Face, Region, Report, Vector, Worst, measure, pack }
 import random
 import ./model { errors }

@@ -1,7 +1,13 @@
+// Copies of a vertex, which have to stay together.
+
 import facepack { Block, Face, Miss, Region, Vector, pack }
 import random
 import ./faces { append_copy, athlete_with_combinations }
-import ./model { error_of, bits_of, errors, gives_neutral_back, keeps_pins_still, worst_error }
+import ./generators { any_combination, any_face, any_regions, any_twins }
+import ./model {
+  bits_of, error_of, errors, gives_neutral_back, keeps_pins_still, meets_own_tolerances,
+  worst_error,
+}
 
 test "a seam down a cheek stays closed, and meets the smallest of its copies' tolerances" {
   set_time_limit(120s)
@@ -73,4 +79,29 @@ test "a miss names the copy whose own tolerance is out of reach" {
   }
 
   expect pack(face, [[0.1]], 0.5) fails :tolerance_missed(Miss { vertex: 1, .. })
+}
+
+test "copies stay together and meet their tolerances, whatever the twins and weights" (seed: Int) {
+  var rng = random.new(seed)
+  var face = any_face(0.1, edit rng), pairs = List<(Int, Int)>()
+  for vertex in 0..face.neutral.size {
+    if face.pinned.has(vertex) or rng.chance(0.7) { continue }
+    for _ in 0..if rng.chance(0.05) { 70 } else { 1 } {
+      pairs.push((vertex, face.neutral.size))
+      append_copy(edit face, vertex)
+    }
+  }
+
+  if rng.chance(0.5) { face.twins = any_twins(face.neutral.size, edit rng) }
+  if rng.chance(0.5) { face.regions = any_regions(face, 0.1, edit rng) }
+  supplied = any_combination(face, edit rng)
+  bytes = pack(face, [supplied], 0.1)
+
+  expect meets_own_tolerances(bytes, face, supplied, 0.1) and gives_neutral_back(bytes, face)
+  wild = face.expressions.map(_ => [F32(-7), 1e30, F32.infinity(), F32.nan()][rng.below(4)])
+  for weights in [supplied, any_combination(face, edit rng), wild] {
+    expect keeps_pins_still(bytes, face, weights)
+    positions = Block.open(bytes).blended(weights)
+    for (a, b) in pairs { expect bits_of(positions[a]) == bits_of(positions[b]) }
+  }
 }
