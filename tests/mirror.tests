@@ -123,6 +123,16 @@ test "a difference well above a very tight tolerance splits a pair" {
   expect Block.open(bytes).storage().all(storage => storage.mirror is none)
 }
 
+test "where rounding could use up the tolerance, only equal sides are shared" {
+  equal = pack(smiles, smile_combinations, 0.000001)
+  expect equal.size == 766 and mirrors_in(equal) == [1, 0]
+
+  var face = smiles
+  face.expressions[1][1][0] = 3.0000002
+  unequal = pack(face, smile_combinations, 0.000001)
+  expect unequal.size == 1152 and mirrors_in(unequal) == [none, none]
+}
+
 test "a pair stays shared at any tolerance, whichever of one side's last bits change" (seed: Int) {
   var rng = random.new(seed), face = winking(Axis.all[rng.below(3)])
   for edit movement in face.expressions[1][side..] {

@@ -2,9 +2,9 @@
 
 import facepack { Block, Face, Miss, pack }
 import random
-import ./faces { lifted }
+import ./faces { lifted, smiles, still }
 import ./generators { any_combination, any_face, any_scale }
-import ./model { gives_neutral_back, keeps_pins_still, worst_error }
+import ./model { bits_of, gives_neutral_back, keeps_pins_still, worst_error }
 
 test "a face may have no vertices, no expressions or no combinations" {
   face = lifted(List.filled(each(0, 1), F32(1)), vertex_count: each(0, 1, 32, 33))
@@ -15,6 +15,17 @@ test "a face may have no vertices, no expressions or no combinations" {
 test "a negligible expression takes no room" {
   expect pack(lifted([0.009], vertex_count: 64), [[1.0]], 0.01).size
     == pack(lifted([], vertex_count: 64), [], 0.01).size
+}
+
+test "a dropped expression's weight has no effect" {
+  var face = smiles
+  face.expressions.push([[0.0, 0.0001, 0.0], still, still])
+  bytes = pack(face, [[1.0, 1.0, 1.0]], 0.01)
+  block = Block.open(bytes)
+  expect block.storage()[2].patch_count == 0
+  weight = each(F32(1_000_000), F32.infinity(), F32.nan())
+  expect block.blended([1.0, 1.0, weight]).map(bits_of)
+    == block.blended([1.0, 1.0, 0.0]).map(bits_of)
 }
 
 test "movements that are negligible alone are kept if they add up" {
