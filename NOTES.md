@@ -1,6 +1,6 @@
 # Notes
 ## Rules that must always hold
-1. In every combination that I supplied, each vertex lands within its own tolerance of where the original movements put it.
+1. In every combination that I supplied, each vertex lands within its own tolerance of its true position, where my own movements put it.
 2. With every weight at zero, I get my neutral face back, bit for bit.
 3. A pinned vertex never moves, whatever the weights are.
 4. A sound face is always packed, unless its pins or the rounding of 32-bit floats put a vertex's own tolerance out of reach. No face is refused because it has a cutoff from 0 to 1.

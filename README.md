@@ -83,7 +83,7 @@ Any other mix is off by the movement that it skips, as well as by its usual erro
 Earlier releases refuse a block with a cutoff as `not_a_block`. With no cutoff, or one of 0, a face gets a block in an earlier version of the format, which has a cutoff of 0 and skips nothing. A block that you've shipped keeps its cutoff, even one above 1.
 
 ## What you can rely on
-[proved.stet](proved.stet) states the promises, from the face that you pack to the positions that your game gets. Distances are from the sum of all your original movements, skipped ones included, and are worked out in 64-bit floats, as [mesh/original.stet](mesh/original.stet) defines.
+[proved.stet](proved.stet) states the promises, from the face that you pack to the positions that your game gets. Distances are from the sum of all your original movements, skipped ones included, and are worked out in 64-bit floats, as [mesh/truth.stet](mesh/truth.stet) defines.
 
 The packer itself isn't proved right. Instead, `pack` checks each block before it returns it. The promises about your neutral face, pins, copies and cutoff rest on those checks too.
 

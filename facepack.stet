@@ -4,7 +4,7 @@ pub module
 
 import ./format/block
 import ./mesh/copies
-import ./mesh/face as input
+import ./mesh/input
 import ./mesh/symmetry
 import ./mesh/vector
 import ./packer/audit
@@ -25,7 +25,7 @@ pub type Report = audit.Report
 pub type Worst = audit.Worst
 
 // Packs a face for `Block.open`. In each of the combinations, `Block.blend` will put every vertex
-// within its own tolerance of its original blended position, as a straight-line distance. That's
+// within its own tolerance of its true position, as a straight-line distance. That's
 // the smallest among the regions that list the vertex, or `tolerance` if none does.
 //
 // A blend will skip each weight whose size is below the block's cutoff. That's `cutoff`, which has

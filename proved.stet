@@ -2,10 +2,10 @@
 // file is only here for its claims.
 
 import ./facepack { Block, Combination, Face, Report, Vector, Worst, measure, pack }
-import ./format/block as blocks
+import ./format/block
 import ./format/plain
-import ./mesh/face as input
-import ./mesh/original
+import ./mesh/input
+import ./mesh/truth
 
 spec fn has_same_bits(a: Vector, b: Vector) -> Bool {
   every axis in 0..3 { a[axis].bits() == b[axis].bits() }
@@ -22,17 +22,17 @@ pub fn pack_and_blend(
 
   claim if succeeds { result.size == face.neutral.size }
 
-  // For every supplied combination, each vertex lands within its own tolerance of its original
+  // For every supplied combination, each vertex lands within its own tolerance of its true
   // position: that of every region that lists it, or the face's if none does.
   claim if succeeds and (any supplied in combinations { identical(supplied, weights) }) {
     every vertex, position in result {
       (every region in face.regions {
         if region.vertices.has(vertex) {
-          original.distance(face, weights, vertex, position) <= region.tolerance
+          truth.distance(face, weights, vertex, position) <= region.tolerance
         }
       })
         and if face.is_in_no_region(vertex) {
-          original.distance(face, weights, vertex, position) <= tolerance
+          truth.distance(face, weights, vertex, position) <= tolerance
         }
     }
   }
@@ -52,7 +52,7 @@ pub fn pack_and_blend(
   claim if succeeds {
     every a in 0..result.size {
       every b in 0..result.size {
-        if original.are_copies(face, a, b) {
+        if truth.are_copies(face, a, b) {
           if weights.all(weight => weight == 0.0) {
             result[a] == result[b]
           } else {
@@ -69,21 +69,21 @@ pub fn pack_and_blend(
 }
 
 // `zeroed` has a zero of either sign in place of any of the weights that are below the cutoff.
-pub fn blend_both(block: Block, weights: [F32], zeroed: [F32]) -> (List<Vector>, List<Vector>) {
-  require weights.size == zeroed.size == block.expression_count()
+pub fn blend_both(packed: Block, weights: [F32], zeroed: [F32]) -> (List<Vector>, List<Vector>) {
+  require weights.size == zeroed.size == packed.expression_count()
   proved require every index, weight in weights {
-    identical(zeroed[index], weight) or (weight.abs() < block.cutoff() and zeroed[index] == 0.0)
+    identical(zeroed[index], weight) or (weight.abs() < packed.cutoff() and zeroed[index] == 0.0)
   }
 
   // A skipped weight gives exactly the positions that a weight of zero gives.
-  claim result.0.size == result.1.size == block.vertex_count()
-  claim every vertex in 0..block.vertex_count() {
+  claim result.0.size == result.1.size == packed.vertex_count()
+  claim every vertex in 0..packed.vertex_count() {
     has_same_bits(result.0[vertex], result.1[vertex])
   } by {
-    blocks.counts_alike(block, weights, zeroed, vertex)
+    block.counts_alike(packed, weights, zeroed, vertex)
   }
 
-  (block.blended(weights), block.blended(zeroed))
+  (packed.blended(weights), packed.blended(zeroed))
 }
 
 // Returns the cutoff that the game's blends will use. `blend` claims to agree with a plain blend of
@@ -111,7 +111,7 @@ pub fn pack_and_read_cutoff(
   claim if succeeds {
     every weights in combinations {
       every vertex, own in input.own_tolerances(face, tolerance) {
-        face.pinned.has(vertex) or original.loss(face, weights, result, vertex) <= 0.25 * own
+        face.pinned.has(vertex) or truth.loss(face, weights, result, vertex) <= 0.25 * own
       }
     }
   }
@@ -127,7 +127,7 @@ spec fn admits(entry: Worst?, distance: F64) -> Bool {
 }
 
 pub fn measure_and_blend(
-  block: Block,
+  packed: Block,
   face: Face,
   mixes: [Combination],
   mix: Size,
@@ -138,12 +138,12 @@ pub fn measure_and_blend(
   claim if succeeds {
     (report, positions) = result
     positions.size == face.neutral.size and every vertex, position in positions {
-      distance = original.distance(face, mixes[mix], vertex, position)
+      distance = truth.distance(face, mixes[mix], vertex, position)
       (every index, region in face.regions {
         if region.vertices.has(vertex) { admits(report.regions[index], distance) }
       }) and if face.is_in_no_region(vertex) { admits(report.rest, distance) }
     }
   }
 
-  (measure(block, face, mixes), block.blended(mixes[mix]))
+  (measure(packed, face, mixes), packed.blended(mixes[mix]))
 }

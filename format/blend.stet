@@ -144,27 +144,30 @@ inline fn Block.sum_band(
   claim are_plain_sums(band_sums, result, @frame(weights), @index.members(number))
 
   runs = @index.bands[number].runs[..]
-  spec mix = @mix(weights)
+  spec recipe = @recipe(weights)
   proof bands.band_is_safe(@index, number, @bytes, @layout)
   var next_run = 0, moved = u64(0)
   while next_run < runs.size {
     decreases runs.size - next_run
     invariant every at in 0..band_size * per_tile {
-      identical(band_sums[at], queue.add_jobs(0.0, mix.jobs(runs[..next_run]), @bytes, at))
+      identical(band_sums[at], queue.add_jobs(0.0, recipe.jobs(runs[..next_run]), @bytes, at))
     }
 
     invariant every place in 0..band_size {
-      has_bit(moved, place) == queue.moves(mix.jobs(runs[..next_run]), place)
+      has_bit(moved, place) == queue.moves(recipe.jobs(runs[..next_run]), place)
     }
 
     taken = waiting.refill(runs[next_run..], @index, weights, @weight_cutoff, @mirror_axis)
-    proof queue.jobs_can_be_added(mix, runs[next_run..][..taken], @bytes)
-    proof runs_join(mix, runs, next_run, taken)
+    proof queue.jobs_can_be_added(recipe, runs[next_run..][..taken], @bytes)
+    proof runs_join(recipe, runs, next_run, taken)
     moved |= waiting.add_to(edit band_sums, @bytes, neutral[12 * fetched..], positions[fetched..])
     prove every at in 0..band_size * per_tile {
-      identical(band_sums[at], queue.add_jobs(0.0, mix.jobs(runs[..next_run + taken]), @bytes, at))
+      identical(
+        band_sums[at],
+        queue.add_jobs(0.0, recipe.jobs(runs[..next_run + taken]), @bytes, at),
+      )
     } by {
-      jobs_join(0.0, mix.jobs(runs[..next_run]), waiting.jobs(), @bytes, at)
+      jobs_join(0.0, recipe.jobs(runs[..next_run]), waiting.jobs(), @bytes, at)
     }
 
     next_run += taken

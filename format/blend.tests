@@ -200,11 +200,11 @@ test "a vertex that a forged block puts in two tiles gets both movements" {
 }
 
 test "a forged block that opens can be blended" {
-  original = small_block(cutoff: each(F32(0), 0.25))
+  intact = small_block(cutoff: each(F32(0), 0.25))
   var opened_count = 0
-  for at in 4..original.size - 4 {
+  for at in 4..intact.size - 4 {
     for change in [1, 2, 16, 128, 255] {
-      var bytes = copy original
+      var bytes = copy intact
       bytes[at] ^= u8(change)
       reseal(edit bytes)
       opened = Block.open(bytes) catch :malformed { continue }
@@ -270,12 +270,12 @@ fn forge(edit bytes: [u8], layout: Layout, forgery: Forgery, edit rng: random.Rn
 
 test "a forged block with two crowded bands can be blended, and moves only what it lists" {
   var rng = random.new(2)
-  original = try plain_writer.write(crowded_contents(9, edit rng))
-  layout = Block.open(original).layout
+  intact = try plain_writer.write(crowded_contents(9, edit rng))
+  layout = Block.open(intact).layout
   forgery = each(Forgery.all)
   var opened_count = 0
   for _ in 0..20 {
-    var bytes = copy original
+    var bytes = copy intact
     for _ in 0..=rng.below(3) { forge(edit bytes, layout, forgery, edit rng) }
     reseal(edit bytes)
     opened = Block.open(bytes) catch :malformed { continue }

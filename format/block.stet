@@ -26,7 +26,7 @@ import ./bands { Index, Run, band_size }
 import ./links { Link }
 import ./patch { tile_size }
 import ./plain { Frame }
-import ./queue { Job, Mix, Queue }
+import ./queue { Job, Queue, Recipe }
 import ./route { BandSums, Move }
 import ./sums { per_tile }
 import ./tiles

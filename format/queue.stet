@@ -45,27 +45,27 @@ pub simd fn Queue.refill(
 ) -> Size {
   proved require every run in runs { index.has_room_for(run) and run.expression < weights.size }
 
-  spec mix = Mix { index, weights: plain.counted(weights, cutoff), mirror_axis }
+  spec recipe = Recipe { index, weights: plain.counted(weights, cutoff), mirror_axis }
 
   claim never panics
   claim min(runs.size, 1) <= result <= runs.size
-  claim identical(@jobs(), mix.jobs(runs[..result]))
+  claim identical(@jobs(), recipe.jobs(runs[..result]))
 
   @size = 0
   var playing = [u8(0); batch_size]
   for start in 0..runs.size by batch_size {
-    invariant identical(@jobs(), mix.jobs(runs[..min(start, runs.size)]))
+    invariant identical(@jobs(), recipe.jobs(runs[..min(start, runs.size)]))
 
     batch = runs[start..].first_items(batch_size)
 
     // Which runs are playing is too hard to predict, so this loop has no branch.
     var playing_count = 0
     for number, run in batch {
-      invariant playing_count == mix.playing_count(batch[..number])
+      invariant playing_count == recipe.playing_count(batch[..number])
       invariant every rank in 0..playing_count {
         playing[rank] < number
-          and mix.plays(batch[playing[rank]])
-          and mix.playing_count(batch[..playing[rank]]) == rank
+          and recipe.plays(batch[playing[rank]])
+          and recipe.playing_count(batch[..playing[rank]]) == rank
       }
 
       playing[playing_count] = u8(number)
@@ -82,16 +82,16 @@ pub simd fn Queue.refill(
 
     spec var done = 0
     for rank, number in playing[..playing_count] {
-      invariant 0 <= done <= batch.size, mix.playing_count(batch[..done]) == rank
-      invariant identical(@jobs(), mix.jobs(runs[..start + done]))
+      invariant 0 <= done <= batch.size, recipe.playing_count(batch[..done]) == rank
+      invariant identical(@jobs(), recipe.jobs(runs[..start + done]))
 
-      proof skip_idle(mix, runs, start, batch, done, number)
+      proof skip_idle(recipe, runs, start, batch, done, number)
       if @size + band_size > capacity - lead { return start + number }
       @push(batch[number], index, weights[batch[number].expression], mirror_axis)
       spec done = number + 1
     }
 
-    proof skip_idle(mix, runs, start, batch, done, batch.size)
+    proof skip_idle(recipe, runs, start, batch, done, batch.size)
   }
 
   runs.size

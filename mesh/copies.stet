@@ -1,7 +1,7 @@
 // Finds the vertices that a mesh repeats, as it does along a texture seam.
 
-import ./face { Face }
-import ./original as truth
+import ./input { Face }
+import ./truth
 import ./vector { Vector }
 
 // Returns each vertex's original, which is the first of its copies, or itself if it has none.

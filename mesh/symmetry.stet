@@ -2,7 +2,7 @@
 // can only make a block larger, since a mirrored patch is tested against the true movements.
 
 import parallel
-import ./nearest as search { Point, Tree, squared_distance }
+import ./nearest { Point, Tree, squared_distance }
 import ./vector { Axis, Vector }
 
 // Returns each vertex's twin. Two vertices are twins if each is the nearest to the other's mirror

@@ -1,13 +1,13 @@
-// Compares a finished block with the original face, so that the package's promises don't depend on
+// Compares a finished block with the face itself, so that the package's promises don't depend on
 // the packer's reasoning being right.
 
-part report, proofs/ranking, proofs/skipping
+part report, proofs/ranking, proofs/zeros
 
 import parallel
 import ../format/block { Block }
-import ../mesh/face { Combination, Face, Miss, Play }
 import ../mesh/footprint { Footprint, strip_size }
-import ../mesh/original as truth
+import ../mesh/input { Combination, Face, Miss, Play }
+import ../mesh/truth
 import ../mesh/vector { Vector }
 
 // A combination, and where the block puts the vertices for it.
@@ -21,14 +21,14 @@ type Pose {
 fn Pose.play(edit self, packed: Block, combination: Int, weights: [F32]) {
   @combination = combination
   @weights = proof_only(weights)
-  @plays = face.plays_of(weights)
+  @plays = input.plays_of(weights)
   packed.blend(weights, edit @positions)
 }
 
 // Some of an expression's movements, which begin `start` vertices into a strip.
 type Term { start: Int, movements: [Vector], weight: F64 }
 
-// How far the original expressions move a vertex.
+// How far the true movements move a vertex.
 pub type Travel = [F64; 3]
 
 // A vertex's tolerance. A smaller square than `safe_square` has a root that's within it, so roots
@@ -43,41 +43,41 @@ fn Limit.new(tolerance: F64) -> Limit {
 
 // Whether a block has a face's own neutral positions, and none of its pinned vertices in a tile or
 // linked to another.
-pub spec fn is_faithful(packed: Block, original: Face) -> Bool {
-  packed.vertex_count() == original.neutral.size
-    and packed.expression_count() == original.expressions.size
-    and (every vertex in 0..original.neutral.size {
-      is_same(packed.neutral(vertex), original.neutral[vertex])
+pub spec fn is_faithful(packed: Block, face: Face) -> Bool {
+  packed.vertex_count() == face.neutral.size
+    and packed.expression_count() == face.expressions.size
+    and (every vertex in 0..face.neutral.size {
+      is_same(packed.neutral(vertex), face.neutral[vertex])
     })
-    and (every vertex in original.pinned {
-      0 <= vertex < original.neutral.size
+    and (every vertex in face.pinned {
+      0 <= vertex < face.neutral.size
         and packed.is_in_no_tile(vertex)
         and packed.original_of(vertex) == vertex
     })
 }
 
-pub fn check_faithful(packed: Block, original: Face) -> Bool {
-  claim if result { is_faithful(packed, original) }
+pub fn check_faithful(packed: Block, face: Face) -> Bool {
+  claim if result { is_faithful(packed, face) }
 
-  if packed.vertex_count() != original.neutral.size { return false }
-  if packed.expression_count() != original.expressions.size { return false }
-  for vertex in 0..original.neutral.size {
-    if not is_same(packed.neutral(vertex), original.neutral[vertex]) { return false }
+  if packed.vertex_count() != face.neutral.size { return false }
+  if packed.expression_count() != face.expressions.size { return false }
+  for vertex in 0..face.neutral.size {
+    if not is_same(packed.neutral(vertex), face.neutral[vertex]) { return false }
   }
 
-  pinned = Set.of(original.pinned)
+  pinned = Set.of(face.pinned)
   for slot in 0..packed.slot_count() {
     if pinned.has(packed.vertex_in(slot)) { return false }
   }
 
   originals = packed.originals()
-  original.pinned.all(vertex => originals.get(vertex) == vertex)
+  face.pinned.all(vertex => originals.get(vertex) == vertex)
 }
 
-pub spec fn links_all_copies(packed: Block, original: Face) -> Bool {
-  every a in 0..original.neutral.size {
-    every b in 0..original.neutral.size {
-      if truth.are_copies(original, a, b) { packed.original_of(a) == packed.original_of(b) }
+pub spec fn links_all_copies(packed: Block, face: Face) -> Bool {
+  every a in 0..face.neutral.size {
+    every b in 0..face.neutral.size {
+      if truth.are_copies(face, a, b) { packed.original_of(a) == packed.original_of(b) }
     }
   }
 }
@@ -87,89 +87,87 @@ fn is_same(a: Vector, b: Vector) -> Bool {
   a[0].bits() == b[0].bits() and a[1].bits() == b[1].bits() and a[2].bits() == b[2].bits()
 }
 
-// Whether a blend puts every vertex close enough to its original blended position.
+// Whether a blend puts every vertex close enough to its true position.
 pub spec fn is_within_tolerance(
   packed: Block,
-  original: Face,
+  face: Face,
   weights: [F32],
   tolerances: [F64],
 ) -> Bool {
-  packed.vertex_count() == original.neutral.size == tolerances.size
-    and every vertex in 0..original.neutral.size {
-      truth.distance(original, weights, vertex, packed.position(weights, vertex))
-        <= tolerances[vertex]
+  packed.vertex_count() == face.neutral.size == tolerances.size
+    and every vertex in 0..face.neutral.size {
+      truth.distance(face, weights, vertex, packed.position(weights, vertex)) <= tolerances[vertex]
     }
 }
 
 // Plays every combination through the routine that the game will use.
 pub fn first_miss(
   packed: Block,
-  original: Face,
+  face: Face,
   footprints: [Footprint],
   combinations: [Combination],
   tolerances: [F64],
 ) -> Miss? {
-  proved require original.has_footprints(footprints),
-    every weights in combinations { original.accepts(weights) }
-  proved require packed.vertex_count() == original.neutral.size == tolerances.size,
-    packed.expression_count() == original.expressions.size
+  proved require face.has_footprints(footprints),
+    every weights in combinations { face.accepts(weights) }
+  proved require packed.vertex_count() == face.neutral.size == tolerances.size,
+    packed.expression_count() == face.expressions.size
 
   claim if result is none {
-    every weights in combinations { is_within_tolerance(packed, original, weights, tolerances) }
+    every weights in combinations { is_within_tolerance(packed, face, weights, tolerances) }
   }
 
   limits = tolerances.map(tolerance => Limit(tolerance))
-  batch_size = batch_size_for(original)
-  var poses = blank_poses(min(combinations.size, batch_size), original)
+  batch_size = batch_size_for(face)
+  var poses = blank_poses(min(combinations.size, batch_size), face)
   for first in 0..combinations.size by batch_size {
     invariant min(combinations.size - first, batch_size) <= poses.size <= batch_size
 
     poses.truncate(combinations.size - first)
-    play_all(edit poses, packed, original, combinations, first)
-    misses = parallel.filled_by(original.neutral.size.ceil_div(strip_size), strip => {
-      first_miss_in(strip, poses, original, footprints, limits)
+    play_all(edit poses, packed, face, combinations, first)
+    misses = parallel.filled_by(face.neutral.size.ceil_div(strip_size), strip => {
+      first_miss_in(strip, poses, face, footprints, limits)
     })
 
     found = misses.filter_map(miss => miss)
     if found.min_by(miss => (miss.combination, miss.vertex)) is some(miss) { return miss }
     prove every pose in poses {
-      every vertex in 0..original.neutral.size {
-        truth.distance(original, pose.weights, vertex, pose.positions[vertex]) <= tolerances[vertex]
+      every vertex in 0..face.neutral.size {
+        truth.distance(face, pose.weights, vertex, pose.positions[vertex]) <= tolerances[vertex]
       }
     } by {
       prove misses[vertex / strip_size] is none
     }
 
     prove every done in first..first + poses.size {
-      is_within_tolerance(packed, original, combinations[done], tolerances)
+      is_within_tolerance(packed, face, combinations[done], tolerances)
     } by {
-      prove poses[done - first].shows(packed, original, combinations[done])
+      prove poses[done - first].shows(packed, face, combinations[done])
     }
   }
 
   none
 }
 
-fn blank_poses(count: Size, original: Face) -> List<Pose> {
-  List.filled_by(count, _ => Pose { positions: List.filled(original.neutral.size, vector.zero) })
+fn blank_poses(count: Size, face: Face) -> List<Pose> {
+  List.filled_by(count, _ => Pose { positions: List.filled(face.neutral.size, vector.zero) })
 }
 
 // Plays a combination in each pose, starting from the one at `first`.
 fn play_all(
   edit poses: [Pose],
   packed: Block,
-  original: Face,
+  face: Face,
   combinations: [Combination],
   first: Size,
 ) {
   proved require first + poses.size <= combinations.size
-  proved require every weights in combinations { original.accepts(weights) }
-  proved require packed.vertex_count() == original.neutral.size,
-    packed.expression_count() == original.expressions.size
+  proved require every weights in combinations { face.accepts(weights) }
+  proved require packed.vertex_count() == face.neutral.size,
+    packed.expression_count() == face.expressions.size
 
   claim every offset, pose in poses {
-    pose.combination == first + offset
-      and pose.shows(packed, original, combinations[first + offset])
+    pose.combination == first + offset and pose.shows(packed, face, combinations[first + offset])
   }
 
   poses.parallel_each((offset, edit pose) => {
@@ -177,46 +175,45 @@ fn play_all(
   })
 }
 
-// Combinations are checked several at a time, so that they share their reads of the original face.
+// Combinations are checked several at a time, so that they share their reads of the true movements.
 // Each takes as much memory as an expression does, so a face with few of those gets small batches.
-fn batch_size_for(original: Face) -> Int { (original.expressions.size / 16).clamp(4, 32) }
+fn batch_size_for(face: Face) -> Int { (face.expressions.size / 16).clamp(4, 32) }
 
-// Blends one strip's original movements in F64s for each pose, and compares the two.
+// Blends one strip's true movements in F64s for each pose, and compares the two.
 fn first_miss_in(
   strip: Size,
   poses: [Pose],
-  original: Face,
+  face: Face,
   footprints: [Footprint],
   limits: [Limit],
 ) -> Miss? {
-  spec vertices_end = min((strip + 1) * strip_size, original.neutral.size)
+  spec vertices_end = min((strip + 1) * strip_size, face.neutral.size)
 
-  proved require strip * strip_size < original.neutral.size, original.has_footprints(footprints)
-  proved require original.expressions.size <= block.max_expressions,
-    limits.size == original.neutral.size
-  proved require every pose in poses { pose.is_of(original) }
+  proved require strip * strip_size < face.neutral.size, face.has_footprints(footprints)
+  proved require face.expressions.size <= block.max_expressions, limits.size == face.neutral.size
+  proved require every pose in poses { pose.is_of(face) }
 
   claim if result is none {
     every pose in poses {
       every vertex in strip * strip_size..vertices_end {
-        truth.distance(original, pose.weights, vertex, pose.positions[vertex])
+        truth.distance(face, pose.weights, vertex, pose.positions[vertex])
           <= limits[vertex].tolerance
       }
     }
   }
 
   first = strip * strip_size
-  neutral = original.neutral.chunk_up_to(strip, strip_size)
+  neutral = face.neutral.chunk_up_to(strip, strip_size)
   own_limits = limits.chunk_up_to(strip, strip_size)
   var travels = List.filled(neutral.size, [0.0; 3]), terms = List<Term>()
   for pose in poses {
-    list_terms(edit terms, pose, strip, original, footprints)
+    list_terms(edit terms, pose, strip, face, footprints)
     positions = pose.positions.chunk_up_to(strip, strip_size)
     vector.fetch(positions)
     add_up(terms, edit travels)
     prove every vertex in first..vertices_end {
       identical(
-        truth.distance(original, pose.weights, vertex, pose.positions[vertex]),
+        truth.distance(face, pose.weights, vertex, pose.positions[vertex]),
         squared_error(positions[vertex - first], neutral[vertex - first], travels[vertex - first])
           .sqrt(),
       )
@@ -230,32 +227,32 @@ fn first_miss_in(
   none
 }
 
-// Replaces the terms with those that add up to a strip's original movements in a pose.
+// Replaces the terms with those that add up to a strip's true movements in a pose.
 inline fn list_terms(
   edit terms: List<Term>,
   pose: Pose,
   strip: Size,
-  original: Face,
+  face: Face,
   footprints: [Footprint],
 ) {
-  from original
+  from face
 
-  proved require strip * strip_size < original.neutral.size, original.has_footprints(footprints)
-  proved require pose.is_of(original)
+  proved require strip * strip_size < face.neutral.size, face.has_footprints(footprints)
+  proved require pose.is_of(face)
 
-  spec size = min(strip_size, original.neutral.size - strip * strip_size)
-  spec count = original.expressions.size
+  spec size = min(strip_size, face.neutral.size - strip * strip_size)
+  spec count = face.expressions.size
 
   claim all_fit(terms, size)
   claim every offset in 0..size {
     every axis in 0..3 {
       identical(
         total(terms, offset, axis),
-        truth.travel(original, pose.weights, strip * strip_size + offset, axis, count),
+        truth.travel(face, pose.weights, strip * strip_size + offset, axis, count),
       )
     }
   } by {
-    only_plays_count(original, footprints, pose.weights, strip * strip_size + offset, axis, count)
+    only_plays_count(face, footprints, pose.weights, strip * strip_size + offset, axis, count)
   }
 
   terms.clear()
@@ -265,12 +262,12 @@ inline fn list_terms(
       every axis in 0..3 {
         identical(
           total(terms, offset, axis),
-          played_travel(original, pose.plays[..done], strip * strip_size + offset, axis),
+          played_travel(face, pose.plays[..done], strip * strip_size + offset, axis),
         )
       }
     }
 
-    movements = original.expressions[play.expression].chunk_up_to(strip, strip_size)
+    movements = face.expressions[play.expression].chunk_up_to(strip, strip_size)
     push_terms(edit terms, movements, footprints[play.expression][strip], play.weight)
   }
 }

@@ -15,13 +15,13 @@ fn small_face() -> Face {
 test "a changed neutral position, a wrong count or a pin in a tile is noticed" {
   bytes = small_block()
   packed = Block.open(bytes)
-  var original = small_face()
-  expect check_faithful(packed, original)
-  expect not check_faithful(packed, Face { ..original, pinned: [1, 2] })
-  expect not check_faithful(packed, Face { ..original, neutral: original.neutral[..2] })
-  expect not check_faithful(packed, Face { ..original, expressions: [] })
-  original.neutral[1][0] = 0.0  // The block has -0.
-  expect not check_faithful(packed, original)
+  var face = small_face()
+  expect check_faithful(packed, face)
+  expect not check_faithful(packed, Face { ..face, pinned: [1, 2] })
+  expect not check_faithful(packed, Face { ..face, neutral: face.neutral[..2] })
+  expect not check_faithful(packed, Face { ..face, expressions: [] })
+  face.neutral[1][0] = 0.0  // The block has -0.
+  expect not check_faithful(packed, face)
 }
 
 test "a pin that's linked to another vertex is noticed" {
@@ -34,18 +34,18 @@ test "a pin that's linked to another vertex is noticed" {
 test "a miss is a straight-line distance, and one right at the tolerance is allowed" {
   bytes = small_block()
   packed = Block.open(bytes)
-  var original = small_face()
-  original.expressions[2][2] = [1.0, 5.0, 9.0]  // This is off by (2, 3, 6), whose length is 7.
+  var face = small_face()
+  face.expressions[2][2] = [1.0, 5.0, 9.0]  // This is off by (2, 3, 6), whose length is 7.
   combinations: List<Combination> = [[1.0, 0.0, 0.5], [0.0, 0.0, -1.0]]
-  footprints = original.expressions.map(movements => footprint.of(movements))
-  expect first_miss(packed, original, footprints, combinations, [0.0, 0.0, 7.0]) is none
-  expect first_miss(packed, original, footprints, combinations, [7.0, 7.0, 6.99])
+  footprints = face.expressions.map(movements => footprint.of(movements))
+  expect first_miss(packed, face, footprints, combinations, [0.0, 0.0, 7.0]) is none
+  expect first_miss(packed, face, footprints, combinations, [7.0, 7.0, 6.99])
     == Miss { combination: 1, vertex: 2, distance: 7.0 }
 }
 
 fn plain_first_miss(
   packed: Block,
-  original: Face,
+  face: Face,
   combinations: [Combination],
   tolerances: [F64],
 ) -> Miss? {
@@ -55,10 +55,10 @@ fn plain_first_miss(
       for axis in 0..3 {
         var travel = 0.0
         for expression, weight in weights {
-          travel += F64(weight) * F64(original.expressions[expression][vertex][axis])
+          travel += F64(weight) * F64(face.expressions[expression][vertex][axis])
         }
 
-        error = F64(position[axis]) - F64(original.neutral[vertex][axis]) - travel
+        error = F64(position[axis]) - F64(face.neutral[vertex][axis]) - travel
         squared += error * error
       }
 
@@ -73,8 +73,8 @@ fn plain_first_miss(
 test "the audit finds the same miss as a plain one" (seed: Int) {
   var rng = random.new(seed)
   neutral: List<Vector> = List.filled_by(1 + rng.below(300), _ => [F32(rng.normal()); 3])
-  var original = Face { neutral, expressions: List.filled(3, neutral.map(_ => vector.zero)) }
-  for edit movements in original.expressions {
+  var face = Face { neutral, expressions: List.filled(3, neutral.map(_ => vector.zero)) }
+  for edit movements in face.expressions {
     movements[rng.below(neutral.size)] = [F32(rng.normal()); 3]
   }
 
@@ -84,15 +84,15 @@ test "the audit finds the same miss as a plain one" (seed: Int) {
   })
 
   // The audit is then shown a face that has gained or lost movements.
-  bytes = facepack.pack(original, [], 0.01)
-  original.expressions[rng.below(3)][rng.below(neutral.size)][rng.below(3)] += F32(rng.normal())
-  if rng.chance(0.3) { original.expressions[0].fill(vector.zero) }
+  bytes = facepack.pack(face, [], 0.01)
+  face.expressions[rng.below(3)][rng.below(neutral.size)][rng.below(3)] += F32(rng.normal())
+  if rng.chance(0.3) { face.expressions[0].fill(vector.zero) }
 
   packed = Block.open(bytes)
-  footprints = original.expressions.map(movements => footprint.of(movements))
+  footprints = face.expressions.map(movements => footprint.of(movements))
   choices = [0.0, 0.005, 0.1, 1.0, 1e200]
   (usual, odd_share) = (choices[rng.below(5)], try rng.choice([0.0, 0.5]))
   tolerances = neutral.map(_ => if rng.chance(odd_share) { choices[rng.below(5)] } else { usual })
-  expect first_miss(packed, original, footprints, combinations, tolerances)
-    == plain_first_miss(packed, original, combinations, tolerances)
+  expect first_miss(packed, face, footprints, combinations, tolerances)
+    == plain_first_miss(packed, face, combinations, tolerances)
 }

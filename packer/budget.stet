@@ -8,7 +8,7 @@
 // the faintest patches may first be dropped as a group, for the most that they could add up to.
 
 import ../format/patch { Movements, tile_size }
-import ../mesh/face { Combination, Play }
+import ../mesh/input { Combination, Play }
 import ./gaps { lanes, larger }
 
 // Later rounds hand out less and less. Stopping early costs only size, and never accuracy.
@@ -36,7 +36,7 @@ pub type Budget { plays: List<List<Play>>, uses: List<List<Use>> }
 pub data Demand { expression: Int, movements: Movements, reach: F64 }
 
 pub fn Budget.new(expression_count: Size, combinations: [Combination]) -> Budget {
-  var plays = combinations.map(weights => face.plays_of(weights))
+  var plays = combinations.map(weights => input.plays_of(weights))
 
   // Each expression alone at weight 1 counts as one more combination, so that an expression which
   // nobody uses yet still works.

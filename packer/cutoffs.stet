@@ -6,9 +6,9 @@
 part proofs/losing
 
 import parallel
-import ../mesh/face as input { Combination, Face, Play }
 import ../mesh/footprint { Footprint, strip_size }
-import ../mesh/original as truth
+import ../mesh/input { Combination, Face, Play }
+import ../mesh/truth
 import ./audit
 
 // How much of a tolerance may be lost to skipping.

@@ -5,10 +5,10 @@ import ../format/block
 import ../format/links { Link }
 import ../format/patch { Movements, Patch, tile_size }
 import ../format/writer { Reference, Section, Tile }
-import ../mesh/face as input { Combination, Face }
 import ../mesh/footprint { Footprint }
+import ../mesh/input { Combination, Face }
 import ../mesh/vector { Axis, Vector }
-import ./budget as budgets { Budget, Demand }
+import ./budget { Budget, Demand }
 import ./fitting { Target }
 import ./gaps
 import ./mirroring

@@ -2,7 +2,7 @@
 
 part of audit
 
-// The largest distance from an original blended position, and where it's found.
+// The largest distance from a true position, and where it's found.
 pub data Worst { distance: F64, mix: Int, vertex: Int }
 
 // An entry is none if it has nothing to measure, for want of vertices or of mixes.
@@ -14,29 +14,24 @@ pub data Report {
 }
 
 // The face and the mixes have to have passed `validate_mixes`, which gives the footprints.
-pub fn report(
-  packed: Block,
-  original: Face,
-  footprints: [Footprint],
-  mixes: [Combination],
-) -> Report {
-  proved require can_measure(packed, original, footprints, mixes), original.has_sound_regions()
+pub fn report(packed: Block, face: Face, footprints: [Footprint], mixes: [Combination]) -> Report {
+  proved require can_measure(packed, face, footprints, mixes), face.has_sound_regions()
 
-  claim result.regions.size == original.regions.size
-  claim every index, region in original.regions {
-    is_worst(result.regions[index], region.vertices, packed, original, mixes)
+  claim result.regions.size == face.regions.size
+  claim every index, region in face.regions {
+    is_worst(result.regions[index], region.vertices, packed, face, mixes)
   }
 
-  claim is_worst(result.rest, face.outside_regions(original), packed, original, mixes)
+  claim is_worst(result.rest, input.outside_regions(face), packed, face, mixes)
 
   if mixes.is_empty() {
-    return Report { regions: original.regions.map(_ => none), rest: none }
+    return Report { regions: face.regions.map(_ => none), rest: none }
   }
 
-  peaks = peaks_of(packed, original, footprints, mixes)
+  peaks = peaks_of(packed, face, footprints, mixes)
   Report {
-    regions: original.regions.map(region => worst_among(region.vertices, peaks)),
-    rest: worst_among(face.outside_regions(original), peaks),
+    regions: face.regions.map(region => worst_among(region.vertices, peaks)),
+    rest: worst_among(input.outside_regions(face), peaks),
   }
 }
 
@@ -86,53 +81,50 @@ fn Worst.outranks(self, other: Worst) -> Bool {
 // Returns a peak for each vertex.
 fn peaks_of(
   packed: Block,
-  original: Face,
+  face: Face,
   footprints: [Footprint],
   mixes: [Combination],
 ) -> List<Peak> {
-  proved require can_measure(packed, original, footprints, mixes)
+  proved require can_measure(packed, face, footprints, mixes)
 
-  claim result.size == original.neutral.size
-  claim every vertex, peak in result { peak.is_of(vertex, packed, original, mixes, mixes.size) }
+  claim result.size == face.neutral.size
+  claim every vertex, peak in result { peak.is_of(vertex, packed, face, mixes, mixes.size) }
 
-  var strips = List.filled_by(original.neutral.size.ceil_div(strip_size), strip => {
-    size = original.neutral.chunk_up_to(strip, strip_size).size
+  var strips = List.filled_by(face.neutral.size.ceil_div(strip_size), strip => {
+    size = face.neutral.chunk_up_to(strip, strip_size).size
     Strip { distances: List.filled(size, 0.0), mixes: List.filled(size, 0) }
   })
 
-  batch_size = batch_size_for(original)
-  var poses = blank_poses(min(mixes.size, batch_size), original)
+  batch_size = batch_size_for(face)
+  var poses = blank_poses(min(mixes.size, batch_size), face)
   spec var done = 0
   for first in 0..mixes.size by batch_size {
     invariant min(mixes.size - first, batch_size) <= poses.size <= batch_size
 
     // Each strip has the peaks of the mixes that have been played so far.
-    invariant every strip, peaks in strips { peaks.is_of(strip, packed, original, mixes, done) }
+    invariant every strip, peaks in strips { peaks.is_of(strip, packed, face, mixes, done) }
     invariant done == min(first, mixes.size)
 
     poses.truncate(mixes.size - first)
-    play_all(edit poses, packed, original, mixes, first)
+    play_all(edit poses, packed, face, mixes, first)
     strips.parallel_each((strip, edit peaks) => {
       invariant every each, other in strips {
         other.is_of(
           each,
           packed,
-          original,
+          face,
           mixes,
           if each < strip { first + poses.size } else { first },
         )
       }
 
-      measure_strip(edit peaks, strip, poses, packed, original, footprints, mixes, first)
+      measure_strip(edit peaks, strip, poses, packed, face, footprints, mixes, first)
     })
 
     spec done += poses.size
   }
 
-  List.filled_by(
-    original.neutral.size,
-    vertex => strips[vertex / strip_size].peak(vertex % strip_size),
-  )
+  List.filled_by(face.neutral.size, vertex => strips[vertex / strip_size].peak(vertex % strip_size))
 }
 
 // Raises a strip's peaks by the poses. Only the claims read `packed`, `mixes` and `first`.
@@ -141,33 +133,32 @@ fn measure_strip(
   strip: Size,
   poses: [Pose],
   packed: Block,
-  original: Face,
+  face: Face,
   footprints: [Footprint],
   mixes: [Combination],
   first: Size,
 ) {
-  proved require can_measure(packed, original, footprints, mixes),
-    strip * strip_size < original.neutral.size
-  proved require first + poses.size <= mixes.size,
-    peaks.is_of(strip, packed, original, mixes, first)
+  proved require can_measure(packed, face, footprints, mixes),
+    strip * strip_size < face.neutral.size
+  proved require first + poses.size <= mixes.size, peaks.is_of(strip, packed, face, mixes, first)
   proved require every offset, pose in poses {
-    pose.combination == first + offset and pose.shows(packed, original, mixes[first + offset])
+    pose.combination == first + offset and pose.shows(packed, face, mixes[first + offset])
   }
 
-  claim peaks.is_of(strip, packed, original, mixes, first + poses.size)
+  claim peaks.is_of(strip, packed, face, mixes, first + poses.size)
 
-  neutral = original.neutral.chunk_up_to(strip, strip_size)
+  neutral = face.neutral.chunk_up_to(strip, strip_size)
   var travels = List.filled(neutral.size, [0.0; 3]), terms = List<Term>()
   for done, pose in poses {
-    invariant peaks.is_of(strip, packed, original, mixes, first + done)
+    invariant peaks.is_of(strip, packed, face, mixes, first + done)
 
-    list_terms(edit terms, pose, strip, original, footprints)
+    list_terms(edit terms, pose, strip, face, footprints)
     positions = pose.positions.chunk_up_to(strip, strip_size)
     vector.fetch(positions)
     add_up(terms, edit travels)
     prove every offset in 0..neutral.size {
       identical(
-        error_of(packed, original, mixes[first + done], strip * strip_size + offset),
+        error_of(packed, face, mixes[first + done], strip * strip_size + offset),
         distance_of(positions[offset], neutral[offset], travels[offset]),
       )
     }

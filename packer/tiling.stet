@@ -3,7 +3,7 @@
 // as its strictest vertex needs, so vertices are first sorted into grades of similar tolerances.
 
 import ../format/patch { tile_size }
-import ../mesh/face as input { Face }
+import ../mesh/input { Face }
 import ../mesh/symmetry
 import ../mesh/vector { Vector }
 

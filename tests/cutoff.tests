@@ -145,7 +145,7 @@ test "the cutoff gives way if skipping leaves too little for rounding" {
 }
 
 // The faint movements cancel exactly, so skipping them takes nothing from the tolerance. But
-// played, they round the first movement away, just as adding up the original movements does.
+// played, they round the first movement away, just as adding up the true movements does.
 test "a face that only packs if its faint weights play isn't refused" {
   face = lifted([1e-20, 4.0, -4.0])
   expect cutoff_used(face, [[1.0, 0.25, 0.25]], 0.0, each(F32(0), 0.5)) == 0.0

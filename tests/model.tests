@@ -3,7 +3,7 @@
 
 import facepack { Block, Face, Vector }
 
-// Returns the distance from a position to a vertex's original blended position.
+// Returns the distance from a position to a vertex's true position.
 pub fn error_of(face: Face, weights: [F32], vertex: Int, position: Vector) -> F64 {
   var squared = 0.0
   for axis in 0..3 {

@@ -37,15 +37,15 @@ pub spec fn jobs_of(run: Run, index: Index, weight: F32, mirror_axis: Axis) -> [
 }
 
 // All that decides which jobs a run gives.
-pub spec data Mix { index: Index, weights: List<F32>, mirror_axis: Axis }
+pub spec data Recipe { index: Index, weights: List<F32>, mirror_axis: Axis }
 
-pub spec fn Mix.plays(self, run: Run) -> Bool {
+pub spec fn Recipe.plays(self, run: Run) -> Bool {
   run.expression < @weights.size and @weights[run.expression] != 0.0
 }
 
-spec fn Mix.playing_count(self, runs: [Run]) -> Int { runs.count(run => @plays(run)) }
+spec fn Recipe.playing_count(self, runs: [Run]) -> Int { runs.count(run => @plays(run)) }
 
-pub spec fn Mix.jobs(self, runs: [Run]) -> [Job] {
+pub spec fn Recipe.jobs(self, runs: [Run]) -> [Job] {
   run = runs.last() else return []
   earlier = @jobs(runs[..runs.size - 1])
   if not @plays(run) { return earlier }
@@ -53,23 +53,23 @@ pub spec fn Mix.jobs(self, runs: [Run]) -> [Job] {
 }
 
 // Runs that aren't playing give no jobs.
-proof fn skip_idle(mix: Mix, runs: [Run], start: Int, batch: [Run], from: Int, to: Int) {
+proof fn skip_idle(recipe: Recipe, runs: [Run], start: Int, batch: [Run], from: Int, to: Int) {
   require 0 <= start <= runs.size - batch.size, batch == runs[start..start + batch.size]
   require 0 <= from <= batch.size, 0 <= to <= batch.size
-  require mix.playing_count(batch[..from]) == mix.playing_count(batch[..to])
+  require recipe.playing_count(batch[..from]) == recipe.playing_count(batch[..to])
   decreases (from - to).abs()
-  claim identical(mix.jobs(runs[..start + from]), mix.jobs(runs[..start + to]))
+  claim identical(recipe.jobs(runs[..start + from]), recipe.jobs(runs[..start + to]))
 
-  if from < to { skip_idle(mix, runs, start, batch, from, to - 1) }
-  if from > to { skip_idle(mix, runs, start, batch, from - 1, to) }
+  if from < to { skip_idle(recipe, runs, start, batch, from, to - 1) }
+  if from > to { skip_idle(recipe, runs, start, batch, from - 1, to) }
 }
 
-pub proof fn jobs_can_be_added(mix: Mix, runs: [Run], bytes: [u8]) {
+pub proof fn jobs_can_be_added(recipe: Recipe, runs: [Run], bytes: [u8]) {
   require every run in runs {
-    every at in run.first..run.first + run.count { mix.index.is_safe_at(at, bytes) }
+    every at in run.first..run.first + run.count { recipe.index.is_safe_at(at, bytes) }
   }
 
-  claim every job in mix.jobs(runs) { bands.can_add(bytes, job.offset, job.place) }
+  claim every job in recipe.jobs(runs) { bands.can_add(bytes, job.offset, job.place) }
 }
 
 // What one of a band's sums becomes as some jobs are added to it in turn.

@@ -8,8 +8,8 @@ spec fn Block.frame(self, weights: [F32]) -> Frame {
   Frame { bytes: @bytes, layout: @layout, mirror_axis: @mirror_axis, weights: @counted(weights) }
 }
 
-spec fn Block.mix(self, weights: [F32]) -> Mix {
-  Mix { index: @index, weights: @counted(weights), mirror_axis: @mirror_axis }
+spec fn Block.recipe(self, weights: [F32]) -> Recipe {
+  Recipe { index: @index, weights: @counted(weights), mirror_axis: @mirror_axis }
 }
 
 // Whether a band's sums are what the plain blend has, with 0 for those that it has no tile for.
@@ -38,11 +38,11 @@ proof fn jobs_join(start: F32, first: [Job], second: [Job], bytes: [u8], at: Int
   )
 }
 
-proof fn runs_join(mix: Mix, runs: [Run], done: Int, count: Int) {
+proof fn runs_join(recipe: Recipe, runs: [Run], done: Int, count: Int) {
   require 0 <= done, 0 <= count <= runs.size - done
   claim identical(
-    mix.jobs(runs[..done + count]),
-    mix.jobs(runs[..done]) + mix.jobs(runs[done..][..count]),
+    recipe.jobs(runs[..done + count]),
+    recipe.jobs(runs[..done]) + recipe.jobs(runs[done..][..count]),
   )
 }
 
@@ -124,7 +124,7 @@ proof fn runs_add_patches(
     every rank, run in runs { (rank < done) == (run.expression < count) }
   decreases count
 
-  spec jobs = packed.mix(weights).jobs(runs[..done])
+  spec jobs = packed.recipe(weights).jobs(runs[..done])
   spec frame = packed.frame(weights)
 
   claim identical(
@@ -146,7 +146,7 @@ proof fn runs_add_patches(
   has_run = done > 0 and runs[done - 1].expression == count - 1
   earlier_done = if has_run { done - 1 } else { done }
   runs_add_patches(packed, weights, band, earlier_done, count - 1, at)
-  earlier = packed.mix(weights).jobs(runs[..earlier_done])
+  earlier = packed.recipe(weights).jobs(runs[..earlier_done])
   if packed.counted(weights)[count - 1] != 0.0 {
     added = range_list(
       bands.position(index.tiles, first, count - 1),
@@ -176,7 +176,7 @@ proof fn band_gives_plain_sums(
   require 0 <= band < packed.index.bands.size, weights.size == packed.layout.expression_count
 
   spec runs = packed.index.bands[band].runs
-  spec jobs = packed.mix(weights).jobs(runs[..runs.size])
+  spec jobs = packed.recipe(weights).jobs(runs[..runs.size])
 
   require band_sums.size >= band_size * per_tile
   require every at in 0..band_size * per_tile {

@@ -2,14 +2,14 @@
 
 part of audit
 
-// How far from its original blended position a blend puts a vertex.
-pub spec fn error_of(packed: Block, original: Face, weights: [F32], vertex: Int) -> F64 {
+// How far from its true position a blend puts a vertex.
+pub spec fn error_of(packed: Block, face: Face, weights: [F32], vertex: Int) -> F64 {
   opaque
 
   claim result >= 0.0
 
-  if not (0 <= vertex < original.neutral.size == packed.vertex_count()) { return F64.infinity() }
-  truth.error(original, weights, vertex, packed.position(weights, vertex))
+  if not (0 <= vertex < face.neutral.size == packed.vertex_count()) { return F64.infinity() }
+  truth.error(face, weights, vertex, packed.position(weights, vertex))
 }
 
 // Whether an entry has the largest error of any of the vertices in any mix, at the lowest mix and
@@ -18,19 +18,19 @@ pub spec fn is_worst(
   entry: Worst?,
   vertices: [Int],
   packed: Block,
-  original: Face,
+  face: Face,
   mixes: [Combination],
 ) -> Bool {
   worst = entry else return vertices.is_empty() or mixes.is_empty()
   0 <= worst.mix < mixes.size
     and vertices.has(worst.vertex)
-    and worst.distance == error_of(packed, original, mixes[worst.mix], worst.vertex)
+    and worst.distance == error_of(packed, face, mixes[worst.mix], worst.vertex)
     and every vertex in vertices {
       every mix, weights in mixes {
         if mix < worst.mix or (mix == worst.mix and vertex < worst.vertex) {
-          error_of(packed, original, weights, vertex) < worst.distance
+          error_of(packed, face, weights, vertex) < worst.distance
         } else {
-          error_of(packed, original, weights, vertex) <= worst.distance
+          error_of(packed, face, weights, vertex) <= worst.distance
         }
       }
     }
@@ -41,18 +41,18 @@ spec fn Peak.is_of(
   self,
   vertex: Int,
   packed: Block,
-  original: Face,
+  face: Face,
   mixes: [Combination],
   count: Int,
 ) -> Bool {
   if count == 0 { return @distance == 0.0 and @mix == 0 }
   0 <= @mix < count <= mixes.size
-    and @distance == error_of(packed, original, mixes[@mix], vertex)
+    and @distance == error_of(packed, face, mixes[@mix], vertex)
     and every mix in 0..count {
       if mix < @mix {
-        error_of(packed, original, mixes[mix], vertex) < @distance
+        error_of(packed, face, mixes[mix], vertex) < @distance
       } else {
-        error_of(packed, original, mixes[mix], vertex) <= @distance
+        error_of(packed, face, mixes[mix], vertex) <= @distance
       }
     }
 }
@@ -61,16 +61,16 @@ spec fn Strip.is_of(
   self,
   strip: Int,
   packed: Block,
-  original: Face,
+  face: Face,
   mixes: [Combination],
   count: Int,
 ) -> Bool {
-  @distances.size == @mixes.size == min(strip_size, original.neutral.size - strip * strip_size)
+  @distances.size == @mixes.size == min(strip_size, face.neutral.size - strip * strip_size)
     and every offset in 0..@mixes.size {
       Peak { distance: @distances[offset], mix: @mixes[offset] }.is_of(
         strip * strip_size + offset,
         packed,
-        original,
+        face,
         mixes,
         count,
       )
@@ -80,12 +80,12 @@ spec fn Strip.is_of(
 // Whether a block, a face and some mixes can be measured together.
 pub spec fn can_measure(
   packed: Block,
-  original: Face,
+  face: Face,
   footprints: [Footprint],
   mixes: [Combination],
 ) -> Bool {
-  original.has_footprints(footprints)
-    and packed.vertex_count() == original.neutral.size
-    and packed.expression_count() == original.expressions.size
-    and every weights in mixes { original.accepts(weights) }
+  face.has_footprints(footprints)
+    and packed.vertex_count() == face.neutral.size
+    and packed.expression_count() == face.expressions.size
+    and every weights in mixes { face.accepts(weights) }
 }

@@ -143,7 +143,7 @@ pub spec fn plays_among(weights: [F32], count: Int) -> [Play] {
   earlier + [Play { expression: u32(count - 1), weight: weights[count - 1] }]
 }
 
-// A vertex that a combination would put too far from its original blended position.
+// A vertex that a combination would put too far from its true position.
 pub data Miss { combination: Int, vertex: Int, distance: F64 }
 
 pub type PackError =

@@ -1,8 +1,9 @@
-// What "within tolerance of its original blended position" means, and what copies are. This is only
-// for claims. It reads every expression's movement, whatever its weight, and knows nothing of
-// footprints or blocks.
+// What a vertex's true position is, and what copies are. The true movements are the face's own, as
+// they were before packing, and SPEC.md calls the true position the "original blended position".
+// This is only for claims. It reads every expression's movement, whatever its weight, and knows
+// nothing of footprints or blocks.
 
-import ./face { Face }
+import ./input { Face }
 import ./vector { Vector }
 
 // How far the first `count` expressions move a vertex along an axis, added up in F64s.
@@ -19,7 +20,7 @@ pub spec fn part_of(face: Face, expression: Int, vertex: Int, axis: Int) -> F64 
   if 0 <= axis < 3 { F64(movement[axis]) } else { 0.0 }
 }
 
-// The straight-line distance from a position to where the original expressions put a vertex.
+// The straight-line distance from a position to where the true movements put a vertex.
 pub spec fn distance(face: Face, weights: [F32], vertex: Int, position: Vector) -> F64 {
   require 0 <= vertex < face.neutral.size
 

@@ -1,4 +1,4 @@
-// Why the audit's sums are the original ones, though it skips zero weights and zero movements.
+// Why the audit's sums are the true ones, though it leaves out zero weights and zero movements.
 
 part of audit
 
@@ -17,38 +17,34 @@ spec fn all_fit(terms: [Term], size: Int) -> Bool {
   every term in terms { 0 <= term.start <= size - term.movements.size }
 }
 
-pub spec fn played_travel(original: Face, plays: [Play], vertex: Int, axis: Int) -> F64 {
+pub spec fn played_travel(face: Face, plays: [Play], vertex: Int, axis: Int) -> F64 {
   claim not identical(result, -0.0)
 
   play = plays.last() else return 0.0
-  played_travel(original, plays[..plays.size - 1], vertex, axis)
-    + F64(play.weight) * truth.part_of(original, play.expression, vertex, axis)
+  played_travel(face, plays[..plays.size - 1], vertex, axis)
+    + F64(play.weight) * truth.part_of(face, play.expression, vertex, axis)
 }
 
 proof fn only_plays_count(
-  original: Face,
+  face: Face,
   footprints: [Footprint],
   weights: [F32],
   vertex: Int,
   axis: Int,
   count: Int,
 ) {
-  require original.has_footprints(footprints), 0 <= count <= weights.size <= block.max_expressions
+  require face.has_footprints(footprints), 0 <= count <= weights.size <= block.max_expressions
   claim identical(
-    played_travel(original, face.plays_among(weights, count), vertex, axis),
-    truth.travel(original, weights, vertex, axis, count),
+    played_travel(face, input.plays_among(weights, count), vertex, axis),
+    truth.travel(face, weights, vertex, axis, count),
   )
 
   if count > 0 {
-    only_plays_count(original, footprints, weights, vertex, axis, count - 1)
-    earlier = face.plays_among(weights, count - 1)
-    part = truth.part_of(original, count - 1, vertex, axis)
+    only_plays_count(face, footprints, weights, vertex, axis, count - 1)
+    earlier = input.plays_among(weights, count - 1)
+    part = truth.part_of(face, count - 1, vertex, axis)
     if weights[count - 1] == 0.0 {
-      zero_weight_adds_nothing(
-        played_travel(original, earlier, vertex, axis),
-        weights[count - 1],
-        part,
-      )
+      zero_weight_adds_nothing(played_travel(face, earlier, vertex, axis), weights[count - 1], part)
     }
   }
 }
@@ -58,15 +54,15 @@ proof fn zero_weight_adds_nothing(sum: F64, weight: F32, part: F64) {
   claim identical(sum + F64(weight) * part, sum)
 }
 
-spec fn Pose.is_of(self, original: Face) -> Bool {
-  original.accepts(@weights)
+spec fn Pose.is_of(self, face: Face) -> Bool {
+  face.accepts(@weights)
     and @weights.size <= block.max_expressions
-    and identical(@plays, face.plays_among(@weights, @weights.size))
-    and @positions.size == original.neutral.size
+    and identical(@plays, input.plays_among(@weights, @weights.size))
+    and @positions.size == face.neutral.size
 }
 
-spec fn Pose.shows(self, packed: Block, original: Face, weights: [F32]) -> Bool {
-  @is_of(original)
+spec fn Pose.shows(self, packed: Block, face: Face, weights: [F32]) -> Bool {
+  @is_of(face)
     and identical(@weights, weights)
     and @positions.size == packed.vertex_count()
     and every vertex, position in @positions {
