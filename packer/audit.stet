@@ -1,12 +1,13 @@
 // Compares a finished block with the face itself, so that the package's promises don't depend on
 // the packer's reasoning being right.
 
-part report, proofs/ranking, proofs/zeros
+part report, proofs/ranking
 
 import parallel
 import ../format/block { Block }
 import ../mesh/footprint { Footprint, strip_size }
 import ../mesh/input { Combination, Face, Miss, Play }
+import ../mesh/travel { Term, Travel }
 import ../mesh/truth
 import ../mesh/vector { Vector }
 
@@ -24,12 +25,6 @@ fn Pose.play(edit self, packed: Block, combination: Int, weights: [F32]) {
   @plays = input.plays_of(weights)
   packed.blend(weights, edit @positions)
 }
-
-// Some of an expression's movements, which begin `start` vertices into a strip.
-type Term { start: Int, movements: [Vector], weight: F64 }
-
-// How far the true movements move a vertex.
-pub type Travel = [F64; 3]
 
 // A vertex's tolerance. A smaller square than `safe_square` has a root that's within it, so roots
 // are seldom needed.
@@ -207,10 +202,10 @@ fn first_miss_in(
   own_limits = limits.chunk_up_to(strip, strip_size)
   var travels = List.filled(neutral.size, [0.0; 3]), terms = List<Term>()
   for pose in poses {
-    list_terms(edit terms, pose, strip, face, footprints)
+    travel.list_terms(edit terms, pose.plays, strip, face, footprints)
     positions = pose.positions.chunk_up_to(strip, strip_size)
     vector.fetch(positions)
-    add_up(terms, edit travels)
+    travel.add_up(terms, edit travels)
     prove every vertex in first..vertices_end {
       identical(
         truth.distance(face, pose.weights, vertex, pose.positions[vertex]),
@@ -225,132 +220,6 @@ fn first_miss_in(
   }
 
   none
-}
-
-// Replaces the terms with those that add up to a strip's true movements in a pose.
-inline fn list_terms(
-  edit terms: List<Term>,
-  pose: Pose,
-  strip: Size,
-  face: Face,
-  footprints: [Footprint],
-) {
-  from face
-
-  proved require strip * strip_size < face.neutral.size, face.has_footprints(footprints)
-  proved require pose.is_of(face)
-
-  spec size = min(strip_size, face.neutral.size - strip * strip_size)
-  spec count = face.expressions.size
-
-  claim all_fit(terms, size)
-  claim every offset in 0..size {
-    every axis in 0..3 {
-      identical(
-        total(terms, offset, axis),
-        truth.travel(face, pose.weights, strip * strip_size + offset, axis, count),
-      )
-    }
-  } by {
-    only_plays_count(face, footprints, pose.weights, strip * strip_size + offset, axis, count)
-  }
-
-  terms.clear()
-  for done, play in pose.plays {
-    invariant all_fit(terms, size)
-    invariant every offset in 0..size {
-      every axis in 0..3 {
-        identical(
-          total(terms, offset, axis),
-          played_travel(face, pose.plays[..done], strip * strip_size + offset, axis),
-        )
-      }
-    }
-
-    movements = face.expressions[play.expression].chunk_up_to(strip, strip_size)
-    push_terms(edit terms, movements, footprints[play.expression][strip], play.weight)
-  }
-}
-
-// Adds a term for each part of a strip that an expression moves.
-inline fn push_terms(
-  edit terms: List<Term>,
-  movements: [Vector],
-  groups: footprint.Groups,
-  weight: F32,
-) {
-  from movements
-
-  proved require movements.size <= strip_size, weight.is_finite(), all_fit(terms, movements.size)
-  proved require every offset, movement in movements {
-    footprint.has(groups, offset) or vector.is_zero(movement)
-  }
-
-  claim all_fit(terms, movements.size)
-  claim every offset, movement in movements {
-    every axis in 0..3 {
-      identical(
-        total(terms, offset, axis),
-        total(old terms, offset, axis) + F64(weight) * F64(movement[axis]),
-      )
-    }
-  }
-
-  var done: Size = 0
-  while footprint.next_span(groups, done, movements.size) is some((start, end)) {
-    invariant done % footprint.group_size == 0 or done == movements.size,
-      all_fit(terms, movements.size)
-    invariant every offset, movement in movements {
-      every axis in 0..3 {
-        identical(
-          total(terms, offset, axis),
-          if offset < done {
-            total(old terms, offset, axis) + F64(weight) * F64(movement[axis])
-          } else {
-            total(old terms, offset, axis)
-          },
-        )
-      }
-    }
-
-    terms.push(Term { start, movements: movements[start..end], weight })
-    done = end
-  }
-}
-
-simd fn add_up(terms: [Term], edit travels: [Travel]) {
-  proved require all_fit(terms, travels.size)
-
-  claim every offset, travel in travels {
-    every axis in 0..3 { identical(travel[axis], total(terms, offset, axis)) }
-  }
-
-  for term in terms.first_items(2) { vector.fetch(term.movements) }
-  travels.fill([0.0; 3])
-  for index, term in terms {
-    invariant every offset, travel in travels {
-      every axis in 0..3 { identical(travel[axis], total(terms[..index], offset, axis)) }
-    }
-
-    if terms.get(index + 2) is some(later) { vector.fetch(later.movements) }
-    add_weighted(edit travels[term.start..][..term.movements.size], term.movements, term.weight)
-  }
-}
-
-pub inline fn add_weighted(edit travels: [Travel], movements: [Vector], weight: F64) {
-  require travels.size == movements.size
-
-  claim every vertex, travel in travels {
-    every axis in 0..3 {
-      identical(travel[axis], (old travels)[vertex][axis] + weight * F64(movements[vertex][axis]))
-    }
-  }
-
-  for vertex in 0..travels.size {
-    for axis in 0..3 {
-      travels[vertex][axis] += weight * F64(movements[vertex][axis])
-    }
-  }
 }
 
 // Returns the first vertex that's beyond its tolerance, and its distance. A blend that overflows
@@ -397,4 +266,20 @@ inline fn squared_error(position: Vector, rest: Vector, travel: Travel) -> F64 {
   y = F64(position[1]) - F64(rest[1]) - travel[1]
   z = F64(position[2]) - F64(rest[2]) - travel[2]
   x * x + y * y + z * z
+}
+
+spec fn Pose.is_of(self, face: Face) -> Bool {
+  face.accepts(@weights)
+    and @weights.size <= block.max_expressions
+    and identical(@plays, input.plays_among(@weights, @weights.size))
+    and @positions.size == face.neutral.size
+}
+
+spec fn Pose.shows(self, packed: Block, face: Face, weights: [F32]) -> Bool {
+  @is_of(face)
+    and identical(@weights, weights)
+    and @positions.size == packed.vertex_count()
+    and every vertex, position in @positions {
+      identical(position, packed.position(weights, vertex))
+    }
 }

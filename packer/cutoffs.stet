@@ -8,8 +8,8 @@ part proofs/losing
 import parallel
 import ../mesh/footprint { Footprint, strip_size }
 import ../mesh/input { Combination, Face, Play }
+import ../mesh/travel
 import ../mesh/truth
-import ./audit
 
 // How much of a tolerance may be lost to skipping.
 const max_share = 0.25
@@ -192,17 +192,17 @@ simd fn distances_moved(strip: Size, face: Face, plays: [Play]) -> List<F64> {
 
   var travels = List.filled(face.neutral.chunk_up_to(strip, strip_size).size, [0.0; 3])
   for done, play in plays {
-    invariant every offset, travel in travels {
+    invariant every offset, sum in travels {
       every axis in 0..3 {
         identical(
-          travel[axis],
-          audit.played_travel(face, plays[..done], strip * strip_size + offset, axis),
+          sum[axis],
+          travel.played_travel(face, plays[..done], strip * strip_size + offset, axis),
         )
       }
     }
 
     movements = face.expressions[play.expression].chunk_up_to(strip, strip_size)
-    audit.add_weighted(edit travels, movements, play.weight)
+    travel.add_weighted(edit travels, movements, play.weight)
   }
 
   travels.map(([x, y, z]) => (x * x + y * y + z * z).sqrt())

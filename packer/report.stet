@@ -152,10 +152,10 @@ fn measure_strip(
   for done, pose in poses {
     invariant peaks.is_of(strip, packed, face, mixes, first + done)
 
-    list_terms(edit terms, pose, strip, face, footprints)
+    travel.list_terms(edit terms, pose.plays, strip, face, footprints)
     positions = pose.positions.chunk_up_to(strip, strip_size)
     vector.fetch(positions)
-    add_up(terms, edit travels)
+    travel.add_up(terms, edit travels)
     prove every offset in 0..neutral.size {
       identical(
         error_of(packed, face, mixes[first + done], strip * strip_size + offset),

@@ -13,9 +13,9 @@ spec fn touches(footprints: [Footprint], expression: Int, strip: Int) -> Bool {
 }
 
 spec fn moved(face: Face, plays: [Play], vertex: Int) -> F64 {
-  x = audit.played_travel(face, plays, vertex, 0)
-  y = audit.played_travel(face, plays, vertex, 1)
-  z = audit.played_travel(face, plays, vertex, 2)
+  x = travel.played_travel(face, plays, vertex, 0)
+  y = travel.played_travel(face, plays, vertex, 1)
+  z = travel.played_travel(face, plays, vertex, 2)
   (x * x + y * y + z * z).sqrt()
 }
 
@@ -81,7 +81,7 @@ proof fn is_the_travel(
     0 <= count <= weights.size <= u32.max_value()
   require 0 <= vertex < face.neutral.size, cutoff <= wanted, 0 <= axis < 3
   claim identical(
-    audit.played_travel(
+    travel.played_travel(
       face,
       skipped_in(vertex / strip_size, footprints, faint_among(weights, count, wanted), cutoff),
       vertex,
@@ -104,7 +104,7 @@ proof fn is_the_travel(
     // An expression that's left out doesn't move this vertex.
     if not touches(footprints, count - 1, vertex / strip_size) {
       still_adds_nothing(
-        audit.played_travel(face, earlier, vertex, axis),
+        travel.played_travel(face, earlier, vertex, axis),
         play.weight,
         truth.part_of(face, count - 1, vertex, axis),
       )
