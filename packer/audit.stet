@@ -5,26 +5,11 @@ part report, proofs/ranking
 
 import parallel
 import ../format/block { Block }
+import ../audit/poses { Batch, Gauge, can_compare }
 import ../mesh/footprint { Footprint, strip_size }
-import ../mesh/input { Combination, Face, Miss, Play }
-import ../mesh/travel { Term, Travel }
+import ../mesh/input { Combination, Face, Miss }
 import ../mesh/truth
 import ../mesh/vector { Vector }
-
-// A combination, and where the block puts the vertices for it.
-type Pose {
-  combination: Int = 0,
-  weights: ProofOnly<List<F32>> = proof_only([]),
-  plays: List<Play> = [],
-  positions: List<Vector>,
-}
-
-fn Pose.play(edit self, packed: Block, combination: Int, weights: [F32]) {
-  @combination = combination
-  @weights = proof_only(weights)
-  @plays = input.plays_of(weights)
-  packed.blend(weights, edit @positions)
-}
 
 // A vertex's tolerance. A smaller square than `safe_square` has a root that's within it, so roots
 // are seldom needed.
@@ -103,81 +88,48 @@ pub fn first_miss(
   combinations: [Combination],
   tolerances: [F64],
 ) -> Miss? {
-  proved require face.has_footprints(footprints),
-    every weights in combinations { face.accepts(weights) }
-  proved require packed.vertex_count() == face.neutral.size == tolerances.size,
-    packed.expression_count() == face.expressions.size
+  proved require can_compare(packed, face, footprints, combinations),
+    tolerances.size == face.neutral.size
 
   claim if result is none {
     every weights in combinations { is_within_tolerance(packed, face, weights, tolerances) }
   }
 
   limits = tolerances.map(tolerance => Limit(tolerance))
-  batch_size = batch_size_for(face)
-  var poses = blank_poses(min(combinations.size, batch_size), face)
-  for first in 0..combinations.size by batch_size {
-    invariant min(combinations.size - first, batch_size) <= poses.size <= batch_size
+  var batch = Batch()
+  while batch.end() < combinations.size {
+    decreases combinations.size - batch.end()
+    invariant batch.end() <= combinations.size
+    invariant every done in 0..batch.end() {
+      is_within_tolerance(packed, face, combinations[done], tolerances)
+    }
 
-    poses.truncate(combinations.size - first)
-    play_all(edit poses, packed, face, combinations, first)
+    batch.play_next(packed, face, combinations)
     misses = parallel.filled_by(face.neutral.size.ceil_div(strip_size), strip => {
-      first_miss_in(strip, poses, face, footprints, limits)
+      first_miss_in(strip, batch, face, footprints, limits)
     })
 
     found = misses.filter_map(miss => miss)
     if found.min_by(miss => (miss.combination, miss.vertex)) is some(miss) { return miss }
-    prove every pose in poses {
-      every vertex in 0..face.neutral.size {
-        truth.distance(face, pose.weights, vertex, pose.positions[vertex]) <= tolerances[vertex]
-      }
+    prove every pose in batch.poses {
+      every vertex in 0..face.neutral.size { pose.distance(face, vertex) <= tolerances[vertex] }
     } by {
       prove misses[vertex / strip_size] is none
     }
 
-    prove every done in first..first + poses.size {
+    prove every done in batch.first..batch.end() {
       is_within_tolerance(packed, face, combinations[done], tolerances)
     } by {
-      prove poses[done - first].shows(packed, face, combinations[done])
+      prove batch.poses[done - batch.first].shows(packed, face, combinations[done])
     }
   }
 
   none
 }
 
-fn blank_poses(count: Size, face: Face) -> List<Pose> {
-  List.filled_by(count, _ => Pose { positions: List.filled(face.neutral.size, vector.zero) })
-}
-
-// Plays a combination in each pose, starting from the one at `first`.
-fn play_all(
-  edit poses: [Pose],
-  packed: Block,
-  face: Face,
-  combinations: [Combination],
-  first: Size,
-) {
-  proved require first + poses.size <= combinations.size
-  proved require every weights in combinations { face.accepts(weights) }
-  proved require packed.vertex_count() == face.neutral.size,
-    packed.expression_count() == face.expressions.size
-
-  claim every offset, pose in poses {
-    pose.combination == first + offset and pose.shows(packed, face, combinations[first + offset])
-  }
-
-  poses.parallel_each((offset, edit pose) => {
-    pose.play(packed, first + offset, combinations[first + offset])
-  })
-}
-
-// Combinations are checked several at a time, so that they share their reads of the true movements.
-// Each takes as much memory as an expression does, so a face with few of those gets small batches.
-fn batch_size_for(face: Face) -> Int { (face.expressions.size / 16).clamp(4, 32) }
-
-// Blends one strip's true movements in F64s for each pose, and compares the two.
 fn first_miss_in(
   strip: Size,
-  poses: [Pose],
+  batch: Batch,
   face: Face,
   footprints: [Footprint],
   limits: [Limit],
@@ -185,37 +137,22 @@ fn first_miss_in(
   spec vertices_end = min((strip + 1) * strip_size, face.neutral.size)
 
   proved require strip * strip_size < face.neutral.size, face.has_footprints(footprints)
-  proved require face.expressions.size <= block.max_expressions, limits.size == face.neutral.size
-  proved require every pose in poses { pose.is_of(face) }
+  proved require limits.size == face.neutral.size, every pose in batch.poses { pose.is_of(face) }
 
   claim if result is none {
-    every pose in poses {
+    every pose in batch.poses {
       every vertex in strip * strip_size..vertices_end {
-        truth.distance(face, pose.weights, vertex, pose.positions[vertex])
-          <= limits[vertex].tolerance
+        pose.distance(face, vertex) <= limits[vertex].tolerance
       }
     }
   }
 
-  first = strip * strip_size
-  neutral = face.neutral.chunk_up_to(strip, strip_size)
   own_limits = limits.chunk_up_to(strip, strip_size)
-  var travels = List.filled(neutral.size, [0.0; 3]), terms = List<Term>()
-  for pose in poses {
-    travel.list_terms(edit terms, pose.plays, strip, face, footprints)
-    positions = pose.positions.chunk_up_to(strip, strip_size)
-    vector.fetch(positions)
-    travel.add_up(terms, edit travels)
-    prove every vertex in first..vertices_end {
-      identical(
-        truth.distance(face, pose.weights, vertex, pose.positions[vertex]),
-        squared_error(positions[vertex - first], neutral[vertex - first], travels[vertex - first])
-          .sqrt(),
-      )
-    }
-
-    if first_too_far(positions, neutral, travels, own_limits) is some((offset, distance)) {
-      return Miss { combination: pose.combination, vertex: first + offset, distance }
+  var gauge = Gauge(strip, face)
+  for done, pose in batch.poses {
+    gauge.compare(pose, face, footprints)
+    if first_too_far(gauge, own_limits) is some((offset, distance)) {
+      return Miss { combination: batch.first + done, vertex: strip * strip_size + offset, distance }
     }
   }
 
@@ -224,62 +161,26 @@ fn first_miss_in(
 
 // Returns the first vertex that's beyond its tolerance, and its distance. A blend that overflows
 // gives NaN, which has to count as a miss.
-simd fn first_too_far(
-  positions: [Vector],
-  neutral: [Vector],
-  travels: [Travel],
-  limits: [Limit],
-) -> (Int, F64)? {
-  require neutral.size == positions.size,
-    travels.size == positions.size,
-    limits.size == positions.size
+simd fn first_too_far(gauge: Gauge, limits: [Limit]) -> (Int, F64)? {
+  require limits.size == gauge.size()
 
-  claim (result is none) == every vertex in 0..positions.size {
-    squared_error(positions[vertex], neutral[vertex], travels[vertex]).sqrt()
-      <= limits[vertex].tolerance
-  }
+  claim (result is none)
+    == every offset, limit in limits { gauge.squared_error(offset).sqrt() <= limit.tolerance }
 
   var doubts = 0
-  for vertex in 0..positions.size {
+  for offset in 0..limits.size {
     invariant if doubts == 0 {
-      every done in 0..vertex {
-        squared_error(positions[done], neutral[done], travels[done]).sqrt()
-          <= limits[done].tolerance
-      }
+      every done in 0..offset { gauge.squared_error(done).sqrt() <= limits[done].tolerance }
     }
 
-    squared = squared_error(positions[vertex], neutral[vertex], travels[vertex])
-    doubts |= if squared < limits[vertex].safe_square { 0 } else { 1 }
+    doubts |= if gauge.squared_error(offset) < limits[offset].safe_square { 0 } else { 1 }
   }
 
   if doubts == 0 { return none }
-  for vertex in 0..positions.size {
-    distance = squared_error(positions[vertex], neutral[vertex], travels[vertex]).sqrt()
-    if not (distance <= limits[vertex].tolerance) { return (vertex, distance) }
+  for offset, limit in limits {
+    distance = gauge.squared_error(offset).sqrt()
+    if not (distance <= limit.tolerance) { return (offset, distance) }
   }
 
   none
-}
-
-inline fn squared_error(position: Vector, rest: Vector, travel: Travel) -> F64 {
-  x = F64(position[0]) - F64(rest[0]) - travel[0]
-  y = F64(position[1]) - F64(rest[1]) - travel[1]
-  z = F64(position[2]) - F64(rest[2]) - travel[2]
-  x * x + y * y + z * z
-}
-
-spec fn Pose.is_of(self, face: Face) -> Bool {
-  face.accepts(@weights)
-    and @weights.size <= block.max_expressions
-    and identical(@plays, input.plays_among(@weights, @weights.size))
-    and @positions.size == face.neutral.size
-}
-
-spec fn Pose.shows(self, packed: Block, face: Face, weights: [F32]) -> Bool {
-  @is_of(face)
-    and identical(@weights, weights)
-    and @positions.size == packed.vertex_count()
-    and every vertex, position in @positions {
-      identical(position, packed.position(weights, vertex))
-    }
 }

@@ -15,7 +15,7 @@ pub data Report {
 
 // The face and the mixes have to have passed `validate_mixes`, which gives the footprints.
 pub fn report(packed: Block, face: Face, footprints: [Footprint], mixes: [Combination]) -> Report {
-  proved require can_measure(packed, face, footprints, mixes), face.has_sound_regions()
+  proved require can_compare(packed, face, footprints, mixes), face.has_sound_regions()
 
   claim result.regions.size == face.regions.size
   claim every index, region in face.regions {
@@ -85,7 +85,7 @@ fn peaks_of(
   footprints: [Footprint],
   mixes: [Combination],
 ) -> List<Peak> {
-  proved require can_measure(packed, face, footprints, mixes)
+  proved require can_compare(packed, face, footprints, mixes)
 
   claim result.size == face.neutral.size
   claim every vertex, peak in result { peak.is_of(vertex, packed, face, mixes, mixes.size) }
@@ -95,107 +95,83 @@ fn peaks_of(
     Strip { distances: List.filled(size, 0.0), mixes: List.filled(size, 0) }
   })
 
-  batch_size = batch_size_for(face)
-  var poses = blank_poses(min(mixes.size, batch_size), face)
-  spec var done = 0
-  for first in 0..mixes.size by batch_size {
-    invariant min(mixes.size - first, batch_size) <= poses.size <= batch_size
+  var batch = Batch()
+  while batch.end() < mixes.size {
+    decreases mixes.size - batch.end()
 
     // Each strip has the peaks of the mixes that have been played so far.
-    invariant every strip, peaks in strips { peaks.is_of(strip, packed, face, mixes, done) }
-    invariant done == min(first, mixes.size)
+    invariant batch.end() <= mixes.size
+    invariant every strip, peaks in strips { peaks.is_of(strip, packed, face, mixes, batch.end()) }
 
-    poses.truncate(mixes.size - first)
-    play_all(edit poses, packed, face, mixes, first)
+    batch.play_next(packed, face, mixes)
     strips.parallel_each((strip, edit peaks) => {
       invariant every each, other in strips {
-        other.is_of(
-          each,
-          packed,
-          face,
-          mixes,
-          if each < strip { first + poses.size } else { first },
-        )
+        other.is_of(each, packed, face, mixes, if each < strip { batch.end() } else { batch.first })
       }
 
-      measure_strip(edit peaks, strip, poses, packed, face, footprints, mixes, first)
+      measure_strip(edit peaks, strip, batch, packed, face, footprints, mixes)
     })
-
-    spec done += poses.size
   }
 
   List.filled_by(face.neutral.size, vertex => strips[vertex / strip_size].peak(vertex % strip_size))
 }
 
-// Raises a strip's peaks by the poses. Only the claims read `packed`, `mixes` and `first`.
+// Raises a strip's peaks by a batch's poses. Only the claims read `packed` and `mixes`.
 fn measure_strip(
   edit peaks: Strip,
   strip: Size,
-  poses: [Pose],
+  batch: Batch,
   packed: Block,
   face: Face,
   footprints: [Footprint],
   mixes: [Combination],
-  first: Size,
 ) {
-  proved require can_measure(packed, face, footprints, mixes),
-    strip * strip_size < face.neutral.size
-  proved require first + poses.size <= mixes.size, peaks.is_of(strip, packed, face, mixes, first)
-  proved require every offset, pose in poses {
-    pose.combination == first + offset and pose.shows(packed, face, mixes[first + offset])
-  }
+  proved require can_compare(packed, face, footprints, mixes), batch.shows(packed, face, mixes)
+  proved require strip * strip_size < face.neutral.size,
+    peaks.is_of(strip, packed, face, mixes, batch.first)
 
-  claim peaks.is_of(strip, packed, face, mixes, first + poses.size)
+  claim peaks.is_of(strip, packed, face, mixes, batch.end())
 
-  neutral = face.neutral.chunk_up_to(strip, strip_size)
-  var travels = List.filled(neutral.size, [0.0; 3]), terms = List<Term>()
-  for done, pose in poses {
-    invariant peaks.is_of(strip, packed, face, mixes, first + done)
+  var gauge = Gauge(strip, face)
+  for done, pose in batch.poses {
+    invariant peaks.is_of(strip, packed, face, mixes, batch.first + done)
 
-    travel.list_terms(edit terms, pose.plays, strip, face, footprints)
-    positions = pose.positions.chunk_up_to(strip, strip_size)
-    vector.fetch(positions)
-    travel.add_up(terms, edit travels)
-    prove every offset in 0..neutral.size {
+    gauge.compare(pose, face, footprints)
+    prove every offset in 0..gauge.size() {
       identical(
-        error_of(packed, face, mixes[first + done], strip * strip_size + offset),
-        distance_of(positions[offset], neutral[offset], travels[offset]),
+        error_of(packed, face, mixes[batch.first + done], strip * strip_size + offset),
+        distance_of(gauge, offset),
       )
     }
 
-    raise(edit peaks.distances, edit peaks.mixes, pose.combination, positions, neutral, travels)
+    raise(edit peaks.distances, edit peaks.mixes, batch.first + done, gauge)
   }
 }
 
 // A tie keeps the earlier mix.
-simd fn raise(
-  edit distances: [F64],
-  edit mixes: [Int],
-  mix: Int,
-  positions: [Vector],
-  neutral: [Vector],
-  travels: [Travel],
-) {
-  require distances.size == mixes.size == positions.size == neutral.size == travels.size
+simd fn raise(edit distances: [F64], edit mixes: [Int], mix: Int, gauge: Gauge) {
+  require distances.size == mixes.size == gauge.size()
 
-  claim every vertex in 0..positions.size {
-    distance = distance_of(positions[vertex], neutral[vertex], travels[vertex])
-    if distance > (old distances)[vertex] {
-      identical(distances[vertex], distance) and mixes[vertex] == mix
+  claim every offset in 0..gauge.size() {
+    distance = distance_of(gauge, offset)
+    if distance > (old distances)[offset] {
+      identical(distances[offset], distance) and mixes[offset] == mix
     } else {
-      identical(distances[vertex], (old distances)[vertex]) and mixes[vertex] == (old mixes)[vertex]
+      identical(distances[offset], (old distances)[offset]) and mixes[offset] == (old mixes)[offset]
     }
   }
 
-  for vertex in 0..positions.size {
-    distance = distance_of(positions[vertex], neutral[vertex], travels[vertex])
-    is_higher = distance > distances[vertex]
-    mixes[vertex] = if is_higher { mix } else { mixes[vertex] }
-    distances[vertex] = if is_higher { distance } else { distances[vertex] }
+  for offset in 0..distances.size {
+    distance = distance_of(gauge, offset)
+    is_higher = distance > distances[offset]
+    mixes[offset] = if is_higher { mix } else { mixes[offset] }
+    distances[offset] = if is_higher { distance } else { distances[offset] }
   }
 }
 
-inline fn distance_of(position: Vector, rest: Vector, travel: Travel) -> F64 {
-  root = squared_error(position, rest, travel).sqrt()
+inline fn distance_of(gauge: Gauge, offset: Int) -> F64 {
+  require 0 <= offset < gauge.size()
+
+  root = gauge.squared_error(offset).sqrt()
   if root.is_nan() { F64.infinity() } else { root }
 }

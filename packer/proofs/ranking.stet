@@ -76,16 +76,3 @@ spec fn Strip.is_of(
       )
     }
 }
-
-// Whether a block, a face and some mixes can be measured together.
-pub spec fn can_measure(
-  packed: Block,
-  face: Face,
-  footprints: [Footprint],
-  mixes: [Combination],
-) -> Bool {
-  face.has_footprints(footprints)
-    and packed.vertex_count() == face.neutral.size
-    and packed.expression_count() == face.expressions.size
-    and every weights in mixes { face.accepts(weights) }
-}
