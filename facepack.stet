@@ -2,12 +2,14 @@
 
 pub module
 
+import ./audit/faithfulness
+import ./audit/misses
+import ./audit/report
 import ./format/block
 import ./mesh/copies
 import ./mesh/input
 import ./mesh/symmetry
 import ./mesh/vector
-import ./packer/audit
 import ./packer/cutoffs
 import ./packer/plan
 
@@ -21,8 +23,8 @@ pub type PackError = input.PackError
 pub type Block = block.Block
 pub type OpenError = block.OpenError
 pub type Storage = block.Storage
-pub type Report = audit.Report
-pub type Worst = audit.Worst
+pub type Report = report.Report
+pub type Worst = report.Worst
 
 // Packs a face for `Block.open`. In each of the combinations, `Block.blend` will put every vertex
 // within its own tolerance of its true position, as a straight-line distance. That's
@@ -33,12 +35,12 @@ pub type Worst = audit.Worst
 // a vertex's own tolerance.
 pub fn pack(face: Face, combinations: [Combination], tolerance: F64, cutoff: F32 = 0.0) -> List<u8>
     fails PackError {
-  claim if succeeds { audit.is_faithful(Block.open(result), face) }
+  claim if succeeds { faithfulness.is_faithful(Block.open(result), face) }
   claim if succeeds { Block.open(result).cutoff() <= cutoff }
   claim if succeeds { 0.0 <= cutoff <= 1.0 }
   claim if succeeds {
     every weights in combinations {
-      audit.is_within_tolerance(
+      misses.is_within_tolerance(
         Block.open(result),
         face,
         weights,
@@ -59,7 +61,7 @@ pub fn pack(face: Face, combinations: [Combination], tolerance: F64, cutoff: F32
   }
 
   claim if succeeds {
-    face.has_sound_regions() and audit.links_all_copies(Block.open(result), face)
+    face.has_sound_regions() and faithfulness.links_all_copies(Block.open(result), face)
   }
 
   if not (0.0 <= cutoff <= 1.0) { fail :bad_cutoff }
@@ -77,10 +79,13 @@ pub fn pack(face: Face, combinations: [Combination], tolerance: F64, cutoff: F32
     }
 
     packed = Block.open(bytes) catch _ { panic("a block that was just written has to open") }
-    if not audit.check_faithful(packed, face) { panic("the block lost the neutral face or a pin") }
+    if not faithfulness.check_faithful(packed, face) {
+      panic("the block lost the neutral face or a pin")
+    }
+
     if packed.originals() != originals { panic("the block lost a link between copies") }
     if packed.cutoff().bits() != choice.cutoff.bits() { panic("the block lost its cutoff") }
-    miss = audit.first_miss(packed, face, footprints, combinations, tolerances) else return bytes
+    miss = misses.first_miss(packed, face, footprints, combinations, tolerances) else return bytes
     if face.pinned.has(miss.vertex) { fail :pinned_vertex_moves(miss) }
 
     // If nothing was skipped, a lower cutoff won't help.
@@ -97,16 +102,16 @@ pub fn measure(packed: Block, face: Face, mixes: [Combination]) -> Report fails 
     packed.vertex_count() == face.neutral.size
       and face.has_sound_regions()
       and result.regions.size == face.regions.size
-      and audit.is_worst(result.rest, input.outside_regions(face), packed, face, mixes)
+      and report.is_worst(result.rest, input.outside_regions(face), packed, face, mixes)
       and every index, region in face.regions {
-        audit.is_worst(result.regions[index], region.vertices, packed, face, mixes)
+        report.is_worst(result.regions[index], region.vertices, packed, face, mixes)
       }
   }
 
   footprints = input.validate_mixes(face, mixes)
   if packed.vertex_count() != face.neutral.size { fail :wrong_block }
   if packed.expression_count() != face.expressions.size { fail :wrong_block }
-  audit.report(packed, face, footprints, mixes)
+  report.of(packed, face, footprints, mixes)
 }
 
 // Returns each vertex's counterpart on the other side of a symmetric mesh, for `Face.twins`.

@@ -1,6 +1,7 @@
-// Blocks for the tests of this folder.
+// Blocks and patches for the tests to share.
 
 import crc
+import ../mesh/input { Face }
 import ../mesh/vector { Vector }
 import ./patch { Movements, Patch, tile_size }
 import ./plain_writer { Contents, Reference, Tile }
@@ -25,6 +26,14 @@ pub fn small_contents() -> Contents {
 
 pub fn small_block(cutoff: F32 = 0.0) -> List<u8> {
   plain_writer.write(Contents { ..small_contents(), cutoff }) else panic("it's small")
+}
+
+// The face that the small block holds exactly.
+pub fn small_face() -> Face {
+  var expressions = List.filled(3, List.filled(3, vector.zero))
+  expressions[0][0] = [1.0, 2.0, 3.0]
+  expressions[2][2] = [-1.0, 2.0, 3.0]
+  Face { neutral: small_contents().neutral, expressions, pinned: [1] }
 }
 
 // Corrects the checksum after an edit, as someone who forged a block would.

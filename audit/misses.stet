@@ -1,15 +1,12 @@
-// Compares a finished block with the face itself, so that the package's promises don't depend on
-// the packer's reasoning being right.
-
-part report, proofs/ranking
+// Checks that a finished block keeps each vertex within its own tolerance, so that this promise
+// doesn't depend on the packer's reasoning being right.
 
 import parallel
 import ../format/block { Block }
-import ../audit/poses { Batch, Gauge, can_compare }
 import ../mesh/footprint { Footprint, strip_size }
 import ../mesh/input { Combination, Face, Miss }
 import ../mesh/truth
-import ../mesh/vector { Vector }
+import ./poses { Batch, Gauge, can_compare }
 
 // A vertex's tolerance. A smaller square than `safe_square` has a root that's within it, so roots
 // are seldom needed.
@@ -19,52 +16,6 @@ type Limit { tolerance: F64, safe_square: F64 }
 fn Limit.new(tolerance: F64) -> Limit {
   square = tolerance * tolerance
   Limit { tolerance, safe_square: if square.sqrt() <= tolerance { square } else { 0.0 } }
-}
-
-// Whether a block has a face's own neutral positions, and none of its pinned vertices in a tile or
-// linked to another.
-pub spec fn is_faithful(packed: Block, face: Face) -> Bool {
-  packed.vertex_count() == face.neutral.size
-    and packed.expression_count() == face.expressions.size
-    and (every vertex in 0..face.neutral.size {
-      is_same(packed.neutral(vertex), face.neutral[vertex])
-    })
-    and (every vertex in face.pinned {
-      0 <= vertex < face.neutral.size
-        and packed.is_in_no_tile(vertex)
-        and packed.original_of(vertex) == vertex
-    })
-}
-
-pub fn check_faithful(packed: Block, face: Face) -> Bool {
-  claim if result { is_faithful(packed, face) }
-
-  if packed.vertex_count() != face.neutral.size { return false }
-  if packed.expression_count() != face.expressions.size { return false }
-  for vertex in 0..face.neutral.size {
-    if not is_same(packed.neutral(vertex), face.neutral[vertex]) { return false }
-  }
-
-  pinned = Set.of(face.pinned)
-  for slot in 0..packed.slot_count() {
-    if pinned.has(packed.vertex_in(slot)) { return false }
-  }
-
-  originals = packed.originals()
-  face.pinned.all(vertex => originals.get(vertex) == vertex)
-}
-
-pub spec fn links_all_copies(packed: Block, face: Face) -> Bool {
-  every a in 0..face.neutral.size {
-    every b in 0..face.neutral.size {
-      if truth.are_copies(face, a, b) { packed.original_of(a) == packed.original_of(b) }
-    }
-  }
-}
-
-// Unlike ==, this tells 0 from -0.
-fn is_same(a: Vector, b: Vector) -> Bool {
-  a[0].bits() == b[0].bits() and a[1].bits() == b[1].bits() and a[2].bits() == b[2].bits()
 }
 
 // Whether a blend puts every vertex close enough to its true position.

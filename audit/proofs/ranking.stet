@@ -1,6 +1,6 @@
 // What the report's entries and peaks are, in terms of the errors that the game would have.
 
-part of audit
+part of report
 
 // How far from its true position a blend puts a vertex.
 pub spec fn error_of(packed: Block, face: Face, weights: [F32], vertex: Int) -> F64 {

@@ -1,6 +1,12 @@
 // Measures how far off a block is in each region of its face, for an artist to sign off.
 
-part of audit
+part proofs/ranking
+
+import ../format/block { Block }
+import ../mesh/footprint { Footprint, strip_size }
+import ../mesh/input { Combination, Face }
+import ../mesh/truth
+import ./poses { Batch, Gauge, can_compare }
 
 // The largest distance from a true position, and where it's found.
 pub data Worst { distance: F64, mix: Int, vertex: Int }
@@ -14,7 +20,7 @@ pub data Report {
 }
 
 // The face and the mixes have to have passed `validate_mixes`, which gives the footprints.
-pub fn report(packed: Block, face: Face, footprints: [Footprint], mixes: [Combination]) -> Report {
+pub fn of(packed: Block, face: Face, footprints: [Footprint], mixes: [Combination]) -> Report {
   proved require can_compare(packed, face, footprints, mixes), face.has_sound_regions()
 
   claim result.regions.size == face.regions.size
