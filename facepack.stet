@@ -64,9 +64,7 @@ pub fn pack(face: Face, combinations: [Combination], tolerance: F64, cutoff: F32
     face.has_sound_regions() and faithfulness.links_all_copies(Block.open(result), face)
   }
 
-  if not (0.0 <= cutoff <= 1.0) { fail :bad_cutoff }
-  footprints = input.validate(face, combinations, tolerance)
-  if face.expressions.size > block.max_expressions { fail :too_many_expressions }
+  footprints = input.validate(face, combinations, tolerance, cutoff)
   tolerances = input.own_tolerances(face, tolerance)
   originals = copies.originals_of(face)
   for (wanted, share) in cutoffs.attempts(cutoff) {
@@ -108,7 +106,8 @@ pub fn measure(packed: Block, face: Face, mixes: [Combination]) -> Report fails 
       }
   }
 
-  footprints = input.validate_mixes(face, mixes)
+  footprints = input.validate_face(face)
+  input.validate_combinations(face, mixes)
   if packed.vertex_count() != face.neutral.size { fail :wrong_block }
   if packed.expression_count() != face.expressions.size { fail :wrong_block }
   report.of(packed, face, footprints, mixes)

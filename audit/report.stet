@@ -19,7 +19,7 @@ pub data Report {
   rest: Worst?,
 }
 
-// The face and the mixes have to have passed `validate_mixes`, which gives the footprints.
+// The face and the mixes have to have been validated, which gives the footprints.
 pub fn of(packed: Block, face: Face, footprints: [Footprint], mixes: [Combination]) -> Report {
   proved require can_compare(packed, face, footprints, mixes), face.has_sound_regions()
 

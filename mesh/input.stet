@@ -1,6 +1,7 @@
 // What the packer is given, and the reasons for which it may refuse.
 
 import parallel
+import ../format/block
 import ./footprint { Footprint }
 import ./vector { Axis, Vector }
 
@@ -183,67 +184,33 @@ pub PackError is Shown {
   }
 }
 
-// Returns each expression's footprint, which is found on the way.
-pub fn validate(face: Face, combinations: [Combination], tolerance: F64) -> List<Footprint>
-    fails PackError {
+// Makes all of the refusals that `pack` can make before it has tried, in the order that they're
+// made. Returns each expression's footprint, which is found on the way.
+pub fn validate(
+  face: Face,
+  combinations: [Combination],
+  tolerance: F64,
+  cutoff: F32 = 0.0,
+) -> List<Footprint> fails PackError {
   claim if succeeds {
-    is_tolerance(tolerance)
+    0.0 <= cutoff <= 1.0
+      and is_tolerance(tolerance)
       and face.has_footprints(result)
       and face.has_sound_regions()
+      and face.expressions.size <= block.max_expressions
       and every weights in combinations { face.accepts(weights) }
   }
 
+  if not (0.0 <= cutoff <= 1.0) { fail :bad_cutoff }
   if not is_tolerance(tolerance) { fail :bad_tolerance }
-  validate_mixes(face, combinations)
-}
-
-// Does the same where there's no tolerance to check.
-pub fn validate_mixes(face: Face, combinations: [Combination]) -> List<Footprint> fails PackError {
-  claim if succeeds {
-    face.has_footprints(result)
-      and face.has_sound_regions()
-      and every weights in combinations { face.accepts(weights) }
-  }
-
   footprints = validate_face(face)
-  for index, weights in combinations {
-    if weights.size != face.expressions.size or not weights.all(weight => weight.is_finite()) {
-      fail :bad_combination(index)
-    }
-  }
-
+  validate_combinations(face, combinations)
+  if face.expressions.size > block.max_expressions { fail :too_many_expressions }
   footprints
 }
 
-fn is_tolerance(distance: F64) -> Bool { distance.is_finite() and distance >= 0.0 }
-
-// Whether each expression has a finite movement for each vertex, and a footprint that covers them.
-pub spec fn Face.has_footprints(self, footprints: [Footprint]) -> Bool {
-  footprints.size == @expressions.size and every index, movements in @expressions {
-    movements.size == @neutral.size
-      and footprint.covers(footprints[index], movements)
-      and every movement in movements { vector.is_finite(movement) }
-  }
-}
-
-pub spec fn Face.has_sound_regions(self) -> Bool {
-  every region in @regions {
-    is_tolerance(region.tolerance)
-      and every vertex in region.vertices { 0 <= vertex < @neutral.size }
-  }
-}
-
-pub spec fn Face.accepts(self, weights: [F32]) -> Bool {
-  weights.size == @expressions.size and every weight in weights { weight.is_finite() }
-}
-
-pub fn validate_positions(positions: [Vector]) fails PackError {
-  for vertex, position in positions {
-    if not vector.is_finite(position) { fail :bad_position(vertex) }
-  }
-}
-
-fn validate_face(face: Face) -> List<Footprint> fails PackError {
+// Returns each expression's footprint.
+pub fn validate_face(face: Face) -> List<Footprint> fails PackError {
   claim if succeeds { face.has_footprints(result) and face.has_sound_regions() }
 
   validate_positions(face.neutral)
@@ -268,6 +235,24 @@ fn validate_face(face: Face) -> List<Footprint> fails PackError {
   footprints
 }
 
+pub fn validate_combinations(face: Face, combinations: [Combination]) fails PackError {
+  claim if succeeds {
+    every weights in combinations { face.accepts(weights) }
+  }
+
+  for index, weights in combinations {
+    if weights.size != face.expressions.size or not weights.all(weight => weight.is_finite()) {
+      fail :bad_combination(index)
+    }
+  }
+}
+
+pub fn validate_positions(positions: [Vector]) fails PackError {
+  for vertex, position in positions {
+    if not vector.is_finite(position) { fail :bad_position(vertex) }
+  }
+}
+
 fn validate_expression(face: Face, index: Int) -> Footprint fails PackError {
   require 0 <= index < face.expressions.size
 
@@ -287,4 +272,26 @@ fn validate_expression(face: Face, index: Int) -> Footprint fails PackError {
   }
 
   strips
+}
+
+fn is_tolerance(distance: F64) -> Bool { distance.is_finite() and distance >= 0.0 }
+
+// Whether each expression has a finite movement for each vertex, and a footprint that covers them.
+pub spec fn Face.has_footprints(self, footprints: [Footprint]) -> Bool {
+  footprints.size == @expressions.size and every index, movements in @expressions {
+    movements.size == @neutral.size
+      and footprint.covers(footprints[index], movements)
+      and every movement in movements { vector.is_finite(movement) }
+  }
+}
+
+pub spec fn Face.has_sound_regions(self) -> Bool {
+  every region in @regions {
+    is_tolerance(region.tolerance)
+      and every vertex in region.vertices { 0 <= vertex < @neutral.size }
+  }
+}
+
+pub spec fn Face.accepts(self, weights: [F32]) -> Bool {
+  weights.size == @expressions.size and every weight in weights { weight.is_finite() }
 }
