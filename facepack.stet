@@ -10,6 +10,7 @@ import ./mesh/copies
 import ./mesh/input
 import ./mesh/symmetry
 import ./mesh/vector
+import ./packer/attempts { Attempt }
 import ./packer/cutoffs
 import ./packer/plan
 
@@ -27,8 +28,8 @@ pub type Report = report.Report
 pub type Worst = report.Worst
 
 // Packs a face for `Block.open`. In each of the combinations, `Block.blend` will put every vertex
-// within its own tolerance of its true position, as a straight-line distance. That's
-// the smallest among the regions that list the vertex, or `tolerance` if none does.
+// within its own tolerance of its true position, as a straight-line distance. That's the smallest
+// among the regions that list the vertex, or `tolerance` if none does.
 //
 // A blend will skip each weight whose size is below the block's cutoff. That's `cutoff`, which has
 // to be from 0 to 1, or less if skipping would cost one of the combinations more than a quarter of
@@ -67,30 +68,21 @@ pub fn pack(face: Face, combinations: [Combination], tolerance: F64, cutoff: F32
   footprints = input.validate(face, combinations, tolerance, cutoff)
   tolerances = input.own_tolerances(face, tolerance)
   originals = copies.originals_of(face)
-  for (wanted, share) in cutoffs.attempts(cutoff) {
-    choice = cutoffs.choose(face, footprints, combinations, tolerances, wanted, share)
-    bytes = plan.block_of(
-      face, footprints, combinations, originals, choice.tolerances, choice.cutoff,
-    ) else {
-      if wanted == 0.0 { fail :too_large }
-      continue
+  var attempt = Attempt.skip_a_quarter
+  loop {
+    decreases Attempt.all.size - Int(attempt)
+
+    choice = cutoffs.choose(face, footprints, combinations, tolerances, cutoff, attempt)
+    {
+      bytes = plan.block_of(face, footprints, combinations, originals, choice)
+        else fail PackError.too_large
+      packed = faithfulness.open_and_check(bytes, face, originals, choice.cutoff)
+      misses.check(packed, face, footprints, combinations, tolerances)
+      return bytes
+    } catch failure {
+      attempt = attempt.next(failure, combinations, choice.cutoff) else fail failure
     }
-
-    packed = Block.open(bytes) catch _ { panic("a block that was just written has to open") }
-    if not faithfulness.check_faithful(packed, face) {
-      panic("the block lost the neutral face or a pin")
-    }
-
-    if packed.originals() != originals { panic("the block lost a link between copies") }
-    if packed.cutoff().bits() != choice.cutoff.bits() { panic("the block lost its cutoff") }
-    miss = misses.first_miss(packed, face, footprints, combinations, tolerances) else return bytes
-    if face.pinned.has(miss.vertex) { fail :pinned_vertex_moves(miss) }
-
-    // If nothing was skipped, a lower cutoff won't help.
-    if not cutoffs.skips_any(combinations, choice.cutoff) { fail :tolerance_missed(miss) }
   }
-
-  panic("the last attempt has no cutoff")
 }
 
 // Plays any mixes, supplied or not, as the game would, and reports the largest error in each of the

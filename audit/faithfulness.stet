@@ -6,6 +6,18 @@ import ../mesh/input { Face }
 import ../mesh/truth
 import ../mesh/vector { Vector }
 
+// Opens a block that was just written, and panics unless it has what was put in it. Only a bug in
+// the packer or the writer could cause that.
+pub fn open_and_check(bytes: [u8], face: Face, originals: [Int], cutoff: F32) -> Block {
+  from bytes
+
+  packed = Block.open(bytes) catch _ { panic("a block that was just written has to open") }
+  if not check_faithful(packed, face) { panic("the block lost the neutral face or a pin") }
+  if packed.originals() != originals { panic("the block lost a link between copies") }
+  if packed.cutoff().bits() != cutoff.bits() { panic("the block lost its cutoff") }
+  packed
+}
+
 // Whether a block has a face's own neutral positions, and none of its pinned vertices in a tile or
 // linked to another.
 pub spec fn is_faithful(packed: Block, face: Face) -> Bool {
@@ -21,7 +33,7 @@ pub spec fn is_faithful(packed: Block, face: Face) -> Bool {
     })
 }
 
-pub fn check_faithful(packed: Block, face: Face) -> Bool {
+fn check_faithful(packed: Block, face: Face) -> Bool {
   claim if result { is_faithful(packed, face) }
 
   if packed.vertex_count() != face.neutral.size { return false }

@@ -4,7 +4,7 @@
 import parallel
 import ../format/block { Block }
 import ../mesh/footprint { Footprint, strip_size }
-import ../mesh/input { Combination, Face, Miss }
+import ../mesh/input { Combination, Face, Miss, PackError }
 import ../mesh/truth
 import ./poses { Batch, Gauge, can_compare }
 
@@ -31,8 +31,28 @@ pub spec fn is_within_tolerance(
     }
 }
 
-// Plays every combination through the routine that the game will use.
-pub fn first_miss(
+// Plays every combination through the routine that the game will use, and fails if a vertex is off.
+pub fn check(
+  packed: Block,
+  face: Face,
+  footprints: [Footprint],
+  combinations: [Combination],
+  tolerances: [F64],
+) fails PackError {
+  proved require can_compare(packed, face, footprints, combinations),
+    tolerances.size == face.neutral.size
+
+  claim if succeeds {
+    every weights in combinations { is_within_tolerance(packed, face, weights, tolerances) }
+  }
+
+  if first_miss(packed, face, footprints, combinations, tolerances) is some(miss) {
+    if face.pinned.has(miss.vertex) { fail :pinned_vertex_moves(miss) }
+    fail :tolerance_missed(miss)
+  }
+}
+
+fn first_miss(
   packed: Block,
   face: Face,
   footprints: [Footprint],

@@ -10,21 +10,10 @@ import ../mesh/footprint { Footprint, strip_size }
 import ../mesh/input { Combination, Face, Play }
 import ../mesh/travel
 import ../mesh/truth
-
-// How much of a tolerance may be lost to skipping.
-const max_share = 0.25
-
-// The cutoffs to want and the shares to allow, in the order that they're tried. The second is for
-// when the first leaves too little for the rounding of floats. Even skipping movements that cancel
-// changes that rounding, so the last is no cutoff at all.
-pub fn attempts(wanted: F32) -> [(F32, F64); 3] { [(wanted, max_share), (wanted, 0.0), (0.0, 0.0)] }
-
-pub fn skips_any(combinations: [Combination], cutoff: F32) -> Bool {
-  combinations.any(weights => weights.any(weight => 0.0 < weight.abs() < cutoff))
-}
+import ./attempts { Attempt }
 
 // A cutoff, and what it leaves of each vertex's tolerance for the weights that play.
-pub data Choice { cutoff: F32, tolerances: List<F64> }
+pub data Choice { cutoff: F32, tolerances_left: List<F64> }
 
 // Whether a cutoff costs a combination no more than a quarter of any unpinned vertex's tolerance.
 pub spec fn loses_little(face: Face, weights: [F32], cutoff: F32, tolerances: [F64]) -> Bool {
@@ -33,34 +22,32 @@ pub spec fn loses_little(face: Face, weights: [F32], cutoff: F32, tolerances: [F
   }
 }
 
-// Chooses the largest cutoff, up to the wanted one, at which no combination loses more than a share
-// of any unpinned vertex's tolerance. The input has to have passed `validate`.
+// Chooses the largest cutoff, up to the wanted one, at which no combination loses more than the
+// attempt's share of any unpinned vertex's tolerance. The input has to have passed `validate`.
 pub fn choose(
   face: Face,
   footprints: [Footprint],
   combinations: [Combination],
   tolerances: [F64],
   wanted: F32,
-  share: F64,
+  attempt: Attempt,
 ) -> Choice {
   proved require face.has_footprints(footprints), face.expressions.size <= u32.max_value()
   proved require every weights in combinations { face.accepts(weights) }
-  proved require tolerances.size == face.neutral.size,
-    wanted >= 0.0,
-    share == max_share or share == 0.0
+  proved require tolerances.size == face.neutral.size, wanted >= 0.0
   proved require every tolerance in tolerances { tolerance.is_finite() and tolerance >= 0.0 }
 
   claim result.cutoff <= wanted
   claim every weights in combinations { loses_little(face, weights, result.cutoff, tolerances) }
 
-  if wanted == 0.0 {
+  if wanted == 0.0 or not attempt.has_cutoff {
     prove every weights in combinations {
       every vertex in 0..tolerances.size { truth.loss(face, weights, 0.0, vertex) == 0.0 }
     } by {
       nothing_is_skipped(face, weights, vertex, face.expressions.size)
     }
 
-    return Choice { cutoff: 0.0, tolerances }
+    return Choice { cutoff: 0.0, tolerances_left: tolerances }
   }
 
   faint = combinations.map(weights => {
@@ -68,7 +55,7 @@ pub fn choose(
   })
 
   // Skipping makes no difference to a pin.
-  var limits = tolerances.map(tolerance => share * tolerance)
+  var limits = tolerances.map(tolerance => attempt.share * tolerance)
   for vertex in face.pinned {
     invariant every each, limit in limits {
       limit >= 0.0 and (face.pinned.has(each) or limit <= 0.25 * tolerances[each])
@@ -101,7 +88,7 @@ pub fn choose(
       var losses = strips.flat_map(strip => strip.distances)
       for vertex in face.pinned { losses[vertex] = 0.0 }
       left = List.filled_by(losses.size, vertex => tolerances[vertex] - losses[vertex])
-      return Choice { cutoff, tolerances: left }
+      return Choice { cutoff, tolerances_left: left }
     }
 
     for strip in strips {

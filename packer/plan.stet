@@ -9,6 +9,7 @@ import ../mesh/footprint { Footprint }
 import ../mesh/input { Combination, Face }
 import ../mesh/vector { Axis, Vector }
 import ./budget { Budget, Demand }
+import ./cutoffs
 import ./fitting { Target }
 import ./gaps
 import ./mirroring
@@ -22,20 +23,19 @@ const max_planned_error = 1e30
 // in `storage`. So a tiling with wider ones has to save more than this many bytes.
 const trifling_size = 4096
 
-// The input has to have passed `validate`, which gives the footprints. Each vertex has an
-// original and a tolerance. Returns none if the block would be too large.
+// The input has to have passed `validate`, which gives the footprints. Each vertex has an original.
+// Returns none if the block would be too large.
 pub fn block_of(
   face: Face,
   footprints: [Footprint],
   combinations: [Combination],
   originals: [Int],
-  own_tolerances: [F64],
-  cutoff: F32,
+  choice: cutoffs.Choice,
 ) -> List<u8>? {
   require face.expressions.size <= block.max_expressions
 
   // An original stands for all its copies, so it has to meet the smallest of their tolerances.
-  var links = List<Link>(), tolerances = copy own_tolerances
+  var links = List<Link>(), tolerances = copy choice.tolerances_left
   for vertex, original in originals {
     if original == vertex { continue }
     links.push(Link { vertex: try u32.of(vertex), original: u32(original) })
@@ -49,7 +49,9 @@ pub fn block_of(
       :single(vertices) => single_section(vertices, face, footprints, tolerances, budget)
     })
 
-    writer.write(face.neutral, face.expressions.size, face.mirror_axis, sections, links, cutoff)
+    writer.write(
+      face.neutral, face.expressions.size, face.mirror_axis, sections, links, choice.cutoff,
+    )
   })
 
   smallest = try blocks.map(bytes => bytes.size).min()
