@@ -9,9 +9,12 @@ import ./gaps
 const step_ratio = 0.93
 const max_tries = 32
 
-// What one expression does to one tile, and how far off the stored movements may be. `tolerance` is
-// the tile's, of which the allowance is a share.
-pub data Target { expression: Int, movements: Movements, allowance: F64, tolerance: F64 }
+// What one expression does to one tile, and how far off the stored movements may be.
+pub data Target { expression: Int, movements: Movements, allowance: F64 }
+
+// Whether two targets' tiles have the same tolerance to share out. A region can make one tighter,
+// and so can a weight that's skipped on one side.
+pub type Tightness = equal | unequal
 
 // Whether some movements are close enough, once they're rounded to a step.
 inline fn Target.accepts(self, movements: Movements, step: F32) -> Bool {
@@ -25,22 +28,35 @@ pub simd fn fit(target: Target) -> Patch {
     else :exact(target.movements)
 }
 
-// Returns one patch that serves both targets, if it can find one.
-pub simd fn fit_both(a: Target, b: Target) -> Patch? {
-  if a.movements == b.movements or is_covered(a, b) {
+// Returns one patch that serves both targets, if it can find one. It tries three kinds, cheapest
+// first. The stricter target's own patch costs that target nothing. A compromise spends part of
+// each allowance on the gap, so it needs a finer step. An exact patch is the largest of all.
+pub simd fn fit_both(a: Target, b: Target, tiles: Tightness) -> Patch? {
+  if can_use_stricter(a, b, tiles) {
     return fit(if a.allowance < b.allowance { a } else { b })
   }
 
+  compromise(a, b) else exact_for_both(a, b)
+}
+
+// Any patch for the stricter target serves the other too, if that one's extra allowance covers the
+// gap. This leaves the whole gap on one side of the face, so it's only for tiles of which one is
+// meant to be looser. Equally tight tiles share the gap, unless there's none.
+fn can_use_stricter(a: Target, b: Target, tiles: Tightness) -> Bool {
+  if a.movements == b.movements { return true }
+  tiles is :unequal and gaps.between(a.movements, b.movements) <= (a.allowance - b.allowance).abs()
+}
+
+// Quantizes movements that are between the two, where they use the same fraction of each allowance.
+inline fn compromise(a: Target, b: Target) -> Patch? {
   total = a.allowance + b.allowance
   if total == 0.0 { return none }
-
-  // The compromise uses up the same fraction of each allowance.
   between = partway(a.movements, b.movements, F32(a.allowance / total))
   coarsest(
     between,
     min(a.allowance, b.allowance),
     step => a.accepts(between, step) and b.accepts(between, step),
-  ) else exact_for_both(a, b)
+  )
 }
 
 // An exact patch needs no room for a step, but a compromise is still rounded to F32s. So this takes
@@ -64,14 +80,6 @@ inline fn partway(start: Movements, end: Movements, fraction: F32) -> Movements 
   }
 
   between
-}
-
-// Whether a region leaves one side so much looser that any patch for the other serves it too. A
-// compromise would only cost the tight side more bits. Faces without regions always compromise, so
-// that their blocks stay as they were.
-fn is_covered(a: Target, b: Target) -> Bool {
-  a.tolerance != b.tolerance
-    and gaps.between(a.movements, b.movements) <= (a.allowance - b.allowance).abs()
 }
 
 inline fn coarsest(movements: Movements, allowance: F64, accepts: fn(F32) -> Bool) -> Patch? {

@@ -22,7 +22,7 @@ fn Target.is_served_by(self, movements: Movements) -> Bool {
 fn ramp(reach: F32, allowance: F64) -> Target {
   var parts = [F32(0); tile_size]
   for slot in 0..tile_size { parts[slot] = reach * F32(slot) / 31.0 }
-  Target { expression: 0, movements: [parts; 3], allowance, tolerance: 1.0 }
+  Target { expression: 0, movements: [parts; 3], allowance }
 }
 
 test "a patch's width follows its range and its allowance" {
@@ -48,23 +48,33 @@ test "a patch is within its allowance" (reach: i16, thousandths: u16) {
 test "one patch serves two targets only if their allowances cover the gap" {
   strict = ramp(1.0, 0.01)
   loose = ramp(1.02, 0.04)
-  shared_movements = movements_of(try fit_both(strict, loose))
+  shared_movements = movements_of(try fit_both(strict, loose, :equal))
   expect strict.is_served_by(shared_movements) and loose.is_served_by(shared_movements)
-  expect fit_both(strict, ramp(1.02, 0.02)) is none
+  expect fit_both(strict, ramp(1.02, 0.02), :equal) is none
 }
 
 test "equal targets are served at the stricter allowance" {
-  expect fit_both(ramp(1.0, 0.3), ramp(1.0, 0.0)) == :exact(ramp(1.0, 0.0).movements)
-  expect fit_both(ramp(1.0, 0.01), ramp(1.0, 0.3)) == fit(ramp(1.0, 0.01))
+  expect fit_both(ramp(1.0, 0.3), ramp(1.0, 0.0), :equal) == :exact(ramp(1.0, 0.0).movements)
+  expect fit_both(ramp(1.0, 0.01), ramp(1.0, 0.3), :equal) == fit(ramp(1.0, 0.01))
 }
 
 test "a tight tile's own patch serves a loose one only if that has room for its error too" {
-  (tight, loose) = (Target { ..ramp(1.0, 0.01), tolerance: 0.02 }, ramp(1.2, 0.36))
-  expect fit_both(tight, loose) == fit(tight) and fit_both(loose, tight) == fit(tight)
+  (tight, loose) = (ramp(1.0, 0.01), ramp(1.2, 0.36))
+  expect fit_both(tight, loose, :unequal) == fit(tight)
+    and fit_both(loose, tight, :unequal) == fit(tight)
 
   // The gap is 0.346.
   barely = ramp(1.2, each(0.34, 0.347, 0.35))
-  if fit_both(tight, barely) is some(common) { expect barely.is_served_by(movements_of(common)) }
+  if fit_both(tight, barely, :unequal) is some(common) {
+    expect barely.is_served_by(movements_of(common))
+  }
+}
+
+test "equally tight tiles share the gap, even if the stricter target's own patch would serve both" {
+  (strict, loose) = (ramp(1.0, 0.01), ramp(1.2, 0.36))
+  common = try fit_both(strict, loose, :equal)
+  expect loose.is_served_by(movements_of(fit(strict))) and common != fit(strict)
+  expect strict.is_served_by(movements_of(common)) and loose.is_served_by(movements_of(common))
 }
 
 fn plain_quantize(movements: Movements, wanted_step: F64) -> Patch? {
@@ -123,6 +133,6 @@ test "a patch is found for two targets whenever their allowances leave room for 
   gap = gaps.between(a.movements, b.movements) * (1.0 + F64(10).pow(-6.0 * rng.float()))
   rounding = if 0.0 < share < 1.0 { 4.0 * F64(F32.epsilon()) * scale } else { 0.0 }
   (a.allowance, b.allowance) = (share * gap + rounding, (1.0 - share) * gap + rounding)
-  common = movements_of(try fit_both(a, b))
+  common = movements_of(try fit_both(a, b, :equal))
   expect a.is_served_by(common) and b.is_served_by(common)
 }

@@ -4,7 +4,7 @@
 
 import ../format/patch { Patch }
 import ../mesh/vector { Axis }
-import ./fitting { Target }
+import ./fitting { Target, Tightness }
 import ./gaps
 
 // `patch` serves the target as it is, and any partner among the candidates when it's mirrored.
@@ -12,10 +12,10 @@ pub data Choice { patch: Patch, partner: Int? = none }
 
 // Fits a patch to a target. It's shared with the candidate that's most like the target's mirror
 // image, if that keeps both within their allowances and saves room.
-pub fn choose_patch(target: Target, candidates: [Target], axis: Axis) -> Choice {
+pub fn choose_patch(target: Target, candidates: [Target], axis: Axis, tiles: Tightness) -> Choice {
   alone = Choice { patch: fitting.fit(target) }
   partner = closest(mirrored(target, axis), candidates) else return alone
-  common = fitting.fit_both(target, mirrored(candidates[partner], axis)) else return alone
+  common = fitting.fit_both(target, mirrored(candidates[partner], axis), tiles) else return alone
   growth = common.size() - alone.patch.size()
   saves_room = growth <= 0 or growth < fitting.fit(candidates[partner]).size()
   if saves_room { Choice { patch: common, partner } } else { alone }

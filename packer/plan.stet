@@ -10,7 +10,7 @@ import ../mesh/input { Combination, Face }
 import ../mesh/vector { Axis, Vector }
 import ./budget { Budget, Demand }
 import ./cutoffs
-import ./fitting { Target }
+import ./fitting { Target, Tightness }
 import ./gaps
 import ./mirroring
 import ./tiling
@@ -68,14 +68,16 @@ fn pair_section(
 ) -> Section {
   // The looser tile picks the partners. A faint movement that only the tighter one keeps has no
   // true partner, and would take another's.
-  is_left_tighter = tile_tolerance(left, tolerances) < tile_tolerance(right, tolerances)
-  (first, second) = if is_left_tighter { (right, left) } else { (left, right) }
+  left_tolerance = tile_tolerance(left, tolerances)
+  right_tolerance = tile_tolerance(right, tolerances)
+  (first, second) = if left_tolerance < right_tolerance { (right, left) } else { (left, right) }
+  tiles: Tightness = if left_tolerance == right_tolerance { :equal } else { :unequal }
 
   var section = Section()
   var first_references = List<Reference>(), second_references = List<Reference>()
   var waiting = targets_of(second, face, footprints, tolerances, budget)
   for target in targets_of(first, face, footprints, tolerances, budget) {
-    (own, mirrored) = add_patch(edit section, target, edit waiting, face.mirror_axis)
+    (own, mirrored) = add_patch(edit section, target, edit waiting, face.mirror_axis, tiles)
     first_references.push(own)
     if mirrored is some(reference) { second_references.push(reference) }
   }
@@ -99,7 +101,7 @@ fn single_section(
   var section = Section(), references = List<Reference>()
   var waiting = targets_of(vertices, face, footprints, tolerances, budget)
   while waiting.pop() is some(target) {
-    (own, mirrored) = add_patch(edit section, target, edit waiting, face.mirror_axis)
+    (own, mirrored) = add_patch(edit section, target, edit waiting, face.mirror_axis, :equal)
     references.push(own)
     if mirrored is some(reference) { references.push(reference) }
   }
@@ -115,8 +117,9 @@ fn add_patch(
   target: Target,
   edit waiting: List<Target>,
   mirror_axis: Axis,
+  tiles: Tightness,
 ) -> (Reference, Reference?) {
-  choice = mirroring.choose_patch(target, waiting, mirror_axis)
+  choice = mirroring.choose_patch(target, waiting, mirror_axis, tiles)
   own = store(edit section, choice.patch, target)
   partner = choice.partner else return (own, none)
   expression = u16(waiting.swap_remove(partner).expression)
@@ -155,7 +158,7 @@ fn targets_of(
   for index, allowance in allowances {
     Demand { expression, movements, reach } = demands[index]
     if reach <= allowance { continue }
-    targets.push(Target { expression, movements, allowance, tolerance })
+    targets.push(Target { expression, movements, allowance })
   }
 
   targets
