@@ -1,17 +1,16 @@
 // A block is a whole packed face. The vertices that can move are grouped into tiles, and a tile has
 // a reference to a patch for each expression that moves it. Its bytes are:
 //
-//   header      "FPK4" if it has a cutoff, or else "FPK2" if it has links, or else "FPK1". Then as
-//               u32s the mirror's axis, and the numbers of vertices, expressions, tiles and
-//               references
+//   header      its version's magic. Then as u32s the mirror's axis, and the numbers of vertices,
+//               expressions, tiles and references
 //   neutral     x, y and z as F32s, for each vertex
 //   slots       32 u32s for each tile, which are its vertices. A spare slot has every bit set
 //   masks       for each tile, a bit for each expression that moves it, in whole u64s
 //   references  a u32 for each set bit of the masks, in order. It's the offset of a patch in the
 //               block, which is even, plus 1 if the patch is to be negated along the mirror's axis
-//   links       not in "FPK1". A u32 for their number, which isn't 0 in "FPK2", and then two for
-//               each: a vertex that's a copy, and its original
-//   cutoff      only in "FPK4". An F32 that's finite and above 0
+//   links       if its version has them, a u32 for their number, and then two for each: a vertex
+//               that's a copy, and its original
+//   cutoff      if its version has one, an F32 that's finite and above 0
 //   patches     as patch.stet describes
 //   padding     36 zeros, so that blending can load whole vectors from the last patch
 //   checksum    the CRC-32 of all the above
@@ -31,11 +30,13 @@ import ./route { BandSums, Move }
 import ./sums { per_tile }
 import ./tiles
 
-pub const magic = "FPK1"
-pub const magic_with_links = "FPK2"
-
-// There's no "FPK3", which one flipped bit would make of either of the others.
-pub const magic_with_cutoff = "FPK4"
+// The versions of the format, and the parts that each has. There's no "FPK3", which one flipped bit
+// would make of "FPK1" or "FPK2".
+pub table Version | magic: Str | has_links: Bool | has_cutoff: Bool {
+  basic           | "FPK1"     | false           | false
+  with_links      | "FPK2"     | true            | false
+  with_cutoff     | "FPK4"     | true            | true
+}
 
 pub const header_size = 24
 pub const padding_size = 36
@@ -62,16 +63,23 @@ pub data Layout {
   has_cutoff: Bool = false,
 }
 
+// A block is always in the earliest version that can hold it.
+pub fn Layout.version(self) -> Version {
+  if @has_cutoff { :with_cutoff } else if @link_count > 0 { :with_links } else { :basic }
+}
+
 pub fn Layout.mask_words(self) -> Size { (@expression_count + 63) / 64 }
 pub fn Layout.slots_at(self) -> Size { header_size + 12 * @vertex_count }
 pub fn Layout.masks_at(self) -> Size { @slots_at() + 4 * tile_size * @tile_count }
 pub fn Layout.references_at(self) -> Size { @masks_at() + 8 * @mask_words() * @tile_count }
 pub fn Layout.links_at(self) -> Size { @references_at() + 4 * @reference_count }
-pub fn Layout.cutoff_at(self) -> Size { @links_at() + 4 + 8 * @link_count }
+
+pub fn Layout.cutoff_at(self) -> Size {
+  @links_at() + if @version().has_links { 4 + 8 * @link_count } else { 0 }
+}
 
 pub fn Layout.patches_at(self) -> Size {
-  if @has_cutoff { return @cutoff_at() + 4 }
-  if @link_count == 0 { @links_at() } else { @links_at() + 4 + 8 * @link_count }
+  @cutoff_at() + if @version().has_cutoff { 4 } else { 0 }
 }
 
 // A packed face that's ready to blend. It borrows its bytes and owns an index into them. No patch
@@ -118,9 +126,7 @@ fn read_header(bytes: [u8]) -> (Layout, Axis) fails OpenError {
   claim never panics
   claim if succeeds { result.0.patches_at() <= bytes.size - trailer_size }
 
-  has_cutoff = bytes.starts_with(magic_with_cutoff)
-  counts_links = has_cutoff or bytes.starts_with(magic_with_links)
-  if not counts_links and not bytes.starts_with(magic) { fail :not_a_block }
+  version = Version.all.first_where(each => bytes.starts_with(each.magic)) else fail :not_a_block
   if bytes.size < header_size + trailer_size { fail :bad_checksum }
   checksum_at = bytes.size - checksum_size
   if crc.crc32(0, bytes[..checksum_at]) != bytes.load_le32(checksum_at) { fail :bad_checksum }
@@ -131,14 +137,14 @@ fn read_header(bytes: [u8]) -> (Layout, Axis) fails OpenError {
     expression_count: ExpressionCount.of(bytes.load_le32(12)) else fail :malformed,
     tile_count: bytes.load_le32(16),
     reference_count: bytes.load_le32(20),
-    has_cutoff,
+    has_cutoff: version.has_cutoff,
   }
 
-  if counts_links {
+  if version.has_links {
     layout.link_count = bytes.le32(layout.links_at()) else fail :malformed
-    if layout.link_count == 0 and not has_cutoff { fail :malformed }
   }
 
+  if layout.version() != version { fail :malformed }
   if layout.patches_at() > bytes.size - trailer_size { fail :malformed }
   (layout, mirror_axis)
 }
@@ -147,7 +153,7 @@ fn read_header(bytes: [u8]) -> (Layout, Axis) fails OpenError {
 fn read_cutoff(bytes: [u8], layout: Layout) -> F32? {
   require layout.patches_at() <= bytes.size
 
-  if not layout.has_cutoff { return 0.0 }
+  if not layout.version().has_cutoff { return 0.0 }
   cutoff = F32.from_bits(bytes.load_le32(layout.cutoff_at()))
   if cutoff.is_finite() and cutoff > 0.0 { cutoff } else { none }
 }

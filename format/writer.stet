@@ -57,9 +57,10 @@ pub fn write(
   size = patches_end + block.padding_size + block.checksum_size
   if size > block.max_size { return none }
 
+  version = layout.version()
   var bytes = List<u8>()
   bytes.reserve_exact(size)
-  bytes.extend(magic_of(layout))
+  bytes.extend(version.magic)
   bytes.put_le32(u32(Int(mirror_axis)))
   bytes.put_le32(u32(layout.vertex_count))
   bytes.put_le32(u32(layout.expression_count))
@@ -75,18 +76,12 @@ pub fn write(
   }
 
   bytes.grow_to(layout.links_at(), 0)
-  if layout.has_cutoff or not links.is_empty() { put_links(links, edit bytes) }
-  if layout.has_cutoff { bytes.put_le32(cutoff.bits()) }
+  if version.has_links { put_links(links, edit bytes) }
+  if version.has_cutoff { bytes.put_le32(cutoff.bits()) }
   bytes.grow_to(patches_end + block.padding_size, 0)
   place_patches(sections, layout, edit bytes)
   bytes.put_le32(crc.crc32(0, bytes))
   bytes
-}
-
-// A block is in the earliest version that can hold it.
-fn magic_of(layout: Layout) -> Str {
-  if layout.has_cutoff { return block.magic_with_cutoff }
-  if layout.link_count == 0 { block.magic } else { block.magic_with_links }
 }
 
 fn Section.reference_count(self) -> Int { @tiles.sum(tile => tile.references.size) }
