@@ -11,6 +11,8 @@
 // Where 16 bits aren't precise enough, the patch is exact: a u16 of 0, and then x, y and z as F32s
 // for each vertex. All numbers are little-endian.
 
+part proofs/headers
+
 import ../mesh/vector { Vector }
 
 pub const tile_size = 32
@@ -38,10 +40,36 @@ pub fn movement_of(movements: Movements, slot: Int) -> Vector {
 pub fn step_of(code: u16) -> F32 { F32.from_bits(u32(code) << 16) }
 
 // Returns one axis's field of a header's widths, which is above max_width only in a damaged patch.
-pub fn width_of(widths: u16, axis: Int) -> Int {
+fn width_of(widths: u16, axis: Int) -> Int {
   require 0 <= axis < 3
 
   Int((widths >> (5 * axis)) & 31)
+}
+
+// A stored patch's first two numbers. In an exact patch, only the first means anything.
+pub type Header { step_code: u16, widths: u16 }
+
+// `bytes` starts with the patch.
+pub inline fn load_header(bytes: [u8]) -> Header {
+  require bytes.size >= 4
+
+  Header { step_code: bytes.load_le16(0), widths: bytes.load_le16(2) }
+}
+
+pub inline fn Header.is_exact(self) -> Bool { @step_code == 0 }
+pub inline fn Header.step(self) -> F32 { step_of(@step_code) }
+
+pub inline fn Header.width(self, axis: Int) -> Int {
+  require 0 <= axis < 3
+
+  width_of(@widths, axis)
+}
+
+// Gives a width that's known to be under 16, so that a table of 16 rows needs no guard.
+pub inline fn Header.narrow_width(self, axis: Int) -> Int {
+  require 0 <= axis < 3
+
+  (Int(@widths) >> (5 * axis)) & 15
 }
 
 // Rounds a step down to one that can be stored, or returns none if it's too small for that.

@@ -19,19 +19,20 @@ pub const window_size = 176
 
 // Whether `add_narrow` can be used for a patch, as it can for nearly all of a usual face's.
 pub fn is_narrow(bytes: [u8]) -> Bool {
-  if bytes.size < window_size or bytes.load_le16(0) == 0 { return false }
-  widths = bytes.load_le16(2)
-  widest = max(patch.width_of(widths, 0), max(patch.width_of(widths, 1), patch.width_of(widths, 2)))
+  if bytes.size < window_size { return false }
+  header = patch.load_header(bytes)
+  if header.is_exact() { return false }
+  widest = max(header.width(0), max(header.width(1), header.width(2)))
   widest <= layer_width
 }
 
 // Whether the bytes start with a possible patch, and have all that `add_any` will read.
 pub spec fn is_whole(bytes: [u8]) -> Bool {
   if bytes.size < patch.header_size { return false }
-  if bytes.load_le16(0) == 0 { return bytes.size >= patch.exact_size }
-  x = patch.width_of(bytes.load_le16(2), 0)
-  y = patch.width_of(bytes.load_le16(2), 1)
-  z = patch.width_of(bytes.load_le16(2), 2)
+  if patch.is_exact(bytes) { return bytes.size >= patch.exact_size }
+  x = patch.width_in(bytes, 0)
+  y = patch.width_in(bytes, 1)
+  z = patch.width_in(bytes, 2)
   max(x, max(y, z)) <= patch.max_width and bytes.size >= patch.header_size + 4 * (x + y + z) + 16
 }
 
@@ -45,20 +46,20 @@ pub inline fn add_narrow(edit sums: [F32], bytes: [u8], weight_along: fn(AxisNum
   claim has_terms(old sums, sums, per_tile, bytes, weights)
 
   steps = unpacking.steps(bytes)
-  widths = Int(bytes.load_le16(2))
+  header = patch.load_header(bytes)
   var at = patch.header_size
   for axis in 0..3 {
     invariant at == codes_at(bytes, axis),
       has_terms(old sums, sums, tile_size * axis, bytes, weights)
 
-    width = (widths >> (5 * axis)) & 15
-    prove width == patch.width_of(bytes.load_le16(2), axis) by { cases axis }
+    width = header.narrow_width(axis)
+    prove width == patch.width_in(bytes, axis) by { cases axis }
     origins = unpacking.origins(bytes, axis, width)
     var scales = [F32(0); lanes]
     weight = weight_along(axis)
     for lane in 0..lanes { scales[lane] = steps[lane] * weight }
     prove every lane in 0..lanes {
-      identical(scales[lane], patch.step_of(bytes.load_le16(0)) * weights[axis])
+      identical(scales[lane], patch.step_in(bytes) * weights[axis])
     }
 
     for half in 0..2 {
@@ -92,7 +93,7 @@ pub inline fn add_any(edit sums: [F32], bytes: [u8], weights: Vector) {
   claim never panics
   claim has_terms(old sums, sums, per_tile, bytes, weights)
 
-  if bytes.load_le16(0) == 0 {
+  if patch.load_header(bytes).is_exact() {
     add_exact(edit sums, bytes[..patch.exact_size], weights)
   } else {
     add_wide(edit sums, bytes, weights)
@@ -101,17 +102,18 @@ pub inline fn add_any(edit sums: [F32], bytes: [u8], weights: Vector) {
 
 inline fn add_wide(edit sums: [F32], bytes: [u8], weights: Vector) {
   require sums.size == per_tile
-  proved require is_whole(bytes), not is_narrow(bytes), bytes.load_le16(0) != 0
+  proved require is_whole(bytes), not is_narrow(bytes), not patch.is_exact(bytes)
 
   claim has_terms(old sums, sums, per_tile, bytes, weights)
 
-  step = patch.step_of(bytes.load_le16(0))
+  header = patch.load_header(bytes)
+  step = header.step()
   var at = patch.header_size
   for axis in 0..3 {
     invariant at == codes_at(bytes, axis),
       has_terms(old sums, sums, tile_size * axis, bytes, weights)
 
-    width = patch.width_of(bytes.load_le16(2), axis)
+    width = header.width(axis)
     low_width = min(width, layer_width)
     high_width = width - low_width
     high_at = at + patch.codes_size(low_width)

@@ -61,7 +61,7 @@ fn make_tables() -> Tables {
 pub inline fn steps(bytes: [u8]) -> Row {
   require bytes.size >= 16
 
-  claim every lane in 0..lanes { identical(result[lane], patch.step_of(bytes.load_le16(0))) }
+  claim every lane in 0..lanes { identical(result[lane], patch.step_in(bytes)) }
 
   words = pick(bytes, 0, tables.step_picks)
   var row = [F32(0); lanes]

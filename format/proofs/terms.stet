@@ -8,7 +8,7 @@ pub spec fn term(bytes: [u8], at: Int, weight: F32) -> F32 {
 
   if not (bytes.size <= Size.max_items() and is_whole(bytes) and 0 <= at < per_tile) { return 0.0 }
   (axis, slot) = (at / tile_size, at % tile_size)
-  if bytes.load_le16(0) == 0 {
+  if patch.is_exact(bytes) {
     return patch.load_vector(bytes, 2 + 12 * slot)[axis] * weight
   }
 
@@ -18,22 +18,22 @@ pub spec fn term(bytes: [u8], at: Int, weight: F32) -> F32 {
     wide_level(bytes, axis, slot)
   }
 
-  level * (patch.step_of(bytes.load_le16(0)) * weight)
+  level * (patch.step_in(bytes) * weight)
 }
 
 spec fn narrow_level(window: [u8], axis: Int, slot: Int) -> F32 {
   require window.size == window_size, is_narrow(window), 0 <= axis < 3, 0 <= slot < tile_size
 
-  width = patch.width_of(window.load_le16(2), axis)
+  width = patch.width_in(window, axis)
   codes =
     unpacking.anchored_codes(window, codes_at(window, axis) + 2 * width * (slot / lanes), width)
   codes[slot % lanes] - unpacking.origins(window, axis, width)[slot % lanes]
 }
 
 spec fn wide_level(bytes: [u8], axis: Int, slot: Int) -> F32 {
-  require is_whole(bytes), bytes.load_le16(0) != 0, 0 <= axis < 3, 0 <= slot < tile_size
+  require is_whole(bytes), not patch.is_exact(bytes), 0 <= axis < 3, 0 <= slot < tile_size
 
-  width = patch.width_of(bytes.load_le16(2), axis)
+  width = patch.width_in(bytes, axis)
   (low_width, high_width) = (min(width, layer_width), width - min(width, layer_width))
   (at, half, lane) = (codes_at(bytes, axis), slot / lanes, slot % lanes)
   low = unpacking.anchored_codes(bytes, at + 2 * low_width * half, low_width)
@@ -45,9 +45,9 @@ spec fn codes_at(bytes: [u8], axis: Int) -> Int {
   require bytes.size >= patch.header_size
 
   patch.header_size
-    + (if axis > 0 { 4 * patch.width_of(bytes.load_le16(2), 0) } else { 0 })
-    + (if axis > 1 { 4 * patch.width_of(bytes.load_le16(2), 1) } else { 0 })
-    + (if axis > 2 { 4 * patch.width_of(bytes.load_le16(2), 2) } else { 0 })
+    + (if axis > 0 { 4 * patch.width_in(bytes, 0) } else { 0 })
+    + (if axis > 1 { 4 * patch.width_in(bytes, 1) } else { 0 })
+    + (if axis > 2 { 4 * patch.width_in(bytes, 2) } else { 0 })
 }
 
 // Whether the first `count` sums have got their terms, and the rest haven't changed.
