@@ -70,7 +70,8 @@ fn first_miss(
   var batch = Batch()
   while batch.end() < combinations.size {
     decreases combinations.size - batch.end()
-    invariant batch.end() <= combinations.size
+
+    // No combination that has been played so far has a miss.
     invariant every done in 0..batch.end() {
       is_within_tolerance(packed, face, combinations[done], tolerances)
     }

@@ -104,9 +104,9 @@ fn peaks_of(
   var batch = Batch()
   while batch.end() < mixes.size {
     decreases mixes.size - batch.end()
+    invariant batch.end() <= mixes.size
 
     // Each strip has the peaks of the mixes that have been played so far.
-    invariant batch.end() <= mixes.size
     invariant every strip, peaks in strips { peaks.is_of(strip, packed, face, mixes, batch.end()) }
 
     batch.play_next(packed, face, mixes)

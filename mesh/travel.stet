@@ -41,6 +41,8 @@ pub inline fn list_terms(
   terms.clear()
   for done, play in plays {
     invariant all_fit(terms, size)
+
+    // The terms add up to the movement of the plays so far.
     invariant every offset in 0..size {
       every axis in 0..3 {
         identical(
