@@ -82,10 +82,11 @@ pub fn Batch.play_next(edit self, packed: Block, face: Face, all_weights: [Combi
   claim @end() > (old self).end()
   claim @shows(packed, face, all_weights)
 
-  // A pose takes as much memory as an expression does, so a face with few gets small batches.
   first = @end()
-  count = min((face.expressions.size / 16).clamp(4, 32), all_weights.size - first)
   @first = first
+
+  // A pose takes as much memory as an expression does, so a face with few gets small batches.
+  count = min((face.expressions.size / 16).clamp(4, 32), all_weights.size - first)
   @poses.truncate(count)
   while @poses.size < count {
     @poses.push(Pose { positions: List.filled(face.neutral.size, vector.zero) })

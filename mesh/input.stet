@@ -184,8 +184,8 @@ pub PackError is Shown {
   }
 }
 
-// Makes all of the refusals that `pack` can make before it has tried, in the order that they're
-// made. Returns each expression's footprint, which is found on the way.
+// Checks all of `pack`'s input. If several things are wrong, the first one here is named. Returns
+// each expression's footprint, which is found on the way.
 pub fn validate(
   face: Face,
   combinations: [Combination],
